@@ -1,0 +1,15 @@
+# Notes
+
+## Open questions about the spec
+- **Should the masks also run over geometry and stored strings?** The spec has masks find candidates, and the structure confirm them. That's how text is searched. But a chunk's header already says that it's geometry, so it isn't searched at all, and a stored string's length already says where it starts and ends, so its root is tested there. The paths found are the same, for less work.
+- **When is a frame sequence missing?** The spec gives a scene no frame range, so a sequence is missing only if the listing has none of its frames. A gap in the middle isn't reported.
+- **Which strings are paths?** The spec speaks of path roots, so every string that starts with a root is one, and a relative path isn't. An object's name such as `/world/camera` can't be told from a path, and is reported as missing.
+
+## Rules that must always hold
+1. The longest mapping that matches whole folder names wins. A mapping for `/show/tex` never moves `/show/textures`.
+2. The moved scene opens: every length around a changed path is correct.
+3. Nothing but paths and their lengths changes. Geometry, comments and other strings are untouched, even where they look like a path.
+4. No path is overlooked or made up: the paths found are those of a plain walk of the file.
+5. A frame pattern such as `####` or `%04d` comes through as it was written.
+6. An asset is on the missing list exactly when the listing doesn't have it.
+7. I never lose my scene or get half of one. The inputs aren't changed, and the output is written whole or not at all.
