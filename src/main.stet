@@ -17,7 +17,7 @@ fn list(scene_path: Path) {
   file = io.open(scene_path)
   var input = Window(file)
   io.with_stdout(print => file.fail_if_changed(() => scene.walk(edit input, event => {
-    if event is :path(found) { print(concat(["{found.at}\t", found.stored, "\n"])) }
+    if event is :path(found) { print(concat(["{found.start}\t", found.path, "\n"])) }
   })))
 }
 

@@ -1,4 +1,5 @@
 // Builds scenes for the tests, straight from FORMAT.md.
+import random
 
 pub fn chunk(tag: Str, body: [u8]) -> List<u8> { concat([tag, u64(body.size).le_bytes(), body]) }
 
@@ -9,3 +10,60 @@ pub fn group(chunks: [List<u8>]) -> List<u8> { chunk("GRUP", chunks.flat_map(inn
 pub fn strings(items: [Str]) -> List<u8> {
   chunk("STRS", items.flat_map(item => concat([u32(item.size).le_bytes(), item])))
 }
+
+// Few names, some of which start with others, so that paths and mappings often meet.
+const roots: [Str] = ["/", "/", `P:\`, "p:/", `\\`, "//"]
+const names: [Str] = ["a", "a", "ab", "A", "b", "é \"q\"", "f.####.exr", "%04d", ".", "..", ""]
+const slashes: [Str] = ["/", "/", `\`]
+
+pub fn pick(edit rng: random.Rng, choices: [Str]) -> Text { choices[rng.below(choices.size)] }
+
+pub fn any_path(edit rng: random.Rng, max_names: Int = 5) -> Text {
+  var path = pick(edit rng, roots)
+  for i in 0..rng.below(max_names + 1) {
+    if i > 0 { path.add(pick(edit rng, slashes)) }
+    path.add(pick(edit rng, names))
+  }
+
+  path
+}
+
+fn any_string(edit rng: random.Rng) -> Text {
+  match rng.below(6) {
+    0 => pick(edit rng, ["", "#", `\`, `"`, "a:b", "/\t"]).repeat(rng.below(70))
+    1 => "in {any_path(edit rng)}"
+    2 => any_path(edit rng, max_names: 40)
+    else => any_path(edit rng)
+  }
+}
+
+pub fn any_text(edit rng: random.Rng) -> Text {
+  var text = ""
+  for _ in 0..rng.below(20) {
+    text.add(match rng.below(6) {
+      0 => "# {any_string(edit rng)} \"/a\"{pick(edit rng, ["", `"`, `\`])}\n"
+      1 => pick(edit rng, [" ", "\n", "/a", `\"`, `\\`, "1.5 "]).repeat(rng.below(70))
+      else => "\"{any_string(edit rng).replace(`\`, `\\`).replace(`"`, `\"`)}\""
+    })
+  }
+
+  text
+}
+
+fn any_chunks(edit rng: random.Rng, depth: Int) -> List<List<u8>> {
+  var chunks = List<List<u8>>()
+  for _ in 0..rng.below(5) {
+    items = List.filled_by(rng.below(5), _ => any_string(edit rng))
+    stored = strings(items.map(item => item[..]))
+    chunks.push(match rng.below(if depth > 0 { 5 } else { 3 }) {
+      0 => stored
+      1 => chunk("TEXT", any_text(edit rng))
+      2 => chunk("GEOM", concat([stored, `"/a/b"`, rng.bytes(rng.below(100))]))
+      else => group(any_chunks(edit rng, depth - 1))
+    })
+  }
+
+  chunks
+}
+
+pub fn any_scene(edit rng: random.Rng) -> List<u8> { scene_of(any_chunks(edit rng, 3)) }

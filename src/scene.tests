@@ -1,6 +1,8 @@
 import io
+import random
 import system { FakeDisk }
-import ./samples { chunk, group, scene_of, strings }
+import ./plain
+import ./samples { any_scene, chunk, group, scene_of, strings }
 
 with Fs, Disk, FileInfo, FileControl = FakeDisk.new()
 
@@ -11,7 +13,7 @@ fn events_in(bytes: [u8], capacity: Size = 64) -> List<Text> {
   walk(edit input, event => events.push(match event {
     :chunk_start(length_at, length) => "length {length} at {length_at}"
     :chunk_end => "end"
-    :path(found) => "{found.stored.utf8_lossy()} at {found.at}"
+    :path(found) => "{found.path.utf8_lossy()} at {found.start}"
   }))
 
   events
@@ -45,6 +47,38 @@ test "a length that looks like a root isn't one" {
   expect events_in(scene_of([strings(["", "x".repeat(47)])])).size == 4
 }
 
+fn paths_in_text(text: Str, capacity: Size) -> List<Text> {
+  events = events_in(scene_of([chunk("TEXT", text)]), capacity)
+  copy events[2..events.size - 2]
+}
+
+test "quoted paths, worked by hand" {
+  capacity = each(1, 7, 1000)
+  expect paths_in_text(`a "/b" "c" "D:\\e\"f\g"`, capacity) == ["/b at 27", `D:\e"f\g at 36`]
+  expect paths_in_text(`"\\\\host\\" "/b.####.exr"`, capacity)
+    == [`\\host\ at 25`, "/b.####.exr at 38"]
+  expect paths_in_text("# it's 5\" wide, in \"/a\"\n\"/b\" # \"/c\"", capacity) == ["/b at 49"]
+  expect paths_in_text(`/a "b"/c"d" "say \"/e\"" "f:g" "/"`, capacity) == []
+}
+
+test "a path can be far longer than the window" {
+  path = "/folder".repeat(500)
+  expect paths_in_text("\"{path}\"", capacity: 16) == ["{path} at 25"]
+}
+
+test "a string has to be closed on its line" {
+  string = each(`"/a`, `"ab`, `"a\"`)
+  expect paths_in_text("{string}\n\"", capacity: 100) fails Damaged {
+    at: 24 + string.size,
+    problem: :unclosed_quote,
+  }
+
+  expect paths_in_text(string, capacity: 100) fails Damaged {
+    at: 24 + string.size,
+    problem: :unclosed_quote,
+  }
+}
+
 test "damage is reported where it is" {
   expect events_in("") fails Damaged { at: 0, problem: :not_a_scene }
   expect events_in(group([])) fails Damaged { at: 0, problem: :not_a_scene }
@@ -70,4 +104,49 @@ test "damage is reported where it is" {
 test "a scene that's cut short anywhere is refused" {
   bytes = scene_of([group([strings(["/a/b"])]), chunk("GEOM", "xyz")])
   for size in 0..bytes.size { expect events_in(bytes[..size]) fails Damaged { .. } }
+}
+
+// Returns none if the scene is damaged.
+fn walked_paths(bytes: [u8], capacity: Size) -> List<plain.Located>? {
+  Fs.files["scene"] = bytes
+  file = io.open("scene")
+  var input = Window(file, capacity), located = List<plain.Located>()
+  walk(edit input, event => if event is :path(found) {
+    located.push(plain.Located { start: found.start, end: found.end, string: found.path })
+  }) catch Damaged(_) {
+    return none
+  }
+
+  located
+}
+
+fn plain_paths(bytes: [u8]) -> List<plain.Located>? {
+  plain.paths_in(bytes) catch _ { none }
+}
+
+test "the paths found are those of a plain walk" (seed: u32, capacity: u8) {
+  var rng = random.new(seed)
+  bytes = any_scene(edit rng)
+  expected = plain.paths_in(bytes)
+  expect walked_paths(bytes, capacity) == expected
+  expect walked_paths(bytes, window.default_capacity) == expected
+}
+
+test "a scene with a wrong byte is read or refused as by a plain walk" (seed: u32, capacity: u8) {
+  var rng = random.new(seed)
+  var bytes = any_scene(edit rng)
+  bytes[rng.below(bytes.size)] = "\"\\#\n/:A\0".bytes[rng.below(8)]
+  expect walked_paths(bytes, capacity) == plain_paths(bytes)
+}
+
+test "every short text is read as by a plain walk, across a block's edge and a window's" {
+  set_time_limit(120s)
+  alphabet = "\"\\#\n/:c".bytes
+  for number in 0..alphabet.size.pow(4) {
+    middle = List.filled_by(4, i => alphabet[number / alphabet.size.pow(i) % alphabet.size])
+    indent = " ".repeat(60 + number % 4)
+    bytes = scene_of([chunk("TEXT", concat([indent, `"`, middle, `/a" "/b"`]))])
+    expected = plain_paths(bytes)
+    expect walked_paths(bytes, 1000) == expected and walked_paths(bytes, 64) == expected
+  }
 }

@@ -1,0 +1,96 @@
+// A slow and obvious reading of FORMAT.md, a byte at a time. It shares no code with the program.
+
+pub data Malformed {}
+pub data Located { start: Int, end: Int, string: List<u8> }
+
+pub fn is_slash(byte: u8) -> Bool { byte == '/' or byte == '\\' }
+
+pub fn is_path(s: [u8]) -> Bool {
+  has_root = (s.size >= 1 and s[0] == '/')
+    or (s.size >= 2 and is_slash(s[0]) and is_slash(s[1]))
+    or (s.size >= 3 and s[0] is 'a'..='z' | 'A'..='Z' and s[1] == ':' and is_slash(s[2]))
+  has_root and s.all(byte => byte >= 32 and byte != 127) and s.any(byte => not is_slash(byte))
+}
+
+pub fn quoted_strings(text: [u8]) -> List<Located> {
+  var found = List<Located>(), start: Int? = none, string = List<u8>(), at = 0
+  while at < text.size {
+    byte = text[at]
+    if byte == '\\' and text.get(at + 1) is some('\\' | '"') {
+      at += 1
+      string.push(text[at])
+    } else if start is some(opened_at) {
+      if byte == '\n' { fail Malformed {} }
+      if byte == '"' {
+        found.push(Located { start: opened_at, end: at, string })
+        start = none
+      }
+
+      string.push(byte)
+    } else if byte == '"' {
+      start = at + 1
+      string.clear()
+    } else if byte == '#' {
+      while at < text.size and text[at] != '\n' { at += 1 }
+    }
+
+    at += 1
+  }
+
+  if start is not none { fail Malformed {} }
+  found
+}
+
+pub fn stored_strings(body: [u8]) -> List<Located> {
+  var found = List<Located>(), at = 0
+  while at < body.size {
+    size = body.le32(at) else fail Malformed {}
+    string = body.slice(at + 4, at + 4 + size) else fail Malformed {}
+    found.push(Located { start: at + 4, end: at + 4 + size, string })
+    at += 4 + size
+  }
+
+  found
+}
+
+pub data Chunk { tag: Text, body_at: Int, body: List<u8> }
+
+pub fn chunks(bytes: [u8]) -> List<Chunk> {
+  var found = List<Chunk>(), at = 0
+  while at < bytes.size {
+    length = bytes.le64(at + 4) else fail Malformed {}
+    tag = bytes[at..at + 4]
+    if length > u64(bytes.size) or not tag.all(c => c is 'A'..='Z' | '0'..='9') {
+      fail Malformed {}
+    }
+
+    body = bytes.slice(at + 12, at + 12 + Int(length)) else fail Malformed {}
+    found.push(Chunk { tag: tag.utf8_lossy(), body_at: at + 12, body })
+    at += 12 + body.size
+  }
+
+  found
+}
+
+fn strings_in(bytes: [u8]) -> List<Located> {
+  var found = List<Located>()
+  for chunk in chunks(bytes) {
+    inner = match chunk.tag {
+      "SCN1" | "GRUP" => strings_in(chunk.body)
+      "STRS" => stored_strings(chunk.body)
+      "TEXT" => quoted_strings(chunk.body)
+      else => []
+    }
+
+    for it in inner {
+      found.push(Located { ..it, start: chunk.body_at + it.start, end: chunk.body_at + it.end })
+    }
+  }
+
+  found
+}
+
+pub fn paths_in(scene: [u8]) -> List<Located> {
+  if not scene.starts_with("SCN1") or chunks(scene).size != 1 { fail Malformed {} }
+  strings_in(scene).filter(located => is_path(located.string))
+}
