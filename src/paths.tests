@@ -17,3 +17,22 @@ test is_path {
   "https://example.com/a" => false
   "/* a script */\nrun()" => false
 }
+
+fn key_of(path: Str) -> Text? { (try Location.of(path)).key().utf8_lossy() }
+
+test key_of {
+  "/"                  => "/"
+  "/Show/tex"          => "/Show/tex/"
+  `/show\tex//./a/`    => "/show/tex/a/"
+  "/show/shots/../tex" => "/show/tex/"
+  "/../.../..a"        => "/.../..a/"
+  `P:\Show\..\..\Tex`  => "p:/tex/"
+  `\\Server\Show`      => `\/server/show/`
+  "//server/show"      => `\/server/show/`
+  "show/tex"           => none
+}
+
+test "a slash is found at any position in a block" {
+  name = "n".repeat(each(1..140))
+  expect key_of("/{name}\\{name}") == "/{name}/{name}/"
+}

@@ -94,3 +94,43 @@ pub fn paths_in(scene: [u8]) -> List<Located> {
   if not scene.starts_with("SCN1") or chunks(scene).size != 1 { fail Malformed {} }
   strings_in(scene).filter(located => is_path(located.string))
 }
+
+// A path's root, which is "/", "//" or as in "P:/", and then its names.
+pub fn parts(path: Str) -> List<Text> {
+  forward = path.replace(`\`, "/")
+  root_size = if forward.starts_with("//") { 2 } else if forward.starts_with("/") { 1 } else { 3 }
+  var found: List<Text> = [forward[..root_size]]
+  for name in forward[root_size..].split('/') {
+    if name == ".." {
+      if found.size > 1 { _ = found.pop() }
+    } else if name != "" and name != "." {
+      found.push(name)
+    }
+  }
+
+  found
+}
+
+pub fn comparable_parts(path: Str) -> List<Text> {
+  if parts(path)[0] == "/" { parts(path) } else { parts(path.lower_ascii()) }
+}
+
+pub data Mapping { from: Text, to: Text }
+
+pub fn moved(path: Str, mappings: [Mapping]) -> Text? {
+  mine = comparable_parts(path)
+  matching = mappings.filter(mapping => {
+    theirs = comparable_parts(mapping.from)
+    mine.first_items(theirs.size) == theirs
+  })
+
+  winner = try matching.max_by(mapping => parts(mapping.from).size)
+  all = parts(winner.to) + copy parts(path)[parts(winner.from).size..]
+  var forward = all[0] + all[1..].join("/")
+  if all.size > 1 and is_slash(path[path.size - 1]) { forward.add("/") }
+  if winner.to.bytes.first_where(byte => is_slash(byte)) == '\\' {
+    forward.replace("/", `\`)
+  } else {
+    forward
+  }
+}

@@ -1,5 +1,7 @@
 // Builds scenes for the tests, straight from FORMAT.md.
 import random
+import ./mappings { Mappings }
+import ./plain
 
 pub fn chunk(tag: Str, body: [u8]) -> List<u8> { concat([tag, u64(body.size).le_bytes(), body]) }
 
@@ -67,3 +69,26 @@ fn any_chunks(edit rng: random.Rng, depth: Int) -> List<List<u8>> {
 }
 
 pub fn any_scene(edit rng: random.Rng) -> List<u8> { scene_of(any_chunks(edit rng, 3)) }
+
+// No folder is mapped twice.
+pub fn any_mappings(edit rng: random.Rng) -> List<plain.Mapping> {
+  var mappings = List<plain.Mapping>()
+  for _ in 0..rng.below(20) {
+    from = any_path(edit rng, max_names: 2)
+    if mappings.all(other => plain.comparable_parts(other.from) != plain.comparable_parts(from)) {
+      mappings.push(plain.Mapping { from, to: any_path(edit rng) })
+    }
+  }
+
+  mappings
+}
+
+pub fn mappings_text(mappings: [plain.Mapping]) -> Text {
+  mappings.map(mapping => "{mapping.from} => {mapping.to}\n").join("")
+}
+
+pub fn mappings_of(text: Str) -> Mappings {
+  var mappings = Mappings()
+  for line in text.lines() { mappings.add_line(line) }
+  mappings
+}

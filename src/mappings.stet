@@ -1,0 +1,59 @@
+// The studio's folder mappings, and where they move a path.
+import ./paths { Location }
+
+pub table Problem | message: Str {
+  not_a_mapping   | "expected a mapping, as in `P:\\show => /mnt/show`"
+  not_absolute    | "each side of a mapping has to be an absolute path"
+  conflict        | "this folder is already mapped to somewhere else"
+}
+
+data Target { folder: Location, slash: u8 }
+
+pub type Mappings {
+  targets: Map<List<u8>, Target> = Map(),  // By the key of the folder that's mapped.
+  longest_key: Size = 0,
+}
+
+pub fn Mappings.new() -> Mappings { Mappings {} }
+
+// Adds a line of a mappings file.
+pub fn Mappings.add_line(edit self, line: [u8]) {
+  if line.trim().is_empty() or line.trim().starts_with("#") { return }
+  [from, to] = line.split_bytes("=>") else fail Problem.not_a_mapping
+  key = read_folder(from.trim()).key()
+  target = Target { folder: read_folder(to.trim()), slash: first_slash(to) }
+  if @targets.get(key) is some(earlier) and earlier != target { fail Problem.conflict }
+
+  @longest_key = max(@longest_key, key.size)
+  @targets.put(key, target)
+}
+
+fn read_folder(path: [u8]) -> Location {
+  if paths.has_control_character(path) { fail Problem.not_absolute }
+  Location.of(path) else fail Problem.not_absolute
+}
+
+fn first_slash(path: [u8]) -> u8 {
+  path.first_where(byte => paths.is_slash(byte)) else panic("every root has a slash")
+}
+
+// Returns the path as the other workstation knows it, or none if no mapping matches.
+pub fn Mappings.move(self, path: [u8]) -> List<u8>? {
+  location = try Location.of(path)
+  key = location.key()
+  matched = try @longest_match(key)
+  target = @targets.get(key[..matched]) else panic("a match is a mapping's key")
+  ends_with_slash = paths.is_slash(path[path.size - 1])
+  target.folder.spell(location.normal[matched..], target.slash, ends_with_slash)
+}
+
+// Returns how much of a location's key the longest mapping matches.
+fn Mappings.longest_match(self, key: [u8]) -> Size? {
+  var end = min(key.size, @longest_key)
+  while key[..end].find_last('/') is some(slash) {
+    if @targets.has(key[..slash + 1]) { return slash + 1 }
+    end = slash
+  }
+
+  none
+}

@@ -1,0 +1,56 @@
+import random
+import ./plain
+import ./samples { any_mappings, any_path, mappings_of, mappings_text }
+
+const studio = """
+  # The order doesn't matter.
+  P:\\show\\tex => /mnt/textures
+  P:\\show => /mnt/show/
+
+  P:\\show\\tex\\Hero Props=>/fast/hero
+  /mnt/show => Q:/again
+  /Volumes/cache => \\\\nas\\cache
+  /chroot => /
+  """
+
+fn moved_in_studio(path: Str) -> Text? { (try mappings_of(studio).move(path)).utf8_lossy() }
+
+test moved_in_studio {
+  `P:\show\tex\wood.exr`             => "/mnt/textures/wood.exr"
+  `P:\show\textures\wood.exr`        => "/mnt/show/textures/wood.exr"
+  `P:\show\tex\Hero Props\cup.exr`   => "/fast/hero/cup.exr"
+  `P:\show\tex\Hero Props 2\cup.exr` => "/mnt/textures/Hero Props 2/cup.exr"
+  `P:\showreel\a.mov`                => none
+  `p:/SHOW\\Tex/Wood.<UDIM>.exr`     => "/mnt/textures/Wood.<UDIM>.exr"
+  `P:\show\tex\..\geo\a.$F4.abc`     => "/mnt/show/geo/a.$F4.abc"
+  `P:\show\..\other\a.exr`           => none
+  `P:\show\tex`                      => "/mnt/textures"
+  `P:\show\tex\`                     => "/mnt/textures/"
+  "/Volumes/cache/####/a.%04d.vdb"   => `\\nas\cache\####\a.%04d.vdb`
+  "/volumes/cache/a.vdb"             => none
+  "/chroot/a"                        => "/a"
+  "/chroot"                          => "/"
+}
+
+test "a mapping for / doesn't move a share" {
+  mappings = mappings_of(`/ => Z:\`)
+  expect mappings.move("/a/b") == `Z:\a\b`.bytes
+  expect mappings.move("//a/b") is none
+}
+
+test "a line that isn't a mapping is refused" {
+  expect mappings_of(each("/a /b", "/a => /b => /c")) fails :not_a_mapping
+  expect mappings_of(each("a => /b", "/a =>", "P: => /b", "/a => /b\tc")) fails :not_absolute
+  expect mappings_of("P:\\a => /b\np:/A/ => /c") fails :conflict
+  expect mappings_of("P:\\a => /b\np:/A/ => /b/") succeeds
+}
+
+test "paths move as in a plain search of every mapping" (seed: u32) {
+  var rng = random.new(seed)
+  listed = any_mappings(edit rng)
+  mappings = mappings_of(mappings_text(listed))
+  for _ in 0..20 {
+    path = any_path(edit rng)
+    expect mappings.move(path).map(moved => moved.utf8_lossy()) == plain.moved(path, listed)
+  }
+}
