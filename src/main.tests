@@ -1,16 +1,18 @@
 // These tests run the real main on a simulated machine.
-import server/scenarios { CommandResult, run_command, write_file }
+import server/scenarios {
+  CommandResult, check_all_or_nothing, check_concurrent, read_file_bytes, run_command, write_file,
+}
 import ./samples { chunk, group, scene_of, strings }
 
-fn shot() -> List<u8> {
-  scene_of([
-    group([strings(["wood", `P:\show\tex\wood.exr`])]),
-    chunk("GEOM", strings([`P:\show\tex\wood.exr`])),
-  ])
+fn shot(texture: Str = `P:\show\tex\wood.exr`) -> List<u8> {
+  scene_of([group([strings(["wood", texture])]), chunk("GEOM", strings([`P:\show\tex\wood.exr`]))])
 }
 
+const map = "P:\\show => /mnt/show\r\n"
+const move_shot = "move shot.scene --map map --out moved.scene"
+
 fn with_tool(steps: fn()) {
-  scenarios.run(main, autostart: false, files: [("shot.scene", shot())], steps)
+  scenarios.run(main, autostart: false, files: [("shot.scene", shot()), ("map", map)], steps)
 }
 
 fn failure(message: Str) -> CommandResult {
@@ -30,5 +32,51 @@ test "list says why it can't read a scene" with scenarios {
     expect run_command("list cut.scene")
       == failure("cut.scene: byte 0: a chunk runs past the end of what holds it")
     expect run_command("list absent") == failure("absent: no such file or folder")
+  })
+}
+
+test "move writes the moved scene, and leaves the original" with scenarios {
+  with_tool(() => {
+    expect run_command(move_shot) == CommandResult { stderr: "moved 1 of 1 path\n" }
+    expect read_file_bytes("moved.scene") == shot("/mnt/show/tex/wood.exr")
+    expect read_file_bytes("shot.scene") == shot()
+  })
+}
+
+test "move won't write over an input" with scenarios {
+  with_tool(() => {
+    expect run_command("move shot.scene -m map -o {each("./shot.scene", "map")}")
+      == failure("--out names one of the inputs")
+  })
+}
+
+test "a bad mapping is reported with its line" with scenarios {
+  with_tool(() => {
+    write_file("map", "# Textures\ntex => /mnt/tex\n")
+    expect run_command(move_shot)
+      == failure("map: line 2: each side of a mapping has to be an absolute path")
+    expect read_file_bytes("moved.scene") is none
+  })
+}
+
+test "damage late in a scene leaves an earlier output as it was" with scenarios {
+  with_tool(() => {
+    write_file("shot.scene", scene_of([strings([`P:\show\a`]), chunk("TEXT", `"open`)]))
+    write_file("moved.scene", shot())
+    expect run_command(move_shot)
+      == failure("shot.scene: byte 54: a quoted string isn't closed by the end of its line")
+    expect read_file_bytes("moved.scene") == shot()
+  })
+}
+
+test "whatever fails, the output is whole or absent" with scenarios {
+  with_tool(() => check_all_or_nothing(move_shot))
+}
+
+test "two runs at once act as if one ran after the other" with scenarios {
+  with_tool(() => {
+    write_file("other.scene", shot(`P:\show\other.exr`))
+    write_file("moved.scene", shot())
+    check_concurrent(move_shot, each(move_shot.replace("shot.", "other."), "list moved.scene"))
   })
 }

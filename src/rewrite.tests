@@ -1,0 +1,64 @@
+import random
+import system { FakeDisk }
+import ./plain
+import ./samples {
+  any_mappings, any_scene, chunk, group, mappings_of, mappings_text, scene_of, strings,
+}
+
+with Fs, Disk, FileInfo, FileControl = FakeDisk.new()
+
+fn rewritten(bytes: [u8], mapping_lines: Str, capacity: Size = 64) -> List<u8> {
+  Fs.files["in"] = bytes
+  mappings = mappings_of(mapping_lines)
+  var assets = Assets(mappings)
+  file = io.open("in")
+  file_changes.save_by_writer(
+    "out",
+    (edit out) => move_paths(file, edit assets, edit out, capacity),
+  )
+  io.read("out")
+}
+
+// Only `stored` and `quoted` are paths. The lookalikes stay the same in every version.
+fn shot(stored: Str, quoted: Str) -> List<u8> {
+  scene_of([
+    chunk("GEOM", strings(["/show/a.####.exr"])),
+    group([group([strings(["in /show/a", stored, "/other/a"])]), chunk("GEOM", `"/show/a"`)]),
+    chunk("TEXT", "file \"{quoted}\" # \"/show/a\""),
+  ])
+}
+
+test "lengths follow a path that grows, shrinks or keeps its size" {
+  before = shot("/show/a.####.exr", "/show/b.%04d.exr")
+  folder = each("/mnt/projects/show", "/s", "/SHOW")
+  expect rewritten(before, "/show => {folder}")
+    == shot("{folder}/a.####.exr", "{folder}/b.%04d.exr")
+}
+
+test "a length counts the escapes in quoted text" {
+  expect rewritten(shot("/show/a", "/show/b"), `/show => \\nas\12" reel`)
+    == shot(`\\nas\12" reel\a`, `\\\\nas\\12\" reel\\b`)
+}
+
+test "inner lengths change when the outer one doesn't" {
+  expect rewritten(shot("/a/x", "/bb/x"), "/a => /aa\n/bb => /b") == shot("/aa/x", "/b/x")
+}
+
+test "a length is corrected long after it was written out" {
+  geometry = chunk("GEOM", List.filled(300_000, u8('/')))
+  expect rewritten(scene_of([group([geometry, strings(["/a/x"])])]), "/a => /bb", capacity: 4096)
+    == scene_of([group([geometry, strings(["/bb/x"])])])
+}
+
+test "a scene is rewritten as a plain rebuild would" (seed: u32, capacity: u8) {
+  var rng = random.new(seed)
+  bytes = any_scene(edit rng)
+  mappings = any_mappings(edit rng)
+  expect rewritten(bytes, mappings_text(mappings), capacity) == plain.moved_scene(bytes, mappings)
+}
+
+test "with no mapping that matches, not one byte changes" (seed: u32) {
+  var rng = random.new(seed)
+  bytes = any_scene(edit rng)
+  expect rewritten(bytes, "/elsewhere => /a") == bytes
+}
