@@ -1,0 +1,96 @@
+// Frame patterns, by which one path stands for a whole sequence of files.
+import ./paths { Location }
+
+type Placeholder =
+  | frame(width: Size)  // ####, %04d or $F4
+  | tile                // <UDIM>
+
+// A placeholder, and the plain bytes between it and the next.
+data Part { placeholder: Placeholder, suffix: List<u8> }
+
+pub type Sequence { pub readonly prefix: List<u8>, parts: List<Part> }
+
+const placeholder_starts = ascii_set("#%$<")
+const hashes = ascii_set("#")
+const digits = ascii_set("0123456789")
+
+// Returns none if the location has no frame pattern.
+pub fn Sequence.of(location: Location) -> Sequence? {
+  // Placeholders are read in their own case, and the bytes between them come from the key.
+  (path, key) = (location.normal[..], location.key())
+  var next = next_placeholder(path, 0), parts = List<Part>()
+  prefix = key[..(try next).start]
+  while next is some(current) {
+    next = next_placeholder(path, current.end)
+    suffix = key[current.end..next?.start else key.size]
+    parts.push(Part { placeholder: current.placeholder, suffix })
+  }
+
+  Sequence { prefix, parts }
+}
+
+data Located { placeholder: Placeholder, start: Size, end: Size }
+
+fn next_placeholder(path: [u8], from: Size) -> Located? {
+  var at = from
+  loop {
+    at += try path[at..].find_in(placeholder_starts)
+    if read_placeholder(path[at..]) is some((placeholder, size)) {
+      return Located { placeholder, start: at, end: at + size }
+    }
+
+    at += 1
+  }
+}
+
+// Returns the placeholder that `rest` starts with, and its size.
+fn read_placeholder(rest: [u8]) -> (Placeholder, Size)? {
+  match rest {
+    ['#', ..] => (:frame(rest.skip(0, hashes)), rest.skip(0, hashes))
+    ['%', 'd', ..] => (:frame(1), 2)
+    ['%', '0', ..] => {
+      end = rest.skip(1, digits)
+      if rest.get(end) != 'd' { return none }
+      (:frame(try Size.of(try rest[1..end].parse_digits(10))), end + 1)
+    }
+    ['$', 'F', width, ..] if width.is_digit() => (:frame(width - '0'), 3)
+    ['$', 'F', letter, ..] if letter.is_letter() => none  // Another variable, such as $FPS.
+    ['$', 'F', ..] => (:frame(1), 2)
+    else => if rest.starts_with("<UDIM>") { (:tile, 6) } else { none }
+  }
+}
+
+// Whether a location's key is that of one of the sequence's files, or is within one of its folders.
+pub fn Sequence.covers(self, key: [u8]) -> Bool {
+  if not key.starts_with(@prefix) { return false }
+
+  // A number can be followed by more digits, so this tracks every place where a part could end.
+  var starts: List<Size> = [@prefix.size]
+  for part in @parts {
+    var ends = List<Size>()
+    for start in starts {
+      first_digit = start + Int(key.get(start) == '-')
+      for end in first_digit + 1..=key.skip(first_digit, digits) {
+        if key[end..].starts_with(part.suffix) and part.placeholder.accepts(key[start..end]) {
+          ends.push_unique(end + part.suffix.size)
+        }
+      }
+    }
+
+    starts = ends
+  }
+
+  not starts.is_empty()
+}
+
+// `number` is one or more digits, perhaps after a minus sign.
+fn Placeholder.accepts(self, number: [u8]) -> Bool {
+  match self {
+    :tile => number.size == 4 and number >= "1001".bytes
+    :frame(width) => {
+      magnitude = number.strip_prefix("-") else number
+      is_padded = magnitude.size > 1 and magnitude[0] == '0'
+      number.size == width or (number.size > width and not is_padded)
+    }
+  }
+}

@@ -1,0 +1,45 @@
+fn location(path: Str) -> Location { Location.of(path) else panic("the test's paths have roots") }
+
+fn stands_for(pattern: Str, file: Str) -> Bool? {
+  (try Sequence.of(location(pattern))).covers(location(file).key())
+}
+
+test stands_for {
+  "/a.####.exr", "/a.0012.exr"                    => true
+  "/a.####.exr", "/a.12345.exr"                   => true
+  "/a.####.exr", "/a.-012.exr"                    => true
+  "/a.####.exr", "/a.012.exr"                     => false
+  "/a.####.exr", "/a.00012.exr"                   => false
+  "/a.####.exr", "/a.0012.exr.bak"                => false
+  "/a.####.exr", "/a.00x2.exr"                    => false
+  "/a.####.exr", "/A.0012.exr"                    => false
+  "/a.%d.exr", "/a.0.exr"                         => true
+  "/a.$F.exr", "/a.07.exr"                        => false
+  "/a.$F.exr", "/a..exr"                          => false
+  "/a.<UDIM>.tx", "/a.1001.tx"                    => true
+  "/a.<UDIM>.tx", "/a.1000.tx"                    => false
+  "/a.<UDIM>.tx", "/a.-999.tx"                    => false
+  "/v2##1.exr", "/v2071.exr"                      => true
+  "/####/a.<UDIM>.$F2.tx", "/0003/a.1012.03.tx"   => true
+  "/cache/%03d", "/cache/007/a.vdb"               => true
+  `P:\Fx\A.$F4.<UDIM>.Tx`, "p:/fx/a.0001.1001.TX" => true
+  "/my%20door/50%/$FPS/<a>.exr", "/a"             => none
+  "/a.%099999999999999999999d", "/a"              => none
+}
+
+test "a frame matches every spelling of its padding, and no other that pads" (
+  frame: u16,
+  padding: u8,
+) {
+  width = Int(padding) % 9 + 1
+  pattern = each("#".repeat(width), "%0{width}d", "$F{width}")
+  for other_width in 1..=10 {
+    number = Int(frame).zero_pad(other_width)
+    expect stands_for("/a.{pattern}.exr", "/a.{number}.exr")
+      == (number == Int(frame).zero_pad(width))
+  }
+}
+
+test "many placeholders in a row don't take forever" {
+  expect stands_for("/{"%d".repeat(30)}x", "/{"1".repeat(60)}y") == false
+}
