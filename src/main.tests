@@ -9,10 +9,16 @@ fn shot(texture: Str = `P:\show\tex\wood.exr`) -> List<u8> {
 }
 
 const map = "P:\\show => /mnt/show\r\n"
-const move_shot = "move shot.scene --map map --out moved.scene"
+const files = "/mnt/show/tex/wood.exr\n/mnt/show/other.exr\n"
+const move_shot = "move shot.scene --map map --listing files --out moved.scene"
 
 fn with_tool(steps: fn()) {
-  scenarios.run(main, autostart: false, files: [("shot.scene", shot()), ("map", map)], steps)
+  scenarios.run(
+    main,
+    autostart: false,
+    files: [("shot.scene", shot()), ("map", map), ("files", files)],
+    steps,
+  )
 }
 
 fn failure(message: Str) -> CommandResult {
@@ -37,15 +43,41 @@ test "list says why it can't read a scene" with scenarios {
 
 test "move writes the moved scene, and leaves the original" with scenarios {
   with_tool(() => {
-    expect run_command(move_shot) == CommandResult { stderr: "moved 1 of 1 path\n" }
+    expect run_command(move_shot)
+      == CommandResult { stderr: "moved 1 of 1 path; 0 assets are missing\n" }
     expect read_file_bytes("moved.scene") == shot("/mnt/show/tex/wood.exr")
     expect read_file_bytes("shot.scene") == shot()
   })
 }
 
+test "move prints each missing asset once, and still writes the scene" with scenarios {
+  with_tool(() => {
+    write_file("shot.scene", scene_of([
+      strings([`P:\show\tex\wood.exr`, `P:\show\fire.####.vdb`, `D:\mine.exr`, "d:/MINE.exr"]),
+      chunk("TEXT", `"P:/show/fire.####.vdb" "/mnt/show/other.exr"`),
+    ]))
+
+    expect run_command(move_shot) == CommandResult {
+      exit_code: 1,
+      stdout: "/mnt/show/fire.####.vdb\nD:\\mine.exr\n",
+      stderr: "moved 3 of 6 paths; 2 assets are missing\n",
+    }
+
+    expect run_command("list moved.scene").stdout.lines().size == 6
+  })
+}
+
+test "a listing of relative paths is refused, and not taken for an empty one" with scenarios {
+  with_tool(() => {
+    write_file("files", "\n./tex/wood.exr\n")
+    expect run_command(move_shot) == failure("files: line 2: expected an absolute path")
+    expect read_file_bytes("moved.scene") is none
+  })
+}
+
 test "move won't write over an input" with scenarios {
   with_tool(() => {
-    expect run_command("move shot.scene -m map -o {each("./shot.scene", "map")}")
+    expect run_command("move shot.scene -m map -l files -o {each("./shot.scene", "map", "files")}")
       == failure("--out names one of the inputs")
   })
 }

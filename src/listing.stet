@@ -1,0 +1,38 @@
+// The files that the other workstation has.
+import ./frames { Sequence }
+import ./paths { Location }
+
+// The keys are sorted, so that a folder's files, or a sequence's, are side by side.
+pub type Listing { keys: List<List<u8>> }
+
+pub type Builder { keys: List<List<u8>> = [] }
+
+pub table Problem | message: Str {
+  not_absolute    | "expected an absolute path"
+}
+
+pub fn Builder.new() -> Builder { Builder {} }
+
+pub fn Builder.add_line(edit self, line: [u8]) {
+  if line.is_empty() { return }
+  location = Location.of(line) else fail Problem.not_absolute
+  @keys.push(location.key())
+}
+
+pub fn Builder.finish(take self) -> Listing {
+  var keys = take @keys
+  keys.sort_by(key => key[..])
+  Listing { keys }
+}
+
+// Whether the location is listed, or is a folder or a sequence of which something is.
+pub fn Listing.has(self, location: Location) -> Bool {
+  if not @starting_with(location.key()).is_empty() { return true }
+  sequence = Sequence.of(location) else return false
+  @starting_with(sequence.prefix).any(key => sequence.covers(key))
+}
+
+fn Listing.starting_with(self, prefix: [u8]) -> [List<u8>] {
+  rest = @keys[@keys.partition_point(key => key.less(prefix))..]
+  rest[..rest.partition_point(key => key.starts_with(prefix))]
+}

@@ -1,0 +1,59 @@
+import random
+import ./plain
+import ./samples { any_path, pick }
+
+fn listing_of(lines: [Text]) -> Listing {
+  var builder = Builder()
+  for line in lines { builder.add_line(line) }
+  builder.finish()
+}
+
+fn Listing.has_path(self, path: Str) -> Bool {
+  @has(Location.of(path) else panic("the test's paths have roots"))
+}
+
+fn is_on_workstation(path: Str) -> Bool {
+  listing_of([
+    "/mnt/tex/wood.exr",
+    `Q:\Fx\Fire.0007.vdb`,
+    "/mnt/tex-old/brick.exr",
+    "/mnt/take #2.mov",
+    "/mnt/tex/skin.1001.tx.bak",
+    "/mnt/tex/skin.1002.tx",
+  ]).has_path(path)
+}
+
+test is_on_workstation {
+  "/mnt/tex/wood.exr"        => true
+  "/mnt/tex/Wood.exr"        => false
+  "/mnt/tex/wood"            => false
+  "/mnt/tex"                 => true
+  "/mnt/te"                  => false
+  "/mnt/take #2.mov"         => true
+  "/mnt/tex/skin.<UDIM>.tx"  => true
+  "/mnt/tex/skin.<UDIM>.exr" => false
+  "q:/fx/fire.%04d.vdb"      => true
+  "q:/fx/fire.%03d.vdb"      => false
+}
+
+test "an empty listing has nothing" { expect not listing_of([]).has_path("/a") }
+
+test "lookups agree with a plain search that tries every frame" (seed: u32) {
+  var rng = random.new(seed)
+  frames = ["0000", "0001", "0002"]
+  with_frame = List.filled_by(rng.below(60), _ => {
+    any_path(edit rng, max_names: 3).replace("####", pick(edit rng, frames)).replace("%04d", "0001")
+  })
+
+  listing = listing_of(with_frame)
+  listed = with_frame.map(line => plain.comparable_parts(line))
+  for _ in 0..20 {
+    path = any_path(edit rng, max_names: 3)
+    wanted = plain.comparable_parts(path)
+    expect listing.has_path(path) == listed.any(parts => {
+      wanted.size <= parts.size and List.filled_by(wanted.size, i => i).all(i => {
+        frames.any(frame => wanted[i].replace("####", frame).replace("%04d", frame) == parts[i])
+      })
+    })
+  }
+}
