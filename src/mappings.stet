@@ -13,6 +13,7 @@ pub type Mappings {
   targets: Map<List<u8>, Target> = Map(),  // By the key of the folder that's mapped.
   longest_key: Size = 0,
 }
+  claim every folder, _ in @targets { folder.size <= @longest_key }
 
 pub fn Mappings.new() -> Mappings { Mappings {} }
 
@@ -47,10 +48,30 @@ pub fn Mappings.move(self, path: [u8]) -> List<u8>? {
   target.folder.spell(location.normal[matched..], target.slash, ends_with_slash)
 }
 
+// Whether a key starts with a folder's, and a name ends where the folder does.
+spec fn is_within(key: [u8], folder: [u8]) -> Bool {
+  0 < folder.size <= key.size and key[..folder.size] == folder and key[folder.size - 1] == '/'
+}
+
 // Returns how much of a location's key the longest mapping matches.
 fn Mappings.longest_match(self, key: [u8]) -> Size? {
+  // A match is a mapped folder, and never ends in the middle of a name.
+  claim if result is some(size) {
+    0 < size <= key.size and @targets.has(key[..size]) and key[size - 1] == '/'
+  }
+
+  // No mapping that matches is passed over, for a shorter one or for none.
+  claim every folder, _ in @targets {
+    if is_within(key, folder) { result is some(size) and folder.size <= size }
+  }
+
   var end = min(key.size, @longest_key)
   while key[..end].find_last('/') is some(slash) {
+    invariant end <= key.size
+    invariant every folder, _ in @targets {
+      if is_within(key, folder) { folder.size <= end }
+    }
+
     if @targets.has(key[..slash + 1]) { return slash + 1 }
     end = slash
   }

@@ -125,6 +125,11 @@ inline fn Scanner.find_strings(edit self, block: Block, last: masks.Lane64) -> S
 
 // The first, third, fifth… backslash of each run, which are those that escape the next byte.
 inline fn escaping_backslashes(backslashes: u64, first_is_escaped: Bool) -> u64 {
+  claim has_bit(result, 0) == (has_bit(backslashes, 0) and not first_is_escaped)
+  claim every k in 1..64 {
+    has_bit(result, k) == (has_bit(backslashes, k) and not has_bit(result, k - 1))
+  } by bits
+
   // The subtraction borrows through each run, and leaves alternate bits in step with its start.
   odd_bits: u64 = 0xaaaa_aaaa_aaaa_aaaa
   runs = backslashes & ~u64(first_is_escaped)
@@ -133,6 +138,11 @@ inline fn escaping_backslashes(backslashes: u64, first_is_escaped: Bool) -> u64 
 
 // Sets each bit that has an odd number of set bits at or below it.
 inline fn running_parity(mask: u64) -> u64 {
+  claim has_bit(result, 0) == has_bit(mask, 0)
+  claim every k in 1..64 {
+    has_bit(result, k) == (has_bit(result, k - 1) != has_bit(mask, k))
+  } by bits
+
   var parity = mask
   for step in 0..6 { parity ^= parity <<% (1 << step) }
   parity
@@ -144,7 +154,14 @@ inline fn rest_of_line(starts: u64, newlines: u64) -> u64 {
 }
 
 // The lowest bit that's set, and all those above it.
-inline fn from_lowest(mask: u64) -> u64 { mask | (0 -% mask) }
+inline fn from_lowest(mask: u64) -> u64 {
+  claim has_bit(result, 0) == has_bit(mask, 0)
+  claim every k in 1..64 {
+    has_bit(result, k) == (has_bit(result, k - 1) or has_bit(mask, k))
+  } by bits
+
+  mask | (0 -% mask)
+}
 
 // Replaces `out` with the string that the bytes between two quotes stand for.
 pub fn unescape(stored: [u8], edit out: List<u8>) {
