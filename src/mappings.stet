@@ -67,7 +67,6 @@ fn Mappings.longest_match(self, key: [u8]) -> Size? {
 
   var end = min(key.size, @longest_key)
   while key[..end].find_last('/') is some(slash) {
-    invariant end <= key.size
     invariant every folder, _ in @targets {
       if is_within(key, folder) { folder.size <= end }
     }
