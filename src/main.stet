@@ -36,10 +36,12 @@ data OutputIsInput {}
 
 fn list(scene_path: Path) {
   file = io.open(scene_path)
-  var input = Window(file)
-  io.with_stdout(print => file.fail_if_changed(() => scene.walk(edit input, event => {
-    if event is :path(found) { print(concat(["{found.start}\t", found.path, "\n"])) }
-  })))
+  io.with_stdout(print => file.fail_if_changed(() => {
+    var input = Window(file)
+    scene.walk(edit input, event => {
+      if event is :path(found) { print(concat(["{found.start}\t", found.path, "\n"])) }
+    })
+  }))
 }
 
 fn move(scene_path: Path, options: Move) -> u8 {
