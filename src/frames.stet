@@ -60,27 +60,33 @@ fn read_placeholder(rest: [u8]) -> (Placeholder, Size)? {
   }
 }
 
-// Whether a location's key is that of one of the sequence's files, or is within one of its folders.
-pub fn Sequence.covers(self, key: [u8]) -> Bool {
-  if not key.starts_with(@prefix) { return false }
+pub type Comparison =
+  | covered          // It's one of the sequence's files, or is within one of its folders.
+  | ruled_out(Size)  // Nor is any other key that has the same first so many bytes.
+
+pub fn Sequence.compare(self, key: [u8]) -> Comparison {
+  if not key.starts_with(@prefix) { return :ruled_out(@prefix.size) }
 
   // A number can be followed by more digits, so this tracks every place where a part could end.
-  var starts: List<Size> = [@prefix.size]
+  var starts: List<Size> = [@prefix.size], last_read: Size = 0
   for part in @parts {
     var ends = List<Size>()
     for start in starts {
       first_digit = start + Int(key.get(start) == '-')
-      for end in first_digit + 1..=key.skip(first_digit, digits) {
-        if key[end..].starts_with(part.suffix) and part.placeholder.accepts(key[start..end]) {
-          ends.push_unique(end + part.suffix.size)
-        }
+      digits_end = key.skip(first_digit, digits)
+      last_read = max(last_read, digits_end)
+      for end in first_digit + 1..=digits_end {
+        if not part.placeholder.accepts(key[start..end]) { continue }
+        shared_size = key[end..].common_prefix(part.suffix).size
+        last_read = max(last_read, end + shared_size)
+        if shared_size == part.suffix.size { ends.push_unique(end + shared_size) }
       }
     }
 
     starts = ends
   }
 
-  not starts.is_empty()
+  if starts.is_empty() { :ruled_out(last_read + 1) } else { :covered }
 }
 
 // `number` is one or more digits, perhaps after a minus sign.

@@ -1,7 +1,7 @@
 fn location(path: Str) -> Location { Location.of(path) else panic("the test's paths have roots") }
 
 fn stands_for(pattern: Str, file: Str) -> Bool? {
-  (try Sequence.of(location(pattern))).covers(location(file).key())
+  (try Sequence.of(location(pattern))).compare(location(file).key()) is :covered
 }
 
 test stands_for {
@@ -23,7 +23,7 @@ test stands_for {
   "/####/a.<UDIM>.$F2.tx", "/0003/a.1012.03.tx"   => true
   "/cache/%03d", "/cache/007/a.vdb"               => true
   `P:\Fx\A.$F4.<UDIM>.Tx`, "p:/fx/a.0001.1001.TX" => true
-  "/my%20door/50%/$FPS/<a>.exr", "/a"             => none
+  "/my%20door/%04x/50%/$FPS/<a>.exr", "/a"        => none
   "/a.%099999999999999999999d", "/a"              => none
 }
 
@@ -42,4 +42,20 @@ test "a frame matches every spelling of its padding, and no other that pads" (
 
 test "many placeholders in a row don't take forever" {
   expect stands_for("/{"%d".repeat(30)}x", "/{"1".repeat(60)}y") == false
+}
+
+test "the bytes that rule out one key rule out every key that starts with them" {
+  pattern = each("/##a", "/%d1/a", "/$F$F2a", "/#-#")
+  sequence = Sequence.of(location(pattern)) else panic("each has a placeholder")
+  keys = List.filled_by(5.pow(4), number => {
+    concat(["/", List.filled_by(4, i => "01-a/".bytes[number / 5.pow(i) % 5]), "/"])
+  })
+
+  covered = keys.filter(key => sequence.compare(key) is :covered)
+  expect not covered.is_empty()
+  for key in keys {
+    if sequence.compare(key) is :ruled_out(size) {
+      expect covered.all(other => other.first_items(size) != key.first_items(size))
+    }
+  }
 }

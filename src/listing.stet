@@ -29,7 +29,24 @@ pub fn Builder.finish(take self) -> Listing {
 pub fn Listing.has(self, location: Location) -> Bool {
   if not @starting_with(location.key()).is_empty() { return true }
   sequence = Sequence.of(location) else return false
-  @starting_with(sequence.prefix).any(key => sequence.covers(key))
+
+  // Passing over whole runs matters when each frame is a folder of many files.
+  var keys = @starting_with(sequence.prefix)
+  while not keys.is_empty() {
+    :ruled_out(size) = sequence.compare(keys[0]) else return true
+    keys = keys[first_run_size(keys, size)..]
+  }
+
+  false
+}
+
+// How many keys have the same first `size` bytes as the first key. Most runs are short, so the
+// search widens from the front.
+fn first_run_size(keys: [List<u8>], size: Size) -> Size {
+  start = keys[0].first_items(size)
+  var limit = 1
+  while limit < keys.size and keys[limit].first_items(size) == start { limit *= 2 }
+  keys.first_items(limit).partition_point(key => key.first_items(size) == start)
 }
 
 fn Listing.starting_with(self, prefix: [u8]) -> [List<u8>] {

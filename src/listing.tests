@@ -36,6 +36,14 @@ test is_on_workstation {
   "q:/fx/fire.%03d.vdb"      => false
 }
 
+test "a sequence is found in any one frame's folder, among many other files" {
+  frame = each(0..6)
+  others = List.filled_by(6 * 9, i => "/cache/0{i / 9}/part{i % 9}.vdb")
+  name = each("fire.vdb", "part4.vdb.gz", "smoke.vdb")
+  expect not listing_of(others).has_path("/cache/##/{name}")
+  expect listing_of(others + ["/cache/0{frame}/{name}"]).has_path("/cache/##/{name}")
+}
+
 test "an empty listing has nothing" { expect not listing_of([]).has_path("/a") }
 
 test "lookups agree with a plain search that tries every frame" (seed: u32) {
