@@ -13,3 +13,14 @@
 5. A frame pattern such as `####` or `%04d` comes through as it was written.
 6. An asset is on the missing list exactly when the listing doesn't have it.
 7. I never lose my scene or get half of one. The inputs aren't changed, and the output is written whole or not at all.
+
+## Other rules
+- `.`, `..` and repeated slashes are worked out from the text alone, before a path is mapped or looked up, and a moved path is written without them. A slash at its end is kept.
+- A backslash separates names even in a path under `/`, and a path that starts with `//` is on a share.
+- A mapping also matches a path that's just its folder. A path is mapped once, so mappings don't chain.
+- A mappings file that sends one folder to two places is refused. So is a listing with a line that isn't an absolute path. Both may have empty lines and CR LF endings.
+- A missing asset is printed once, as the moved scene first spells it, in the order of first use.
+- A frame number may be negative, and its sign counts toward the width, as in `-012` for `####`. Two patterns in one path needn't stand for the same frame.
+- A file whose real name looks like a pattern, such as `take #2.mov`, is present if it's listed under that name.
+- A damaged scene is refused with the offset of the damage, and `move` writes nothing. `list` may already have printed the paths before it.
+- The scene is saved before the missing assets are printed, so it stays if printing them fails.

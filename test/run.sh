@@ -1,7 +1,32 @@
 #!/bin/sh
-# Tries the built program, $PROGRAM, on a scene that's written out byte by byte.
+# Tries the built program, $PROGRAM, on a scene that's written out byte by byte, and on the demo.
 set -eu
 
 printf 'SCN1\024\0\0\0\0\0\0\0STRS\010\0\0\0\0\0\0\0\004\0\0\0/a/b' > tiny.scene
 "$PROGRAM" list tiny.scene > listed
 printf '28\t/a/b\n' | diff - listed
+
+# README.md's example.
+demo=$(dirname "$0")/../demo
+python3 "$demo/make_scene.py" > shot.scene
+code=0
+"$PROGRAM" move shot.scene -m "$demo/studio.map" -l "$demo/listing.txt" -o moved.scene > missing || code=$?
+test "$code" = 1
+diff - missing <<'END'
+/mnt/show/cache/smoke.####.vdb
+C:\Users\ana\Desktop\logo.png
+END
+
+"$PROGRAM" list moved.scene | cut -f 2 > listed
+diff - listed <<'END'
+/mnt/show/textures/dusk.hdr
+/mnt/show/cache/fire.%04d.vdb
+/mnt/show/cache/smoke.####.vdb
+/fast/tex/skin.<UDIM>.tx
+C:\Users\ana\Desktop\logo.png
+END
+grep -qF 'P:\show\tex\only_vertices.tx' moved.scene
+
+code=0
+"$PROGRAM" move shot.scene 2> usage || code=$?
+test "$code" = 2

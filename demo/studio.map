@@ -1,0 +1,3 @@
+# From the Windows workstations to the Linux ones.
+P:\show     => /mnt/show
+P:\show\tex => /fast/tex
