@@ -1,0 +1,144 @@
+#!/usr/bin/env python3
+"""Moves a film set's scene with the built program, $PROGRAM, times it and compares every byte.
+
+`film_set.py NODES` sets the size. The default makes a scene of 3 GB, and leaves its files in this
+folder. The scene is generated twice, for Windows and for Linux, so the expected output owes nothing
+to a parser.
+"""
+import contextlib
+import filecmp
+import os
+import random
+import struct
+import subprocess
+import sys
+import time
+
+WORDS = b"barrel cart door fence lamp market pier roof stall tower wagon well".split()
+CHANNELS = b"albedo bump coat density height mask metal normal rough sheen".split()
+TILES = [b"%d" % tile for tile in range(1001, 1100)]
+FRAMES = [b"%04d" % frame for frame in range(991, 1100)]
+PATTERNS = [(b"<UDIM>", TILES), (b"####", FRAMES), (b"%04d", FRAMES), (b"$F4", FRAMES)]
+
+
+def chunk(tag, body):
+    return tag + struct.pack("<Q", len(body)) + body
+
+
+@contextlib.contextmanager
+def open_chunk(out, tag):
+    out.write(tag + bytes(8))
+    start = out.tell()
+    yield
+    end = out.tell()
+    out.seek(start - 8)
+    out.write(struct.pack("<Q", end - start))
+    out.seek(end)
+
+
+def make_mappings():
+    """Returns 300 pairs of folders. Each set's textures have a mapping inside the set's own."""
+    mappings = []
+    for number in range(150):
+        name = b"set%03d" % number
+        root = b"\\\\nas\\harbor\\" if number % 5 == 0 else b"P:\\Harbor\\"
+        mappings.append((root + name, b"/mnt/projects/harbor/" + name))
+        mappings.append((root + name + b"\\tex", b"/fast/tex/" + name))
+    return mappings
+
+
+def make_assets(rng, mappings, count):
+    """Returns each asset's Windows path, its Linux path, and the files that it stands for."""
+    assets = []
+    for number in range(count):
+        old, new = rng.choice(mappings)
+        word = rng.choice(WORDS)
+        name = b"/%s%06d/v%03d/%s_%s" % (word, number, rng.randrange(40), word, rng.choice(CHANNELS))
+        if rng.random() < 0.85:
+            pattern, numbers = rng.choice(PATTERNS)
+            files = [b"%s%s.%s.exr" % (new, name, it) for it in numbers[: rng.randint(4, 20)]]
+            name += b".%s.exr" % pattern
+        else:
+            name += b".abc"
+            files = [new + name]
+        assets.append((old + name.replace(b"/", b"\\"), new + name, files))
+    return assets
+
+
+def node(number, stored, quoted, geometry):
+    strings = (b"prop%07d" % number, b"standard_surface", stored, b"ACEScg")
+    text = (
+        b'node "prop%07d" "mesh"\n'
+        b'  set "translate" %d.25 0.5 -3.75\n'
+        b'  set "rotate" 0 %d.5 0\n'
+        b'  set "scale" 1 1 1\n'
+        b'  set "visible" 1  # hidden in "wide" shots\n'
+        b'  set "material" "surface%d"\n'
+        b'  set "file" "%s"\n'
+        b'  set "note" "a 12\\" reel"\n'
+        b'  set "subdivisions" 2\n'
+        b'  connect "out" "prop%07d.in"\n'
+    ) % (number, number % 977, number % 360, number % 5000, quoted.replace(b"\\", b"\\\\"), number // 2)
+    body = chunk(b"STRS", b"".join(struct.pack("<I", len(it)) + it for it in strings))
+    return chunk(b"GRUP", body + chunk(b"TEXT", text) + chunk(b"GEOM", geometry))
+
+
+def write_scene(name, paths, uses):
+    """Writes sets of groups of nodes. Half of the groups are within one more."""
+    rng = random.Random(2)
+    noise = rng.randbytes(4 << 20)
+
+    def geometry(least, most):
+        start = rng.randrange(2 << 20)
+        return noise[start : start + rng.randint(least, most)]
+
+    number, count = 0, len(uses) // 2
+    with open(name, "wb") as out, open_chunk(out, b"SCN1"):
+        while number < count:
+            with open_chunk(out, b"GRUP"):
+                for _ in range(rng.randint(20, 200)):
+                    parts = []
+                    for number in range(number, min(count, number + rng.randint(1, 400))):
+                        stored, quoted = paths[uses[2 * number]], paths[uses[2 * number + 1]]
+                        parts.append(node(number, stored, quoted, geometry(48, 192)))
+                        if rng.randrange(1150) == 0:
+                            parts.append(chunk(b"GEOM", geometry(1000, 2 << 20)))
+                    number += bool(parts)
+                    group = chunk(b"GRUP", b"".join(parts))
+                    out.write(chunk(b"GRUP", group) if rng.randrange(2) else group)
+
+
+def write_files(nodes):
+    rng = random.Random(1)
+    mappings = make_mappings()
+    assets = make_assets(rng, mappings, nodes // 10)
+    uses = list(range(len(assets))) * 20
+    rng.shuffle(uses)
+    files = [file for number, asset in enumerate(assets) if number % 50 for file in asset[2]]
+    rng.shuffle(files)
+
+    with open("map", "wb") as out:
+        out.writelines(b"%s => %s\n" % mapping for mapping in mappings)
+    with open("listing", "wb") as out:
+        out.writelines(file + b"\n" for file in files)
+    with open("expected.missing", "wb") as out:
+        out.writelines(assets[it][1] + b"\n" for it in dict.fromkeys(uses) if it % 50 == 0)
+    write_scene("set.scene", [asset[0] for asset in assets], uses)
+    write_scene("expected.scene", [asset[1] for asset in assets], uses)
+
+
+def main():
+    write_files(int(sys.argv[1]) if len(sys.argv) > 1 else 2_000_000)
+    os.sync()
+    arguments = "move set.scene --map map --listing listing --out moved.scene".split()
+    start = time.monotonic()
+    run = subprocess.run([os.environ["PROGRAM"], *arguments], capture_output=True)
+    seconds = time.monotonic() - start
+    print(f"{os.path.getsize('set.scene') >> 20} MB in {seconds:.2f} s: {run.stderr.decode().strip()}")
+    assert run.returncode == 1
+    with open("expected.missing", "rb") as expected:
+        assert run.stdout == expected.read()
+    assert filecmp.cmp("moved.scene", "expected.scene", shallow=False)
+
+
+main()
