@@ -17,7 +17,7 @@ const digits = ascii_set("0123456789")
 // Returns none if the location has no frame pattern.
 pub fn Sequence.of(location: Location) -> Sequence? {
   // Placeholders are read in their own case, and the bytes between them come from the key.
-  (path, key) = (location.normal[..], location.key())
+  (path, key) = (location.normal(), location.key())
   var next = next_placeholder(path, 0), parts = List<Part>()
   prefix = key[..(try next).start]
   while next is some(current) {

@@ -4,6 +4,7 @@ import file_changes
 import io
 import system
 import ./assets { Assets }
+import ./hashing { Hasher }
 import ./listing { Listing }
 import ./mappings { Mappings }
 import ./rewrite
@@ -52,10 +53,10 @@ fn move(scene_path: Path, options: Move) -> u8 {
 
   folders = read_mappings(options.map.path())
   available = read_listing(options.listing.path())
-  var assets = Assets(folders)
+  var assets = Assets(Hasher.random())
   file = io.open(scene_path)
   file_changes.save_by_writer(out_path, (edit out) => {
-    file.fail_if_changed(() => rewrite.move_paths(file, edit assets, edit out))
+    file.fail_if_changed(() => rewrite.move_paths(file, folders, edit assets, edit out))
   })
 
   missing = assets.missing(available)

@@ -1,5 +1,5 @@
 // The studio's folder mappings, and where they move a path.
-import ./paths { Location }
+import ./paths { Location, Root }
 
 pub table Problem | message: Str {
   not_a_mapping   | "expected a mapping, as in `P:\\show => /mnt/show`"
@@ -7,7 +7,8 @@ pub table Problem | message: Str {
   conflict        | "this folder is already mapped to somewhere else"
 }
 
-data Target { folder: Location, slash: u8 }
+// `folder` is spelled as it starts a moved path, and ends with a slash.
+data Target { folder: List<u8>, root: Root, slash: u8 }
 
 pub type Mappings {
   targets: Map<List<u8>, Target> = Map(),  // By the key of the folder that's mapped.
@@ -21,8 +22,9 @@ pub fn Mappings.new() -> Mappings { Mappings {} }
 pub fn Mappings.add_line(edit self, line: [u8]) {
   if line.trim().is_empty() or line.trim().starts_with("#") { return }
   [from, to] = line.split_bytes("=>") else fail Problem.not_a_mapping
-  key = read_folder(from.trim()).key()
-  target = Target { folder: read_folder(to.trim()), slash: first_slash(to) }
+  source = read_folder(from.trim())
+  key = source.key()
+  target = read_target(to.trim())
   if @targets.get(key) is some(earlier) and earlier != target { fail Problem.conflict }
 
   @longest_key = max(@longest_key, key.size)
@@ -34,18 +36,32 @@ fn read_folder(path: [u8]) -> Location {
   Location.of(path) else fail Problem.not_absolute
 }
 
-fn first_slash(path: [u8]) -> u8 {
-  path.first_where(byte => paths.is_slash(byte)) else panic("every root has a slash")
+fn read_target(path: [u8]) -> Target {
+  location = read_folder(path)
+  slash = path.first_where(byte => paths.is_slash(byte)) else panic("every root has a slash")
+  folder = location.normal().map(byte => if paths.is_slash(byte) { slash } else { byte })
+  Target { folder, root: location.root, slash }
 }
 
-// Returns the path as the other workstation knows it, or none if no mapping matches.
-pub fn Mappings.move(self, path: [u8]) -> List<u8>? {
-  location = try Location.of(path)
+// Adds the path to `out` as the other workstation knows it, or returns false if no mapping matches.
+// `location` is only scratch space.
+pub simd fn Mappings.move(self, path: [u8], edit location: Location, edit out: List<u8>) -> Bool {
+  if not location.read(path) { return false }
   key = location.key()
-  matched = try @longest_match(key)
+  matched = @longest_match(key) else return false
   target = @targets.get(key[..matched]) else panic("a match is a mapping's key")
-  ends_with_slash = paths.is_slash(path[path.size - 1])
-  target.folder.spell(location.normal[matched..], target.slash, ends_with_slash)
+  names = location.normal()[matched..]
+  out.extend(target.folder)
+  out.extend(names)
+  if target.slash != '/' {
+    for edit byte in out.last_items(names.size) {
+      byte = if byte == '/' { target.slash } else { byte }
+    }
+  }
+
+  is_root = names.is_empty() and target.folder.size == target.root.size
+  if not is_root and not paths.is_slash(path[path.size - 1]) { _ = out.pop() }
+  true
 }
 
 // Whether a key starts with a folder's, and a name ends where the folder does.

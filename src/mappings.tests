@@ -13,7 +13,12 @@ const studio = """
   /chroot => /
   """
 
-fn moved_in_studio(path: Str) -> Text? { (try mappings_of(studio).move(path)).utf8_lossy() }
+fn Mappings.moved(self, path: Str) -> Text? {
+  var location = Location(), out = List<u8>()
+  if @move(path, edit location, edit out) { out.utf8_lossy() } else { none }
+}
+
+fn moved_in_studio(path: Str) -> Text? { mappings_of(studio).moved(path) }
 
 test moved_in_studio {
   `P:\show\tex\wood.exr`             => "/mnt/textures/wood.exr"
@@ -34,8 +39,8 @@ test moved_in_studio {
 
 test "a mapping for / doesn't move a share" {
   mappings = mappings_of(`/ => Z:\`)
-  expect mappings.move("/a/b") == `Z:\a\b`.bytes
-  expect mappings.move("//a/b") is none
+  expect mappings.moved("/a/b") == `Z:\a\b`
+  expect mappings.moved("//a/b") is none
 }
 
 test "a line that isn't a mapping is refused" {
@@ -51,6 +56,6 @@ test "paths move as in a plain search of every mapping" (seed: u32) {
   mappings = mappings_of(mappings_text(listed))
   for _ in 0..20 {
     path = any_path(edit rng)
-    expect mappings.move(path).map(moved => moved.utf8_lossy()) == plain.moved(path, listed)
+    expect mappings.moved(path) == plain.moved(path, listed)
   }
 }

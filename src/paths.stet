@@ -34,79 +34,106 @@ pub fn is_path(string: [u8]) -> Bool {
     and not string.all(byte => is_slash(byte))
 }
 
-// Where a path leads, with `.`, `..` and repeated slashes worked out.
-pub type Location {
-  pub readonly root: Root,
+pub const block_size = 64
 
-  // The root and the names, each ending in `/`, so that one location is within another exactly when
-  // it starts with the other. A share's root is `\/`, which keeps shares from being within `/`.
-  pub readonly normal: List<u8>,
+// Where a path leads, with `.`, `..` and repeated slashes worked out. One Location can read many
+// paths in turn, and only allocates when it meets a longer one.
+pub type Location {
+  pub readonly root: Root = :posix,
+  size: Size = 0,
+  normal_blocks: List<u8> = [],  // These two have room for whole blocks.
+  key_blocks: List<u8> = [],
 }
+
+pub fn Location.new() -> Location { Location {} }
 
 // Returns none if the path has no root.
 pub fn Location.of(path: [u8]) -> Location? {
-  root = try root_of(path)
-  var normal = List<u8>()
-  normal.reserve(path.size + 1)
-  match root {
-    :posix => normal.extend("/")
-    :share => normal.extend(`\/`)
-    :drive => normal.extend([path[0], ':', '/'])
-  }
-
-  add_names(path[root.size..], root, edit normal)
-  Location { root, normal }
+  var location = Location()
+  if location.read(path) { location } else { none }
 }
 
-// Splits the names at the slashes that a mask finds, 64 bytes at a time.
-simd fn add_names(names: [u8], root: Root, edit normal: List<u8>) {
-  var name_start: Size = 0
-  for at in 0..names.size by 64 {
-    size = min(64, names.size - at)
-    var block = [u8(0); 64]
-    block[..size].copy_from(names[at..at + size])
-
-    var slashes = masks.bitmask_x64(k => is_slash(block[k]))
-    while slashes != 0 {
-      slash = at + masks.first_set_bit(slashes)
-      add_name(names[name_start..slash], root, edit normal)
-      name_start = slash + 1
-      slashes = masks.clear_first_set_bit(slashes)
-    }
-  }
-
-  add_name(names[name_start..], root, edit normal)
-}
-
-inline fn add_name(name: [u8], root: Root, edit normal: List<u8>) {
-  match name {
-    "" | "." => {}
-    ".." => if normal.size > root.size {
-      slash = normal[..normal.size - 1].find_last('/') else panic("a root ends in a slash")
-      normal.truncate(slash + 1)
-    }
-    else => {
-      normal.extend(name)
-      normal.push('/')
-    }
-  }
-}
-
-// Drives and shares are Windows', which ignores case.
-pub fn Location.ignores_case(self) -> Bool { @root is not :posix }
+// The root and the names, each ending in `/`, so that one location is within another exactly when
+// it starts with the other. A share's root is `\/`, which keeps shares from being within `/`.
+pub fn Location.normal(self) -> [u8] { @normal_blocks[..@size] }
 
 // Two locations are the same place if their keys are equal. A key lines up with `normal`.
-pub fn Location.key(self) -> List<u8> {
-  if @ignores_case() { @normal.lower_ascii() } else { @normal }
-}
+pub fn Location.key(self) -> [u8] { @key_blocks[..@size] }
 
-// Writes the path of `names`, which are the end of another location's `normal`, within this one.
-pub fn Location.spell(self, names: [u8], slash: u8, ends_with_slash: Bool) -> List<u8> {
-  var path = concat([@normal, names])
-  if not ends_with_slash and path.size > @root.size { path.truncate(path.size - 1) }
-  for edit byte in path {
-    byte = if is_slash(byte) { slash } else { byte }
+// Becomes the path's location, or returns false if the path has no root.
+pub simd fn Location.read(edit self, path: [u8]) -> Bool {
+  @root = root_of(path) else return false
+  if @normal_blocks.size < path.size + block_size {
+    @normal_blocks.grow_to(path.size + block_size, 0)
+    @key_blocks.grow_to(path.size + block_size, 0)
   }
 
-  path
+  @normal_blocks[..path.size].copy_from(path)
+  @normal_blocks[path.size] = '/'
+  @size = path.size + Int(not is_slash(path[path.size - 1]))
+  if @convert_blocks() {
+    @size = drop_special_names(edit @normal_blocks[..@size], @root)
+    _ = @convert_blocks()
+  }
+
+  if @root is :share { (@normal_blocks[0], @key_blocks[0]) = ('\\', '\\') }
+  true
+}
+
+// Makes every slash a `/`, and fills in the key. Returns whether a name is empty or ends in a dot,
+// which few do.
+inline fn Location.convert_blocks(edit self) -> Bool {
+  // Drives and shares are Windows', which ignores case.
+  to_lower: u8 = if @root is :posix { 0 } else { 'a' - 'A' }
+  var special: u64 = 0
+  var carry: u64 = 0
+  var past_root: u64 = if @root is :share { ~u64(3) } else { ~u64(0) }
+  for at in 0..@size by block_size {
+    edit normal = @normal_blocks[at..at + block_size]
+    edit key = @key_blocks[at..at + block_size]
+    var block = [u8(0); block_size]
+    for k in 0..block_size {
+      block[k] = if normal[k] == '\\' { '/' } else { normal[k] }
+    }
+
+    for k in 0..block_size { normal[k] = block[k] }
+    for k in 0..block_size {
+      key[k] = block[k] | (if block[k] -% 'A' < 26 { to_lower } else { 0 })
+    }
+
+    slashes = masks.bitmask_x64(k => block[k] == '/')
+    marks = slashes | masks.bitmask_x64(k => block[k] == '.')
+    special |= ((marks <<% 1) | carry) & slashes & past_root & first_bits(@size - at)
+    (carry, past_root) = (marks >> 63, ~u64(0))
+  }
+
+  special != 0
+}
+
+// The mask of a block's first `count` bytes, or of all of them if it has no more.
+pub inline fn first_bits(count: Int) -> u64 {
+  require count > 0
+
+  ~u64(0) >> (block_size - min(count, block_size))
+}
+
+// Works out `.`, `..` and empty names in place, and returns the new size. Each name ends in a `/`.
+fn drop_special_names(edit path: [u8], root: Root) -> Size {
+  var size = root.size, at = root.size
+  while path[at..].find('/') is some(name_size) {
+    match path[at..at + name_size] {
+      "" | "." => {}
+      ".." => if size > root.size {
+        size = 1 + (path[..size - 1].find_last('/') else panic("a root ends in a slash"))
+      }
+      else => {
+        path.copy_items(at, size, name_size + 1)
+        size += name_size + 1
+      }
+    }
+
+    at += name_size + 1
+  }
+
+  size
 }

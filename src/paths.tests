@@ -1,3 +1,7 @@
+import random
+import ./plain
+import ./samples { any_path }
+
 test is_path {
   "/mnt/show/wood.exr"    => true
   "/a"                    => true
@@ -35,4 +39,24 @@ test key_of {
 test "a slash is found at any position in a block" {
   name = "n".repeat(each(1..140))
   expect key_of("/{name}\\{name}") == "/{name}/{name}/"
+}
+
+test "a special name is found at any position in a block" {
+  name = "n".repeat(each(55..70))
+  expect key_of("/{name}/{each("", ".", "a/..")}/b") == "/{name}/b/"
+}
+
+test "a location keeps nothing of the paths that it read before" (seed: u32) {
+  var rng = random.new(seed), location = Location()
+  for _ in 0..20 {
+    path = any_path(edit rng, max_names: rng.below(50))
+    expect location.read(path)
+    for (bytes, parts) in [
+      (location.normal(), plain.parts(path)),
+      (location.key(), plain.comparable_parts(path)),
+    ] {
+      root = parts[0].replace("//", `\/`)
+      expect bytes.utf8_lossy() == root + parts[1..].map(name => "{name}/").join("")
+    }
+  }
 }

@@ -1,7 +1,9 @@
 // Writes a copy of a scene with its paths moved, and the lengths around them corrected.
 import file_changes { Writer }
 import io
-import ./assets { Assets }
+import ./assets { Assets, Uses }
+import ./mappings { Mappings }
+import ./paths { Location }
 import ./quoted
 import ./scene { Found }
 import ./window { Window }
@@ -24,17 +26,26 @@ type Rewriter {
 
 pub fn move_paths(
   file: io.File,
+  folders: Mappings,
   edit assets: Assets,
   edit out: Writer,
   capacity: Size = window.default_capacity,
 ) {
   var input = Window(file, capacity), rewriter = Rewriter { source: Window(file, capacity) }
+  var location = Location(), moved = List<u8>(), uses = assets.new_uses()
   scene.walk(edit input, event => match event {
     :chunk_start(length_at, length) => rewriter.start_chunk(length_at, length)
     :chunk_end => rewriter.end_chunk(edit out)
-    :path(found) => assets.add_use(found.path, moved => rewriter.replace(found, moved, edit out))
+    :path(found) => {
+      moved.clear()
+      is_moved = folders.move(found.path, edit location, edit moved)
+      if is_moved { rewriter.replace(found, moved, edit out) }
+      uses.add(if is_moved { moved[..] } else { found.path }, found.start, is_moved)
+      if uses.count() == 1024 { assets.add(edit uses) }
+    }
   })
 
+  assets.add(edit uses)
   rewriter.copy_to(rewriter.source.file_size, edit out)
 }
 

@@ -1,0 +1,29 @@
+import random
+import ./samples { any_path }
+
+test "each path is kept once with its first use, in any order of uses" (seed: u32, hash_seed: u64) {
+  var rng = random.new(seed), assets = Assets(Hasher { seed: hash_seed })
+  used = List.filled_by(rng.below(400), _ => any_path(edit rng))
+  var order = List.filled_by(used.size, at => at), uses = assets.new_uses()
+  rng.shuffle(edit order)
+  for at in order {
+    uses.add(used[at], at, is_moved: at % 2 == 1)
+    if rng.below(40) == 0 { assets.add(edit uses) }
+  }
+
+  assets.add(edit uses)
+  var expected = Map<Text, Int>(), kept = Map<Text, Int>()
+  for at, path in used { _ = expected.get_or_insert(path, at) }
+  assets.each_path((line_at, path) => kept.put(path.utf8_lossy(), assets.first_use(line_at)))
+  expect kept == expected and assets.count == expected.size
+  expect assets.uses == used.size and assets.moved_uses == used.size / 2
+}
+
+test "paths with the same hash are told apart" {
+  var assets = Assets(Hasher { seed: 1 })
+  for at, line in ["/ab\n", "/a\n", "/abc\n", "/a\n"] {
+    assets.add_line(line, Use { line_end: 0, hash: 7, at })
+  }
+
+  expect assets.count == 3
+}
