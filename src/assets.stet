@@ -14,6 +14,8 @@ pub type Uses {
 
 data Use { line_end: Size, hash: u64, at: Size }
 
+pub fn Uses.new(hasher: Hasher) -> Uses { Uses { hasher } }
+
 // `at` is the use's offset in the scene.
 pub inline fn Uses.add(edit self, path: [u8], at: Size, is_moved: Bool) {
   @lines.extend(path)
@@ -43,7 +45,7 @@ pub type Assets {
 
 pub fn Assets.new(hasher: Hasher) -> Assets { Assets { hasher } }
 
-pub fn Assets.new_uses(self) -> Uses { Uses { hasher: @hasher } }
+pub fn Assets.take_all(edit self) -> Assets { replace(edit self, Assets(@hasher)) }
 
 // Takes the uses, and leaves their lists empty for more.
 pub fn Assets.add(edit self, edit uses: Uses) {

@@ -4,7 +4,7 @@ import ./samples { any_path }
 test "each path is kept once with its first use, in any order of uses" (seed: u32, hash_seed: u64) {
   var rng = random.new(seed), assets = Assets(Hasher { seed: hash_seed })
   used = List.filled_by(rng.below(400), _ => any_path(edit rng))
-  var order = List.filled_by(used.size, at => at), uses = assets.new_uses()
+  var order = List.filled_by(used.size, at => at), uses = Uses(assets.hasher)
   rng.shuffle(edit order)
   for at in order {
     uses.add(used[at], at, is_moved: at % 2 == 1)

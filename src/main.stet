@@ -9,7 +9,6 @@ import ./listing { Listing }
 import ./mappings { Mappings }
 import ./rewrite
 import ./scene
-import ./window { Window }
 
 // Finds the file paths in a scene, and rewrites them for another workstation.
 type Command =
@@ -38,8 +37,7 @@ data OutputIsInput {}
 fn list(scene_path: Path) {
   file = io.open(scene_path)
   io.with_stdout(print => file.fail_if_changed(() => {
-    var input = Window(file)
-    scene.walk(edit input, event => {
+    scene.walk(file, event => {
       if event is :path(found) { print(concat(["{found.start}\t", found.path, "\n"])) }
     })
   }))
@@ -53,10 +51,11 @@ fn move(scene_path: Path, options: Move) -> u8 {
 
   folders = read_mappings(options.map.path())
   available = read_listing(options.listing.path())
-  var assets = Assets(Hasher.random())
+  hasher = Hasher.random()
+  var assets = Assets(hasher)
   file = io.open(scene_path)
   file_changes.save_by_writer(out_path, (edit out) => {
-    file.fail_if_changed(() => rewrite.move_paths(file, folders, edit assets, edit out))
+    assets = file.fail_if_changed(() => rewrite.move_paths(file, folders, hasher, edit out))
   })
 
   missing = assets.missing(available)

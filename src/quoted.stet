@@ -179,9 +179,8 @@ pub fn unescape(stored: [u8], edit out: List<u8>) {
 
 const needs_escape = ascii_set("\\\"")
 
-// Replaces `out` with the bytes that stand for a string between two quotes.
+// Adds the bytes that stand for a string between two quotes.
 pub fn escape(string: [u8], edit out: List<u8>) {
-  out.clear()
   var rest = string
   while rest.find_in(needs_escape) is some(at) {
     out.extend(rest[..at])

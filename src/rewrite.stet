@@ -1,91 +1,159 @@
 // Writes a copy of a scene with its paths moved, and the lengths around them corrected.
+//
+// Pieces are read in order, rewritten on all cores, and written in order.
+import cores
 import file_changes { Writer }
 import io
 import ./assets { Assets, Uses }
+import ./hashing { Hasher }
 import ./mappings { Mappings }
 import ./paths { Location }
 import ./quoted
-import ./scene { Found }
-import ./window { Window }
+import ./scene { Found, Piece, Splitter }
+
+const chunk_length_size = 8
 
 // The moved path's length doesn't fit in the four bytes that a stored string has for it.
 pub data PathTooLong { at: Size }
 
-// A chunk whose header has been met, and whose end hasn't.
-data OpenChunk { length_at: Size, length: Size, growth_before: Int }
+// A chunk whose header has been met, and whose end hasn't. The offset is in the moved bytes.
+data OpenChunk { length_at: Size, length: Size }
 
-// The copy trails the walk, through a window of its own. It only catches up at a path that moves,
-// so everything between two of those is copied in one run, however many chunks it has.
-type Rewriter {
-  source: Window,
-  copied_to: Size = 0,
-  growth: Int = 0,  // How much longer the output is than the source, so far.
-  open_chunks: List<OpenChunk> = [],
-  escaped: List<u8> = [],
+// A piece of the moved scene. The lengths of the chunks that are wholly in it are right.
+data MovedPiece {
+  bytes: List<u8>,
+  closed: List<Size> = [],       // Where the chunks from earlier pieces end.
+  opened: List<OpenChunk> = [],  // The chunks that go on in later pieces.
 }
 
+locked port Used = Assets { add, take_all }
+
+// Buffers are used again, since new memory is slow to touch.
+locked port Spare = Buffers { get, put }
+
+type Buffers { free: List<List<u8>> = [] }
+
+fn Buffers.get(edit self) -> List<u8> { @free.pop() else [] }
+
+fn Buffers.put(edit self, take buffer: List<u8>) { @free.push(buffer) }
+
+// Returns the paths of the moved scene.
 pub fn move_paths(
   file: io.File,
   folders: Mappings,
-  edit assets: Assets,
+  hasher: Hasher,
   edit out: Writer,
-  capacity: Size = window.default_capacity,
-) {
-  var input = Window(file, capacity), rewriter = Rewriter { source: Window(file, capacity) }
-  var location = Location(), moved = List<u8>(), uses = assets.new_uses()
-  scene.walk(edit input, event => match event {
-    :chunk_start(length_at, length) => rewriter.start_chunk(length_at, length)
-    :chunk_end => rewriter.end_chunk(edit out)
-    :path(found) => {
-      moved.clear()
-      is_moved = folders.move(found.path, edit location, edit moved)
-      if is_moved { rewriter.replace(found, moved, edit out) }
-      uses.add(if is_moved { moved[..] } else { found.path }, found.start, is_moved)
-      if uses.count() == 1024 { assets.add(edit uses) }
-    }
-  })
+  piece_size: Size = scene.default_piece_size,
+) -> Assets {
+  with Used = Assets(hasher), Spare = Buffers {} {
+    (joiner, _) = cores.fold_stream(
+      Splitter(file, piece_size),
+      (edit splitter) => splitter.next(file, Spare.get()),
+      :in_order,
+      Joiner { out: out.take() },
+      (take piece) => {
+        var uses = Uses(hasher)
+        moved = move_piece(piece, folders, edit uses)
+        if uses.count() > 0 { Used.add(edit uses) }
+        moved
+      },
+      (edit joiner, take moved) => joiner.add(moved),
+    )
 
-  assets.add(edit uses)
-  rewriter.copy_to(rewriter.source.file_size, edit out)
-}
-
-fn Rewriter.start_chunk(edit self, length_at: Size, length: Size) {
-  @open_chunks.push(OpenChunk { length_at, length, growth_before: @growth })
-}
-
-fn Rewriter.end_chunk(edit self, edit out: Writer) {
-  chunk = @open_chunks.pop() else panic("a chunk starts before it ends")
-
-  // A chunk can only have grown at a path, so its header has been copied by now.
-  if @growth != chunk.growth_before {
-    length = u64(chunk.length + @growth - chunk.growth_before)
-    out.rewrite(chunk.length_at + chunk.growth_before, length.le_bytes())
+    out = take joiner.out
+    Used.take_all()
   }
 }
 
-fn Rewriter.replace(edit self, found: Found, path: [u8], edit out: Writer) {
+// The copy trails the walk. It only catches up at a path that moves, so everything between two of
+// those is copied in one run, however many chunks it has.
+type Rewriter { moved: MovedPiece, copied_to: Size }
+
+simd fn move_piece(take piece: Piece, folders: Mappings, edit uses: Uses) -> MovedPiece {
+  var rewriter = Rewriter { moved: MovedPiece { bytes: Spare.get() }, copied_to: piece.start }
+  var location = Location(), path = List<u8>()
+  rewriter.moved.bytes.clear()
+  piece.walk(event => match event {
+    :chunk_start(length_at, length) => rewriter.start_chunk(length_at, length)
+    :chunk_end(at) => rewriter.end_chunk(at)
+    :path(found) => {
+      path.clear()
+      is_moved = folders.move(found.path, edit location, edit path)
+      if is_moved { rewriter.replace(piece, found, path) }
+      uses.add(if is_moved { path[..] } else { found.path }, found.start, is_moved)
+    }
+  })
+
+  rewriter.finish(piece)
+}
+
+// Where a byte of the scene that's yet to be copied will be in the moved piece.
+inline fn Rewriter.moved_offset(self, at: Size) -> Size { @moved.bytes.size + at - @copied_to }
+
+inline fn Rewriter.start_chunk(edit self, length_at: Size, length: Size) {
+  @moved.opened.push(OpenChunk { length_at: @moved_offset(length_at), length })
+}
+
+inline fn Rewriter.end_chunk(edit self, at: Size) {
+  end = @moved_offset(at)
+  chunk = @moved.opened.pop() else return @moved.closed.push(end)
+
+  // A chunk can only have changed at a path, so its header has been copied by now.
+  if chunk.new_length(end) is some(length) { @moved.bytes.store_le64(chunk.length_at, length) }
+}
+
+// Returns none if the chunk's length hasn't changed.
+inline fn OpenChunk.new_length(self, end: Size) -> u64? {
+  length = end - @length_at - chunk_length_size
+  if length == @length { none } else { u64(length) }
+}
+
+inline fn Rewriter.replace(edit self, piece: Piece, found: Found, path: [u8]) {
+  edit bytes = @moved.bytes
   match found.form {
     :quoted => {
-      @copy_to(found.start, edit out)
-      quoted.escape(path, edit @escaped)
-      out.add(@escaped)
+      bytes.extend(piece.slice(@copied_to, found.start))
+      quoted.escape(path, edit bytes)
     }
     :length_prefixed => {
       length = u32.of(path.size) else fail PathTooLong { at: found.start }
-      @copy_to(found.start - scene.string_length_size, edit out)
-      out.add(length.le_bytes())
-      out.add(path)
+      bytes.extend(piece.slice(@copied_to, found.start - scene.string_length_size))
+      bytes.put_le32(length)
+      bytes.extend(path)
     }
   }
 
   @copied_to = found.end
-  @growth = out.position() - found.end
 }
 
-fn Rewriter.copy_to(edit self, end: Size, edit out: Writer) {
-  while @copied_to < end {
-    piece = @source.view(@copied_to, 1, end)
-    out.add(piece)
-    @copied_to += piece.size
+fn Rewriter.finish(take self, take piece: Piece) -> MovedPiece {
+  var moved = take @moved
+  if @copied_to == piece.start {
+    Spare.put(replace(edit moved.bytes, piece.into_bytes()))
+  } else {
+    moved.bytes.extend(piece.slice(@copied_to, piece.end()))
+    Spare.put(piece.into_bytes())
   }
+
+  moved
+}
+
+// Writes the pieces, and corrects the lengths of the chunks that span several.
+type Joiner { out: Writer, open_chunks: List<OpenChunk> = [] }
+
+fn Joiner.add(edit self, take piece: MovedPiece) {
+  start = @out.position()
+  @out.add(piece.bytes)
+  for end in piece.closed {
+    chunk = @open_chunks.pop() else panic("a chunk starts before it ends")
+    if chunk.new_length(start + end) is some(length) {
+      @out.rewrite(chunk.length_at, length.le_bytes())
+    }
+  }
+
+  for chunk in piece.opened {
+    @open_chunks.push(OpenChunk { ..chunk, length_at: start + chunk.length_at })
+  }
+
+  Spare.put(take piece.bytes)
 }

@@ -1,6 +1,5 @@
 import random
 import system { FakeDisk }
-import ./hashing { Hasher }
 import ./plain
 import ./samples {
   any_mappings, any_scene, chunk, group, mappings_of, mappings_text, scene_of, strings,
@@ -11,12 +10,11 @@ with Fs, Disk, FileInfo, FileControl = FakeDisk.new()
 fn rewritten(bytes: [u8], mapping_lines: Str, capacity: Size = 64) -> List<u8> {
   Fs.files["in"] = bytes
   mappings = mappings_of(mapping_lines)
-  var assets = Assets(Hasher { seed: 1 })
   file = io.open("in")
-  file_changes.save_by_writer(
-    "out",
-    (edit out) => move_paths(file, mappings, edit assets, edit out, capacity),
-  )
+  file_changes.save_by_writer("out", (edit out) => {
+    _ = move_paths(file, mappings, Hasher { seed: 1 }, edit out, capacity)
+  })
+
   io.read("out")
 }
 

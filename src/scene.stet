@@ -1,7 +1,11 @@
 // Walks a scene's chunks, checks their structure and finds their paths. FORMAT.md has the format.
+//
+// A scene is first split into pieces, which is quick, and each piece can then be walked by itself.
+part splitting
+
+import io
 import ./paths
 import ./quoted
-import ./window { Window }
 
 const tag_size = 4
 const header_size = tag_size + 8
@@ -24,72 +28,97 @@ pub type Form = quoted | length_prefixed
 pub data Found { start: Size, end: Size, form: Form, path: [u8] }
 
 // What a walk meets, in the file's order. Only the chunks that can hold paths are reported.
-pub type Event = chunk_start(length_at: Size, length: Size) | chunk_end | path(Found)
+pub type Event = chunk_start(length_at: Size, length: Size) | chunk_end(at: Size) | path(Found)
 
 type Kind = group | strings | text | opaque
 data Chunk { kind: Kind, start: Size, end: Size }  // The offsets are those of its body.
 
+// What a walk has to know to begin in the middle of a scene.
+data Context {
+  ends: List<Size>,  // Where the open chunks end, from the outside in.
+  file_size: Size,
+  kind: Kind = :group,   // That of the innermost open chunk.
+  opaque_end: Size = 0,  // The bytes before this offset are passed over, as geometry's are.
+  scanner: quoted.Scanner = quoted.Scanner(),
+}
+
+// A part of a scene that doesn't end within a header, a length or a path.
+pub type Piece { pub readonly start: Size, pub readonly bytes: List<u8>, context: Context }
+
+pub fn Piece.end(self) -> Size { @start + @bytes.size }
+
+pub inline fn Piece.slice(self, from: Size, to: Size) -> [u8] { @bytes[from - @start..to - @start] }
+
+pub fn Piece.into_bytes(take self) -> List<u8> { take @bytes }
+
 // Lists that every text chunk reuses.
 data Scratch { candidates: List<quoted.Span> = [], unescaped: List<u8> = [] }
 
-pub fn walk<E>(edit input: Window, visit: fn(Event) fails E) {
-  check_outermost_chunk(edit input)
-
-  // A list in place of recursion, so that no depth of nesting can overflow the stack.
-  var group_ends = List<Size>(), at: Size = 0, scratch = Scratch {}
-  loop {
-    chunk = read_header(edit input, at, group_ends.last() else input.file_size)
-    match chunk.kind {
-      :group => {
-        visit(chunk.start_event())
-        group_ends.push(chunk.end)
-      }
-      :strings => {
-        visit(chunk.start_event())
-        walk_strings(edit input, chunk, found => visit(:path(found)))
-        visit(:chunk_end)
-      }
-      :text => {
-        visit(chunk.start_event())
-        walk_text(edit input, chunk, edit scratch, found => visit(:path(found)))
-        visit(:chunk_end)
-      }
-      :opaque => {}
-    }
-
-    at = if chunk.kind is :group { chunk.start } else { chunk.end }
-    while group_ends.last() == at {
-      _ = group_ends.pop()
-      visit(:chunk_end)
-    }
-
-    if group_ends.is_empty() { return }
+// Walks a whole scene on one core.
+pub fn walk<E>(file: io.File, piece_size: Size = default_piece_size, visit: fn(Event) fails E) {
+  var splitter = Splitter(file, piece_size), buffer = List<u8>()
+  while splitter.next(file, buffer.take()) is some(piece) {
+    piece.walk(visit)
+    buffer = piece.into_bytes()
   }
 }
 
-fn Chunk.start_event(self) -> Event { :chunk_start(@start - header_size + tag_size, @end - @start) }
+pub inline fn Piece.walk<E>(self, visit: fn(Event) fails E) {
+  // A list in place of recursion, so that no depth of nesting can overflow the stack.
+  var context = copy @context, at = max(@start, @context.opaque_end), scratch = Scratch {}
+  while at <= @end() {
+    while context.close_chunk(at) { visit(:chunk_end(at)) }
+    if at == @end() { return }
 
-fn check_outermost_chunk(edit input: Window) {
-  if input.file_size < tag_size or input.read(0, tag_size) != "SCN1".bytes {
-    fail Damaged { at: 0, problem: :not_a_scene }
+    if context.kind is :group {
+      chunk = @read_header(at, context.limit())
+      if chunk.kind is :opaque {
+        at = chunk.end
+        continue
+      }
+
+      visit(:chunk_start(at + tag_size, chunk.end - chunk.start))
+      context.open_chunk(chunk)
+      at = chunk.start
+    }
+
+    match context.kind {
+      :strings => at = @walk_strings(at, context.limit(), found => visit(:path(found)))
+      :text => at = @walk_text(at, edit context, edit scratch, found => visit(:path(found)))
+      :group | :opaque => {}
+    }
   }
+}
 
-  end = read_header(edit input, 0, input.file_size).end
-  if end < input.file_size { fail Damaged { at: end, problem: :trailing_bytes } }
+// Where the innermost open chunk ends.
+inline fn Context.limit(self) -> Size { @ends.last() else @file_size }
+
+inline fn Context.open_chunk(edit self, chunk: Chunk) {
+  @ends.push(chunk.end)
+  @kind = chunk.kind
+  @scanner = quoted.Scanner()
+}
+
+// Closes the innermost chunk, if it ends at `at`.
+inline fn Context.close_chunk(edit self, at: Size) -> Bool {
+  if @ends.last() != at { return false }
+  _ = @ends.pop()
+  @kind = :group
+  true
 }
 
 // Reads the header of a chunk that has to end by `limit`.
-fn read_header(edit input: Window, at: Size, limit: Size) -> Chunk {
+inline fn Piece.read_header(self, at: Size, limit: Size) -> Chunk {
   start = at + header_size
   if start > limit { fail Damaged { at, problem: :chunk_overruns } }
-  header = input.read(at, header_size)
+  header = @slice(at, start)
   kind = kind_of(header[..tag_size]) else fail Damaged { at, problem: :bad_tag }
   length = header.load_le64(tag_size)
   if length > u64(limit - start) { fail Damaged { at, problem: :chunk_overruns } }
   Chunk { kind, start, end: start + Int(length) }
 }
 
-fn kind_of(tag: [u8]) -> Kind? {
+inline fn kind_of(tag: [u8]) -> Kind? {
   match tag {
     "SCN1" | "GRUP" => :group
     "STRS" => :strings
@@ -98,53 +127,70 @@ fn kind_of(tag: [u8]) -> Kind? {
   }
 }
 
-// Follows the lengths from one string to the next, and only reads on in those that have a root.
-fn walk_strings<E>(edit input: Window, chunk: Chunk, visit: fn(Found) fails E) {
-  var at = chunk.start
-  while at < chunk.end {
-    start = at + string_length_size
-    if start > chunk.end { fail Damaged { at, problem: :string_overruns } }
-    size = Int(input.read(at, string_length_size).load_le32(0))
-    if size > chunk.end - start { fail Damaged { at, problem: :string_overruns } }
-
-    if paths.root_of(input.read(start, min(size, paths.max_root_size))) is not none {
-      path = input.read(start, size)
-      if paths.is_path(path) {
-        visit(Found { start, end: start + size, form: :length_prefixed, path })
-      }
-    }
-
-    at = start + size
-  }
+// Returns the end of the stored string whose length is at `at`. It has to end by `limit`.
+inline fn Piece.read_string_end(self, at: Size, limit: Size) -> Size {
+  start = at + string_length_size
+  if start > limit { fail Damaged { at, problem: :string_overruns } }
+  size = Int(@slice(at, start).load_le32(0))
+  if size > limit - start { fail Damaged { at, problem: :string_overruns } }
+  start + size
 }
 
-fn walk_text<E>(edit input: Window, chunk: Chunk, edit scratch: Scratch, visit: fn(Found) fails E) {
-  var scanner = quoted.Scanner(), at = chunk.start, unfinished: Size = 0
-  while at + unfinished < chunk.end {
-    // Doubling keeps the time linear when a candidate is longer than the window.
-    piece = input.view(at, min(2 * unfinished + 1, chunk.end - at), chunk.end)
-    scratch.candidates.clear()
-    done = scanner.scan(piece, edit scratch.candidates) catch unclosed {
-      fail Damaged { at: at + unclosed.at, problem: :unclosed_quote }
-    }
+// Follows the lengths from one string to the next, and returns where the last one ends.
+inline fn Piece.walk_strings<E>(self, from: Size, limit: Size, visit: fn(Found) fails E) -> Size {
+  var at = from
+  while at < min(limit, @end()) {
+    start = at + string_length_size
+    at = @read_string_end(at, limit)
 
-    for span in scratch.candidates {
-      quoted.unescape(piece[span.start..span.end], edit scratch.unescaped)
-      if paths.is_path(scratch.unescaped) {
-        visit(Found {
-          start: at + span.start,
-          end: at + span.end,
-          form: :quoted,
-          path: scratch.unescaped,
-        })
-      }
+    // A piece can only end within a string that has no root.
+    if at <= @end() and paths.is_path(@slice(start, at)) {
+      visit(Found { start, end: at, form: :length_prefixed, path: @slice(start, at) })
     }
-
-    unfinished = piece.size - done
-    at += done
   }
 
-  if unfinished > 0 or scanner.in_string {
-    fail Damaged { at: chunk.end, problem: :unclosed_quote }
+  at
+}
+
+// Returns where the text ends, or the piece if that's sooner.
+inline fn Piece.walk_text<E>(
+  self,
+  at: Size,
+  edit context: Context,
+  edit scratch: Scratch,
+  visit: fn(Found) fails E,
+) -> Size {
+  end = min(context.limit(), @end())
+  done = @scan_text(at, end, edit context.scanner, edit scratch.candidates)
+  for span in scratch.candidates {
+    quoted.unescape(@slice(at + span.start, at + span.end), edit scratch.unescaped)
+    if paths.is_path(scratch.unescaped) {
+      visit(Found {
+        start: at + span.start,
+        end: at + span.end,
+        form: :quoted,
+        path: scratch.unescaped,
+      })
+    }
   }
+
+  if done < end or (end == context.limit() and context.scanner.in_string) {
+    fail Damaged { at: end, problem: :unclosed_quote }
+  }
+
+  end
+}
+
+// Replaces `candidates` with those from `at` to `end`, and returns how far the scanner is done.
+inline fn Piece.scan_text(
+  self,
+  at: Size,
+  end: Size,
+  edit scanner: quoted.Scanner,
+  edit candidates: List<quoted.Span>,
+) -> Size {
+  candidates.clear()
+  at + (scanner.scan(@slice(at, end), edit candidates) catch unclosed {
+    fail Damaged { at: at + unclosed.at, problem: :unclosed_quote }
+  })
 }

@@ -9,10 +9,10 @@ with Fs, Disk, FileInfo, FileControl = FakeDisk.new()
 fn events_in(bytes: [u8], capacity: Size = 64) -> List<Text> {
   Fs.files["scene"] = bytes
   file = io.open("scene")
-  var input = Window(file, capacity), events = List<Text>()
-  walk(edit input, event => events.push(match event {
+  var events = List<Text>()
+  walk(file, capacity, event => events.push(match event {
     :chunk_start(length_at, length) => "length {length} at {length_at}"
-    :chunk_end => "end"
+    :chunk_end(_) => "end"
     :path(found) => "{found.path.utf8_lossy()} at {found.start}"
   }))
 
@@ -61,7 +61,7 @@ test "quoted paths, worked by hand" {
   expect paths_in_text(`/a "b"/c"d" "say \"/e\"" "f:g" "/"`, capacity) == []
 }
 
-test "a path can be far longer than the window" {
+test "a path can be far longer than a piece" {
   path = "/folder".repeat(500)
   expect paths_in_text("\"{path}\"", capacity: 16) == ["{path} at 25"]
 }
@@ -110,8 +110,8 @@ test "a scene that's cut short anywhere is refused" {
 fn walked_paths(bytes: [u8], capacity: Size) -> List<plain.Located>? {
   Fs.files["scene"] = bytes
   file = io.open("scene")
-  var input = Window(file, capacity), located = List<plain.Located>()
-  walk(edit input, event => if event is :path(found) {
+  var located = List<plain.Located>()
+  walk(file, capacity, event => if event is :path(found) {
     located.push(plain.Located { start: found.start, end: found.end, string: found.path })
   }) catch Damaged(_) {
     return none
@@ -129,7 +129,7 @@ test "the paths found are those of a plain walk" (seed: u32, capacity: u8) {
   bytes = any_scene(edit rng)
   expected = plain.paths_in(bytes)
   expect walked_paths(bytes, capacity) == expected
-  expect walked_paths(bytes, window.default_capacity) == expected
+  expect walked_paths(bytes, default_piece_size) == expected
 }
 
 test "a scene with a wrong byte is read or refused as by a plain walk" (seed: u32, capacity: u8) {
@@ -139,7 +139,7 @@ test "a scene with a wrong byte is read or refused as by a plain walk" (seed: u3
   expect walked_paths(bytes, capacity) == plain_paths(bytes)
 }
 
-test "every short text is read as by a plain walk, across a block's edge and a window's" {
+test "every short text is read as by a plain walk, across a block's edge and a piece's" {
   set_time_limit(120s)
   alphabet = "\"\\#\n/:c".bytes
   for number in 0..alphabet.size.pow(4) {
@@ -149,4 +149,43 @@ test "every short text is read as by a plain walk, across a block's edge and a w
     expected = plain_paths(bytes)
     expect walked_paths(bytes, 1000) == expected and walked_paths(bytes, 64) == expected
   }
+}
+
+fn damage_in(bytes: [u8], piece_size: Size) -> Damaged? {
+  _ = events_in(bytes, piece_size) catch Damaged(damage) { return damage }
+  none
+}
+
+test "the first damage is reported, wherever the pieces end" (seed: u32, piece_size: u8) {
+  var rng = random.new(seed)
+  var bytes = any_scene(edit rng)
+  for _ in 0..3 {
+    bytes[rng.below(bytes.size)] = "\"\\#\n/:A\0".bytes[rng.below(8)]
+  }
+
+  expect damage_in(bytes, piece_size) == damage_in(bytes, bytes.size)
+}
+
+test "only a path makes a piece grow" {
+  long = "x".repeat(1000)
+  Fs.files["scene"] = scene_of([
+    chunk("GEOM", long),
+    strings([long, "/a"]),
+    chunk("TEXT", "{long} \"{long}\" \"/a\" # \"/{long}\""),
+  ])
+
+  file = io.open("scene")
+  var splitter = Splitter(file, piece_size: 50)
+  while splitter.next(file, []) is some(piece) { expect piece.bytes.size <= 50 }
+}
+
+test "a file that shrinks while it's read fails, and gives no stale bytes" {
+  Fs.files["scene"] = scene_of([chunk("GEOM", "abcdefgh")])
+  file = io.open("scene")
+  var splitter = Splitter(file, piece_size: 26)
+  first = splitter.next(file, []) else panic("a scene has a piece")
+  expect first.bytes.ends_with("ab")
+
+  io.open_to_write("scene").resize(30)
+  expect splitter.next(file, first.into_bytes()) fails io.Error { reason: :changed, .. }
 }
