@@ -1,7 +1,7 @@
 // The different paths of the moved scene, packed into one list of bytes.
 import ./hashing { Hasher }
-import ./listing { Listing }
 import ./paths { Location }
+import ./slots { Slots }
 
 // Uses of paths that are yet to be added. They're added many at a time, so that the table's memory
 // can be fetched ahead.
@@ -26,122 +26,102 @@ pub inline fn Uses.add(edit self, path: [u8], at: Size, is_moved: Bool) {
 
 pub fn Uses.count(self) -> Size { @items.size }
 
-// A record has the offset of a path's first use, in eight bytes, and then the path's line.
-const first_use_size = 8
-
-// A slot is 0 if it's free. Otherwise it has the offset of a line in `records`, below some bits of
-// that path's hash.
-const offset_bits = 48
-const offset_mask: u64 = (1 << offset_bits) - 1
-
+// Collects the paths, and keeps each only once.
 pub type Assets {
   hasher: Hasher,
-  records: List<u8> = [],
-  slots: List<u64> = List.filled(64, 0),  // Their number is a power of two.
-  count: Size = 0,
-  pub readonly uses: Size = 0,
-  pub readonly moved_uses: Size = 0,
+  list: AssetList = AssetList {},
+  slots: Slots = Slots.with_room_for(1),
 }
 
 pub fn Assets.new(hasher: Hasher) -> Assets { Assets { hasher } }
-
-pub fn Assets.take_all(edit self) -> Assets { replace(edit self, Assets(@hasher)) }
 
 // Takes the uses, and leaves their lists empty for more.
 pub fn Assets.add(edit self, edit uses: Uses) {
   var line_start = 0
   for i, use in uses.items {
-    if uses.items.get(i + 16) is some(later) { @slots.prefetch(@home(later.hash)) }
-    if uses.items.get(i + 8) is some(later) {
-      line_at = Int(@slots[@candidate(later.hash, @home(later.hash))] & offset_mask)
-      @records.prefetch(line_at - first_use_size)
-      @records.prefetch(line_at + 48)
+    if uses.items.get(i + 16) is some(later) { @slots.prefetch(later.hash) }
+    if uses.items.get(i + 8) is some(later) and @slots.first(later.hash) is some(id) {
+      @list.prefetch(id)
     }
 
     @add_line(uses.lines[line_start..use.line_end], use)
     line_start = use.line_end
   }
 
-  @uses += uses.items.size
-  @moved_uses += replace(edit uses.moved, 0)
+  @list.uses += uses.items.size
+  @list.moved_uses += replace(edit uses.moved, 0)
   uses.lines.clear()
   uses.items.clear()
 }
 
-inline fn Assets.home(self, hash: u64) -> Size { Int(hash & u64(@slots.size - 1)) }
-
-// The first slot from `from` on that's free, or may be for this hash.
-inline fn Assets.candidate(self, hash: u64, from: Size) -> Size {
-  var index = from
-  while @slots[index] != 0 and (@slots[index] ^ hash) > offset_mask { index = @after(index) }
-  index
-}
-
-inline fn Assets.after(self, index: Size) -> Size { (index + 1) & (@slots.size - 1) }
-
 inline fn Assets.add_line(edit self, line: [u8], use: Use) {
-  var index = @candidate(use.hash, @home(use.hash))
-  while @slots[index] != 0 {
-    line_at = Int(@slots[index] & offset_mask)
-    if @records[line_at..].starts_with(line) {
-      if use.at < @first_use(line_at) { @records.store_le64(line_at - first_use_size, u64(use.at)) }
-      return
-    }
-
-    index = @candidate(use.hash, @after(index))
+  edit list = @list
+  new_id = list.records.size + first_use_size
+  if @slots.find_or_add(use.hash, new_id, id => list.records[id..].starts_with(line)) is some(id) {
+    if use.at < list.first_use(id) { list.records.store_le64(id - first_use_size, u64(use.at)) }
+    return
   }
 
-  @records.put_le64(u64(use.at))
-  @slots[index] = (use.hash & ~offset_mask) | u64(@records.size)
-  @records.extend(line)
-  @count += 1
-  if @count > @slots.size / 5 * 4 { @grow() }
+  list.records.put_le64(u64(use.at))
+  list.records.extend(line)
+  list.count += 1
+  if list.count == @slots.room() { @grow() }
 }
 
 fn Assets.grow(edit self) {
-  var slots = List.filled(2 * @slots.size, u64(0))
-  @slots = []
-  @each_path((line_at, path) => {
-    hash = @hasher.hash(path)
-    var index = Int(hash & u64(slots.size - 1))
-    while slots[index] != 0 { index = (index + 1) & (slots.size - 1) }
-    slots[index] = (hash & ~offset_mask) | u64(line_at)
+  @slots = Slots.with_room_for(@list.count + 1)
+  @list.each_id(id => {
+    _ = @slots.find_or_add(@hasher.hash(@list.path(id)), id, _ => false)
   })
-
-  @slots = slots
 }
 
-fn Assets.first_use(self, line_at: Size) -> Size {
-  Int(@records.load_le64(line_at - first_use_size))
+// Hands over the paths, and starts again with none.
+pub fn Assets.take_list(edit self) -> AssetList { take replace(edit self, Assets(@hasher)).list }
+
+// A record has the offset of a path's first use, in eight bytes, and then the path's line.
+const first_use_size = 8
+
+// The offset of an asset's line among the records.
+pub type AssetId = Size
+
+pub type AssetList {
+  records: List<u8> = [],
+  pub readonly count: Size = 0,
+  pub readonly uses: Size = 0,
+  pub readonly moved_uses: Size = 0,
 }
 
-fn Assets.path(self, line_at: Size) -> [u8] { @records[line_at..].cut('\n').0 }
+pub fn AssetList.new() -> AssetList { AssetList {} }
 
-fn Assets.each_path(self, visit: fn(Size, [u8])) {
-  var line_at = first_use_size
-  while line_at < @records.size {
-    path = @path(line_at)
-    visit(line_at, path)
-    line_at += path.size + 1 + first_use_size
-  }
+// A number that no other asset has, and that's below `number_limit`.
+pub inline fn number_of(id: AssetId) -> Size { id / first_use_size }
+
+pub fn AssetList.number_limit(self) -> Size { number_of(@records.size) + 1 }
+
+pub inline fn AssetList.prefetch(self, id: AssetId) {
+  @records.prefetch(id - first_use_size)
+  @records.prefetch(id + 56)
 }
 
-// The paths of the moved scene that aren't in the listing. Each place is named once, as it was
-// spelled first.
-pub fn Assets.missing(self, listing: Listing) -> List<List<u8>> {
-  var unlisted = List<Size>()
-  @each_path((line_at, path) => if not listing.has(location_of(path)) { unlisted.push(line_at) })
-  unlisted.sort_by_int(line_at => @first_use(line_at))
-
-  var missing = List<List<u8>>(), reported = Set<List<u8>>()
-  for line_at in unlisted {
-    path = @path(line_at)
-    if reported.add(location_of(path).key()) { missing.push(path) }
-  }
-
-  missing
+pub fn AssetList.first_use(self, id: AssetId) -> Size {
+  Int(@records.load_le64(id - first_use_size))
 }
 
-fn location_of(path: [u8]) -> Location {
-  Location.of(path) else panic("a path has a root, before a move and after it")
+pub fn AssetList.path(self, id: AssetId) -> [u8] { @records[id..].cut('\n').0 }
+
+pub fn AssetList.locate(self, id: AssetId, edit location: Location) {
+  if not location.read(@path(id)) { panic("a path has a root, before a move and after it") }
+}
+
+// Returns the asset whose record is at `cursor`, which starts at 0, and moves on to the next.
+pub inline fn AssetList.next_id(self, edit cursor: Size) -> AssetId? {
+  if cursor == @records.size { return none }
+  id = cursor + first_use_size
+  cursor = id + @path(id).size + 1
+  id
+}
+
+pub fn AssetList.each_id(self, visit: fn(AssetId)) {
+  var cursor: Size = 0
+  while @next_id(edit cursor) is some(id) { visit(id) }
 }

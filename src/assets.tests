@@ -14,9 +14,10 @@ test "each path is kept once with its first use, in any order of uses" (seed: u3
   assets.add(edit uses)
   var expected = Map<Text, Int>(), kept = Map<Text, Int>()
   for at, path in used { _ = expected.get_or_insert(path, at) }
-  assets.each_path((line_at, path) => kept.put(path.utf8_lossy(), assets.first_use(line_at)))
-  expect kept == expected and assets.count == expected.size
-  expect assets.uses == used.size and assets.moved_uses == used.size / 2
+  list = assets.take_list()
+  list.each_id(id => kept.put(list.path(id).utf8_lossy(), list.first_use(id)))
+  expect kept == expected and list.count == expected.size
+  expect list.uses == used.size and list.moved_uses == used.size / 2
 }
 
 test "paths with the same hash are told apart" {
@@ -25,5 +26,5 @@ test "paths with the same hash are told apart" {
     assets.add_line(line, Use { line_end: 0, hash: 7, at })
   }
 
-  expect assets.count == 3
+  expect assets.list.count == 3
 }

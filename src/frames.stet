@@ -29,6 +29,38 @@ pub fn Sequence.of(location: Location) -> Sequence? {
   Sequence { prefix, parts }
 }
 
+// Where the location's first frame pattern starts.
+pub fn first_placeholder(location: Location) -> Size? {
+  next_placeholder(location.normal(), 0)?.start
+}
+
+// Whether a frame number or a placeholder can start with the byte.
+pub inline fn may_start_frame(byte: u8) -> Bool {
+  (byte -% '0' < 10) | (byte == '-') | (byte == '#') | (byte == '$') | (byte == '%') | (byte == '<')
+}
+
+// Whether the listed key is the location's own, is within it, or is one of its sequence's. This
+// only has to allocate if it can't tell where a number ends.
+pub fn is_covered(location: Location, listed: [u8]) -> Bool {
+  (path, key) = (location.normal(), location.key())
+  if listed.starts_with(key) { return true }
+
+  var from: Size = 0, rest = listed
+  while next_placeholder(path, from) is some(next) {
+    if may_start_frame(key[next.end]) {
+      return Sequence.of(location)?.compare(listed) is some(:covered)
+    }
+
+    rest = rest.strip_prefix(key[from..next.start]) else return false
+    sign_size = Int(rest.first() == '-')
+    size = rest.skip(sign_size, digits)
+    if size == sign_size or not next.placeholder.accepts(rest[..size]) { return false }
+    (from, rest) = (next.end, rest[size..])
+  }
+
+  rest.starts_with(key[from..])
+}
+
 data Located { placeholder: Placeholder, start: Size, end: Size }
 
 fn next_placeholder(path: [u8], from: Size) -> Located? {

@@ -1,7 +1,9 @@
 fn location(path: Str) -> Location { Location.of(path) else panic("the test's paths have roots") }
 
 fn stands_for(pattern: Str, file: Str) -> Bool? {
-  (try Sequence.of(location(pattern))).compare(location(file).key()) is :covered
+  answer = (try Sequence.of(location(pattern))).compare(location(file).key()) is :covered
+  expect is_covered(location(pattern), location(file).key()) == answer
+  answer
 }
 
 test stands_for {

@@ -1,4 +1,4 @@
-// The files that the other workstation has.
+// Some of the other workstation's files, kept so that any path can be searched for among them.
 import ./frames { Sequence }
 import ./paths { Location }
 
@@ -7,17 +7,9 @@ pub type Listing { keys: List<List<u8>> }
 
 pub type Builder { keys: List<List<u8>> = [] }
 
-pub table Problem | message: Str {
-  not_absolute    | "expected an absolute path"
-}
-
 pub fn Builder.new() -> Builder { Builder {} }
 
-pub fn Builder.add_line(edit self, line: [u8]) {
-  if line.is_empty() { return }
-  location = Location.of(line) else fail Problem.not_absolute
-  @keys.push(location.key())
-}
+pub fn Builder.add_key(edit self, take key: List<u8>) { @keys.push(key) }
 
 pub fn Builder.finish(take self) -> Listing {
   var keys = take @keys

@@ -4,13 +4,15 @@ import ./samples { any_path, pick }
 
 fn listing_of(lines: [Text]) -> Listing {
   var builder = Builder()
-  for line in lines { builder.add_line(line) }
+  for line in lines { builder.add_key(location_of(line).key()) }
   builder.finish()
 }
 
-fn Listing.has_path(self, path: Str) -> Bool {
-  @has(Location.of(path) else panic("the test's paths have roots"))
+fn location_of(path: Str) -> Location {
+  Location.of(path) else panic("the test's paths have roots")
 }
+
+fn Listing.has_path(self, path: Str) -> Bool { @has(location_of(path)) }
 
 fn is_on_workstation(path: Str) -> Bool {
   listing_of([

@@ -3,10 +3,10 @@ import cli
 import file_changes
 import io
 import system
-import ./assets { Assets }
+import ./assets { AssetList }
 import ./hashing { Hasher }
-import ./listing { Listing }
 import ./mappings { Mappings }
+import ./missing
 import ./rewrite
 import ./scene
 
@@ -50,46 +50,49 @@ fn move(scene_path: Path, options: Move) -> u8 {
   }
 
   folders = read_mappings(options.map.path())
-  available = read_listing(options.listing.path())
+  listing = io.open(options.listing.path())
   hasher = Hasher.random()
-  var assets = Assets(hasher)
-  file = io.open(scene_path)
-  file_changes.save_by_writer(out_path, (edit out) => {
-    assets = file.fail_if_changed(() => rewrite.move_paths(file, folders, hasher, edit out))
-  })
+  var assets = AssetList(), absent = List<List<u8>>(), has_read_listing = false
+  {
+    file = io.open(scene_path)
+    file_changes.save_by_writer(out_path, (edit out) => {
+      assets = file.fail_if_changed(() => rewrite.move_paths(file, folders, hasher, edit out))
+      has_read_listing = true
+      absent = find_missing(assets, listing, hasher)
+    })
+  } catch problem {
+    // The listing is read last, but a mistake in it is reported first.
+    if not has_read_listing { _ = find_missing(AssetList(), listing, hasher) }
+    fail problem
+  }
 
-  missing = assets.missing(available)
-  io.with_stdout(print => for path in missing { print(concat([path, "\n"])) })
+  io.with_stdout(print => for path in absent { print(concat([path, "\n"])) })
   uses = assets.uses.with_noun("path", "paths")
-  absent = missing.size.with_noun("asset is", "assets are")
-  io.print_error("moved {assets.moved_uses.with_commas()} of {uses}; {absent} missing")
-  if missing.is_empty() { 0 } else { exit_assets_missing }
+  count = absent.size.with_noun("asset is", "assets are")
+  io.print_error("moved {assets.moved_uses.with_commas()} of {uses}; {count} missing")
+  if absent.is_empty() { 0 } else { exit_assets_missing }
+}
+
+fn find_missing(assets: AssetList, listing: io.File, hasher: Hasher) -> List<List<u8>> {
+  missing.find(assets, listing, hasher) catch missing.BadListing(bad) {
+    fail BadLine {
+      file: listing.name,
+      number: bad.line_number,
+      message: "expected an absolute path",
+    }
+  }
 }
 
 fn read_mappings(path: Path) -> Mappings {
-  var folders = Mappings()
-  each_numbered_line(path, (number, line) => folders.add_line(line) catch problem {
-    fail BadLine { file: "{path}", number, message: problem.message }
+  var folders = Mappings(), number = 0
+  io.reader(path).each_line(line => {
+    number += 1
+    folders.add_line(line) catch problem {
+      fail BadLine { file: "{path}", number, message: problem.message }
+    }
   })
 
   folders
-}
-
-fn read_listing(path: Path) -> Listing {
-  var builder = listing.Builder()
-  each_numbered_line(path, (number, line) => builder.add_line(line) catch problem {
-    fail BadLine { file: "{path}", number, message: problem.message }
-  })
-
-  builder.finish()
-}
-
-fn each_numbered_line<E>(path: Path, handle: fn(Int, [u8]) fails E) {
-  var number = 0
-  io.reader(path).each_line(line => {
-    number += 1
-    handle(number, line)
-  })
 }
 
 fn run(command: Command) -> u8 {

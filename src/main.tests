@@ -75,6 +75,15 @@ test "a listing of relative paths is refused, and not taken for an empty one" wi
   })
 }
 
+test "a mistake in the listing is reported before one in the scene" with scenarios {
+  with_tool(() => {
+    write_file("files", "wood.exr\n")
+    write_file("cut.scene", shot()[..50])
+    expect run_command(move_shot.replace("shot.", each("cut.", "absent.")))
+      == failure("files: line 1: expected an absolute path")
+  })
+}
+
 test "move won't write over an input" with scenarios {
   with_tool(() => {
     expect run_command("move shot.scene -m map -l files -o {each("./shot.scene", "map", "files")}")

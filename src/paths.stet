@@ -60,12 +60,16 @@ pub fn Location.normal(self) -> [u8] { @normal_blocks[..@size] }
 // Two locations are the same place if their keys are equal. A key lines up with `normal`.
 pub fn Location.key(self) -> [u8] { @key_blocks[..@size] }
 
+// A block of the key, with any bytes at all past the key's end.
+pub inline fn Location.key_block(self, at: Size) -> [u8] { @key_blocks[at..at + block_size] }
+
 // Becomes the path's location, or returns false if the path has no root.
 pub simd fn Location.read(edit self, path: [u8]) -> Bool {
   @root = root_of(path) else return false
-  if @normal_blocks.size < path.size + block_size {
-    @normal_blocks.grow_to(path.size + block_size, 0)
-    @key_blocks.grow_to(path.size + block_size, 0)
+  room = path.size + 1 + block_size
+  if @normal_blocks.size < room {
+    @normal_blocks.grow_to(room, 0)
+    @key_blocks.grow_to(room, 0)
   }
 
   @normal_blocks[..path.size].copy_from(path)

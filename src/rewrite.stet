@@ -4,7 +4,8 @@
 import cores
 import file_changes { Writer }
 import io
-import ./assets { Assets, Uses }
+import ./assets { AssetList, Assets, Uses }
+import ./buffers { Buffers, Spare }
 import ./hashing { Hasher }
 import ./mappings { Mappings }
 import ./paths { Location }
@@ -26,16 +27,7 @@ data MovedPiece {
   opened: List<OpenChunk> = [],  // The chunks that go on in later pieces.
 }
 
-locked port Used = Assets { add, take_all }
-
-// Buffers are used again, since new memory is slow to touch.
-locked port Spare = Buffers { get, put }
-
-type Buffers { free: List<List<u8>> = [] }
-
-fn Buffers.get(edit self) -> List<u8> { @free.pop() else [] }
-
-fn Buffers.put(edit self, take buffer: List<u8>) { @free.push(buffer) }
+locked port Used = Assets { add, take_list }
 
 // Returns the paths of the moved scene.
 pub fn move_paths(
@@ -44,8 +36,8 @@ pub fn move_paths(
   hasher: Hasher,
   edit out: Writer,
   piece_size: Size = scene.default_piece_size,
-) -> Assets {
-  with Used = Assets(hasher), Spare = Buffers {} {
+) -> AssetList {
+  with Used = Assets(hasher), Spare = Buffers() {
     (joiner, _) = cores.fold_stream(
       Splitter(file, piece_size),
       (edit splitter) => splitter.next(file, Spare.get()),
@@ -61,7 +53,7 @@ pub fn move_paths(
     )
 
     out = take joiner.out
-    Used.take_all()
+    Used.take_list()
   }
 }
 

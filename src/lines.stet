@@ -1,0 +1,51 @@
+// Reads a file or a pipe in batches of whole lines, which different cores can then take apart.
+import io
+
+const byte_order_mark: [u8] = [0xef, 0xbb, 0xbf]
+
+pub type LineSource {
+  batch_size: Size,
+  at: Size = 0,
+  unfinished: List<u8> = [],  // The start of a line that the last read ended in.
+  has_ended: Bool = false,
+}
+
+pub fn LineSource.new(batch_size: Size) -> LineSource { LineSource { batch_size } }
+
+// Reads the next batch into `buffer`, whose contents don't matter.
+pub fn LineSource.next(edit self, file: io.File, take buffer: List<u8>) -> List<u8>? {
+  if @has_ended { return none }
+  is_first = @at == 0
+  var batch = buffer, size = @unfinished.size
+  batch.grow_to(size, 0)
+  batch[..size].copy_from(@unfinished)
+  @unfinished.clear()
+  loop {
+    // Doubling keeps the time linear when a line is longer than a batch.
+    wanted = max(@batch_size, 2 * size + 1)
+    batch.grow_to(wanted, 0)
+    count = file.read_at(@at, edit batch[size..wanted])
+    @at += count
+    size += count
+    @has_ended = size < wanted
+    if @has_ended { break }
+
+    if batch[..size].find_last('\n') is some(newline) {
+      @unfinished.extend(batch[newline + 1..size])
+      size = newline + 1
+      break
+    }
+  }
+
+  batch.truncate(size)
+  if is_first and batch.starts_with(byte_order_mark) { batch.remove_range(0, byte_order_mark.size) }
+  batch
+}
+
+// Returns the line at `at` without its LF or CR LF, and moves past it.
+pub inline fn next(batch: [u8], edit at: Size) -> [u8]? {
+  if at >= batch.size { return none }
+  (line, rest) = batch[at..].cut('\n')
+  at += line.size + 1
+  if rest is not none and line.last() == '\r' { line[..line.size - 1] } else { line }
+}

@@ -1,0 +1,79 @@
+import random
+import system { FakeDisk }
+import ./assets { Assets, Uses }
+import ./plain
+import ./samples { any_path, pick }
+
+with Fs, Disk, FileInfo, FileControl = FakeDisk.new()
+
+fn missing_from(used: [Text], listed: [Text], tuning: Tuning = Tuning {}) -> List<Text> {
+  hasher = Hasher { seed: 0x1234_5678_9abc }
+  var uses = Uses(hasher), assets = Assets(hasher)
+  for at, path in used { uses.add(path, at, is_moved: false) }
+  assets.add(edit uses)
+  Fs.files["listing"] = listed.join("\n").bytes
+  find(assets.take_list(), io.open("listing"), hasher, tuning).map(path => path.utf8_lossy())
+}
+
+// The search of the whole listing, sorted, which listing.tests checks against a plain one.
+fn missing_by_sorting(used: [Text], listed: [Text]) -> List<Text> {
+  var builder = listing.Builder(), reported = Set<List<Text>>(), missing = List<Text>()
+  for line in listed { builder.add_key(location_of(line).key()) }
+  sorted = builder.finish()
+  for path in used {
+    if not sorted.has(location_of(path)) and reported.add(plain.comparable_parts(path)) {
+      missing.push(path)
+    }
+  }
+
+  missing
+}
+
+fn location_of(path: Str) -> Location {
+  Location.of(path) else panic("the test's paths have roots")
+}
+
+test "files, folders and sequences are found, in a crowd or not" {
+  used: List<Text> = [
+    "/a/b", "/a", "/a/c", "/f.####.exr", "/f.###.exr", "/take #2", "/v2##", "p:/X.$F", "p:/x.$f",
+    "/a//c",
+  ]
+  listed: List<Text> = ["/a/b/c", "", "/f.-012.exr\r", "/take #2", "/v207", `P:\x.5`]
+  expect missing_from(used, listed, Tuning { crowd_size: each(0, 1, 16) })
+    == ["/a/c", "/f.###.exr", "p:/x.$f"]
+}
+
+test "the first line that isn't a path is reported" {
+  listed: List<Text> = List.filled_by(50, i => if i % 20 == 19 { "a/b" } else { "/a/b" })
+  expect missing_from([], listed, Tuning { batch_size: each(1, 30, 1000) }) fails BadListing {
+    line_number: 20,
+  }
+}
+
+test "an anchor is found wherever it ends in a block" {
+  folder = "/" + "n".repeat(each(55..70) + each(0, 64))
+  used = ["/a", "/b.##", "/c1##", "/c#"].map(name => folder + name)
+  expect missing_from(used, ["/a", "/b.07", "/c107"].map(name => folder + name)) == []
+}
+
+const patterns: [Str] = ["#", "##", "%d", "%03d", "$F", "$F2", "$f", "<UDIM>", "<udim>"]
+const fillers: [Str] = ["0", "1", "07", "1001", "-", "-1", "a", "A", ".", "/", "x/../"]
+
+fn any_numbered_path(edit rng: random.Rng, pattern_odds: Int) -> Text {
+  var path = pick(edit rng, ["/s", `P:\s`, "p:/S"])
+  for _ in 0..rng.below(5) {
+    path.add(pick(edit rng, if rng.below(pattern_odds) == 0 { patterns } else { fillers }))
+  }
+
+  path
+}
+
+test "the missing assets are those of a search of the whole listing" (seed: u32, batch_size: u8) {
+  var rng = random.new(seed)
+  var used = List.filled_by(rng.below(60), _ => any_numbered_path(edit rng, pattern_odds: 2))
+  var listed = List.filled_by(rng.below(60), _ => any_numbered_path(edit rng, pattern_odds: 10))
+  used.append(List.filled_by(10, _ => any_path(edit rng, max_names: 3)))
+  listed.append(List.filled_by(10, _ => any_path(edit rng)))
+  tuning = Tuning { batch_size, crowd_size: [0, 2, 100][rng.below(3)] }
+  expect missing_from(used, listed, tuning) == missing_by_sorting(used, listed)
+}

@@ -1,0 +1,58 @@
+// A hash table of offsets into a list that its owner keeps.
+
+// A slot is 0 if it's free. Otherwise it has an offset, below the top bits of that item's hash.
+const offset_bits = 48
+const offset_mask: u64 = (1 << offset_bits) - 1
+
+pub type Slots { slots: List<u64> }  // Their number is a power of two, and some are always free.
+
+pub fn Slots.with_room_for(count: Size) -> Slots {
+  var size = 64
+  while room_in(size) < count { size *= 2 }
+  Slots { slots: List.filled(size, 0) }
+}
+
+fn room_in(size: Size) -> Size { size / 5 * 4 }
+
+pub fn Slots.room(self) -> Size { room_in(@slots.size) }
+
+pub inline fn Slots.prefetch(self, hash: u64) { @slots.prefetch(@home(hash)) }
+
+// Returns the first offset that may be for this hash. Adding others doesn't change which that is.
+pub inline fn Slots.first(self, hash: u64) -> Size? {
+  slot = @slots[@candidate(hash, @home(hash))]
+  if slot == 0 { none } else { offset_in(slot) }
+}
+
+// Returns the first offset that may be for this hash and passes `is_match`. If there's none, this
+// adds `offset`, for which there has to be room.
+pub inline fn Slots.find_or_add(
+  edit self,
+  hash: u64,
+  offset: Size,
+  is_match: fn(Size) -> Bool,
+) -> Size? {
+  require 0 < offset <= Int(offset_mask)
+
+  var index = @candidate(hash, @home(hash))
+  while @slots[index] != 0 {
+    if is_match(offset_in(@slots[index])) { return offset_in(@slots[index]) }
+    index = @candidate(hash, @after(index))
+  }
+
+  @slots[index] = (hash & ~offset_mask) | u64(offset)
+  none
+}
+
+inline fn offset_in(slot: u64) -> Size { Int(slot & offset_mask) }
+
+inline fn Slots.home(self, hash: u64) -> Size { Int(hash & u64(@slots.size - 1)) }
+
+inline fn Slots.after(self, index: Size) -> Size { (index + 1) & (@slots.size - 1) }
+
+// The first slot from `from` on that's free, or may be for this hash.
+inline fn Slots.candidate(self, hash: u64, from: Size) -> Size {
+  var index = from
+  while @slots[index] != 0 and (@slots[index] ^ hash) > offset_mask { index = @after(index) }
+  index
+}
