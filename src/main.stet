@@ -1,12 +1,12 @@
 // The command line, its files and its messages.
 import cli
-import file_changes
 import io
 import system
 import ./assets { AssetList }
 import ./hashing { Hasher }
 import ./mappings { Mappings }
 import ./missing
+import ./output
 import ./rewrite
 import ./scene
 
@@ -55,7 +55,7 @@ fn move(scene_path: Path, options: Move) -> u8 {
   var assets = AssetList(), absent = List<List<u8>>(), has_read_listing = false
   {
     file = io.open(scene_path)
-    file_changes.save_by_writer(out_path, (edit out) => {
+    output.save(out_path, (edit out) => {
       assets = file.fail_if_changed(() => rewrite.move_paths(file, folders, hasher, edit out))
       has_read_listing = true
       absent = find_missing(assets, listing, hasher)

@@ -2,12 +2,12 @@
 //
 // Pieces are read in order, rewritten on all cores, and written in order.
 import cores
-import file_changes { Writer }
 import io
 import ./assets { AssetList, Assets, Uses }
 import ./buffers { Buffers, Spare }
 import ./hashing { Hasher }
 import ./mappings { Mappings }
+import ./output { Output }
 import ./paths { Location }
 import ./quoted
 import ./scene { Found, Piece, Splitter }
@@ -34,7 +34,7 @@ pub fn move_paths(
   file: io.File,
   folders: Mappings,
   hasher: Hasher,
-  edit out: Writer,
+  edit out: Output,
   piece_size: Size = scene.default_piece_size,
 ) -> AssetList {
   with Used = Assets(hasher), Spare = Buffers() {
@@ -131,10 +131,10 @@ fn Rewriter.finish(take self, take piece: Piece) -> MovedPiece {
 }
 
 // Writes the pieces, and corrects the lengths of the chunks that span several.
-type Joiner { out: Writer, open_chunks: List<OpenChunk> = [] }
+type Joiner { out: Output, open_chunks: List<OpenChunk> = [] }
 
 fn Joiner.add(edit self, take piece: MovedPiece) {
-  start = @out.position()
+  start = @out.size
   @out.add(piece.bytes)
   for end in piece.closed {
     chunk = @open_chunks.pop() else panic("a chunk starts before it ends")

@@ -11,7 +11,7 @@ fn rewritten(bytes: [u8], mapping_lines: Str, capacity: Size = 64) -> List<u8> {
   Fs.files["in"] = bytes
   mappings = mappings_of(mapping_lines)
   file = io.open("in")
-  file_changes.save_by_writer("out", (edit out) => {
+  output.save("out", (edit out) => {
     _ = move_paths(file, mappings, Hasher { seed: 1 }, edit out, capacity)
   })
 

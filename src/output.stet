@@ -1,0 +1,101 @@
+// Saves a large file whole or not at all, and has the disk take it while it's still being written.
+//
+// The library's save only syncs at the end, and on a fast disk that takes as long again as the
+// writing. It doesn't lend its draft to another task, so this takes the same steps with a draft of
+// its own. Anything but a plain name, such as a link or a device, is left to the library.
+import file_changes { Writer }
+import io
+import system { Disk, FileId, FsError, OpenFile }
+import tasks
+
+// Syncs follow each other closely, so that the disk is seldom idle.
+const pause_between_syncs = 5ms
+
+pub type Output { name: Text, sink: Sink, pub readonly size: Size = 0 }
+
+type Sink = draft(FileId) | writer(Writer) | taken
+
+data Draft { folder: OpenFile, file: OpenFile }
+
+pub fn save<E>(path: Path, fill: fn(edit Output) fails E | io.Error) {
+  draft = open_draft(path) else return save_by_library(path, fill)
+  {
+    var out = Output { name: path.display(), sink: :draft(draft.file.id()) }
+    tasks.cancel_when(() => fill(edit out), () => keep_syncing(draft.file))
+    draft.publish(path)
+  } catch problem {
+    _ = Disk.unlink(draft.file)
+    fail problem
+  }
+
+  draft.sync_name(path)
+}
+
+fn save_by_library<E>(path: Path, fill: fn(edit Output) fails E | io.Error) {
+  file_changes.save_by_writer(path, (edit writer) => {
+    var out = Output { name: path.display(), sink: :writer(writer.take()) }
+    fill(edit out)
+    :writer(filled) = take out.sink else panic("an output that's taken is put back")
+    writer = filled
+  })
+}
+
+// Returns none on any failure too, which the library then meets and explains.
+fn open_draft(path: Path) -> Draft? {
+  name = try path.name()
+  if path.display().ends_with("/") { return none }
+  existing = io.stat_no_follow(path) catch _ { return none }
+  if existing is some(stat) and stat.kind is not :file { return none }
+
+  :ok(folder) = Disk.open_to_change(:path(path)) else return none
+  :ok(file) = Disk.draft(folder, name.bytes, :writable, none) else return none
+  Draft { folder, file }
+}
+
+// After a sync has failed, so does every later write and sync, so no failure is lost here.
+fn keep_syncing(file: OpenFile) {
+  while tasks.sleep(pause_between_syncs) is :woke {
+    // A sync that's canceled goes on, and the last one could then be given its stale answer.
+    _ = tasks.uncanceled(forever, () => Disk.sync_yielding(file, whole: false))
+  }
+}
+
+fn Draft.publish(self, path: Path) {
+  if Disk.sync(@file, whole: true) is :failed(reason) { fail io.error(path, reason) }
+  match Disk.publish(@file, even_if_canceled: false, stays_open: false) {
+    :done => {}
+    :failed(reason) => fail io.error(path, reason)
+    else => fail io.error(path, :other)
+  }
+}
+
+fn Draft.sync_name(self, path: Path) {
+  match Disk.sync(@folder, whole: true) {
+    :done => {}
+    :failed(:invalid) => {}                 // This disk can't sync any folder.
+    :failed(:unsupported) => io.sync(path)  // We may not read the folder, so this is the next best.
+    :failed(reason) => fail io.error(path, reason)
+  }
+}
+
+// Moves the output out of a borrowed place, as for a fold. It has to be put back.
+pub fn Output.take(edit self) -> Output {
+  Output { name: @name, sink: replace(edit @sink, :taken), size: @size }
+}
+
+pub fn Output.add(edit self, bytes: [u8]) {
+  if edit @sink is :writer(writer) { writer.add(bytes) } else { @write_to_draft(@size, bytes) }
+  @size += bytes.size
+}
+
+// Writes over bytes that were already added.
+pub fn Output.rewrite(edit self, at: Size, bytes: [u8]) {
+  require at + bytes.size <= @size
+
+  if edit @sink is :writer(writer) { writer.rewrite(at, bytes) } else { @write_to_draft(at, bytes) }
+}
+
+fn Output.write_to_draft(self, at: Size, bytes: [u8]) {
+  :draft(file) = @sink else panic("an output isn't used while it's taken")
+  if Disk.write_at(file, at, bytes) is :failed(reason) { fail io.Error { path: @name, reason } }
+}
