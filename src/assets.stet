@@ -109,7 +109,7 @@ pub fn AssetList.first_use(self, id: AssetId) -> Size {
 
 pub fn AssetList.path(self, id: AssetId) -> [u8] { @records[id..].cut('\n').0 }
 
-pub fn AssetList.locate(self, id: AssetId, edit location: Location) {
+pub simd fn AssetList.locate(self, id: AssetId, edit location: Location) {
   if not location.read(@path(id)) { panic("a path has a root, before a move and after it") }
 }
 

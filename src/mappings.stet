@@ -45,11 +45,9 @@ fn read_target(path: [u8]) -> Target {
 
 // Adds the path to `out` as the other workstation knows it, or returns false if no mapping matches.
 // `location` is only scratch space.
-pub simd fn Mappings.move(self, path: [u8], edit location: Location, edit out: List<u8>) -> Bool {
+pub inline fn Mappings.move(self, path: [u8], edit location: Location, edit out: List<u8>) -> Bool {
   if not location.read(path) { return false }
-  key = location.key()
-  matched = @longest_match(key) else return false
-  target = @targets.get(key[..matched]) else panic("a match is a mapping's key")
+  (matched, target) = @longest_match(location.key()) else return false
   names = location.normal()[matched..]
   out.extend(target.folder)
   out.extend(names)
@@ -69,16 +67,16 @@ spec fn is_within(key: [u8], folder: [u8]) -> Bool {
   0 < folder.size <= key.size and key[..folder.size] == folder and key[folder.size - 1] == '/'
 }
 
-// Returns how much of a location's key the longest mapping matches.
-fn Mappings.longest_match(self, key: [u8]) -> Size? {
+// Returns how much of a location's key the longest mapping matches, and where that leads.
+inline fn Mappings.longest_match(self, key: [u8]) -> (Size, read Target)? {
   // A match is a mapped folder, and never ends in the middle of a name.
-  claim if result is some(size) {
+  tested claim if result is some((size, _)) {
     0 < size <= key.size and @targets.has(key[..size]) and key[size - 1] == '/'
   }
 
   // No mapping that matches is passed over, for a shorter one or for none.
-  claim every folder, _ in @targets {
-    if is_within(key, folder) { result is some(size) and folder.size <= size }
+  tested claim every folder, _ in @targets {
+    if is_within(key, folder) { result is some((size, _)) and folder.size <= size }
   }
 
   var end = min(key.size, @longest_key)
@@ -87,7 +85,7 @@ fn Mappings.longest_match(self, key: [u8]) -> Size? {
       if is_within(key, folder) { folder.size <= end }
     }
 
-    if @targets.has(key[..slash + 1]) { return slash + 1 }
+    if @targets.get(key[..slash + 1]) is some(target) { return (slash + 1, target) }
     end = slash
   }
 

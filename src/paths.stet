@@ -1,5 +1,6 @@
 // The paths that a scene holds. They belong to other machines, so they're only ever bytes here.
 import masks
+import ./rows { row_size }
 
 // The most bytes that it takes to recognize a root.
 pub const max_root_size = 3
@@ -21,14 +22,12 @@ pub fn root_of(string: [u8]) -> Root? {
   }
 }
 
-const control_characters = ascii_set_where(c => c < ' ' or c == 0x7f)
-
-pub fn has_control_character(string: [u8]) -> Bool {
-  string.find_in(control_characters) is not none
+pub inline fn has_control_character(string: [u8]) -> Bool {
+  rows.any(string, byte => (byte < ' ') | (byte == 0x7f))
 }
 
 // Whether a string in a scene is a path.
-pub fn is_path(string: [u8]) -> Bool {
+pub inline fn is_path(string: [u8]) -> Bool {
   root_of(string) is not none
     and not has_control_character(string)
     and not string.all(byte => is_slash(byte))
@@ -48,7 +47,7 @@ pub type Location {
 pub fn Location.new() -> Location { Location {} }
 
 // Returns none if the path has no root.
-pub fn Location.of(path: [u8]) -> Location? {
+pub simd fn Location.of(path: [u8]) -> Location? {
   var location = Location()
   if location.read(path) { location } else { none }
 }
@@ -64,7 +63,7 @@ pub fn Location.key(self) -> [u8] { @key_blocks[..@size] }
 pub inline fn Location.key_block(self, at: Size) -> [u8] { @key_blocks[at..at + block_size] }
 
 // Becomes the path's location, or returns false if the path has no root.
-pub simd fn Location.read(edit self, path: [u8]) -> Bool {
+pub inline fn Location.read(edit self, path: [u8]) -> Bool {
   @root = root_of(path) else return false
   room = path.size + 1 + block_size
   if @normal_blocks.size < room {
@@ -72,46 +71,57 @@ pub simd fn Location.read(edit self, path: [u8]) -> Bool {
     @key_blocks.grow_to(room, 0)
   }
 
-  @normal_blocks[..path.size].copy_from(path)
-  @normal_blocks[path.size] = '/'
+  // Drives and shares are Windows', which ignores case.
+  to_lower: u8 = if @root is :posix { 0 } else { 'a' - 'A' }
+  var may_be_special = path[path.size - 1] == '.'
+  if path.size > row_size + 1 {
+    // The first byte is left out, since a share starts with two slashes.
+    rows.each_row(path.size - 1, at => {
+      may_be_special |= special_name_ends(path[at..at + row_size + 1]) >> Int(at == 0) != 0
+    })
+
+    rows.each_row(path.size, at => @convert_row(path[at..at + row_size], at, to_lower))
+  } else {
+    var padded = [u8(0); 2 * row_size]
+    padded[..path.size].copy_from(path)
+    may_be_special |= special_name_ends(padded[1..row_size + 2]) != 0
+    @convert_row(padded[..row_size], 0, to_lower)
+    @convert_row(padded[1..row_size + 1], 1, to_lower)
+  }
+
+  (@normal_blocks[path.size], @key_blocks[path.size]) = ('/', '/')
   @size = path.size + Int(not is_slash(path[path.size - 1]))
-  if @convert_blocks() {
-    @size = drop_special_names(edit @normal_blocks[..@size], @root)
-    _ = @convert_blocks()
+  if may_be_special {
+    _ = drop_special_names(edit @normal_blocks[..@size], @root)
+    @size = drop_special_names(edit @key_blocks[..@size], @root)
   }
 
   if @root is :share { (@normal_blocks[0], @key_blocks[0]) = ('\\', '\\') }
   true
 }
 
-// Makes every slash a `/`, and fills in the key. Returns whether a name is empty or ends in a dot,
-// which few do.
-inline fn Location.convert_blocks(edit self) -> Bool {
-  // Drives and shares are Windows', which ignores case.
-  to_lower: u8 = if @root is :posix { 0 } else { 'a' - 'A' }
-  var special: u64 = 0
-  var carry: u64 = 0
-  var past_root: u64 = if @root is :share { ~u64(3) } else { ~u64(0) }
-  for at in 0..@size by block_size {
-    edit normal = @normal_blocks[at..at + block_size]
-    edit key = @key_blocks[at..at + block_size]
-    var block = [u8(0); block_size]
-    for k in 0..block_size {
-      block[k] = if normal[k] == '\\' { '/' } else { normal[k] }
-    }
+// The mask of the slashes and dots that a slash follows. Every empty name, `.` and `..` has one.
+inline fn special_name_ends(bytes: [u8]) -> u32 {
+  require bytes.size == row_size + 1
 
-    for k in 0..block_size { normal[k] = block[k] }
-    for k in 0..block_size {
-      key[k] = block[k] | (if block[k] -% 'A' < 26 { to_lower } else { 0 })
-    }
+  masks.bitmask_x32(k => is_slash(bytes[k + 1]) & (is_slash(bytes[k]) | (bytes[k] == '.')))
+}
 
-    slashes = masks.bitmask_x64(k => block[k] == '/')
-    marks = slashes | masks.bitmask_x64(k => block[k] == '.')
-    special |= ((marks <<% 1) | carry) & slashes & past_root & first_bits(@size - at)
-    (carry, past_root) = (marks >> 63, ~u64(0))
+// Stores a row of a path with `/` for every slash, and the same row of its key.
+inline fn Location.convert_row(edit self, row: [u8], at: Size, to_lower: u8) {
+  require row.size == row_size
+
+  edit normal = @normal_blocks[at..at + row_size]
+  edit key = @key_blocks[at..at + row_size]
+  var bytes = [u8(0); row_size]
+  for k in 0..row_size {
+    bytes[k] = if row[k] == '\\' { '/' } else { row[k] }
   }
 
-  special != 0
+  for k in 0..row_size { normal[k] = bytes[k] }
+  for k in 0..row_size {
+    key[k] = bytes[k] | (if bytes[k] -% 'A' < 26 { to_lower } else { 0 })
+  }
 }
 
 // The mask of a block's first `count` bytes, or of all of them if it has no more.

@@ -42,8 +42,9 @@ test "a slash is found at any position in a block" {
 }
 
 test "a special name is found at any position in a block" {
-  name = "n".repeat(each(55..70))
+  name = "n".repeat(each(22..70))
   expect key_of("/{name}/{each("", ".", "a/..")}/b") == "/{name}/b/"
+  expect key_of("/{name}/{each("", ".", "a/..", "./", "/")}") == "/{name}/"
 }
 
 test "a location keeps nothing of the paths that it read before" (seed: u32) {

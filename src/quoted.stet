@@ -4,8 +4,9 @@
 // is a quote with something like a root after it. The other masks confirm that the quote really
 // opens a string, and say where that ends.
 import masks
+import ./paths { block_size, first_bits }
+import ./rows
 
-const block_size = 64
 const lookahead = 2  // A drive's colon is this far from the quote.
 
 // What's between a string's quotes.
@@ -28,17 +29,20 @@ data Strings { candidate_starts: u64, ends: u64, unclosed: u64 }
 
 // Adds the candidates in the next piece of a text, and returns how many bytes it's done with.
 // That's all of them, unless the piece ends in a candidate, whose quote the next piece has to start
-// with.
-pub simd fn Scanner.scan(edit self, piece: [u8], edit candidates: List<Span>) -> Size {
+// with. The piece is `bytes[..end]`, and any bytes after it only save a copy.
+pub simd fn Scanner.scan(edit self, bytes: [u8], end: Size, edit candidates: List<Span>) -> Size {
+  require end <= bytes.size
+
   var open_quote: Size? = none, at: Size = 0
-  while at < piece.size {
-    size = min(block_size, piece.size - at)
-    block = if at + block_size + lookahead <= piece.size {
-      classify(piece[at..at + block_size + lookahead])
+  while at < end {
+    size = min(block_size, end - at)
+    var block = if at + block_size + lookahead <= bytes.size {
+      classify(bytes[at..at + block_size + lookahead])
     } else {
-      classify_last(piece[at..])
+      classify_padded(bytes[at..])
     }
 
+    if at + block_size + lookahead > end { block = block.cut(end - at) }
     strings = @find_strings(block, size - 1)
     if strings.unclosed != 0 {
       fail Unclosed { at: at + masks.first_set_bit(strings.unclosed) }
@@ -64,7 +68,7 @@ pub simd fn Scanner.scan(edit self, piece: [u8], edit candidates: List<Span>) ->
     at += size
   }
 
-  resume_at = open_quote else return piece.size
+  resume_at = open_quote else return end
   self = Scanner {}
   resume_at
 }
@@ -83,16 +87,28 @@ inline fn classify(bytes: [u8]) -> Block {
   }
 }
 
-// Padding with colons makes a candidate of any string whose root may still be to come.
-inline fn classify_last(bytes: [u8]) -> Block {
+inline fn classify_padded(bytes: [u8]) -> Block {
   require bytes.size <= block_size + lookahead
 
-  var padded = [u8(':'); block_size + lookahead]
+  var padded = [u8(0); block_size + lookahead]
   padded[..bytes.size].copy_from(bytes)
   classify(padded)
 }
 
-// `last` is the position of the block's last byte that isn't padding.
+// Leaves out what's past the end of a piece. Any string whose root may be there is a candidate.
+inline fn Block.cut(self, size: Size) -> Block {
+  kept = first_bits(size)
+  Block {
+    quotes: @quotes & kept,
+    backslashes: @backslashes & kept,
+    hashes: @hashes & kept,
+    newlines: @newlines & kept,
+    before_roots: @before_roots
+      | ~(if size > lookahead { first_bits(size - lookahead) } else { 0 }),
+  }
+}
+
+// `last` is the position of the block's last byte that's in the piece.
 inline fn Scanner.find_strings(edit self, block: Block, last: masks.Lane64) -> Strings {
   escapes = escaping_backslashes(block.backslashes, @is_escaping)
   var quotes = block.quotes & ~((escapes <<% 1) | u64(@is_escaping))
@@ -163,30 +179,51 @@ inline fn from_lowest(mask: u64) -> u64 {
   mask | (0 -% mask)
 }
 
-// Replaces `out` with the string that the bytes between two quotes stand for.
-pub fn unescape(stored: [u8], edit out: List<u8>) {
-  out.clear()
-  var rest = stored
-  while rest.find('\\') is some(at) {
-    is_pair = rest.get(at + 1) is some('\\' | '"')
-    out.extend(rest[..at])
-    out.push(rest[at + Int(is_pair)])
-    rest = rest[at + Int(is_pair) + 1..]
-  }
-
-  out.extend(rest)
+// Writes the string that `bytes[..size]` stands for between two quotes to the start of `out`, and
+// returns its size. Any bytes after those only save a copy. The last can't be an odd backslash,
+// which would have escaped the closing quote.
+pub inline fn unescape(bytes: [u8], size: Size, edit out: List<u8>) -> Size {
+  if out.size < size + overrun { out.grow_to(size + overrun, 0) }
+  if size + overrun <= bytes.size { return unescape_blocks(bytes, size, edit out) }
+  unescape_blocks(concat([bytes[..size], [u8(0); overrun]]), size, edit out)
 }
 
-const needs_escape = ascii_set("\\\"")
+// How far past a string's end `unescape_blocks` may read and write.
+const overrun = 2 * block_size
 
-// Adds the bytes that stand for a string between two quotes.
-pub fn escape(string: [u8], edit out: List<u8>) {
-  var rest = string
-  while rest.find_in(needs_escape) is some(at) {
-    out.extend(rest[..at])
-    out.extend(['\\', rest[at]])
-    rest = rest[at + 1..]
+// Copies a block, and then the rest of it again from each backslash that has to go.
+simd fn unescape_blocks(bytes: [u8], size: Size, edit out: [u8]) -> Size {
+  var dropped: Size = 0, is_escaping = false
+  for at in 0..size by block_size {
+    block = bytes[at..at + overrun]
+    escapes = escaping_backslashes(masks.bitmask_x64(k => block[k] == '\\'), is_escaping)
+    var pairs = escapes & masks.bitmask_x64(k => needs_escape(block[k + 1])) & first_bits(size - at)
+    out[at - dropped..][..block_size].copy_from(block[..block_size])
+    while pairs != 0 {
+      next = masks.first_set_bit(pairs) + 1
+      dropped += 1
+      out[at + next - dropped..][..block_size].copy_from(block[next..next + block_size])
+      pairs = masks.clear_first_set_bit(pairs)
+    }
+
+    is_escaping = escapes >> 63 == 1
   }
 
-  out.extend(rest)
+  size - dropped
+}
+
+inline fn needs_escape(byte: u8) -> Bool { (byte == '\\') | (byte == '"') }
+
+// Adds the bytes that stand for a string between two quotes.
+pub inline fn escape(string: [u8], edit out: List<u8>) {
+  if not rows.any(string, needs_escape) { return out.extend(string) }
+  var size = out.size
+  out.grow_by(2 * string.size, '\\')
+  for byte in string {
+    size += Int(needs_escape(byte))
+    out[size] = byte
+    size += 1
+  }
+
+  out.truncate(size)
 }

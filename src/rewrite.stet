@@ -22,7 +22,7 @@ data OpenChunk { length_at: Size, length: Size }
 
 // A piece of the moved scene. The lengths of the chunks that are wholly in it are right.
 data MovedPiece {
-  bytes: List<u8>,
+  bytes: List<u8> = [],
   closed: List<Size> = [],       // Where the chunks from earlier pieces end.
   opened: List<OpenChunk> = [],  // The chunks that go on in later pieces.
 }
@@ -62,9 +62,8 @@ pub fn move_paths(
 type Rewriter { moved: MovedPiece, copied_to: Size }
 
 simd fn move_piece(take piece: Piece, folders: Mappings, edit uses: Uses) -> MovedPiece {
-  var rewriter = Rewriter { moved: MovedPiece { bytes: Spare.get() }, copied_to: piece.start }
+  var rewriter = Rewriter { moved: MovedPiece {}, copied_to: piece.start }
   var location = Location(), path = List<u8>()
-  rewriter.moved.bytes.clear()
   piece.walk(event => match event {
     :chunk_start(length_at, length) => rewriter.start_chunk(length_at, length)
     :chunk_end(at) => rewriter.end_chunk(at)
@@ -102,6 +101,11 @@ inline fn OpenChunk.new_length(self, end: Size) -> u64? {
 
 inline fn Rewriter.replace(edit self, piece: Piece, found: Found, path: [u8]) {
   edit bytes = @moved.bytes
+  if @copied_to == piece.start {
+    bytes = Spare.get()
+    bytes.clear()
+  }
+
   match found.form {
     :quoted => {
       bytes.extend(piece.slice(@copied_to, found.start))
@@ -121,7 +125,7 @@ inline fn Rewriter.replace(edit self, piece: Piece, found: Found, path: [u8]) {
 fn Rewriter.finish(take self, take piece: Piece) -> MovedPiece {
   var moved = take @moved
   if @copied_to == piece.start {
-    Spare.put(replace(edit moved.bytes, piece.into_bytes()))
+    moved.bytes = piece.into_bytes()
   } else {
     moved.bytes.extend(piece.slice(@copied_to, piece.end()))
     Spare.put(piece.into_bytes())

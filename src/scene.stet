@@ -55,7 +55,11 @@ pub fn Piece.into_bytes(take self) -> List<u8> { take @bytes }
 data Scratch { candidates: List<quoted.Span> = [], unescaped: List<u8> = [] }
 
 // Walks a whole scene on one core.
-pub fn walk<E>(file: io.File, piece_size: Size = default_piece_size, visit: fn(Event) fails E) {
+pub simd fn walk<E>(
+  file: io.File,
+  piece_size: Size = default_piece_size,
+  visit: fn(Event) fails E,
+) {
   var splitter = Splitter(file, piece_size), buffer = List<u8>()
   while splitter.next(file, buffer.take()) is some(piece) {
     piece.walk(visit)
@@ -112,19 +116,22 @@ inline fn Piece.read_header(self, at: Size, limit: Size) -> Chunk {
   start = at + header_size
   if start > limit { fail Damaged { at, problem: :chunk_overruns } }
   header = @slice(at, start)
-  kind = kind_of(header[..tag_size]) else fail Damaged { at, problem: :bad_tag }
+  kind = kind_of(header.load_le32(0)) else fail Damaged { at, problem: :bad_tag }
   length = header.load_le64(tag_size)
   if length > u64(limit - start) { fail Damaged { at, problem: :chunk_overruns } }
   Chunk { kind, start, end: start + Int(length) }
 }
 
-inline fn kind_of(tag: [u8]) -> Kind? {
-  match tag {
-    "SCN1" | "GRUP" => :group
-    "STRS" => :strings
-    "TEXT" => :text
-    else => if tag.all(byte => byte is 'A'..='Z' | '0'..='9') { :opaque } else { none }
-  }
+const scene_tag = "SCN1".bytes.load_le32(0)
+const group_tag = "GRUP".bytes.load_le32(0)
+const strings_tag = "STRS".bytes.load_le32(0)
+const text_tag = "TEXT".bytes.load_le32(0)
+
+inline fn kind_of(tag: u32) -> Kind? {
+  if tag == scene_tag or tag == group_tag { return :group }
+  if tag == strings_tag { return :strings }
+  if tag == text_tag { return :text }
+  if tag.le_bytes().all(byte => byte is 'A'..='Z' | '0'..='9') { :opaque } else { none }
 }
 
 // Returns the end of the stored string whose length is at `at`. It has to end by `limit`.
@@ -163,14 +170,11 @@ inline fn Piece.walk_text<E>(
   end = min(context.limit(), @end())
   done = @scan_text(at, end, edit context.scanner, edit scratch.candidates)
   for span in scratch.candidates {
-    quoted.unescape(@slice(at + span.start, at + span.end), edit scratch.unescaped)
-    if paths.is_path(scratch.unescaped) {
-      visit(Found {
-        start: at + span.start,
-        end: at + span.end,
-        form: :quoted,
-        path: scratch.unescaped,
-      })
+    start = at + span.start
+    size = quoted.unescape(@slice(start, @end()), span.end - span.start, edit scratch.unescaped)
+    path = scratch.unescaped[..size]
+    if paths.is_path(path) {
+      visit(Found { start, end: at + span.end, form: :quoted, path })
     }
   }
 
@@ -190,7 +194,7 @@ inline fn Piece.scan_text(
   edit candidates: List<quoted.Span>,
 ) -> Size {
   candidates.clear()
-  at + (scanner.scan(@slice(at, end), edit candidates) catch unclosed {
+  at + (scanner.scan(@slice(at, @end()), end - at, edit candidates) catch unclosed {
     fail Damaged { at: at + unclosed.at, problem: :unclosed_quote }
   })
 }
