@@ -4,7 +4,7 @@
 // if its own key starts with that anchor, so anchors are looked up by the hashes of its prefixes.
 import cores
 import masks
-import ./assets { AssetId, AssetList }
+import ./assets { Asset, AssetId, AssetList }
 import ./frames
 import ./hashing { Hasher }
 import ./paths { Location, block_size }
@@ -36,10 +36,10 @@ pub fn Anchors.of(assets: AssetList, hasher: Hasher) -> Anchors {
     :any_order,
     Anchors { hasher, firsts: Slots.with_room_for(assets.count), filter },
     (take ids) => {
-      var location = Location()
+      var asset = Asset {}
       ids.map(id => {
-        assets.locate(id, edit location)
-        anchor_of(id, location, hasher)
+        assets.read(id, edit asset)
+        anchor_of(id, asset.location, hasher)
       })
     },
     (edit anchors, take batch) => for i, anchor in batch {

@@ -8,7 +8,10 @@ pub table Problem | message: Str {
 }
 
 // `folder` is spelled as it starts a moved path, and ends with a slash.
-data Target { folder: List<u8>, root: Root, slash: u8 }
+data Target { folder: List<u8>, root: Root, slash: u8, number: Size }
+
+// The start of a path, by its place in `Mappings.folders`.
+pub data Folder { number: Size = 0, size: Size = 0 }
 
 pub type Mappings {
   targets: Map<List<u8>, Target> = Map(),  // By the key of the folder that's mapped.
@@ -24,8 +27,11 @@ pub fn Mappings.add_line(edit self, line: [u8]) {
   [from, to] = line.split_bytes("=>") else fail Problem.not_a_mapping
   source = read_folder(from.trim())
   key = source.key()
-  target = read_target(to.trim())
-  if @targets.get(key) is some(earlier) and earlier != target { fail Problem.conflict }
+  target = read_target(to.trim(), number: @targets.size + 1)
+  if @targets.get(key) is some(earlier) {
+    if earlier.folder != target.folder { fail Problem.conflict }
+    return
+  }
 
   @longest_key = max(@longest_key, key.size)
   @targets.put(key, target)
@@ -36,18 +42,30 @@ fn read_folder(path: [u8]) -> Location {
   Location.of(path) else fail Problem.not_absolute
 }
 
-fn read_target(path: [u8]) -> Target {
+fn read_target(path: [u8], number: Size) -> Target {
   location = read_folder(path)
   slash = path.first_where(byte => paths.is_slash(byte)) else panic("every root has a slash")
   folder = location.normal().map(byte => if paths.is_slash(byte) { slash } else { byte })
-  Target { folder, root: location.root, slash }
+  Target { folder, root: location.root, slash, number }
 }
 
-// Adds the path to `out` as the other workstation knows it, or returns false if no mapping matches.
-// `location` is only scratch space.
-pub inline fn Mappings.move(self, path: [u8], edit location: Location, edit out: List<u8>) -> Bool {
-  if not location.read(path) { return false }
-  (matched, target) = @longest_match(location.key()) else return false
+// An empty folder, and then each that a moved path can start with.
+pub fn Mappings.folders(self) -> List<List<u8>> {
+  var folders: List<List<u8>> = [[]]
+  for _, target in @targets { folders.push(target.folder) }
+  folders
+}
+
+// Adds the path to `out` as the other workstation knows it, and returns a folder that it starts
+// with. Returns none if no mapping matches. `location` is only scratch space.
+pub inline fn Mappings.move(
+  self,
+  path: [u8],
+  edit location: Location,
+  edit out: List<u8>,
+) -> Folder? {
+  if not location.read(path) { return none }
+  (matched, target) = try @longest_match(location.key())
   names = location.normal()[matched..]
   out.extend(target.folder)
   out.extend(names)
@@ -59,7 +77,11 @@ pub inline fn Mappings.move(self, path: [u8], edit location: Location, edit out:
 
   is_root = names.is_empty() and target.folder.size == target.root.size
   if not is_root and not paths.is_slash(path[path.size - 1]) { _ = out.pop() }
-  true
+  if names.is_empty() {
+    Folder {}
+  } else {
+    Folder { number: target.number, size: target.folder.size }
+  }
 }
 
 // Whether a key starts with a folder's, and a name ends where the folder does.

@@ -15,7 +15,9 @@ const studio = """
 
 fn Mappings.moved(self, path: Str) -> Text? {
   var location = Location(), out = List<u8>()
-  if @move(path, edit location, edit out) { out.utf8_lossy() } else { none }
+  folder = try @move(path, edit location, edit out)
+  expect out[..folder.size] == @folders()[folder.number]
+  out.utf8_lossy()
 }
 
 fn moved_in_studio(path: Str) -> Text? { mappings_of(studio).moved(path) }

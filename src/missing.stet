@@ -3,7 +3,7 @@
 import cores
 import io
 import ./anchors { Anchors }
-import ./assets { AssetId, AssetList, number_of }
+import ./assets { Asset, AssetId, AssetList, number_of }
 import ./buffers { Buffers, Spare }
 import ./frames
 import ./hashing { Hasher }
@@ -89,13 +89,13 @@ simd fn search(batch: [u8], assets: AssetList, anchors: Anchors, crowd_size: Siz
 
   // Most assets have many files, and only one of them has to be compared.
   Found.drop_found(edit leads)
-  var wanted = Location(), found = List<AssetId>()
+  var wanted = Asset {}, found = List<AssetId>()
   for i, lead in leads {
     if leads.get(i + 4) is some(later) { assets.prefetch(later.id) }
     if found.last() == lead.id { continue }
-    assets.locate(lead.id, edit wanted)
+    assets.read(lead.id, edit wanted)
     _ = listed.read(prefixes[lead.line].line)
-    if frames.is_covered(wanted, listed.key()) { found.push(lead.id) }
+    if frames.is_covered(wanted.location, listed.key()) { found.push(lead.id) }
   }
 
   Found.add(found)
@@ -113,10 +113,12 @@ fn report(assets: AssetList, found: FoundSet, crowded: listing.Listing) -> List<
   assets.each_id(id => if not found.has(id) { unfound.push(id) })
   unfound.sort_by_int(id => assets.first_use(id))
 
-  var missing = List<List<u8>>(), reported = Set<List<u8>>(), location = Location()
+  var missing = List<List<u8>>(), reported = Set<List<u8>>(), asset = Asset {}
   for id in unfound {
-    assets.locate(id, edit location)
-    if not crowded.has(location) and reported.add(location.key()) { missing.push(assets.path(id)) }
+    assets.read(id, edit asset)
+    if not crowded.has(asset.location) and reported.add(asset.location.key()) {
+      missing.push(asset.path)
+    }
   }
 
   missing

@@ -8,8 +8,8 @@ with Fs, Disk, FileInfo, FileControl = FakeDisk.new()
 
 fn missing_from(used: [Text], listed: [Text], tuning: Tuning = Tuning {}) -> List<Text> {
   hasher = Hasher { seed: 0x1234_5678_9abc }
-  var uses = Uses(hasher), assets = Assets(hasher)
-  for at, path in used { uses.add(path, at, is_moved: false) }
+  var uses = Uses(hasher), assets = Assets(hasher, [[]])
+  for at, path in used { uses.add(0, path, at, is_moved: false) }
   assets.add(edit uses)
   Fs.files["listing"] = listed.join("\n").bytes
   find(assets.take_list(), io.open("listing"), hasher, tuning).map(path => path.utf8_lossy())

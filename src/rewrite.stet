@@ -32,12 +32,12 @@ locked port Used = Assets { add, take_list }
 // Returns the paths of the moved scene.
 pub fn move_paths(
   file: io.File,
-  folders: Mappings,
+  mappings: Mappings,
   hasher: Hasher,
   edit out: Output,
   piece_size: Size = scene.default_piece_size,
 ) -> AssetList {
-  with Used = Assets(hasher), Spare = Buffers() {
+  with Used = Assets(hasher, mappings.folders()), Spare = Buffers() {
     (joiner, _) = cores.fold_stream(
       Splitter(file, piece_size),
       (edit splitter) => splitter.next(file, Spare.get()),
@@ -45,7 +45,7 @@ pub fn move_paths(
       Joiner { out: out.take() },
       (take piece) => {
         var uses = Uses(hasher)
-        moved = move_piece(piece, folders, edit uses)
+        moved = move_piece(piece, mappings, edit uses)
         if uses.count() > 0 { Used.add(edit uses) }
         moved
       },
@@ -61,7 +61,7 @@ pub fn move_paths(
 // those is copied in one run, however many chunks it has.
 type Rewriter { moved: MovedPiece, copied_to: Size }
 
-simd fn move_piece(take piece: Piece, folders: Mappings, edit uses: Uses) -> MovedPiece {
+simd fn move_piece(take piece: Piece, mappings: Mappings, edit uses: Uses) -> MovedPiece {
   var rewriter = Rewriter { moved: MovedPiece {}, copied_to: piece.start }
   var location = Location(), path = List<u8>()
   piece.walk(event => match event {
@@ -69,9 +69,12 @@ simd fn move_piece(take piece: Piece, folders: Mappings, edit uses: Uses) -> Mov
     :chunk_end(at) => rewriter.end_chunk(at)
     :path(found) => {
       path.clear()
-      is_moved = folders.move(found.path, edit location, edit path)
-      if is_moved { rewriter.replace(piece, found, path) }
-      uses.add(if is_moved { path[..] } else { found.path }, found.start, is_moved)
+      if mappings.move(found.path, edit location, edit path) is some(folder) {
+        rewriter.replace(piece, found, path)
+        uses.add(folder.number, path[folder.size..], found.start, is_moved: true)
+      } else {
+        uses.add(0, found.path, found.start, is_moved: false)
+      }
     }
   })
 

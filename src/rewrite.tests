@@ -56,6 +56,25 @@ test "a scene is rewritten as a plain rebuild would" (seed: u32, capacity: u8) {
   expect rewritten(bytes, mappings_text(mappings), capacity) == plain.moved_scene(bytes, mappings)
 }
 
+test "the assets are the moved scene's paths, in the order of first use" (seed: u32, capacity: u8) {
+  var rng = random.new(seed), list = AssetList(), ids = List<Size>(), asset = assets.Asset {}
+  Fs.files["in"] = any_scene(edit rng)
+  mappings = mappings_of(mappings_text(any_mappings(edit rng)))
+  output.save("out", (edit out) => {
+    list = move_paths(io.open("in"), mappings, Hasher { seed: 1 }, edit out, capacity)
+  })
+
+  list.each_id(id => ids.push(id))
+  ids.sort_by_int(id => list.first_use(id))
+  var kept = Set<List<u8>>()
+  for id in ids {
+    list.read(id, edit asset)
+    if plain.is_path(asset.path) { _ = kept.add(asset.path) }  // A mapping can leave just a root.
+  }
+
+  expect kept.keys() == Set.of(plain.paths_in(io.read("out")).map(path => path.string)).keys()
+}
+
 test "with no mapping that matches, not one byte changes" (seed: u32) {
   var rng = random.new(seed)
   bytes = any_scene(edit rng)

@@ -4,6 +4,9 @@
 const offset_bits = 48
 const offset_mask: u64 = (1 << offset_bits) - 1
 
+// A search starts at the beginning of a bucket, whose slots can all be tested at once.
+const bucket_size = 8
+
 pub type Slots { slots: List<u64> }  // Their number is a power of two, and some are always free.
 
 pub fn Slots.with_room_for(count: Size) -> Slots {
@@ -20,7 +23,14 @@ pub inline fn Slots.prefetch(self, hash: u64) { @slots.prefetch(@home(hash)) }
 
 // Returns the first offset that may be for this hash. Adding others doesn't change which that is.
 pub inline fn Slots.first(self, hash: u64) -> Size? {
-  slot = @slots[@candidate(hash, @home(hash))]
+  home = @home(hash)
+  bucket = @slots[home..home + bucket_size]
+  var stops: u64 = 1 << bucket_size
+  for k in 0..bucket_size {
+    stops |= if ends_search(bucket[k], hash) { u64(1) << k } else { 0 }
+  }
+
+  slot = @slots[@candidate(hash, (home + stops.trailing_zeros()) & (@slots.size - 1))]
   if slot == 0 { none } else { offset_in(slot) }
 }
 
@@ -46,13 +56,15 @@ pub inline fn Slots.find_or_add(
 
 inline fn offset_in(slot: u64) -> Size { Int(slot & offset_mask) }
 
-inline fn Slots.home(self, hash: u64) -> Size { Int(hash & u64(@slots.size - 1)) }
+inline fn Slots.home(self, hash: u64) -> Size { Int(hash & u64(@slots.size - bucket_size)) }
 
 inline fn Slots.after(self, index: Size) -> Size { (index + 1) & (@slots.size - 1) }
 
-// The first slot from `from` on that's free, or may be for this hash.
+// Whether the slot is free, or may be for this hash.
+inline fn ends_search(slot: u64, hash: u64) -> Bool { (slot == 0) | ((slot ^ hash) <= offset_mask) }
+
 inline fn Slots.candidate(self, hash: u64, from: Size) -> Size {
   var index = from
-  while @slots[index] != 0 and (@slots[index] ^ hash) > offset_mask { index = @after(index) }
+  while not ends_search(@slots[index], hash) { index = @after(index) }
   index
 }
