@@ -9,7 +9,7 @@ import system { Disk, FileId, FsError, OpenFile }
 import tasks
 
 // Syncs follow each other closely, so that the disk is seldom idle.
-const pause_between_syncs = 5ms
+const pause_between_syncs = 1ms
 
 pub type Output { name: Text, sink: Sink, pub readonly size: Size = 0 }
 

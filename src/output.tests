@@ -8,7 +8,7 @@ fn save_slowly(path: Path) {
   save(path, (edit out) => {
     for word in ["one ", "two ", "six"] {
       out.add(word)
-      _ = tasks.sleep(2 * pause_between_syncs)
+      _ = tasks.sleep(10ms)
     }
 
     out.rewrite(8, "ten")

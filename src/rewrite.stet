@@ -10,7 +10,7 @@ import ./mappings { Mappings }
 import ./output { Output }
 import ./paths { Location }
 import ./quoted
-import ./scene { Found, Piece, Splitter }
+import ./scene { Found, Gap, Piece, Splitter }
 
 const chunk_length_size = 8
 
@@ -40,30 +40,36 @@ pub fn move_paths(
   with Used = Assets(hasher, mappings.folders()), Spare = Buffers() {
     (joiner, _) = cores.fold_stream(
       Splitter(file, piece_size),
-      (edit splitter) => splitter.next(file, Spare.get()),
+      (edit splitter) => next_job(edit splitter, file),
       :in_order,
       Joiner { out: out.take() },
-      (take piece) => {
-        var uses = Uses(hasher)
-        moved = move_piece(piece, mappings, edit uses)
-        if uses.count() > 0 { Used.add(edit uses) }
-        moved
+      (take job) => match take job {
+        :copy_gap(gap) => MovedPiece { bytes: gap.read(file, Spare.get()) }
+        :rewrite(piece) => move_piece(piece, mappings, hasher)
       },
       (edit joiner, take moved) => joiner.add(moved),
     )
 
-    out = take joiner.out
+    out = joiner.finish()
     Used.take_list()
   }
+}
+
+// Only one core at a time can split the scene, so it leaves gaps to be read later.
+type Job = rewrite(Piece) | copy_gap(Gap)
+
+fn next_job(edit splitter: Splitter, file: io.File) -> Job? {
+  if splitter.pass_gap() is some(gap) { return :copy_gap(gap) }
+  :rewrite(try splitter.next(file, Spare.get()))
 }
 
 // The copy trails the walk. It only catches up at a path that moves, so everything between two of
 // those is copied in one run, however many chunks it has.
 type Rewriter { moved: MovedPiece, copied_to: Size }
 
-simd fn move_piece(take piece: Piece, mappings: Mappings, edit uses: Uses) -> MovedPiece {
+simd fn move_piece(take piece: Piece, mappings: Mappings, hasher: Hasher) -> MovedPiece {
   var rewriter = Rewriter { moved: MovedPiece {}, copied_to: piece.start }
-  var location = Location(), path = List<u8>()
+  var location = Location(), path = List<u8>(), uses = Uses(hasher)
   piece.walk(event => match event {
     :chunk_start(length_at, length) => rewriter.start_chunk(length_at, length)
     :chunk_end(at) => rewriter.end_chunk(at)
@@ -78,6 +84,7 @@ simd fn move_piece(take piece: Piece, mappings: Mappings, edit uses: Uses) -> Mo
     }
   })
 
+  if uses.count() > 0 { Used.add(edit uses) }
   rewriter.finish(piece)
 }
 
@@ -137,15 +144,18 @@ fn Rewriter.finish(take self, take piece: Piece) -> MovedPiece {
   moved
 }
 
-// Writes the pieces, and corrects the lengths of the chunks that span several.
-type Joiner { out: Output, open_chunks: List<OpenChunk> = [] }
+// Writes the pieces, and corrects the lengths of the chunks that span several. It holds back the
+// latest piece, since most of those end in the next, and can then be corrected in memory.
+type Joiner { out: Output, held: List<u8> = [], open_chunks: List<OpenChunk> = [] }
 
 fn Joiner.add(edit self, take piece: MovedPiece) {
-  start = @out.size
-  @out.add(piece.bytes)
+  start = @out.size + @held.size
   for end in piece.closed {
     chunk = @open_chunks.pop() else panic("a chunk starts before it ends")
-    if chunk.new_length(start + end) is some(length) {
+    length = chunk.new_length(start + end) else continue
+    if chunk.length_at >= @out.size {
+      @held.store_le64(chunk.length_at - @out.size, length)
+    } else {
       @out.rewrite(chunk.length_at, length.le_bytes())
     }
   }
@@ -154,5 +164,12 @@ fn Joiner.add(edit self, take piece: MovedPiece) {
     @open_chunks.push(OpenChunk { ..chunk, length_at: start + chunk.length_at })
   }
 
-  Spare.put(take piece.bytes)
+  @out.add(@held)
+  Spare.put(replace(edit @held, take piece.bytes))
+}
+
+fn Joiner.finish(take self) -> Output {
+  var out = take @out
+  out.add(@held)
+  out
 }

@@ -64,6 +64,7 @@ pub simd fn walk<E>(
   while splitter.next(file, buffer.take()) is some(piece) {
     piece.walk(visit)
     buffer = piece.into_bytes()
+    while splitter.pass_gap() is not none {}
   }
 }
 

@@ -179,6 +179,12 @@ test "only a path makes a piece grow" {
   while splitter.next(file, []) is some(piece) { expect piece.bytes.size <= 50 }
 }
 
+test "a walk doesn't read through geometry" {
+  bytes = scene_of([chunk("GEOM", "x".repeat(10_000)), strings(["/a"])])
+  expect events_in(bytes, capacity: 100).has("/a at 10040")
+  expect Disk.read_at_yielding.calls.size == 3  // The header, and the first and last pieces.
+}
+
 test "a file that shrinks while it's read fails, and gives no stale bytes" {
   Fs.files["scene"] = scene_of([chunk("GEOM", "abcdefgh")])
   file = io.open("scene")

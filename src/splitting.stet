@@ -9,7 +9,7 @@ pub type Splitter { at: Size = 0, context: Context, piece_size: Size }
 
 pub fn Splitter.new(file: io.File, piece_size: Size = default_piece_size) -> Splitter {
   file_size = file.size()
-  splitter = Splitter { context: Context { ends: [], file_size }, piece_size }
+  splitter = Splitter { context: Context { ends: [], file_size }, piece_size: max(piece_size, 1) }
   first = splitter.read(file, header_size, [])
   if not first.bytes.starts_with("SCN1") { fail Damaged { at: 0, problem: :not_a_scene } }
   end = first.read_header(0, file_size).end
@@ -17,10 +17,25 @@ pub fn Splitter.new(file: io.File, piece_size: Size = default_piece_size) -> Spl
   splitter
 }
 
+// Bytes of a scene that hold no path, and no chunk's start or end.
+pub data Gap { start: Size, size: Size }
+
+// Passes over the next piece without reading it, if it's known to be a gap.
+pub fn Splitter.pass_gap(edit self) -> Gap? {
+  gap = Gap { start: @at, size: @piece_size }
+  if gap.start + gap.size >= @context.opaque_end { return none }
+  @at += gap.size
+  gap
+}
+
+pub fn Gap.read(self, file: io.File, take buffer: List<u8>) -> List<u8> {
+  read_exactly(file, @start, @size, buffer)
+}
+
 // Reads the next piece into `buffer`, whose contents don't matter.
 pub fn Splitter.next(edit self, file: io.File, take buffer: List<u8>) -> Piece? {
   if @at == @context.file_size { return none }
-  var piece = @read(file, max(@piece_size, 1), buffer)
+  var piece = @read(file, @piece_size, buffer)
   loop {
     // Damage is only reported at the start of a piece, so that a walk finds any that's earlier.
     @advance(piece) catch damage {
@@ -39,12 +54,16 @@ pub fn Splitter.next(edit self, file: io.File, take buffer: List<u8>) -> Piece? 
 }
 
 fn Splitter.read(self, file: io.File, most: Size, take buffer: List<u8>) -> Piece {
+  bytes = read_exactly(file, @at, min(most, @context.file_size - @at), buffer)
+  Piece { start: @at, context: @context.as_far_as(@at + bytes.size), bytes }
+}
+
+fn read_exactly(file: io.File, at: Size, size: Size, take buffer: List<u8>) -> List<u8> {
   var bytes = buffer
-  size = min(most, @context.file_size - @at)
   bytes.truncate(size)
   bytes.grow_to(size, 0)
-  if file.read_at(@at, edit bytes) < size { fail file.error(:changed) }
-  Piece { start: @at, bytes, context: @context.as_far_as(@at + size) }
+  if file.read_at(at, edit bytes) < size { fail file.error(:changed) }
+  bytes
 }
 
 // Leaves out the outer chunks that a walk won't return to by `end`, since there may be millions.
