@@ -2,6 +2,7 @@
 // assets that are kept in memory, while the listing streams past them on all cores.
 import cores
 import io
+import cpu/simd512
 import ./anchors { Anchors }
 import ./assets { Asset, AssetId, AssetList, number_of }
 import ./buffers { Buffers, Spare }
@@ -46,7 +47,7 @@ pub fn find(
   tuning: Tuning = Tuning {},
 ) -> List<List<u8>> {
   anchors = Anchors.of(assets, hasher)
-  with Found = FoundSet.new(assets), Spare = Buffers() {
+  with Found = FoundSet.new(assets), Spare = Buffers(tuning.batch_size) {
     (totals, _) = cores.fold_stream(
       LineSource(tuning.batch_size),
       (edit source) => source.next(file, Spare.get()),
@@ -65,6 +66,7 @@ pub fn find(
 }
 
 simd fn search(batch: [u8], assets: AssetList, anchors: Anchors, crowd_size: Size) -> Searched {
+  simd512.enable()
   var searched = Searched {}, listed = Location(), prefixes = List<Prefix>(), at: Size = 0
   while lines.next(batch, edit at) is some(line) {
     searched.line_count += 1

@@ -3,6 +3,7 @@
 // Pieces are read in order, rewritten on all cores, and written in order.
 import cores
 import io
+import cpu/simd512
 import ./assets { AssetList, Assets, Uses }
 import ./buffers { Buffers, Spare }
 import ./hashing { Hasher }
@@ -37,7 +38,7 @@ pub fn move_paths(
   edit out: Output,
   piece_size: Size = scene.default_piece_size,
 ) -> AssetList {
-  with Used = Assets(hasher, mappings.folders()), Spare = Buffers() {
+  with Used = Assets(hasher, mappings.folders()), Spare = Buffers(piece_size) {
     (joiner, _) = cores.fold_stream(
       Splitter(file, piece_size),
       (edit splitter) => next_job(edit splitter, file),
@@ -68,6 +69,7 @@ fn next_job(edit splitter: Splitter, file: io.File) -> Job? {
 type Rewriter { moved: MovedPiece, copied_to: Size }
 
 simd fn move_piece(take piece: Piece, mappings: Mappings, hasher: Hasher) -> MovedPiece {
+  simd512.enable()
   var rewriter = Rewriter { moved: MovedPiece {}, copied_to: piece.start }
   var location = Location(), path = List<u8>(), uses = Uses(hasher)
   piece.walk(event => match event {
