@@ -129,7 +129,9 @@ def write_files(nodes):
 
 def main():
     write_files(int(sys.argv[1]) if len(sys.argv) > 1 else 2_000_000)
-    os.sync()
+    for name in ("set.scene", "expected.scene"):  # Or the disk would still be busy with them.
+        with open(name, "rb") as scene:
+            os.fsync(scene.fileno())
     arguments = "move set.scene --map map --listing listing --out moved.scene".split()
     start = time.monotonic()
     run = subprocess.run([os.environ["PROGRAM"], *arguments], capture_output=True)

@@ -82,7 +82,7 @@ simd fn search(batch: [u8], assets: AssetList, anchors: Anchors, crowd_size: Siz
     others = anchors.others_like(first)
     if others.size >= crowd_size {
       _ = listed.read(prefix.line)
-      searched.crowded.push(listed.key())
+      if searched.crowded.last() != listed.key() { searched.crowded.push(listed.key()) }
     } else {
       leads.push(Lead { id: first, line: i })
       for id in others { leads.push(Lead { id, line: i }) }

@@ -50,6 +50,15 @@ test "the first line that isn't a path is reported" {
   }
 }
 
+test "cores that search batches in any order find the same assets" {
+  listed: List<Text> = ["/a.1", "/b.2", "/a.2", "/d/e", "/b.1", "/a.3"]
+  missing = simulate(only: [], () => {
+    missing_from(["/c.#", "/a.#", "/d", "/b.#", "/e"], listed, Tuning { batch_size: 6 })
+  })
+
+  expect missing == ["/c.#", "/e"]
+}
+
 test "an anchor is found wherever it ends in a block" {
   folder = "/" + "n".repeat(each(55..70) + each(0, 64))
   used = ["/a", "/b.##", "/c1##", "/c#"].map(name => folder + name)

@@ -25,6 +25,7 @@ pub fn save<E>(path: Path, fill: fn(edit Output) fails E | io.Error) {
     draft.publish(path)
   } catch problem {
     _ = Disk.unlink(draft.file)
+    _ = Disk.close(draft.file)  // Dropping it would report a failed sync a second time.
     fail problem
   }
 
@@ -70,7 +71,9 @@ fn Draft.publish(self, path: Path) {
 }
 
 fn Draft.sync_name(self, path: Path) {
-  match Disk.sync(@folder, whole: true) {
+  synced = Disk.sync(@folder, whole: true)
+  _ = Disk.close(@folder)
+  match synced {
     :done => {}
     :failed(:invalid) => {}                 // This disk can't sync any folder.
     :failed(:unsupported) => io.sync(path)  // We may not read the folder, so this is the next best.

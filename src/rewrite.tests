@@ -80,3 +80,16 @@ test "with no mapping that matches, not one byte changes" (seed: u32) {
   bytes = any_scene(edit rng)
   expect rewritten(bytes, "/elsewhere => /a") == bytes
 }
+
+test "cores that work on pieces in any order write the same scene" {
+  (before, after) = (shot("/show/a", "/show/b"), shot("/mnt/show/a", "/mnt/show/b"))
+  expect simulate(only: [], () => rewritten(before, "/show => /mnt/show", capacity: 40)) == after
+}
+
+test "cores that each meet damage report the first" {
+  bytes = scene_of([chunk("TEXT", "\"/a"), chunk("TEXT", "\"/b"), chunk("geom", "x".repeat(30))])
+  expect simulate(only: [], () => rewritten(bytes, "/a => /b", capacity: 28)) fails scene.Damaged {
+    at: 27,
+    problem: :unclosed_quote,
+  }
+}

@@ -27,6 +27,14 @@ C:\Users\ana\Desktop\logo.png
 END
 grep -qF 'P:\show\tex\only_vertices.tx' moved.scene
 
+# The listing can come from a pipe, and the output can be a link.
+ln -s linked.scene link
+cat "$demo/listing.txt" | "$PROGRAM" move shot.scene -m "$demo/studio.map" -l /dev/stdin -o link | diff missing -
+cmp linked.scene moved.scene
+
+# A small film set, which still has many pieces and batches.
+python3 "$(dirname "$0")/../slow/film_set.py" 40000
+
 code=0
 "$PROGRAM" move shot.scene 2> usage || code=$?
 test "$code" = 2
