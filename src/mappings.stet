@@ -92,12 +92,15 @@ spec fn is_within(key: [u8], folder: [u8]) -> Bool {
 // Returns how much of a location's key the longest mapping matches, and where that leads.
 inline fn Mappings.longest_match(self, key: [u8]) -> (Size, read Target)? {
   // A match is a mapped folder, and never ends in the middle of a name.
-  tested claim if result is some((size, _)) {
+  claim if result is some((size, _)) {
     0 < size <= key.size and @targets.has(key[..size]) and key[size - 1] == '/'
   }
 
+  // The target is that folder's own.
+  claim if result is some((size, target)) { @targets.get(key[..size]) == target }
+
   // No mapping that matches is passed over, for a shorter one or for none.
-  tested claim every folder, _ in @targets {
+  claim every folder, _ in @targets {
     if is_within(key, folder) { result is some((size, _)) and folder.size <= size }
   }
 
