@@ -23,4 +23,5 @@
 - A frame number may be negative, and its sign counts toward the width, as in `-012` for `####`. Two patterns in one path needn't stand for the same frame.
 - A file whose real name looks like a pattern, such as `take #2.mov`, is present if it's listed under that name.
 - A damaged scene is refused with the offset of the damage, and `move` writes nothing. `list` may already have printed the paths before it.
+- The listing is read after the scene, so a mistake in it only shows then. Nothing is saved, and it's reported ahead of any problem with the scene.
 - The scene is saved before the missing assets are printed, so it stays if printing them fails.
