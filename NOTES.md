@@ -25,3 +25,4 @@
 - A damaged scene is refused with the offset of the damage, and `move` writes nothing. `list` may already have printed the paths before it.
 - The listing is read after the scene, so a mistake in it only shows then. Nothing is saved, and it's reported ahead of any problem with the scene.
 - The scene is saved before the missing assets are printed, so it stays if printing them fails.
+- Where the output's folder can't be synced, because it can't be read or the disk syncs no folders, `move` still succeeds. A power cut soon afterward may then bring back the old output, whole.

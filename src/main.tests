@@ -1,4 +1,5 @@
 // These tests run the real main on a simulated machine.
+import file_details
 import server/scenarios {
   CommandResult, check_all_or_nothing, check_concurrent, read_file_bytes, run_command, write_file,
 }
@@ -112,6 +113,37 @@ test "damage late in a scene leaves an earlier output as it was" with scenarios 
 
 test "whatever fails, the output is whole or absent" with scenarios {
   with_tool(() => check_all_or_nothing(move_shot))
+}
+
+test "whatever fails, an output that's behind a link is old or whole" with scenarios {
+  with_tool(() => {
+    write_file("linked.scene", shot())
+    file_details.make_symlink("linked.scene", "moved.scene")
+    check_all_or_nothing(move_shot)
+  })
+}
+
+test "move won't write over an input through a link" with scenarios {
+  with_tool(() => {
+    file_details.make_symlink("shot.scene", "moved.scene")
+    expect run_command(move_shot) == failure("--out names one of the inputs")
+    expect read_file_bytes("shot.scene") == shot()
+  })
+}
+
+// A power cut may undo this save even after it has finished, so output.tests tries those.
+test "after a kill or a failing disk, an output in an unreadable folder is old or whole"
+    with scenarios {
+  with_tool(() => {
+    write_file("box/moved.scene", shot())
+    file_details.chmod("box", 0o300)
+    check_all_or_nothing(
+      move_shot.replace("moved.", "box/moved."),
+      reads: ["list box/moved.scene"],
+      except: [:power_loss],
+      second_run_lasts: false,
+    )
+  })
 }
 
 test "two runs at once act as if one ran after the other" with scenarios {
