@@ -127,6 +127,7 @@ fn Placeholder.accepts(self, number: [u8]) -> Bool {
     :tile => number.size == 4 and number >= "1001".bytes
     :frame(width) => {
       magnitude = number.strip_prefix("-") else number
+      if number[0] == '-' and magnitude.all(digit => digit == '0') { return false }
       is_padded = magnitude.size > 1 and magnitude[0] == '0'
       number.size == width or (number.size > width and not is_padded)
     }

@@ -16,6 +16,8 @@ test stands_for {
   "/a.####.exr", "/a.00x2.exr"                    => false
   "/a.####.exr", "/A.0012.exr"                    => false
   "/a.%d.exr", "/a.0.exr"                         => true
+  "/a%d.exr", "/a-0.exr"                          => false
+  "/a####.exr", "/a-000.exr"                      => false
   "/a.$F.exr", "/a.07.exr"                        => false
   "/a.$F.exr", "/a..exr"                          => false
   "/a.<UDIM>.tx", "/a.1001.tx"                    => true

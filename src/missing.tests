@@ -15,7 +15,7 @@ fn missing_from(used: [Text], listed: [Text], tuning: Tuning = Tuning {}) -> Lis
   find(assets.take_list(), io.open("listing"), hasher, tuning).map(path => path.utf8_lossy())
 }
 
-// The search of the whole listing, sorted, which listing.tests checks against a plain one.
+// The search of the whole listing, sorted, which the program only uses for a crowd.
 fn missing_by_sorting(used: [Text], listed: [Text]) -> List<Text> {
   var builder = listing.Builder(), reported = Set<List<Text>>(), missing = List<Text>()
   for line in listed { builder.add_key(location_of(line).key()) }
@@ -77,12 +77,32 @@ fn any_numbered_path(edit rng: random.Rng, pattern_odds: Int) -> Text {
   path
 }
 
-test "the missing assets are those of a search of the whole listing" (seed: u32, batch_size: u8) {
+test "the missing assets are those of a plain search" (seed: u32, batch_size: u8) {
   var rng = random.new(seed)
   var used = List.filled_by(rng.below(60), _ => any_numbered_path(edit rng, pattern_odds: 2))
   var listed = List.filled_by(rng.below(60), _ => any_numbered_path(edit rng, pattern_odds: 10))
   used.append(List.filled_by(10, _ => any_path(edit rng, max_names: 3)))
   listed.append(List.filled_by(10, _ => any_path(edit rng)))
   tuning = Tuning { batch_size, crowd_size: [0, 2, 100][rng.below(3)] }
-  expect missing_from(used, listed, tuning) == missing_by_sorting(used, listed)
+  expected = plain.missing(used, listed)
+  expect missing_from(used, listed, tuning) == expected
+  expect missing_by_sorting(used, listed) == expected
+}
+
+const numbers: [Str] = [
+  "0", "7", "00", "07", "-7", "-0", "007", "-07", "-00", "0999", "1000", "1001", "10010", "-", "",
+]
+
+test "one listed file stands for an asset just when a plain search says so" {
+  set_time_limit(120s)
+  before = each("/a.", "/a1", "/a-", "P:/A")
+  after = each("", ".x", "1", "-", "/b")
+  used = patterns.map(pattern => "{before}{pattern}{after}")
+  for number in numbers {
+    listed: List<Text> = ["{before}{number}{after}"]
+    for crowd_size in [0, 16] {
+      expect missing_from(used, listed, Tuning { batch_size: 64, crowd_size })
+        == plain.missing(used, listed)
+    }
+  }
 }

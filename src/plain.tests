@@ -1,4 +1,4 @@
-// A slow and obvious reading of FORMAT.md, a byte at a time. It shares no code with the program.
+// A slow and obvious reading of FORMAT.md and README.md. It shares no code with the program.
 
 pub data Malformed {}
 pub data Located { start: Int, end: Int, string: List<u8> }
@@ -165,4 +165,64 @@ pub fn moved_scene(bytes: [u8], mappings: [Mapping]) -> List<u8> {
   }
 
   out
+}
+
+// The width of the frame pattern that a name starts with, and the pattern's size.
+fn frame_pattern(name: [u8]) -> (Int, Int)? {
+  hashes = name.find_where(byte => byte != '#') else name.size
+  if hashes > 0 { return (hashes, hashes) }
+  if name.starts_with("%d") { return (1, 2) }
+  if name.starts_with("%0") and name.find('d') is some(end) and name[1..end].parse_digits(10) is some(width) {
+    return (Int(width), end + 1)
+  }
+
+  rest = try name.strip_prefix("$F")
+  match rest.first() else ' ' {
+    '0'..='9' => (Int(rest[0] - '0'), 3)
+    'a'..='z' | 'A'..='Z' => none
+    else => (1, 2)
+  }
+}
+
+// Whether these bytes are how printf writes some frame, at this width.
+fn is_frame(bytes: [u8], width: Int) -> Bool {
+  digits = bytes.strip_prefix("-") else bytes
+  if digits.is_empty() or not digits.all(byte => byte is '0'..='9') { return false }
+  magnitude = digits[digits.find_where(byte => byte != '0') else digits.size - 1..]
+  sign = if bytes[0] == '-' and magnitude != "0".bytes { "-" } else { "" }
+  bytes == concat([sign, "0".repeat(max(width - sign.size - magnitude.size, 0)), magnitude])
+}
+
+// Whether a name becomes the listed one, with a number in place of each of its patterns.
+fn expands_to(name: [u8], listed: [u8], ignores_case: Bool) -> Bool {
+  if name.is_empty() or listed.is_empty() { return name.size == listed.size }
+  if name.starts_with("<UDIM>") {
+    return listed.first_items(4).parse_digits(10) is some(tile) and tile >= 1001 and expands_to(name[6..], listed[4..], ignores_case)
+  }
+
+  if frame_pattern(name) is some((width, size)) {
+    return any end in 1..=listed.size {
+      is_frame(listed[..end], width) and expands_to(name[size..], listed[end..], ignores_case)
+    }
+  }
+
+  listed[0] == (if ignores_case { name[0].lower_ascii() } else { name[0] }) and expands_to(name[1..], listed[1..], ignores_case)
+}
+
+// Compares each path with each listed file, a name at a time, as README.md describes.
+pub fn missing(used: [Text], listed: [Text]) -> List<Text> {
+  files = listed.map(line => comparable_parts(line))
+  var absent = List<Text>(), reported = Set<List<Text>>()
+  for path in used {
+    (names, place) = (parts(path), comparable_parts(path))
+    is_listed = files.any(file => {
+      file.first_items(place.size) == place or (names.size <= file.size and every i in 0..names.size {
+        expands_to(names[i], file[i], ignores_case: names[0] != "/")
+      })
+    })
+
+    if not is_listed and reported.add(place) { absent.push(path) }
+  }
+
+  absent
 }
