@@ -172,7 +172,9 @@ fn frame_pattern(name: [u8]) -> (Int, Int)? {
   hashes = name.find_where(byte => byte != '#') else name.size
   if hashes > 0 { return (hashes, hashes) }
   if name.starts_with("%d") { return (1, 2) }
-  if name.starts_with("%0") and name.find('d') is some(end) and name[1..end].parse_digits(10) is some(width) {
+  if name.starts_with("%0")
+      and name.find('d') is some(end)
+      and name[1..end].parse_digits(10) is some(width) {
     return (Int(width), end + 1)
   }
 
@@ -197,7 +199,9 @@ fn is_frame(bytes: [u8], width: Int) -> Bool {
 fn expands_to(name: [u8], listed: [u8], ignores_case: Bool) -> Bool {
   if name.is_empty() or listed.is_empty() { return name.size == listed.size }
   if name.starts_with("<UDIM>") {
-    return listed.first_items(4).parse_digits(10) is some(tile) and tile >= 1001 and expands_to(name[6..], listed[4..], ignores_case)
+    return listed.first_items(4).parse_digits(10) is some(tile)
+      and tile >= 1001
+      and expands_to(name[6..], listed[4..], ignores_case)
   }
 
   if frame_pattern(name) is some((width, size)) {
@@ -206,7 +210,8 @@ fn expands_to(name: [u8], listed: [u8], ignores_case: Bool) -> Bool {
     }
   }
 
-  listed[0] == (if ignores_case { name[0].lower_ascii() } else { name[0] }) and expands_to(name[1..], listed[1..], ignores_case)
+  listed[0] == (if ignores_case { name[0].lower_ascii() } else { name[0] })
+    and expands_to(name[1..], listed[1..], ignores_case)
 }
 
 // Compares each path with each listed file, a name at a time, as README.md describes.
@@ -216,9 +221,10 @@ pub fn missing(used: [Text], listed: [Text]) -> List<Text> {
   for path in used {
     (names, place) = (parts(path), comparable_parts(path))
     is_listed = files.any(file => {
-      file.first_items(place.size) == place or (names.size <= file.size and every i in 0..names.size {
-        expands_to(names[i], file[i], ignores_case: names[0] != "/")
-      })
+      file.first_items(place.size) == place
+        or (names.size <= file.size and every i in 0..names.size {
+          expands_to(names[i], file[i], ignores_case: names[0] != "/")
+        })
     })
 
     if not is_listed and reported.add(place) { absent.push(path) }

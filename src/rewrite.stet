@@ -30,13 +30,14 @@ data MovedPiece {
 
 locked port Used = Assets { add, take_list }
 
-// Returns the paths of the moved scene.
+// Returns the paths of the moved scene. Only tests choose the two sizes.
 pub fn move_paths(
   file: io.File,
   mappings: Mappings,
   hasher: Hasher,
   edit out: Output,
   piece_size: Size = scene.default_piece_size,
+  max_stored_size: u32 = u32.max_value(),
 ) -> AssetList {
   with Used = Assets(hasher, mappings.folders()), Spare = Buffers(piece_size) {
     (joiner, _) = cores.fold_stream(
@@ -46,7 +47,7 @@ pub fn move_paths(
       Joiner { out: out.take() },
       (take job) => match take job {
         :copy_gap(gap) => MovedPiece { bytes: gap.read(file, Spare.get()) }
-        :rewrite(piece) => move_piece(piece, mappings, hasher)
+        :rewrite(piece) => move_piece(piece, mappings, hasher, max_stored_size)
       },
       (edit joiner, take moved) => joiner.add(moved),
     )
@@ -66,11 +67,16 @@ fn next_job(edit splitter: Splitter, file: io.File) -> Job? {
 
 // The copy trails the walk. It only catches up at a path that moves, so everything between two of
 // those is copied in one run, however many chunks it has.
-type Rewriter { moved: MovedPiece, copied_to: Size }
+type Rewriter { moved: MovedPiece, copied_to: Size, max_stored_size: u32 }
 
-simd fn move_piece(take piece: Piece, mappings: Mappings, hasher: Hasher) -> MovedPiece {
+simd fn move_piece(
+  take piece: Piece,
+  mappings: Mappings,
+  hasher: Hasher,
+  max_stored_size: u32,
+) -> MovedPiece {
   simd512.enable()
-  var rewriter = Rewriter { moved: MovedPiece {}, copied_to: piece.start }
+  var rewriter = Rewriter { moved: MovedPiece {}, copied_to: piece.start, max_stored_size }
   var location = Location(), path = List<u8>(), uses = Uses(hasher)
   piece.walk(event => match event {
     :chunk_start(length_at, length) => rewriter.start_chunk(length_at, length)
@@ -124,9 +130,9 @@ inline fn Rewriter.replace(edit self, piece: Piece, found: Found, path: [u8]) {
       quoted.escape(path, edit bytes)
     }
     :length_prefixed => {
-      length = u32.of(path.size) else fail PathTooLong { at: found.start }
+      if path.size > @max_stored_size { fail PathTooLong { at: found.start } }
       bytes.extend(piece.slice(@copied_to, found.start - scene.string_length_size))
-      bytes.put_le32(length)
+      bytes.put_le32(u32(path.size))
       bytes.extend(path)
     }
   }

@@ -7,12 +7,17 @@ import ./samples {
 
 with Fs, Disk, FileInfo, FileControl = FakeDisk.new()
 
-fn rewritten(bytes: [u8], mapping_lines: Str, capacity: Size = 64) -> List<u8> {
+fn rewritten(
+  bytes: [u8],
+  mapping_lines: Str,
+  capacity: Size = 64,
+  max_stored_size: u32 = u32.max_value(),
+) -> List<u8> {
   Fs.files["in"] = bytes
   mappings = mappings_of(mapping_lines)
   file = io.open("in")
   output.save("out", (edit out) => {
-    _ = move_paths(file, mappings, Hasher { seed: 1 }, edit out, capacity)
+    _ = move_paths(file, mappings, Hasher { seed: 1 }, edit out, capacity, max_stored_size)
   })
 
   io.read("out")
@@ -47,6 +52,15 @@ test "a length is corrected long after it was written out" {
   geometry = chunk("GEOM", List.filled(300_000, u8('/')))
   expect rewritten(scene_of([group([geometry, strings(["/a/x"])])]), "/a => /bb", capacity: 4096)
     == scene_of([group([geometry, strings(["/bb/x"])])])
+}
+
+test "a moved path that's too long to store is refused, and nothing is saved" {
+  // The limit isn't for a quoted path, or for one that doesn't move.
+  (before, after) = (shot("/a/x", "/a/quoted"), shot("/bb/x", "/bb/quoted"))
+  capacity = each(1, 1000)
+  expect rewritten(before, "/a => /bb", capacity, max_stored_size: 5) == after
+  expect rewritten(before, "/a => /bbb", capacity, max_stored_size: 5) fails PathTooLong { at: 110 }
+  expect before[110..].starts_with("/a/x") and io.read("out") == after
 }
 
 test "a scene is rewritten as a plain rebuild would" (seed: u32, capacity: u8) {
