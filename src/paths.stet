@@ -1,5 +1,8 @@
 // The paths that a scene holds. They belong to other machines, so they're only ever bytes here.
+part proofs/paths
+
 import masks
+import ./model/places { enter, follow, joined, lowercase }
 import ./rows { row_size }
 
 // The most bytes that it takes to recognize a root.
@@ -14,6 +17,8 @@ pub table Root | size: Size {
 pub fn is_slash(byte: u8) -> Bool { (byte == '/') | (byte == '\\') }
 
 pub fn root_of(string: [u8]) -> Root? {
+  claim (result?.size else 0) == places.root_size(string)
+
   match string {
     [first, second, ..] if is_slash(first) and is_slash(second) => :share
     ['/', ..] => :posix
@@ -23,11 +28,15 @@ pub fn root_of(string: [u8]) -> Root? {
 }
 
 pub inline fn has_control_character(string: [u8]) -> Bool {
+  claim result != places.is_printable(string)
+
   rows.any(string, byte => (byte < ' ') | (byte == 0x7f))
 }
 
 // Whether a string in a scene is a path.
 pub inline fn is_path(string: [u8]) -> Bool {
+  claim result == places.is_path(string)
+
   root_of(string) is not none
     and not has_control_character(string)
     and not string.all(byte => is_slash(byte))
@@ -43,11 +52,15 @@ pub type Location {
   normal_blocks: List<u8> = [],  // These two have room for whole blocks.
   key_blocks: List<u8> = [],
 }
+  claim @size <= @normal_blocks.size and @key_blocks.size == @normal_blocks.size
 
 pub fn Location.new() -> Location { Location {} }
 
 // Returns none if the path has no root.
 pub simd fn Location.of(path: [u8]) -> Location? {
+  claim (result is none) == (places.root_size(path) == 0)
+  claim if result is some(location) { location.is_of(path) }
+
   var location = Location()
   if location.read(path) { location } else { none }
 }
@@ -62,9 +75,49 @@ pub fn Location.key(self) -> [u8] { @key_blocks[..@size] }
 // A block of the key, with any bytes at all past the key's end.
 pub inline fn Location.key_block(self, at: Size) -> [u8] { @key_blocks[at..at + block_size] }
 
+pub spec fn Location.is_of(self, path: [u8]) -> Bool {
+  @root.size == places.root_size(path)
+    and @normal() == places.normal_form(path)
+    and @key() == places.key_of(path)
+}
+
 // Becomes the path's location, or returns false if the path has no root.
 pub inline fn Location.read(edit self, path: [u8]) -> Bool {
+  claim result == (places.root_size(path) > 0)
+  claim if result { @is_of(path) }
+
   @root = root_of(path) else return false
+  @convert(path)
+  spec steps = places.steps_of(path)
+  spec root = places.with_slashes(path, '/')[..@root.size]
+  spec normal = root + joined(follow([], steps))
+  if may_have_special_name(path) {
+    proof case_can_go_first(steps)
+    prove @normal()[@root.size..] == steps and @key()[@root.size..] == cased(steps, @root)
+    _ = drop_special_names(edit @normal_blocks[..@size], @root)
+    @size = drop_special_names(edit @key_blocks[..@size], @root)
+    prove @normal() == normal and @key() == cased(normal, @root)
+  } else {
+    proof ordinary_path_stays(path)
+  }
+
+  prove @normal() == normal and @key() == cased(normal, @root)
+  if @root is :share { (@normal_blocks[0], @key_blocks[0]) = ('\\', '\\') }
+  prove @normal() == places.normal_form(path) by { unfold places.normal_form(path) }
+  true
+}
+
+spec fn cased(bytes: [u8], root: Root) -> [u8] {
+  if root is :posix { bytes } else { lowercase(bytes) }
+}
+
+// Stores a path with a `/` after every name, and its key.
+inline fn Location.convert(edit self, path: [u8]) {
+  proved require @root.size == places.root_size(path)
+  claim @root == old @root
+  claim @normal() == places.with_slashes(path, '/')[..@root.size] + places.steps_of(path)
+  claim @key() == cased(@normal(), @root)
+
   room = path.size + 1 + block_size
   if @normal_blocks.size < room {
     @normal_blocks.grow_to(room, 0)
@@ -73,43 +126,81 @@ pub inline fn Location.read(edit self, path: [u8]) -> Bool {
 
   // Drives and shares are Windows', which ignores case.
   to_lower: u8 = if @root is :posix { 0 } else { 'a' - 'A' }
-  var may_be_special = path[path.size - 1] == '.'
-  if path.size > row_size + 1 {
-    // The first byte is left out, since a share starts with two slashes.
-    rows.each_row(path.size - 1, at => {
-      may_be_special |= special_name_ends(path[at..at + row_size + 1]) >> Int(at == 0) != 0
-    })
+  if path.size >= row_size {
+    spec var done = 0
+    rows.each_row(path.size, at => {
+      invariant at <= done <= path.size
+      invariant every i in 0..done { @has_converted(i, path[i], to_lower) }
 
-    rows.each_row(path.size, at => @convert_row(path[at..at + row_size], at, to_lower))
+      spec done = at + row_size
+      @convert_row(path[at..at + row_size], at, to_lower)
+    })
   } else {
-    var padded = [u8(0); 2 * row_size]
+    var padded = [u8(0); row_size]
     padded[..path.size].copy_from(path)
-    may_be_special |= special_name_ends(padded[1..row_size + 2]) != 0
-    @convert_row(padded[..row_size], 0, to_lower)
-    @convert_row(padded[1..row_size + 1], 1, to_lower)
+    @convert_row(padded, 0, to_lower)
   }
 
+  prove every i in 0..path.size { @has_converted(i, path[i], to_lower) }
   (@normal_blocks[path.size], @key_blocks[path.size]) = ('/', '/')
   @size = path.size + Int(not is_slash(path[path.size - 1]))
-  if may_be_special {
-    _ = drop_special_names(edit @normal_blocks[..@size], @root)
-    @size = drop_special_names(edit @key_blocks[..@size], @root)
-  }
-
-  if @root is :share { (@normal_blocks[0], @key_blocks[0]) = ('\\', '\\') }
-  true
 }
 
-// The mask of the slashes and dots that a slash follows. Every empty name, `.` and `..` has one.
-inline fn special_name_ends(bytes: [u8]) -> u32 {
-  require bytes.size == row_size + 1
+spec fn Location.has_converted(self, at: Int, byte: u8, to_lower: u8) -> Bool {
+  normal = if byte == '\\' { '/' } else { byte }
+  0 <= at < @normal_blocks.size
+    and at < @key_blocks.size
+    and @normal_blocks[at] == normal
+    and @key_blocks[at] == if 'A' <= normal <= 'Z' { normal + to_lower } else { normal }
+}
 
-  masks.bitmask_x32(k => is_slash(bytes[k + 1]) & (is_slash(bytes[k]) | (bytes[k] == '.')))
+inline fn may_have_special_name(path: [u8]) -> Bool {
+  require path.size > 0
+  claim result or path[path.size - 1] != '.'
+  claim result or every at in 1..path.size { not may_end_special_name(path, at) }
+
+  var may_be_special = path[path.size - 1] == '.'
+  if path.size > row_size + 1 {
+    spec var done = 0
+
+    // The first byte is left out, since a share starts with two slashes.
+    rows.each_row(path.size - 1, at => {
+      invariant may_be_special or path[path.size - 1] != '.'
+      invariant may_be_special or every i in 1..done { not may_end_special_name(path, i) }
+      invariant at <= done
+
+      spec done = at + row_size
+      may_be_special |= has_special_name_end(path[at..at + row_size + 1], skips_first: at == 0)
+    })
+  } else {
+    var padded = [u8(0); row_size + 1]
+    padded[..path.size].copy_from(path)
+    may_be_special |= has_special_name_end(padded, skips_first: true)
+  }
+
+  may_be_special
+}
+
+// Whether a slash follows a slash or a dot, as it does in every empty name, `.` and `..`.
+inline fn has_special_name_end(bytes: [u8], skips_first: Bool) -> Bool {
+  require bytes.size == row_size + 1
+  claim result or every k in Int(skips_first)..row_size {
+    not (places.is_slash(bytes[k + 1]) and (places.is_slash(bytes[k]) or bytes[k] == '.'))
+  }
+
+  ends = masks.bitmask_x32(k => is_slash(bytes[k + 1]) & (is_slash(bytes[k]) | (bytes[k] == '.')))
+  ends >> Int(skips_first) != 0
 }
 
 // Stores a row of a path with `/` for every slash, and the same row of its key.
 inline fn Location.convert_row(edit self, row: [u8], at: Size, to_lower: u8) {
   require row.size == row_size
+  proved require to_lower == 0 or to_lower == 32
+  claim @root == old @root and @normal_blocks.size == old @normal_blocks.size
+  claim every i in at..at + row_size { @has_converted(i, row[i - at], to_lower) }
+  claim every i in 0..at {
+    @normal_blocks[i] == (old @normal_blocks)[i] and @key_blocks[i] == (old @key_blocks)[i]
+  }
 
   edit normal = @normal_blocks[at..at + row_size]
   edit key = @key_blocks[at..at + row_size]
@@ -133,8 +224,20 @@ pub inline fn first_bits(count: Int) -> u64 {
 
 // Works out `.`, `..` and empty names in place, and returns the new size. Each name ends in a `/`.
 fn drop_special_names(edit path: [u8], root: Root) -> Size {
+  proved require root.size <= path.size and path[root.size - 1] == '/'
+  claim result <= path.size
+  claim path[..result] == (old path)[..root.size] + joined(follow([], (old path)[root.size..]))
+
   var size = root.size, at = root.size
+  spec var names: [[u8]] = []
   while path[at..].find('/') is some(name_size) {
+    invariant root.size <= size <= at <= path.size and path[at..] == (old path)[at..]
+    invariant path[..size] == (old path)[..root.size] + joined(names)
+    invariant every name in names { not name.has('/') }
+    invariant follow(names, (old path)[at..]) == follow([], (old path)[root.size..])
+
+    spec names = enter(names, path[at..at + name_size])
+    prove follow(names, (old path)[at + name_size + 1..]) == follow([], (old path)[root.size..])
     match path[at..at + name_size] {
       "" | "." => {}
       ".." => if size > root.size {

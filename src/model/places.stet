@@ -1,0 +1,84 @@
+// What a path is, and where it leads, in the plainest terms. Only claims use the files in model/.
+
+pub spec fn is_slash(byte: u8) -> Bool { byte == '/' or byte == '\\' }
+
+// This is 0 if the string has no root.
+pub spec fn root_size(string: [u8]) -> Int {
+  if string.size >= 2 and is_slash(string[0]) and is_slash(string[1]) { return 2 }
+  if string.size >= 1 and string[0] == '/' { return 1 }
+  is_drive = string.size >= 3
+    and string[0] is 'a'..='z' | 'A'..='Z'
+    and string[1] == ':'
+    and is_slash(string[2])
+  if is_drive { 3 } else { 0 }
+}
+
+pub spec fn is_printable(string: [u8]) -> Bool {
+  every byte in string { byte >= 32 and byte != 127 }
+}
+
+pub spec fn is_path(string: [u8]) -> Bool {
+  opaque
+  root_size(string) > 0 and is_printable(string) and any byte in string { not is_slash(byte) }
+}
+
+pub spec fn with_slashes(path: [u8], slash: u8) -> [u8] {
+  path.map(byte => if is_slash(byte) { slash } else { byte })
+}
+
+pub spec fn lowercase(bytes: [u8]) -> [u8] {
+  bytes.map(byte => if 'A' <= byte <= 'Z' { u8(byte + 32) } else { byte })
+}
+
+// The names that lead to a place, after one more step from there.
+pub spec fn enter(names: [[u8]], name: [u8]) -> [[u8]] {
+  if name == [] or name == ['.'] { return names }
+  if name == ['.', '.'] { names[..max(names.size - 1, 0)] } else { names + [name] }
+}
+
+// The same, after each of these steps in turn. Each ends in a `/`.
+pub spec fn follow(names: [[u8]], steps: [u8]) -> [[u8]] {
+  decreases steps.size
+
+  slash = steps.find('/') else return names
+  follow(enter(names, steps[..slash]), steps[slash + 1..])
+}
+
+pub spec fn joined(names: [[u8]]) -> [u8] {
+  claim if names.size > 0 { result.size > 0 and result[result.size - 1] == '/' }
+
+  if names.size == 0 {
+    []
+  } else {
+    joined(names[..names.size - 1]) + names[names.size - 1] + ['/']
+  }
+}
+
+// What follows a path's root, with a `/` after each name.
+pub spec fn steps_of(path: [u8]) -> [u8] {
+  steps = with_slashes(path, '/')[root_size(path)..]
+  if path.size > 0 and is_slash(path[path.size - 1]) { steps } else { steps + ['/'] }
+}
+
+pub spec fn normal_root(path: [u8]) -> [u8] {
+  match root_size(path) {
+    3 => [path[0], ':', '/']
+    2 => ['\\', '/']
+    else => ['/']
+  }
+}
+
+// Each name that's left in the normal form is spelled just as the path has it.
+pub spec fn normal_form(path: [u8]) -> [u8] {
+  opaque
+
+  claim result.size > 0 and result[result.size - 1] == '/'
+
+  normal_root(path) + joined(follow([], steps_of(path)))
+}
+
+pub spec fn key_of(path: [u8]) -> [u8] {
+  claim result.size == normal_form(path).size and result[result.size - 1] == '/'
+
+  if root_size(path) == 1 { normal_form(path) } else { lowercase(normal_form(path)) }
+}
