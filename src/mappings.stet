@@ -1,4 +1,5 @@
 // The studio's folder mappings, and where they move a path.
+import ./model/places { key_of, normal_form, root_size }
 import ./paths { Location, Root }
 
 pub table Problem | message: Str {
@@ -8,7 +9,10 @@ pub table Problem | message: Str {
 }
 
 // `folder` is spelled as it starts a moved path, and ends with a slash.
-data Target { folder: List<u8>, root: Root, slash: u8, number: Size }
+type Target { folder: List<u8>, root: Root, slash: u8, number: Size }
+  claim @root.size <= @folder.size
+    and @folder[@folder.size - 1] == @slash
+    and places.is_slash(@slash)
 
 // The start of a path, by its place in `Mappings.folders`.
 pub data Folder { number: Size = 0, size: Size = 0 }
@@ -18,11 +22,30 @@ pub type Mappings {
   longest_key: Size = 0,
 }
   claim every folder, _ in @targets { folder.size <= @longest_key }
+  claim every i, entry in @targets.entry_list() { entry.value.number == i + 1 }
 
 pub fn Mappings.new() -> Mappings { Mappings {} }
 
 // Adds a line of a mappings file.
 pub fn Mappings.add_line(edit self, line: [u8]) {
+  spec is_blank = line.trim().is_empty() or line.trim().starts_with("#")
+  claim succeeds
+    == (is_blank
+      or (line.split_bytes("=>") is [from, to] and (old self).can_map(from.trim(), to.trim())))
+  claim if is_blank or fails { identical(self, old self) }
+
+  // The left side is mapped to the right, and every other folder is left as it was.
+  claim if succeeds and not is_blank {
+    line.split_bytes("=>") is [from, to]
+      and @targets.get(key_of(from.trim())) is some(target)
+      and target.folder == spelled_folder(to.trim())
+      and every other: List<u8> {
+        other == key_of(from.trim()) or @targets.get(other) == (old @targets).get(other)
+      }
+  }
+
+  claim every folder, target in old @targets { @targets.get(folder) == target }
+
   if line.trim().is_empty() or line.trim().starts_with("#") { return }
   [from, to] = line.split_bytes("=>") else fail Problem.not_a_mapping
   source = read_folder(from.trim())
@@ -37,12 +60,32 @@ pub fn Mappings.add_line(edit self, line: [u8]) {
   @targets.put(key, target)
 }
 
+spec fn Mappings.can_map(self, from: [u8], to: [u8]) -> Bool {
+  is_folder(from)
+    and is_folder(to)
+    and if @targets.get(key_of(from)) is some(earlier) { earlier.folder == spelled_folder(to) }
+}
+
+spec fn is_folder(path: [u8]) -> Bool { root_size(path) > 0 and places.is_printable(path) }
+
 fn read_folder(path: [u8]) -> Location {
   if paths.has_control_character(path) { fail Problem.not_absolute }
   Location.of(path) else fail Problem.not_absolute
 }
 
+// A folder in normal form, with the kind of slash that it uses first.
+spec fn spelled_folder(path: [u8]) -> [u8] {
+  places.with_slashes(normal_form(path), path.first_where(byte => places.is_slash(byte)) else '/')
+}
+
 fn read_target(path: [u8], number: Size) -> Target {
+  claim succeeds == is_folder(path)
+  claim if succeeds {
+    result.folder == spelled_folder(path)
+      and result.root.size == root_size(path)
+      and result.number == number
+  }
+
   location = read_folder(path)
   slash = path.first_where(byte => paths.is_slash(byte)) else panic("every root has a slash")
   folder = location.normal().map(byte => if paths.is_slash(byte) { slash } else { byte })
@@ -51,9 +94,59 @@ fn read_target(path: [u8], number: Size) -> Target {
 
 // An empty folder, and then each that a moved path can start with.
 pub fn Mappings.folders(self) -> List<List<u8>> {
+  claim result == @folder_list()
+
   var folders: List<List<u8>> = [[]]
   for _, target in @targets { folders.push(target.folder) }
   folders
+}
+
+pub spec fn Mappings.folder_list(self) -> [[u8]] {
+  [[]] + @targets.entry_list().map(entry => entry.value.folder)
+}
+
+// The size of the longest mapped folder that a key is within, up to `most`, or 0 if there's none.
+spec fn Mappings.matched_size(self, key: [u8], most: Int) -> Int {
+  require 0 <= most <= key.size
+  claim 0 <= result <= most
+  claim result == 0 or (key[result - 1] == '/' and @targets.has(key[..result]))
+  claim every size in result + 1..=most { key[size - 1] != '/' or not @targets.has(key[..size]) }
+
+  if most == 0 or (key[most - 1] == '/' and @targets.has(key[..most])) { return most }
+  @matched_size(key, most - 1)
+}
+
+// Where a path moves: to the longest mapping's target, and on by the rest of its own names.
+pub spec fn Mappings.destination(self, path: [u8]) -> [u8]? {
+  opaque
+
+  key = key_of(path)
+  size = @matched_size(key, key.size)
+  if root_size(path) == 0 or size == 0 { return none }
+  target = try @targets.get(key[..size])
+  moved = target.folder
+    + normal_form(path)[size..].map(byte => if byte == '/' { target.slash } else { byte })
+  keeps_slash = places.is_slash(path[path.size - 1]) or moved.size == target.root.size
+  if keeps_slash { moved } else { moved[..moved.size - 1] }
+}
+
+// A move never changes a file's name, and so any frame pattern in it, unless a mapping names that
+// very file.
+pub proof fn file_keeps_its_name(mappings: Mappings, folder: [u8], name: [u8]) {
+  require root_size(folder) > 0 and places.is_slash(folder[folder.size - 1])
+  require name != [] and name != ['.'] and name != ['.', '.']
+  require every byte in name { not places.is_slash(byte) }
+  require not mappings.targets.has(key_of(folder + name))
+  claim if mappings.destination(folder + name) is some(moved) {
+    start = moved.size - name.size
+    start > 0 and places.is_slash(moved[start - 1]) and moved[start..] == name
+  }
+
+  places.name_is_added(folder, name)
+  unfold mappings.destination(folder + name)
+  key = key_of(folder + name)
+  prove every i in normal_form(folder).size..key.size - 1 { key[i] != '/' }
+  prove mappings.matched_size(key, key.size) <= normal_form(folder).size
 }
 
 // Adds the path to `out` as the other workstation knows it, and returns a folder that it starts
@@ -64,8 +157,18 @@ pub inline fn Mappings.move(
   edit location: Location,
   edit out: List<u8>,
 ) -> Folder? {
+  claim (result is none) == (@destination(path) is none)
+  claim out == old out + (@destination(path) else [])
+  claim if result is some(folder) {
+    @folder_list().get(folder.number) is some(start)
+      and start.size == folder.size
+      and appears_at(out, start, old out.size)
+  }
+
+  proof unfold @destination(path)
   if not location.read(path) { return none }
   (matched, target) = try @longest_match(location.key())
+  prove matched == @matched_size(key_of(path), key_of(path).size)
   names = location.normal()[matched..]
   out.extend(target.folder)
   out.extend(names)
@@ -75,6 +178,8 @@ pub inline fn Mappings.move(
     }
   }
 
+  prove out
+    == old out + target.folder + names.map(byte => if byte == '/' { target.slash } else { byte })
   is_root = names.is_empty() and target.folder.size == target.root.size
   if not is_root and not paths.is_slash(path[path.size - 1]) { _ = out.pop() }
   if names.is_empty() {
