@@ -3,7 +3,10 @@
 // Each mask has a bit for each byte of a block, and the first byte has the lowest bit. A candidate
 // is a quote with something like a root after it. The other masks confirm that the quote really
 // opens a string, and say where that ends.
+part proofs/quoted
+
 import masks
+import ./model/text { Reading, State }
 import ./paths { block_size, first_bits }
 import ./rows
 
@@ -24,7 +27,38 @@ pub type Scanner {
 
 pub fn Scanner.new() -> Scanner { Scanner {} }
 
+pub spec fn Scanner.state(self) -> State {
+  State { in_string: @in_string, in_comment: @in_comment, is_escaping: @is_escaping }
+}
+
+// Near the end of a piece, it's too soon to tell.
+spec fn may_precede_root(bytes: [u8], at: Int) -> Bool {
+  at + lookahead >= bytes.size or bytes.get(at + 1) is some('/' | '\\') or bytes.get(at + 2) == ':'
+}
+
+pub spec fn is_candidate(reading: Reading, quote: Int) -> Bool {
+  reading.opens(quote) and may_precede_root(reading.bytes, quote)
+}
+
+pub spec fn candidate_starts(reading: Reading, end: Int) -> [Int] {
+  decreases end
+
+  if end <= 0 { return [] }
+  candidate_starts(reading, end - 1) + if is_candidate(reading, end - 1) { [end] } else { [] }
+}
+
+// The spans are the candidates that open before `end`, in order, and each is a whole string.
+pub spec fn are_candidates(reading: Reading, end: Int, spans: [Span]) -> Bool {
+  spans.map(span => Int(span.start)) == candidate_starts(reading, end) and every span in spans {
+    span.end == reading.string_end(span.start)
+      and span.end < reading.bytes.size
+      and 0 < span.start
+      and reading.opens(span.start - 1)
+  }
+}
+
 data Block { quotes: u64, backslashes: u64, hashes: u64, newlines: u64, before_roots: u64 }
+data Regions { inside: u64, comments: u64 }
 data Strings { candidate_starts: u64, ends: u64, unclosed: u64 }
 
 // Adds the candidates in the next piece of a text, and returns how many bytes it's done with.
@@ -32,39 +66,28 @@ data Strings { candidate_starts: u64, ends: u64, unclosed: u64 }
 // with. The piece is `bytes[..end]`, and any bytes after it only save a copy.
 pub simd fn Scanner.scan(edit self, bytes: [u8], end: Size, edit candidates: List<Span>) -> Size {
   require end <= bytes.size
+  proved require candidates.is_empty()
+  spec reading = Reading { first: (old self).state(), bytes: bytes[..end] }
+  claim fails == any i in 0..end { reading.is_unclosed(i) }
+  claim if succeeds { result <= end and @state() == reading.state(result) }
+  claim if succeeds { are_candidates(reading, result, candidates) }
+  claim if succeeds and result < end {
+    is_candidate(reading, result) and reading.string_end(result + 1) == end
+  }
 
   var open_quote: Size? = none, at: Size = 0
   while at < end {
-    size = min(block_size, end - at)
-    var block = if at + block_size + lookahead <= bytes.size {
-      classify(bytes[at..at + block_size + lookahead])
-    } else {
-      classify_padded(bytes[at..])
-    }
+    invariant at <= end and @state() == reading.state(at)
+    invariant every i in 0..at { not reading.is_unclosed(i) }
+    invariant has_scanned(reading, at, candidates, open_quote)
 
-    if at + block_size + lookahead > end { block = block.cut(end - at) }
-    strings = @find_strings(block, size - 1)
+    size = min(block_size, end - at)
+    strings = @find_strings(block_at(bytes, at, end), size - 1, proof_only(reading), proof_only(at))
     if strings.unclosed != 0 {
       fail Unclosed { at: at + masks.first_set_bit(strings.unclosed) }
     }
 
-    if strings.ends != 0 and open_quote.take() is some(quote) {
-      candidates.push(Span { start: quote + 1, end: at + masks.first_set_bit(strings.ends) })
-    }
-
-    var starts = strings.candidate_starts
-    while starts != 0 {
-      quote = at + masks.first_set_bit(starts)
-      later_ends = strings.ends & from_lowest(starts)
-      if later_ends == 0 {
-        open_quote = quote
-      } else {
-        candidates.push(Span { start: quote + 1, end: at + masks.first_set_bit(later_ends) })
-      }
-
-      starts = masks.clear_first_set_bit(starts)
-    }
-
+    strings.add_candidates(at, edit open_quote, edit candidates, proof_only(reading))
     at += size
   }
 
@@ -73,8 +96,80 @@ pub simd fn Scanner.scan(edit self, bytes: [u8], end: Size, edit candidates: Lis
   resume_at
 }
 
+// Adds the candidates that end in the block at `at`, and notes the quote of one that doesn't.
+inline fn Strings.add_candidates(
+  self,
+  at: Size,
+  edit open_quote: Size?,
+  edit candidates: List<Span>,
+  reading: ProofOnly<Reading>,
+) {
+  spec next = min(at + block_size, reading.bytes.size)
+  proved require reading.bytes.size <= 1 << 48
+  proved require at < next and @are_at(reading, at, next - at)
+  proved require has_scanned(reading, at, candidates, open_quote)
+  claim has_scanned(reading, next, candidates, open_quote)
+
+  prove every i in at..next {
+    reading.closes(i) == has_bit(@ends, i - at)
+      and is_candidate(reading, i) == has_bit(@candidate_starts, i - at)
+  }
+
+  spec var from: Int = at
+  proof if open_quote is not none {
+    string_goes_on(reading, at, min(at + masks.first_set_bit(@ends), next))
+  }
+
+  if @ends != 0 and open_quote.take() is some(quote) {
+    candidates.push(Span { start: quote + 1, end: at + masks.first_set_bit(@ends) })
+  }
+
+  spec from = if open_quote is none { at } else { next }
+  var starts = @candidate_starts
+  while starts != 0 {
+    invariant at <= from <= next and (open_quote is none or from == next)
+    invariant every k in 0..64 {
+      has_bit(starts, k) == (at + k >= from and has_bit(@candidate_starts, k))
+    }
+
+    invariant has_scanned(reading, from, candidates, open_quote)
+
+    quote = at + masks.first_set_bit(starts)
+    later_ends = @ends & from_lowest(starts)
+    prove from <= quote < next and is_candidate(reading, quote)
+    proof no_candidate_is_passed(reading, from, quote)
+    proof bits_from_lowest(@ends, starts)
+    prove every i in quote..next { reading.closes(i) == has_bit(later_ends, i - at) }
+    proof string_goes_on(reading, quote + 1, min(at + masks.first_set_bit(later_ends), next))
+    if later_ends == 0 {
+      open_quote = quote
+    } else {
+      candidates.push(Span { start: quote + 1, end: at + masks.first_set_bit(later_ends) })
+    }
+
+    spec from = if later_ends == 0 { next } else { quote + 1 }
+    starts = masks.clear_first_set_bit(starts)
+  }
+
+  proof no_candidate_is_passed(reading, from, next)
+}
+
+inline fn block_at(bytes: [u8], at: Size, end: Size) -> Block {
+  require at < end <= bytes.size
+  claim result.is_at(bytes[..end], at)
+
+  block = if at + block_size + lookahead <= bytes.size {
+    classify(bytes[at..at + block_size + lookahead])
+  } else {
+    classify_padded(bytes[at..])
+  }
+
+  if at + block_size + lookahead > end { block.cut(end - at) } else { block }
+}
+
 inline fn classify(bytes: [u8]) -> Block {
   require bytes.size == block_size + lookahead
+  claim result.is_at(bytes, 0)
 
   Block {
     quotes: masks.bitmask_x64(k => bytes[k] == '"'),
@@ -97,6 +192,14 @@ inline fn classify_padded(bytes: [u8]) -> Block {
 
 // Leaves out what's past the end of a piece. Any string whose root may be there is a candidate.
 inline fn Block.cut(self, size: Size) -> Block {
+  claim every k in 0..64 {
+    has_bit(result.quotes, k) == (k < size and has_bit(@quotes, k))
+      and has_bit(result.backslashes, k) == (k < size and has_bit(@backslashes, k))
+      and has_bit(result.hashes, k) == (k < size and has_bit(@hashes, k))
+      and has_bit(result.newlines, k) == (k < size and has_bit(@newlines, k))
+      and has_bit(result.before_roots, k) == (k + lookahead >= size or has_bit(@before_roots, k))
+  } by bits
+
   kept = first_bits(size)
   Block {
     quotes: @quotes & kept,
@@ -109,38 +212,71 @@ inline fn Block.cut(self, size: Size) -> Block {
 }
 
 // `last` is the position of the block's last byte that's in the piece.
-inline fn Scanner.find_strings(edit self, block: Block, last: masks.Lane64) -> Strings {
-  escapes = escaping_backslashes(block.backslashes, @is_escaping)
-  var quotes = block.quotes & ~((escapes <<% 1) | u64(@is_escaping))
-  var comments = if @in_comment { rest_of_line(1, block.newlines) } else { 0 }
-
-  // A comment hides quotes, which changes what's inside a string after it, so each comment takes
-  // another pass. Most blocks have none.
-  loop {
-    quotes &= ~comments
-    inside = running_parity(quotes) ^ (0 -% u64(@in_string))
-    comment_starts = block.hashes & ~inside & ~comments
-    if comment_starts != 0 {
-      comments |= rest_of_line(comment_starts, block.newlines)
-      continue
-    }
-
-    self = Scanner {
-      in_string: (inside >> last) & 1 == 1,
-      in_comment: (comments >> last) & 1 == 1,
-      is_escaping: (escapes >> last) & 1 == 1,
-    }
-
-    return Strings {
-      candidate_starts: quotes & inside & block.before_roots,
-      ends: quotes & ~inside,
-      unclosed: block.newlines & inside,
-    }
+inline fn Scanner.find_strings(
+  edit self,
+  block: Block,
+  last: masks.Lane64,
+  reading: ProofOnly<Reading>,
+  at: ProofOnly<Size>,
+) -> Strings {
+  proved require block.is_at(reading.bytes, at) and @state() == reading.state(at)
+  proved require last + 1 == min(block_size, reading.bytes.size - at)
+  claim if result.unclosed == 0 {
+    result.are_at(reading, at, last + 1) and @state() == reading.state(at + last + 1)
+  } else {
+    reading.is_unclosed(at + masks.first_set_bit(result.unclosed))
   }
+
+  proof no_byte_has_two_kinds(block, reading.bytes, at)
+  escapes = escaping_backslashes(block.backslashes, @is_escaping)
+  unescaped = block.quotes & ~((escapes <<% 1) | u64(@is_escaping))
+  regions = @find_regions(block, unescaped)
+  quotes = unescaped & ~regions.comments
+  strings = Strings {
+    candidate_starts: quotes & regions.inside & block.before_roots,
+    ends: quotes & ~regions.inside,
+    unclosed: block.newlines & regions.inside,
+  }
+
+  prove regions.is_settled(self, block, escapes) and strings == regions.strings(self, block)
+  proof block_is_read(reading, at, self, block, escapes, regions)
+  self = Scanner {
+    in_string: (regions.inside >> last) & 1 == 1,
+    in_comment: (regions.comments >> last) & 1 == 1,
+    is_escaping: (escapes >> last) & 1 == 1,
+  }
+
+  strings
+}
+
+// A comment hides quotes, which changes what's inside a string after it, so each comment takes
+// another pass. Most blocks have none.
+inline fn Scanner.find_regions(self, block: Block, quotes: u64) -> Regions {
+  proved require block.is_disjoint() and quotes & block.hashes == 0
+  claim result.has_strings(self, quotes) and result.comments == result.implied_comments(self, block)
+
+  var regions = @regions(quotes, if @in_comment { rest_of_line(1, block.newlines) } else { 0 })
+  proof first_comment_is_on_track(self, block, regions)
+  loop {
+    invariant regions.has_strings(self, quotes) and regions.is_on_track(self, block)
+
+    comment_starts = block.hashes & ~regions.inside & ~regions.comments
+    if comment_starts == 0 { return regions }
+    spec before = regions
+    regions = @regions(quotes, regions.comments | rest_of_line(comment_starts, block.newlines))
+    proof next_comment_is_on_track(self, block, quotes, before, regions)
+  }
+}
+
+inline fn Scanner.regions(self, quotes: u64, comments: u64) -> Regions {
+  claim result.comments == comments and result.has_strings(self, quotes)
+
+  Regions { inside: running_parity(quotes & ~comments) ^ (0 -% u64(@in_string)), comments }
 }
 
 // The first, third, fifth… backslash of each run, which are those that escape the next byte.
 inline fn escaping_backslashes(backslashes: u64, first_is_escaped: Bool) -> u64 {
+  claim result == backslashes & ~shifted(result, first_is_escaped) by bits
   claim has_bit(result, 0) == (has_bit(backslashes, 0) and not first_is_escaped)
   claim every k in 1..64 {
     has_bit(result, k) == (has_bit(backslashes, k) and not has_bit(result, k - 1))
@@ -154,6 +290,7 @@ inline fn escaping_backslashes(backslashes: u64, first_is_escaped: Bool) -> u64 
 
 // Sets each bit that has an odd number of set bits at or below it.
 inline fn running_parity(mask: u64) -> u64 {
+  claim result == (result <<% 1) ^ mask by bits
   claim has_bit(result, 0) == has_bit(mask, 0)
   claim every k in 1..64 {
     has_bit(result, k) == (has_bit(result, k - 1) != has_bit(mask, k))
