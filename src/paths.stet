@@ -218,6 +218,7 @@ inline fn Location.convert_row(edit self, row: [u8], at: Size, to_lower: u8) {
 // The mask of a block's first `count` bytes, or of all of them if it has no more.
 pub inline fn first_bits(count: Int) -> u64 {
   require count > 0
+  claim every k in 0..64 { has_bit(result, k) == (k < count) }
 
   ~u64(0) >> (block_size - min(count, block_size))
 }

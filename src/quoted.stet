@@ -320,47 +320,140 @@ inline fn from_lowest(mask: u64) -> u64 {
 // returns its size. Any bytes after those only save a copy. The last can't be an odd backslash,
 // which would have escaped the closing quote.
 pub inline fn unescape(bytes: [u8], size: Size, edit out: List<u8>) -> Size {
+  require size <= bytes.size
+  claim result <= out.size and stands_for(bytes[..size], out[..result])
+
   if out.size < size + overrun { out.grow_to(size + overrun, 0) }
   if size + overrun <= bytes.size { return unescape_blocks(bytes, size, edit out) }
   unescape_blocks(concat([bytes[..size], [u8(0); overrun]]), size, edit out)
 }
 
+pub spec fn stands_for(stored: [u8], string: [u8]) -> Bool {
+  if not text.is_escaped(stored, stored.size) { string == text.unescaped(stored) }
+}
+
 // How far past a string's end `unescape_blocks` may read and write.
 const overrun = 2 * block_size
 
-// Copies a block, and then the rest of it again from each backslash that has to go.
 simd fn unescape_blocks(bytes: [u8], size: Size, edit out: [u8]) -> Size {
-  var dropped: Size = 0, is_escaping = false
-  for at in 0..size by block_size {
+  require size + overrun <= bytes.size
+  claim result <= out.size and stands_for(bytes[..size], out[..result])
+
+  spec stored = bytes[..size + 1]  // Each byte's fate depends on the next.
+  var dropped: Size = 0, is_escaping = false, at: Size = 0
+  while at < size {
+    spec done = min(at, size)
+
+    invariant 0 <= done - dropped <= out.size and out[..done - dropped] == kept(stored, done)
+    invariant at >= size or is_escaping == text.is_escaped(stored, at)
+
     block = bytes[at..at + overrun]
     escapes = escaping_backslashes(masks.bitmask_x64(k => block[k] == '\\'), is_escaping)
-    var pairs = escapes & masks.bitmask_x64(k => needs_escape(block[k + 1])) & first_bits(size - at)
-    out[at - dropped..][..block_size].copy_from(block[..block_size])
-    while pairs != 0 {
-      next = masks.first_set_bit(pairs) + 1
-      dropped += 1
-      out[at + next - dropped..][..block_size].copy_from(block[next..next + block_size])
-      pairs = masks.clear_first_set_bit(pairs)
+    pairs = escapes & masks.bitmask_x64(k => needs_escape(block[k + 1])) & first_bits(size - at)
+    prove every k in 0..min(64, size - at) {
+      has_bit(escapes, k) == text.is_escaped(stored, at + k + 1)
     }
 
+    copy_without(pairs, block, at, edit dropped, edit out, proof_only(stored))
     is_escaping = escapes >> 63 == 1
+    at += block_size
   }
 
+  prove every i in 0..=size {
+    text.is_escaped(stored, i) == text.is_escaped(bytes[..size], i)
+  }
+
+  proof if not text.is_escaped(stored, size) { kept_bytes_are_unescaped(stored, 0, size) }
   size - dropped
+}
+
+// Copies a block, and then the rest of it again from each backslash that has to go.
+inline fn copy_without(
+  backslashes: u64,
+  block: [u8],
+  at: Size,
+  edit dropped: Size,
+  edit out: [u8],
+  stored: ProofOnly<List<u8>>,
+) {
+  require block.size == overrun
+  spec next_block = min(at + block_size, stored.size - 1)
+  proved require at < next_block and stored[at..next_block] == block[..next_block - at]
+  proved require every k in 0..64 {
+    has_bit(backslashes, k) == (at + k < next_block and is_dropped(stored, at + k))
+  }
+
+  proved require 0 <= at - dropped <= out.size and out[..at - dropped] == kept(stored, at)
+  claim 0 <= next_block - dropped <= out.size
+    and out[..next_block - dropped] == kept(stored, next_block)
+
+  out[at - dropped..][..block_size].copy_from(block[..block_size])
+  var left = backslashes
+  spec var from: Int = at
+  while left != 0 {
+    invariant at <= from <= next_block and dropped <= from and next_block - dropped <= out.size
+    invariant every k in 0..64 {
+      has_bit(left, k) == (from <= at + k < next_block and is_dropped(stored, at + k))
+    }
+
+    invariant out[..from - dropped] == kept(stored, from)
+    invariant out[from - dropped..next_block - dropped] == stored[from..next_block]
+
+    next = masks.first_set_bit(left) + 1
+    prove every i in from..at + next - 1 { not has_bit(left, i - at) and not is_dropped(stored, i) }
+    proof run_is_kept(stored, from, at + next - 1)
+    prove out[..at + next - 1 - dropped] == kept(stored, at + next)
+    dropped += 1
+    out[at + next - dropped..][..block_size].copy_from(block[next..next + block_size])
+    left = masks.clear_first_set_bit(left)
+    spec from = at + next
+  }
+
+  prove every i in from..next_block { not has_bit(left, i - at) and not is_dropped(stored, i) }
+  proof run_is_kept(stored, from, next_block)
 }
 
 inline fn needs_escape(byte: u8) -> Bool { (byte == '\\') | (byte == '"') }
 
 // Adds the bytes that stand for a string between two quotes.
 pub inline fn escape(string: [u8], edit out: List<u8>) {
+  claim out == old out + text.escaped(string)
+
+  proof plain_string_stays(string)
   if not rows.any(string, needs_escape) { return out.extend(string) }
   var size = out.size
   out.grow_by(2 * string.size, '\\')
-  for byte in string {
+  for at, byte in string {
+    invariant size <= old out.size + 2 * at and out.size == old out.size + 2 * string.size
+    invariant out[..size] == old out + text.escaped(string[..at])
+    invariant every i in size..out.size { out[i] == '\\' }
+
     size += Int(needs_escape(byte))
     out[size] = byte
     size += 1
   }
 
   out.truncate(size)
+}
+
+// A path that's written between two quotes is read back as it was, and ends at the second of them.
+pub proof fn escaped_path_reads_back(before: [u8], path: [u8], after: [u8]) {
+  spec stored = text.escaped(path)
+  spec bytes = before + stored + ['"'] + after
+
+  require not path.has('\n')
+  decreases path.size
+
+  claim text.unescaped(stored) == path
+  claim text.string_end(bytes, before.size, bytes.size, State { in_string: true })
+    == before.size + stored.size
+
+  if path.size > 0 {
+    first: [u8] = if text.needs_escape(path[0]) { ['\\', path[0]] } else { [path[0]] }
+    prove stored == first + text.escaped(path[1..])
+    prove stored[first.size..] == text.escaped(path[1..])
+    prove bytes == before + first + text.escaped(path[1..]) + ['"'] + after
+    escaped_path_reads_back(before + first, path[1..], after)
+    unfold text.string_end(bytes, before.size, bytes.size, State { in_string: true }) 2
+  }
 }

@@ -20,6 +20,31 @@ pub spec fn string_end(bytes: [u8], at: Int, limit: Int, state: State) -> Int {
   string_end(bytes, at + 1, limit, state.after(bytes[at]))
 }
 
+pub spec fn needs_escape(byte: u8) -> Bool { byte == '\\' or byte == '"' }
+
+// The string that the bytes between two quotes stand for.
+pub spec fn unescaped(stored: [u8]) -> [u8] {
+  decreases stored.size
+
+  if stored.size < 2 { return stored }
+  if stored[0] == '\\' and needs_escape(stored[1]) {
+    [stored[1]] + unescaped(stored[2..])
+  } else {
+    [stored[0]] + unescaped(stored[1..])
+  }
+}
+
+pub spec fn escaped(string: [u8]) -> [u8] {
+  string.flat_map(byte => if needs_escape(byte) { ['\\', byte] } else { [byte] })
+}
+
+// Whether the byte before `at` is a backslash that isn't escaped itself.
+pub spec fn is_escaped(stored: [u8], at: Int) -> Bool {
+  decreases at
+
+  0 < at <= stored.size and stored[at - 1] == '\\' and not is_escaped(stored, at - 1)
+}
+
 // A piece of a text, and the state that it starts in.
 pub spec data Reading { first: State, bytes: List<u8> }
 

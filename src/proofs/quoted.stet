@@ -323,3 +323,47 @@ proof fn block_is_read(
     )
   }
 }
+
+spec fn is_dropped(stored: [u8], at: Int) -> Bool {
+  text.is_escaped(stored, at + 1) and stored.get(at + 1) is some(next) and text.needs_escape(next)
+}
+
+// The bytes before `end` that aren't dropped.
+spec fn kept(stored: [u8], end: Int) -> [u8] {
+  decreases end
+
+  if not (0 < end <= stored.size) { return [] }
+  kept(stored, end - 1) + if is_dropped(stored, end - 1) { [] } else { [stored[end - 1]] }
+}
+
+proof fn run_is_kept(stored: [u8], from: Int, to: Int) {
+  require 0 <= from <= to <= stored.size, every i in from..to { not is_dropped(stored, i) }
+  decreases to - from
+  claim kept(stored, to) == kept(stored, from) + stored[from..to]
+
+  if from < to { run_is_kept(stored, from, to - 1) }
+}
+
+proof fn kept_bytes_are_unescaped(stored: [u8], at: Int, end: Int) {
+  require 0 <= at <= end <= stored.size,
+    not is_dropped(stored, at - 1),
+    not is_dropped(stored, end - 1)
+  decreases end - at
+  claim kept(stored, end) == kept(stored, at) + text.unescaped(stored[at..end])
+
+  if at < end {
+    next = at + if is_dropped(stored, at) { 2 } else { 1 }
+    kept_bytes_are_unescaped(stored, next, end)
+    prove text.unescaped(stored[at..end]) == [stored[next - 1]] + text.unescaped(stored[next..end])
+    prove kept(stored, next) == kept(stored, at) + [stored[next - 1]] by {
+      unfold kept(stored, next) 2
+    }
+  }
+}
+
+proof fn plain_string_stays(string: [u8]) {
+  decreases string.size
+  claim if every byte in string { not text.needs_escape(byte) } { text.escaped(string) == string }
+
+  if string.size > 0 { plain_string_stays(string[..string.size - 1]) }
+}
