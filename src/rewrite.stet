@@ -78,7 +78,8 @@ simd fn move_piece(
   simd512.enable()
   var rewriter = Rewriter { moved: MovedPiece {}, copied_to: piece.start, max_stored_size }
   var location = Location(), path = List<u8>(), uses = Uses(hasher)
-  piece.walk(event => match event {
+  var seen: scene.Seen = proof_only([])
+  piece.walk(edit seen, event => match event {
     :chunk_start(length_at, length) => rewriter.start_chunk(length_at, length)
     :chunk_end(at) => rewriter.end_chunk(at)
     :path(found) => {

@@ -7,9 +7,17 @@ pub const default_piece_size = 256 * 1024
 
 pub type Splitter { at: Size = 0, context: Context, piece_size: Size }
 
-pub fn Splitter.new(file: io.File, piece_size: Size = default_piece_size) -> Splitter {
+pub fn Splitter.new(
+  file: io.File,
+  piece_size: Size = default_piece_size,
+  scene: Contents = any_contents(),
+) -> Splitter {
   file_size = file.size()
-  splitter = Splitter { context: Context { ends: [], file_size }, piece_size: max(piece_size, 1) }
+  splitter = Splitter {
+    context: Context { ends: [], file_size, scene },
+    piece_size: max(piece_size, 1),
+  }
+
   first = splitter.read(file, header_size, [])
   if not first.bytes.starts_with("SCN1") { fail Damaged { at: 0, problem: :not_a_scene } }
   end = first.read_header(0, file_size).end
@@ -75,6 +83,7 @@ fn Context.as_far_as(self, end: Size) -> Context {
     kind: @kind,
     opaque_end: @opaque_end,
     scanner: @scanner,
+    scene: @scene,
   }
 }
 
@@ -116,9 +125,7 @@ fn Splitter.pass_string(edit self, piece: Piece) {
   start = @at + string_length_size
   if start + paths.max_root_size > piece.end() { return }
   end = piece.read_string_end(@at, @context.limit())
-  if end <= piece.end() or paths.root_of(piece.slice(start, piece.end())) is none {
-    (@at, @context.opaque_end) = (start, end)
-  }
+  if end <= piece.end() or piece.rules_out_root(start) { (@at, @context.opaque_end) = (start, end) }
 }
 
 // No string or comment goes on past its line, so only a line that fills a piece has to be scanned.
