@@ -37,7 +37,7 @@ data OutputIsInput {}
 fn list(scene_path: Path) {
   file = io.open(scene_path)
   io.with_stdout(print => file.fail_if_changed(() => {
-    scene.walk(file, event => {
+    _ = scene.walk(file, event => {
       if event is :path(found) { print(concat(["{found.start}\t", found.path, "\n"])) }
     })
   }))

@@ -70,6 +70,7 @@ pub spec fn Event.mark(self) -> Mark {
 
 // A part of a scene that doesn't end within a header, a length or a path.
 pub type Piece { pub readonly start: Size, pub readonly bytes: List<u8>, context: Context }
+  claim @start + @bytes.size <= @context.file_size
 
 pub fn Piece.end(self) -> Size { @start + @bytes.size }
 
@@ -102,15 +103,34 @@ data Scratch { candidates: List<quoted.Span> = [], unescaped: List<u8> = [] }
 pub simd fn walk<E>(
   file: io.File,
   piece_size: Size = default_piece_size,
+  scene: Contents = any_contents(),
   visit: fn(Event) fails E,
-) {
-  var splitter = Splitter(file, piece_size), buffer = List<u8>()
+) -> Seen {
+  claim never uses files except [files.read, visit]
+
+  // What's visited is just what a plain walk meets, and a damaged scene is refused.
+  claim if succeeds and io.holds(file.name, scene) {
+    result == marks.of_scene(scene) and marks.is_one_chunk(scene) and marks.are_undamaged(result)
+  }
+
+  var splitter = Splitter(file, piece_size, scene)
+  var buffer = List<u8>()
+  var visited: Seen = proof_only([])
   while splitter.next(file, buffer.take()) is some(piece) {
+    invariant splitter.scene() == scene
+    invariant if io.holds(file.name, scene) { splitter.has_passed(visited) }
+
     var seen: Seen = proof_only([])
     piece.walk(edit seen, visit)
+    visited = proof_only(visited + seen)
     buffer = piece.into_bytes()
-    while splitter.pass_gap() is not none {}
+    while splitter.pass_gap() is not none {
+      invariant splitter.scene() == scene
+      invariant if io.holds(file.name, scene) { splitter.has_passed(visited) }
+    }
   }
+
+  visited
 }
 
 pub inline fn Piece.walk<E>(self, edit seen: Seen, visit: fn(Event) fails E) {

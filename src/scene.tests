@@ -10,7 +10,7 @@ fn events_in(bytes: [u8], capacity: Size = 64) -> List<Text> {
   Fs.files["scene"] = bytes
   file = io.open("scene")
   var events = List<Text>()
-  walk(file, capacity, event => events.push(match event {
+  _ = walk(file, capacity, event => events.push(match event {
     :chunk_start(length_at, length) => "length {length} at {length_at}"
     :chunk_end(_) => "end"
     :path(found) => "{found.path.utf8_lossy()} at {found.start}"
@@ -111,7 +111,7 @@ fn walked_paths(bytes: [u8], capacity: Size) -> List<plain.Located>? {
   Fs.files["scene"] = bytes
   file = io.open("scene")
   var located = List<plain.Located>()
-  walk(file, capacity, event => if event is :path(found) {
+  _ = walk(file, capacity, event => if event is :path(found) {
     located.push(plain.Located { start: found.start, end: found.end, string: found.path })
   }) catch Damaged(_) {
     return none

@@ -233,3 +233,90 @@ spec fn Piece.is_walked_to(self, at: Int, context: Context, seen: [Mark]) -> Boo
       and marks.are_undamaged(seen)
   }
 }
+
+spec fn Splitter.remaining(self) -> [Mark] { @context.remaining(max(@at, @context.opaque_end)) }
+
+spec fn Splitter.is_by_end_of(self, piece: Piece) -> Bool {
+  @scene() == piece.scene() and @context.file_size == piece.context.file_size and @at <= piece.end()
+}
+
+// Partway through a piece, the splitter may have passed marks that are a little ahead of it.
+spec fn Splitter.is_within(self, piece: Piece) -> Bool {
+  piece.has_scene_bytes()
+    and @is_on_track()
+    and are_by(@passed, max(@at, min(@context.opaque_end, piece.end())))
+}
+
+spec fn Splitter.can_step(self, piece: Piece) -> Bool {
+  @is_by_end_of(piece) and @context.opaque_end <= @at < piece.end() and @context.limit() != @at
+}
+
+spec fn Splitter.has_gone_on_from(self, earlier: Splitter) -> Bool {
+  if @at == earlier.at {
+    self == earlier
+  } else {
+    earlier.at < @at and earlier.passed.is_prefix_of(@passed)
+  }
+}
+
+// It's the same context, but may lack the chunks around one that goes on past `end`.
+spec fn Context.is_inner_part_of(self, whole: Context, end: Int) -> Bool {
+  left_out = whole.ends.size - @ends.size
+  left_out >= 0
+    and @ends == whole.ends[left_out..]
+    and (left_out == 0 or (@ends.size > 0 and @ends[0] > end))
+    and (@file_size, @kind, @opaque_end, @scanner)
+      == (whole.file_size, whole.kind, whole.opaque_end, whole.scanner)
+    and @scene == whole.scene
+}
+
+spec fn Piece.is_next_of(self, splitter: Splitter) -> Bool {
+  @start == splitter.at and @context.is_inner_part_of(splitter.context, @end())
+}
+
+proof fn outer_chunks_are_not_reached(
+  scene: [u8],
+  met: [Mark],
+  ends: [Size],
+  left_out: Int,
+  end: Int,
+) {
+  require 0 <= left_out < ends.size, ends[left_out] > end
+  decreases ends.size
+  claim up_to(met + from_ends(scene, ends[left_out..]), end)
+    == up_to(met + from_ends(scene, ends), end)
+
+  last = ends.size - 1
+  if left_out == last {
+    up_to_of_join(met, from_ends(scene, ends), end)
+    up_to_of_join(met, from_ends(scene, ends[left_out..]), end)
+  } else {
+    more = met + [Mark.chunk_end(ends[last])] + marks.in_chunks(scene, ends[last], ends[last - 1])
+    outer_chunks_are_not_reached(scene, more, ends[..last], left_out, end)
+    prove ends[left_out..][..last - left_out] == ends[..last][left_out..]
+    prove met + from_ends(scene, ends) == more + from_ends(scene, ends[..last])
+    prove met + from_ends(scene, ends[left_out..])
+      == more + from_ends(scene, ends[..last][left_out..])
+  }
+}
+
+proof fn piece_has_passed_marks(before: Splitter, after: Splitter, piece: Piece) {
+  spec is_sound = before.is_at_cut()
+    and after.is_at_cut()
+    and after.has_gone_on_from(before)
+    and after.scene() == before.scene()
+    and piece.is_next_of(before)
+    and piece.end() == after.at
+  claim if is_sound { after.passed == before.passed + piece.marks() }
+
+  if is_sound {
+    met = after.passed[before.passed.size..]
+    prove before.remaining() == met + after.remaining()
+    piece_is_done(after.context, max(after.at, after.context.opaque_end), met, after.at)
+    left_out = before.context.ends.size - piece.context.ends.size
+    if left_out > 0 {
+      rest = before.context.rest_of_chunk(max(before.at, before.context.opaque_end))
+      outer_chunks_are_not_reached(before.scene(), rest, before.context.ends, left_out, after.at)
+    }
+  }
+}
