@@ -1,6 +1,8 @@
 // Writes a copy of a scene with its paths moved, and the lengths around them corrected.
 //
 // Pieces are read in order, rewritten on all cores, and written in order.
+part proofs/rewrite
+
 import cores
 import io
 import cpu/simd512
@@ -8,6 +10,9 @@ import ./assets { AssetList, Assets, Uses }
 import ./buffers { Buffers, Spare }
 import ./hashing { Hasher }
 import ./mappings { Mappings }
+import ./model/draft { Draft, Move, Open }
+import ./model/marks { Mark }
+import ./model/text
 import ./output { Output }
 import ./paths { Location }
 import ./quoted
@@ -75,26 +80,65 @@ simd fn move_piece(
   hasher: Hasher,
   max_stored_size: u32,
 ) -> MovedPiece {
+  spec move = Move { scene: (old piece).scene(), mappings }
+  claim if succeeds and piece.is_sound() {
+    result.is_move_of(move, piece.start, piece.end(), piece.marks())
+  }
+
   simd512.enable()
   var rewriter = Rewriter { moved: MovedPiece {}, copied_to: piece.start, max_stored_size }
-  var location = Location(), path = List<u8>(), uses = Uses(hasher)
+  var scratch = Scratch {}, uses = Uses(hasher)
   var seen: scene.Seen = proof_only([])
-  piece.walk(edit seen, event => match event {
-    :chunk_start(length_at, length) => rewriter.start_chunk(length_at, length)
-    :chunk_end(at) => rewriter.end_chunk(at)
+  piece.walk(edit seen, event => {
+    invariant rewriter.is_in(piece) and move.has_room_for(seen)
+    invariant if piece.is_sound() {
+      rewriter.draft(move.scene) == move.after(Draft { bytes: move.scene[piece.start..] }, seen)
+    }
+
+    rewriter.add(event, piece, mappings, edit scratch, edit uses)
+  })
+
+  prove rewriter.is_in(piece) and move.has_room_for(seen)
+  prove if piece.is_sound() {
+    rewriter.draft(move.scene) == move.after(Draft { bytes: move.scene[piece.start..] }, seen)
+  }
+
+  prove if piece.is_sound() { seen == piece.marks() and marks.are_undamaged(seen) }
+  if uses.count() > 0 { Used.add(edit uses) }
+  rewriter.finish(piece)
+}
+
+data Scratch { location: Location = Location(), path: List<u8> = [] }
+
+inline fn Rewriter.add(
+  edit self,
+  event: scene.Event,
+  piece: Piece,
+  mappings: Mappings,
+  edit scratch: Scratch,
+  edit uses: Uses,
+) {
+  spec move = Move { scene: piece.scene(), mappings }
+  spec is_sound = (old self).is_in(piece)
+  claim if succeeds and is_sound { @is_in(piece) and move.has_room_for([event.mark()]) }
+  claim if succeeds and is_sound and piece.has_scene_bytes() {
+    @has_taken(old self, move, event.mark())
+  }
+
+  match event {
+    :chunk_start(length_at, length) => @start_chunk(length_at, length)
+    :chunk_end(at) => @end_chunk(at)
     :path(found) => {
+      edit path = scratch.path
       path.clear()
-      if mappings.move(found.path, edit location, edit path) is some(folder) {
-        rewriter.replace(piece, found, path)
+      if mappings.move(found.path, edit scratch.location, edit path) is some(folder) {
+        @replace(piece, found, path)
         uses.add(folder.number, path[folder.size..], found.start, is_moved: true)
       } else {
         uses.add(0, found.path, found.start, is_moved: false)
       }
     }
-  })
-
-  if uses.count() > 0 { Used.add(edit uses) }
-  rewriter.finish(piece)
+  }
 }
 
 // Where a byte of the scene that's yet to be copied will be in the moved piece.
@@ -109,7 +153,16 @@ inline fn Rewriter.end_chunk(edit self, at: Size) {
   chunk = @moved.opened.pop() else return @moved.closed.push(end)
 
   // A chunk can only have changed at a path, so its header has been copied by now.
-  if chunk.new_length(end) is some(length) { @moved.bytes.store_le64(chunk.length_at, length) }
+  if chunk.new_length(end) is some(length) {
+    store_length(edit @moved.bytes, chunk.length_at, length)
+  }
+}
+
+inline fn store_length(edit bytes: [u8], at: Size, length: u64) {
+  claim at + chunk_length_size <= bytes.size
+    and bytes == draft.spliced(old bytes, at, at + chunk_length_size, draft.le64(Int(length)))
+
+  bytes.store_le64(at, length)
 }
 
 // Returns none if the chunk's length hasn't changed.
@@ -119,6 +172,29 @@ inline fn OpenChunk.new_length(self, end: Size) -> u64? {
 }
 
 inline fn Rewriter.replace(edit self, piece: Piece, found: Found, path: [u8]) {
+  require found.start < found.end <= piece.end()
+  spec is_sound = (old self).is_in(piece)
+  spec from = if found.form is :quoted {
+    Int(found.start)
+  } else {
+    found.start - scene.string_length_size
+  }
+
+  spec stored = if found.form is :quoted {
+    text.escaped(path)
+  } else {
+    draft.le32(path.size) + path
+  }
+
+  claim fails == (found.form is :length_prefixed and path.size > old @max_stored_size)
+  claim if succeeds and is_sound {
+    old @copied_to <= from
+      and @copied_to == found.end
+      and @moved.bytes == old @moved.bytes + piece.slice(old @copied_to, from) + stored
+  }
+
+  claim @moved.opened == old @moved.opened and @moved.closed == old @moved.closed
+
   edit bytes = @moved.bytes
   if @copied_to == piece.start {
     bytes = Spare.get()
@@ -142,6 +218,10 @@ inline fn Rewriter.replace(edit self, piece: Piece, found: Found, path: [u8]) {
 }
 
 fn Rewriter.finish(take self, take piece: Piece) -> MovedPiece {
+  claim if @is_in(piece) and piece.has_scene_bytes() {
+    result.draft(piece.scene(), piece.end()) == @draft(piece.scene())
+  }
+
   var moved = take @moved
   if @copied_to == piece.start {
     moved.bytes = piece.into_bytes()

@@ -1,0 +1,115 @@
+// Moves paths by editing the scene in place, a mark at a time. This is a step in the proof, between
+// the program and the rebuild in rebuilt.stet.
+import ../mappings { Mappings }
+import ./marks { Mark }
+import ./text
+
+pub spec data Open { length_at: Int, length: Int }
+
+// The bytes run to the scene's end, from its start or from a piece's.
+pub spec data Draft {
+  bytes: List<u8>,
+  opened: List<Open> = [],
+  closed: List<Int> = [],  // Where the chunks that started before these bytes end.
+  is_inside: Bool = true,  // No mark has been outside the bytes.
+}
+
+pub spec fn le32(length: Int) -> [u8] {
+  opaque
+
+  claim result.size == 4
+  claim if 0 <= length < 1 << 32 {
+    result.load_le32(0) == length and result == u32(length).le_bytes()
+  }
+
+  u32(length.clamp(0, (1 << 32) - 1)).le_bytes()
+}
+
+pub spec fn le64(length: Int) -> [u8] {
+  opaque
+
+  claim result.size == 8
+  claim if 0 <= length < 1 << 64 {
+    result.load_le64(0) == length and result == u64(length).le_bytes()
+  }
+
+  u64(length.clamp(0, (1 << 64) - 1)).le_bytes()
+}
+
+pub spec fn spliced(bytes: [u8], from: Int, to: Int, middle: [u8]) -> [u8] {
+  if 0 <= from <= to <= bytes.size { bytes[..from] + middle + bytes[to..] } else { bytes }
+}
+
+// Gives a chunk the length that makes it end at `end`.
+pub spec fn corrected(bytes: [u8], chunk: Open, end: Int) -> [u8] {
+  claim result.size == bytes.size
+
+  length = end - chunk.length_at - 8
+  if length == chunk.length {
+    bytes
+  } else {
+    spliced(bytes, chunk.length_at, chunk.length_at + 8, le64(length))
+  }
+}
+
+pub spec data Move { scene: List<u8>, mappings: Mappings }
+
+// Where a byte of the scene that's past every edit is in the draft.
+pub spec fn Move.offset(self, draft: Draft, at: Int) -> Int {
+  draft.bytes.size - (@scene.size - at)
+}
+
+pub spec fn Move.replaced(self, draft: Draft, start: Int, end: Int, middle: [u8]) -> Draft {
+  (from, to) = (@offset(draft, start), @offset(draft, end))
+  Draft {
+    ..draft,
+    bytes: spliced(draft.bytes, from, to, middle),
+    is_inside: draft.is_inside and from >= 0,
+  }
+}
+
+pub spec fn Move.after_mark(self, draft: Draft, mark: Mark) -> Draft {
+  match mark {
+    :chunk_start(at, length) => {
+      length_at = @offset(draft, at)
+      Draft {
+        ..draft,
+        opened: draft.opened + [Open { length_at, length }],
+        is_inside: draft.is_inside and length_at >= 0,
+      }
+    }
+    :chunk_end(at) => match draft.opened.last() {
+      some(chunk) => Draft {
+        ..draft,
+        bytes: corrected(draft.bytes, chunk, @offset(draft, at)),
+        opened: draft.opened[..draft.opened.size - 1],
+      }
+      none => Draft { ..draft, closed: draft.closed + [@offset(draft, at)] }
+    }
+    :stored_path(start, end, path) => {
+      moved = @mappings.destination(path) else return draft
+      @replaced(draft, start - 4, end, le32(moved.size) + moved)
+    }
+    :quoted_path(start, end, path) => {
+      moved = @mappings.destination(path) else return draft
+      @replaced(draft, start, end, text.escaped(moved))
+    }
+    :damage(_) => draft
+  }
+}
+
+pub spec fn Move.after(self, draft: Draft, met: [Mark]) -> Draft {
+  decreases met.size
+
+  mark = met.last() else return draft
+  @after_mark(@after(draft, met[..met.size - 1]), mark)
+}
+
+// Each stored path that moves still fits its 4-byte length.
+pub spec fn Move.has_room_for(self, met: [Mark]) -> Bool {
+  every mark in met {
+    if mark is :stored_path(_, _, path) and @mappings.destination(path) is some(moved) {
+      moved.size < 1 << 32
+    }
+  }
+}
