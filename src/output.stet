@@ -11,7 +11,13 @@ import tasks
 // Syncs follow each other closely, so that the disk is seldom idle.
 const pause_between_syncs = 1ms
 
-pub type Output { name: Text, sink: Sink, pub readonly size: Size = 0 }
+pub type Output {
+  name: Text,
+  sink: Sink,
+  pub readonly size: Size = 0,
+  pub readonly written: ProofOnly<List<u8>> = proof_only([]),
+}
+  claim @written.size == @size
 
 type Sink = draft(FileId) | writer(Writer) | taken
 
@@ -83,19 +89,39 @@ fn Draft.sync_name(self, path: Path) {
 
 // Moves the output out of a borrowed place, as for a fold. It has to be put back.
 pub fn Output.take(edit self) -> Output {
-  Output { name: @name, sink: replace(edit @sink, :taken), size: @size }
+  Output { name: @name, sink: replace(edit @sink, :taken), size: @size, written: @written }
 }
 
 pub fn Output.add(edit self, bytes: [u8]) {
+  claim if succeeds { @written == old @written + bytes } else { @size == old @size }
+  claim if succeeds {
+    is_written(old @size, bytes) or any Writer.add(_, added) returned _ { added == bytes }
+  }
+
   if edit @sink is :writer(writer) { writer.add(bytes) } else { @write_to_draft(@size, bytes) }
   @size += bytes.size
+  @written = proof_only(@written + bytes)
 }
 
 // Writes over bytes that were already added.
 pub fn Output.rewrite(edit self, at: Size, bytes: [u8]) {
   require at + bytes.size <= @size
+  claim @size == old @size
+  claim if succeeds {
+    @written == (old @written)[..at] + bytes + (old @written)[at + bytes.size..]
+  }
+
+  claim if succeeds {
+    is_written(at, bytes)
+      or any Writer.rewrite(_, offset, added) returned _ { offset == at and added == bytes }
+  }
 
   if edit @sink is :writer(writer) { writer.rewrite(at, bytes) } else { @write_to_draft(at, bytes) }
+  @written = proof_only(@written[..at] + bytes + @written[at + bytes.size..])
+}
+
+spec fn is_written(at: Int, bytes: [u8]) -> Bool {
+  any Disk.write_at(_, offset, sent) returned :done { offset == at and sent == bytes }
 }
 
 fn Output.write_to_draft(self, at: Size, bytes: [u8]) {

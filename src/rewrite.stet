@@ -50,12 +50,59 @@ pub fn move_paths(
       (edit splitter) => next_job(edit splitter, file),
       :in_order,
       Joiner { out: out.take() },
-      (take job) => match take job {
-        :copy_gap(gap) => MovedPiece { bytes: gap.read(file, Spare.get()) }
-        :rewrite(piece) => move_piece(piece, mappings, hasher, max_stored_size)
-      },
+      (take job) => job.run(file, mappings, hasher, max_stored_size),
       (edit joiner, take moved) => joiner.add(moved),
     )
+
+    out = joiner.finish()
+    Used.take_list()
+  }
+}
+
+// Takes the steps of `move_paths` in a plain loop, since a proof can't name a fold's state. An
+// `:in_order` fold has this loop's result, so keep the two alike.
+pub fn move_paths_in_turn(
+  file: io.File,
+  mappings: Mappings,
+  hasher: Hasher,
+  edit out: Output,
+  piece_size: Size,
+  contents: scene.Contents = scene.any_contents(),
+) -> AssetList {
+  require out.size == 0
+  spec move = Move { scene: contents, mappings }
+  claim if succeeds and io.holds(file.name, contents) {
+    out.written == move.after(Draft { bytes: contents }, marks.of_scene(contents)).bytes
+  }
+
+  // A damaged scene is refused, and so is a path that no longer fits its length.
+  claim if succeeds and io.holds(file.name, contents) {
+    marks.is_one_chunk(contents)
+      and marks.are_undamaged(marks.of_scene(contents))
+      and move.has_room_for(marks.of_scene(contents))
+  }
+
+  with Used = Assets(hasher, mappings.folders()), Spare = Buffers(piece_size) {
+    var splitter = Splitter(file, piece_size, contents), joiner = Joiner { out: out.take() }
+    loop {
+      invariant splitter.scene() == contents
+      invariant if io.holds(file.name, contents) {
+        splitter.has_passed(splitter.passed)
+          and joiner.is_move_of(move, splitter.at, splitter.passed)
+      }
+
+      spec (start, earlier, before) = (splitter.at, splitter.passed, joiner)
+      job = next_job(edit splitter, file) else break
+      spec met = job.marks()
+      moved = job.run(file, mappings, hasher, u32.max_value())
+      spec piece = moved
+      joiner.add(moved)
+      prove if io.holds(file.name, contents) {
+        splitter.passed == earlier + met and piece.is_move_of(move, start, splitter.at, met)
+      }
+
+      proof piece_is_joined(move, before, joiner, piece, start, splitter.at, earlier, met)
+    }
 
     out = joiner.finish()
     Used.take_list()
@@ -68,6 +115,19 @@ type Job = rewrite(Piece) | copy_gap(Gap)
 fn next_job(edit splitter: Splitter, file: io.File) -> Job? {
   if splitter.pass_gap() is some(gap) { return :copy_gap(gap) }
   :rewrite(try splitter.next(file, Spare.get()))
+}
+
+inline fn Job.run(
+  take self,
+  file: io.File,
+  mappings: Mappings,
+  hasher: Hasher,
+  max_stored_size: u32,
+) -> MovedPiece {
+  match take self {
+    :copy_gap(gap) => MovedPiece { bytes: gap.read(file, Spare.get()) }
+    :rewrite(piece) => move_piece(piece, mappings, hasher, max_stored_size)
+  }
 }
 
 // The copy trails the walk. It only catches up at a path that moves, so everything between two of
@@ -238,18 +298,27 @@ fn Rewriter.finish(take self, take piece: Piece) -> MovedPiece {
 type Joiner { out: Output, held: List<u8> = [], open_chunks: List<OpenChunk> = [] }
 
 fn Joiner.add(edit self, take piece: MovedPiece) {
+  require every chunk in piece.opened { chunk.length_at + chunk_length_size <= piece.bytes.size }
+  claim if succeeds { @has_added(old self, piece) }
+
   start = @out.size + @held.size
-  for end in piece.closed {
+  spec ends = piece.draft([], 0).closed
+  for i, end in piece.closed {
+    invariant i <= old @open_chunks.size
+      and @open_chunks == (old @open_chunks)[..old @open_chunks.size - i]
+    invariant @out.written + @held == (old self).draft().closing(ends[..i])
+
     chunk = @open_chunks.pop() else panic("a chunk starts before it ends")
-    length = chunk.new_length(start + end) else continue
-    if chunk.length_at >= @out.size {
-      @held.store_le64(chunk.length_at - @out.size, length)
-    } else {
-      @out.rewrite(chunk.length_at, length.le_bytes())
-    }
+    @correct_length(chunk, start + end)
+    prove ends[..i + 1][..i] == ends[..i]
   }
 
-  for chunk in piece.opened {
+  spec still_open = @open_chunks
+  for i, chunk in piece.opened {
+    invariant as_open(@open_chunks)
+      == as_open(still_open)
+        + as_open(piece.opened[..i]).map(open => Open { ..open, length_at: start + open.length_at })
+
     @open_chunks.push(OpenChunk { ..chunk, length_at: start + chunk.length_at })
   }
 
@@ -257,7 +326,27 @@ fn Joiner.add(edit self, take piece: MovedPiece) {
   Spare.put(replace(edit @held, take piece.bytes))
 }
 
+inline fn Joiner.correct_length(edit self, chunk: OpenChunk, end: Size) {
+  claim @open_chunks == old @open_chunks
+  claim if succeeds {
+    @out.written + @held == draft.corrected(
+      old @out.written + old @held,
+      Open { length_at: chunk.length_at, length: chunk.length },
+      end,
+    )
+  }
+
+  length = chunk.new_length(end) else return
+  if chunk.length_at >= @out.size {
+    store_length(edit @held, chunk.length_at - @out.size, length)
+  } else {
+    @out.rewrite(chunk.length_at, length.le_bytes())
+  }
+}
+
 fn Joiner.finish(take self) -> Output {
+  claim if succeeds { result.written == @draft().bytes }
+
   var out = take @out
   out.add(@held)
   out

@@ -70,6 +70,27 @@ test "a scene is rewritten as a plain rebuild would" (seed: u32, capacity: u8) {
   expect rewritten(bytes, mappings_text(mappings), capacity) == plain.moved_scene(bytes, mappings)
 }
 
+test "the cores write what the proved loop does, for any scene that's whole" (
+  seed: u32,
+  capacity: u8,
+) {
+  var rng = random.new(seed)
+  bytes = any_scene(edit rng)
+  lines = mappings_text(any_mappings(edit rng))
+  by_cores = rewritten(bytes, lines, capacity)
+  output.save("in turn", (edit out) => {
+    _ = move_paths_in_turn(
+      io.open("in"),
+      mappings_of(lines),
+      Hasher { seed: 1 },
+      edit out,
+      capacity,
+    )
+  })
+
+  expect io.read("in turn") == by_cores
+}
+
 test "the assets are the moved scene's paths, in the order of first use" (seed: u32, capacity: u8) {
   var rng = random.new(seed), list = AssetList(), ids = List<Size>(), asset = assets.Asset {}
   Fs.files["in"] = any_scene(edit rng)

@@ -32,3 +32,51 @@ spec fn MovedPiece.is_move_of(self, move: Move, start: Int, end: Int, met: [Mark
     and marks.are_undamaged(met)
     and move.has_room_for(met)
 }
+
+spec fn Joiner.draft(self) -> Draft {
+  Draft { bytes: @out.written + @held, opened: as_open(@open_chunks) }
+}
+
+// With the scene from `at` on, it's what the whole scene becomes by these marks.
+spec fn Joiner.is_move_of(self, move: Move, at: Int, met: [Mark]) -> Bool {
+  0 <= at <= move.scene.size
+    and move.has_room_for(met)
+    and @draft().holds_its_lengths()
+    and @draft().joined(Draft { bytes: move.scene[at..] })
+      == move.after(Draft { bytes: move.scene }, met)
+}
+
+spec fn Joiner.has_added(self, before: Joiner, piece: MovedPiece) -> Bool {
+  piece.closed.size <= before.open_chunks.size
+    and piece.draft([], 0).holds_its_lengths()
+    and @draft() == before.draft().joined(piece.draft([], 0))
+}
+
+spec fn Job.marks(self) -> [Mark] {
+  if self is :rewrite(piece) { piece.marks() } else { [] }
+}
+
+proof fn piece_is_joined(
+  move: Move,
+  before: Joiner,
+  after: Joiner,
+  piece: MovedPiece,
+  start: Int,
+  end: Int,
+  earlier: [Mark],
+  met: [Mark],
+) {
+  spec is_sound =
+    before.is_move_of(move, start, earlier) and piece.is_move_of(move, start, end, met)
+
+  require after.has_added(before, piece)
+
+  claim if is_sound { after.is_move_of(move, end, earlier + met) }
+
+  if is_sound {
+    draft.marks_go_in_turn(move, Draft { bytes: move.scene }, earlier, met)
+    draft.marks_can_come_before_join(move, before.draft(), move.scene[start..], met)
+    prove after.draft().joined(Draft { bytes: move.scene[end..] })
+      == before.draft().joined(piece.draft(move.scene, end))
+  }
+}
