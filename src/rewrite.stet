@@ -12,6 +12,7 @@ import ./hashing { Hasher }
 import ./mappings { Mappings }
 import ./model/draft { Draft, Move, Open }
 import ./model/marks { Mark }
+import ./model/rebuilt
 import ./model/text
 import ./output { Output }
 import ./paths { Location }
@@ -71,9 +72,9 @@ pub fn move_paths_in_turn(
 ) -> AssetList {
   require out.size == 0
   spec move = Move { scene: contents, mappings }
-  claim if succeeds and io.holds(file.name, contents) {
-    out.written == move.after(Draft { bytes: contents }, marks.of_scene(contents)).bytes
-  }
+
+  // Every enclosing length is correct, and nothing else changes but the paths that are mapped.
+  claim if succeeds and io.holds(file.name, contents) { out.written == rebuilt.scene(move) }
 
   // A damaged scene is refused, and so is a path that no longer fits its length.
   claim if succeeds and io.holds(file.name, contents) {
@@ -104,6 +105,7 @@ pub fn move_paths_in_turn(
       proof piece_is_joined(move, before, joiner, piece, start, splitter.at, earlier, met)
     }
 
+    proof rebuilt.edits_rebuild_scene(move)
     out = joiner.finish()
     Used.take_list()
   }

@@ -43,7 +43,7 @@ pub spec fn is_geometry(scene: [u8], at: Int) -> Bool {
 }
 
 pub spec fn in_chunks(scene: [u8], at: Int, limit: Int) -> [Mark] {
-  decreases (limit - at, 1)
+  decreases (limit - at, 2)
 
   if at >= limit { return [] }
   end = chunk_end(scene, at, limit) else return [:damage(at)]
@@ -51,18 +51,19 @@ pub spec fn in_chunks(scene: [u8], at: Int, limit: Int) -> [Mark] {
 }
 
 pub spec fn in_chunk(scene: [u8], at: Int, end: Int) -> [Mark] {
-  decreases (end - at, 0)
+  decreases (end - at, 1)
 
   if end < at + 12 or is_geometry(scene, at) { return [] }
-  body = if is_group(scene, at) {
-    in_chunks(scene, at + 12, end)
-  } else if has_tag(scene, at, "STRS") {
-    in_strings(scene, at + 12, end)
-  } else {
-    in_text(scene, at + 12, end, State {})
-  }
+  [Mark.chunk_start(at + 4, end - at - 12)] + in_body(scene, at, end) + [Mark.chunk_end(end)]
+}
 
-  [Mark.chunk_start(at + 4, end - at - 12)] + body + [Mark.chunk_end(end)]
+pub spec fn in_body(scene: [u8], at: Int, end: Int) -> [Mark] {
+  require at + 12 <= end
+  decreases (end - at, 0)
+
+  if is_group(scene, at) { return in_chunks(scene, at + 12, end) }
+  if has_tag(scene, at, "STRS") { return in_strings(scene, at + 12, end) }
+  in_text(scene, at + 12, end, State {})
 }
 
 // Where the stored string whose length is at `at` ends, unless that's past the limit.
