@@ -1,4 +1,8 @@
 // Frame patterns, by which one path stands for a whole sequence of files.
+part proofs/frames
+
+import ./model/places
+import ./model/sequences { Pattern, Template }
 import ./paths { Location }
 
 type Placeholder =
@@ -8,7 +12,17 @@ type Placeholder =
 // A placeholder, and the plain bytes between it and the next.
 data Part { placeholder: Placeholder, suffix: List<u8> }
 
-pub type Sequence { pub readonly prefix: List<u8>, parts: List<Part> }
+pub type Sequence {
+  pub readonly prefix: List<u8>,
+  parts: List<Part>,
+  pub readonly template: ProofOnly<Template>,
+  offsets: ProofOnly<List<Size>>,  // Where each part starts in the template, and the last one ends.
+}
+  claim @is_whole()
+
+pub spec fn template_of(location: Location) -> Template {
+  Template { normal: location.normal(), key: location.key() }
+}
 
 const placeholder_starts = ascii_set("#%$<")
 const hashes = ascii_set("#")
@@ -16,17 +30,32 @@ const digits = ascii_set("0123456789")
 
 // Returns none if the location has no frame pattern.
 pub fn Sequence.of(location: Location) -> Sequence? {
+  spec template = template_of(location)
+  claim if result is some(sequence) {
+    sequence.template == template
+  } else {
+    is_plain(template, 0, template.key.size)
+  }
+
   // Placeholders are read in their own case, and the bytes between them come from the key.
   (path, key) = (location.normal(), location.key())
   var next = next_placeholder(path, 0), parts = List<Part>()
   prefix = key[..(try next).start]
+  spec var offsets: [Size] = [prefix.size]
   while next is some(current) {
+    invariant offsets.size == parts.size + 1
+      and offsets[0] == prefix.size
+      and offsets[parts.size] == (next?.start else key.size)
+    invariant if next is some(located) { located.is_in(path) }
+    invariant every i, part in parts { part.is_at(template, offsets[i], offsets[i + 1]) }
+
     next = next_placeholder(path, current.end)
     suffix = key[current.end..next?.start else key.size]
     parts.push(Part { placeholder: current.placeholder, suffix })
+    spec offsets = offsets + [next?.start else key.size]
   }
 
-  Sequence { prefix, parts }
+  Sequence { prefix, parts, template: proof_only(template), offsets: proof_only(offsets) }
 }
 
 // Where the location's first frame pattern starts.
@@ -42,30 +71,60 @@ pub inline fn may_start_frame(byte: u8) -> Bool {
 // Whether the listed key is the location's own, is within it, or is one of its sequence's. This
 // only has to allocate if it can't tell where a number ends.
 pub fn is_covered(location: Location, listed: [u8]) -> Bool {
+  spec template = template_of(location)
+  proved require template.key == template.normal
+    or template.key == places.lowercase(template.normal)
+  claim result == template.is_covered_by(listed)
+
   (path, key) = (location.normal(), location.key())
   if listed.starts_with(key) { return true }
 
-  var from: Size = 0, rest = listed
+  var from: Size = 0, at: Size = 0
   while next_placeholder(path, from) is some(next) {
+    invariant from <= key.size and at <= listed.size
+    invariant template.matches(from, listed, at) == template.matches(0, listed, 0)
+
     if may_start_frame(key[next.end]) {
+      prove template.pattern_at(next.start) is not none
       return Sequence.of(location)?.compare(listed) is some(:covered)
     }
 
-    rest = rest.strip_prefix(key[from..next.start]) else return false
-    sign_size = Int(rest.first() == '-')
-    size = rest.skip(sign_size, digits)
-    if size == sign_size or not next.placeholder.accepts(rest[..size]) { return false }
-    (from, rest) = (next.end, rest[size..])
+    proof plain_bytes_match_themselves(template, from, next.start, listed, at)
+    if not listed[at..].starts_with(key[from..next.start]) { return false }
+    start = at + next.start - from
+    proof number_takes_every_digit(
+      template,
+      next.start,
+      next.placeholder.pattern(next.end - next.start),
+      listed,
+      start,
+    )
+    first_digit = start + Int(listed.get(start) == '-')
+    end = listed.skip(first_digit, digits)
+    if end == first_digit or not next.placeholder.accepts(listed[start..end]) { return false }
+    (from, at) = (next.end, end)
   }
 
-  rest.starts_with(key[from..])
+  proof plain_bytes_match_themselves(template, from, key.size, listed, at)
+  listed[at..].starts_with(key[from..])
 }
 
 data Located { placeholder: Placeholder, start: Size, end: Size }
 
+spec fn Located.is_in(self, path: [u8]) -> Bool {
+  @start <= path.size
+    and sequences.pattern_of(path[@start..]) == @placeholder.pattern(@end - @start)
+}
+
 fn next_placeholder(path: [u8], from: Size) -> Located? {
+  claim if result is some(located) { from <= located.start and located.is_in(path) }
+  claim every i in from..(result?.start else path.size) { sequences.pattern_of(path[i..]) is none }
+
   var at = from
   loop {
+    invariant from <= at
+      and every i in from..min(at, path.size) { sequences.pattern_of(path[i..]) is none }
+
     at += try path[at..].find_in(placeholder_starts)
     if read_placeholder(path[at..]) is some((placeholder, size)) {
       return Located { placeholder, start: at, end: at + size }
@@ -77,6 +136,10 @@ fn next_placeholder(path: [u8], from: Size) -> Located? {
 
 // Returns the placeholder that `rest` starts with, and its size.
 fn read_placeholder(rest: [u8]) -> (Placeholder, Size)? {
+  claim sequences.pattern_of(rest)
+    == if result is some((placeholder, size)) { some(placeholder.pattern(size)) } else { none }
+
+  proof unfold sequences.pattern_of(rest)
   match rest {
     ['#', ..] => (:frame(rest.skip(0, hashes)), rest.skip(0, hashes))
     ['%', 'd', ..] => (:frame(1), 2)
@@ -97,32 +160,70 @@ pub type Comparison =
   | ruled_out(Size)  // Nor is any other key that has the same first so many bytes.
 
 pub fn Sequence.compare(self, key: [u8]) -> Comparison {
+  claim (result is :covered) == @template.matches(0, key, 0)
+
+  proof plain_bytes_match_themselves(@template, 0, @prefix.size, key, 0)
   if not key.starts_with(@prefix) { return :ruled_out(@prefix.size) }
 
   // A number can be followed by more digits, so this tracks every place where a part could end.
   var starts: List<Size> = [@prefix.size], last_read: Size = 0
-  for part in @parts {
+  for i, part in @parts {
+    invariant every start in starts { start <= key.size }
+    invariant @template.matches(0, key, 0) == @goes_on(i, key, starts)
+
     var ends = List<Size>()
-    for start in starts {
-      first_digit = start + Int(key.get(start) == '-')
-      digits_end = key.skip(first_digit, digits)
-      last_read = max(last_read, digits_end)
-      for end in first_digit + 1..=digits_end {
-        if not part.placeholder.accepts(key[start..end]) { continue }
-        shared_size = key[end..].common_prefix(part.suffix).size
-        last_read = max(last_read, end + shared_size)
-        if shared_size == part.suffix.size { ends.push_unique(end + shared_size) }
-      }
+    for done, start in starts {
+      invariant every end in ends { end <= key.size }
+      invariant @goes_on(i + 1, key, ends) == @goes_on(i, key, starts[..done])
+
+      spec earlier = ends
+      part.add_ends(key, start, edit ends, edit last_read)
+      proof ends_are_added(self, i, key, start, earlier, ends)
     }
 
     starts = ends
   }
 
+  prove every start in starts { @template.matches(@offsets[@parts.size], key, start) }
   if starts.is_empty() { :ruled_out(last_read + 1) } else { :covered }
+}
+
+// Adds each place where the part can end, if it starts at `start`.
+inline fn Part.add_ends(self, key: [u8], start: Size, edit ends: List<Size>, edit last_read: Size) {
+  require start <= key.size
+  claim every next: Size {
+    ends.has(next) == ((old ends).has(next) or @spans(key, start, next))
+  }
+
+  first_digit = start + Int(key.get(start) == '-')
+  last = key.skip(first_digit, digits)
+  last_read = max(last_read, last)
+  prove every next: Size {
+    if @spans(key, start, next) { first_digit < next - @suffix.size <= last }
+  } by {
+    number_ends_among_digits(@placeholder.pattern(0), key, start, next - @suffix.size)
+  }
+
+  for end in first_digit + 1..last + 1 {
+    invariant every next: Size {
+      ends.has(next)
+        == ((old ends).has(next) or (next - @suffix.size < end and @spans(key, start, next)))
+    }
+
+    if not @placeholder.accepts(key[start..end]) { continue }
+    shared_size = key[end..].common_prefix(@suffix).size
+    prove (shared_size == @suffix.size) == @spans(key, start, end + @suffix.size)
+    last_read = max(last_read, end + shared_size)
+    if shared_size == @suffix.size { ends.push_unique(end + shared_size) }
+  }
 }
 
 // `number` is one or more digits, perhaps after a minus sign.
 fn Placeholder.accepts(self, number: [u8]) -> Bool {
+  spec first = Int(number.get(0) == '-')
+  proved require first < number.size and every i in first..number.size { number[i].is_digit() }
+  claim result == @pattern(0).accepts(number)
+
   match self {
     :tile => number.size == 4 and number >= "1001".bytes
     :frame(width) => {

@@ -1,0 +1,82 @@
+// README.md's frame patterns, and when a listed file shows that an asset is present.
+import ./places
+
+const hashes = ascii_set("#")
+const digits = ascii_set("0123456789")
+
+// A tile has no width.
+pub spec data Pattern { size: Int, width: Int? }
+
+pub spec fn pattern_of(rest: [u8]) -> Pattern? {
+  opaque
+
+  claim if result is some(pattern) {
+    0 < pattern.size <= rest.size and rest[0] is '#' | '%' | '$' | '<'
+  }
+
+  if appears_at(rest, "#", 0) {
+    return Pattern { size: rest.skip(0, hashes), width: rest.skip(0, hashes) }
+  }
+
+  if appears_at(rest, "<UDIM>", 0) { return Pattern { size: 6, width: none } }
+  if appears_at(rest, "%d", 0) { return Pattern { size: 2, width: 1 } }
+  if appears_at(rest, "%0", 0) {
+    end = rest.skip(1, digits)
+    width = try rest[1..end].parse_digits(10)
+    return if rest.get(end) == 'd' and width <= 1 << 56 {
+      Pattern { size: end + 1, width: Int(width) }
+    } else {
+      none
+    }
+  }
+
+  if not appears_at(rest, "$F", 0) { return none }
+  match rest.get(2) else ' ' {
+    '0'..='9' => Pattern { size: 3, width: rest[2] - '0' }
+    'a'..='z' | 'A'..='Z' => none
+    else => Pattern { size: 2, width: 1 }
+  }
+}
+
+// Whether these bytes are a number, as the pattern would have it written.
+pub spec fn Pattern.accepts(self, number: [u8]) -> Bool {
+  first = if number.get(0) == '-' { 1 } else { 0 }
+  is_number = first < number.size and every i in first..number.size { '0' <= number[i] <= '9' }
+  is_number and match @width {
+    none => first == 0 and number.size == 4 and number[0] != '0' and number != ['1', '0', '0', '0']
+    some(width) => {
+      is_padded = number.size > first + 1 and number[first] == '0'
+      (first == 0 or any i in 1..number.size { number[i] != '0' })
+        and if is_padded { number.size == width } else { number.size >= width }
+    }
+  }
+}
+
+// An asset's patterns are read in its normal form, and its other bytes in its key.
+pub spec data Template { normal: List<u8>, key: List<u8> }
+
+pub spec fn Template.pattern_at(self, at: Int) -> Pattern? {
+  if 0 <= at <= @normal.size { pattern_of(@normal[at..]) } else { none }
+}
+
+// Whether the listed key, from `from` on, starts with the rest of the template, for some numbers.
+pub spec fn Template.matches(self, at: Int, listed: [u8], from: Int) -> Bool {
+  decreases @key.size - at
+
+  if at < 0 or from < 0 or from > listed.size { return false }
+  if at >= @key.size { return true }
+  match @pattern_at(at) {
+    some(pattern) => any end in from + 1..listed.size + 1 {
+      pattern.accepts(listed[from..end]) and @matches(at + pattern.size, listed, end)
+    }
+    none => listed.get(from) == @key[at] and @matches(at + 1, listed, from + 1)
+  }
+}
+
+pub spec fn Template.is_covered_by(self, listed: [u8]) -> Bool {
+  @key.is_prefix_of(listed) or @matches(0, listed, 0)
+}
+
+pub spec fn template_of(path: [u8]) -> Template {
+  Template { normal: places.normal_form(path), key: places.key_of(path) }
+}
