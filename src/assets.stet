@@ -2,6 +2,8 @@
 //
 // Most start with the folder of a mapping, so each is kept as an entry, which has a folder's number
 // in LEB128, the rest of the path, and a newline, which no path holds. Folder 0 is empty.
+part proofs/assets
+
 import leb128
 import ./hashing { Hasher }
 import ./paths { Location }
@@ -9,7 +11,21 @@ import ./slots { Slots }
 
 // Uses of paths that are yet to be added. They're added many at a time, so that the table's memory
 // can be fetched ahead.
-pub type Uses { hasher: Hasher, entries: List<u8> = [], items: List<Use> = [], moved: Size = 0 }
+pub type Uses {
+  hasher: Hasher,
+  entries: List<u8> = [],
+  items: List<Use> = [],
+  moved: Size = 0,
+  pub readonly names: ProofOnly<List<Name>> = proof_only([]),
+}
+  claim @names.size == @items.size and every i, use in @items {
+    @names[i].is_at(@entries, use.start) and use.end == use.start + @names[i].entry().size
+  }
+
+// A path, as a folder's number and what follows that folder.
+pub spec data Name { folder: Size, rest: List<u8> }
+
+pub spec fn Name.path(self, folders: [[u8]]) -> [u8] { (folders.get(@folder) else []) + @rest }
 
 data Use { start: Size, end: Size, at: Size, hash: u64 = 0, likely_id: AssetId = 0 }
 
@@ -17,12 +33,16 @@ pub fn Uses.new(hasher: Hasher) -> Uses { Uses { hasher } }
 
 // `rest` is what follows the folder in the path, and `at` is the use's offset in the scene.
 pub inline fn Uses.add(edit self, folder: Size, rest: [u8], at: Size, is_moved: Bool) {
+  proved require not rest.has('\n')
+  claim @names == old @names + [Name { folder, rest }]
+
   start = @entries.size
   leb128.put(edit @entries, u64(folder))
   @entries.extend(rest)
   @entries.push('\n')
   @items.push(Use { start, end: @entries.size, at, hash: hash_of(folder, rest, @hasher) })
   @moved += Int(is_moved)
+  @names = proof_only(@names + [Name { folder, rest }])
 }
 
 pub fn Uses.count(self) -> Size { @items.size }
@@ -33,55 +53,83 @@ inline fn hash_of(folder: Size, rest: [u8], hasher: Hasher) -> u64 {
 
 // Collects the paths, and keeps each only once.
 pub type Assets { hasher: Hasher, list: AssetList, slots: Slots = Slots.with_room_for(1) }
+  claim @is_indexed()
 
 pub fn Assets.new(hasher: Hasher, take folders: List<List<u8>>) -> Assets {
   Assets { hasher, list: AssetList { folders } }
 }
 
 pub simd fn Assets.add(edit self, edit uses: Uses) {
-  edit items = uses.items
-  for i in 0..items.size {
-    if items.get(i + 16) is some(later) { @slots.prefetch(later.hash) }
-    items[i].likely_id = @slots.first(items[i].hash) else 0
+  // No path is lost, taken for another or made up, whatever their hashes are.
+  claim uses.names == old uses.names and @list.has_gained(old @list, uses.names)
+
+  for i in 0..uses.items.size {
+    invariant uses.items.size == old uses.items.size and every k, use in uses.items {
+      use == Use { ..(old uses.items)[k], likely_id: use.likely_id }
+    }
+
+    invariant every k in 0..i {
+      uses.items[k].likely_id == 0 or @list.has_id(uses.items[k].likely_id)
+    }
+
+    if uses.items.get(i + 16) is some(later) { @slots.prefetch(later.hash) }
+    uses.items[i].likely_id = @slots.first(uses.items[i].hash) else 0
   }
 
-  for i, use in items {
-    if items.get(i + 12) is some(later) { @list.prefetch(later.likely_id) }
+  for i, use in uses.items {
+    invariant @list.has_gained(old @list, uses.names[..i]) and @is_indexed()
+
+    if uses.items.get(i + 12) is some(later) { @list.prefetch(later.likely_id) }
     entry = uses.entries[use.start..use.end]
+    prove entry == uses.names[i].entry()
     id = if use.likely_id > 0 and @list.has_at(use.likely_id, entry) {
       use.likely_id
     } else {
-      @find_or_add(entry, use)
+      @find_or_add(entry, use, proof_only(uses.names[i]))
     }
 
-    if use.at < @list.first_use(id) { @list.records.store_le64(id - first_use_size, u64(use.at)) }
+    proof entry_has_one_name(@list, id, uses.names[i])
+    prove @list.has_gained(old @list, uses.names[..i + 1])
+    @list.note_use(id, use.at)
   }
 
-  @list.uses += items.size
+  @list.uses += uses.items.size
   @list.moved_uses += uses.moved
 }
 
-fn Assets.find_or_add(edit self, entry: [u8], use: Use) -> AssetId {
+fn Assets.find_or_add(edit self, entry: [u8], use: Use, name: ProofOnly<Name>) -> AssetId {
+  proved require entry == name.entry() and not name.rest.has('\n')
+  claim @list.has_id(result)
+    and name.is_at(@list.records, result)
+    and @list.folders == old @list.folders
+  claim @list.items == old @list.items
+    or @list.items == old @list.items + [Item { id: result, name }]
+
   new_id = @list.records.size + first_use_size
   if @slots.find_or_add(use.hash, new_id, id => @list.has_at(id, entry)) is some(id) { return id }
 
-  @list.records.put_le64(u64(use.at))
-  @list.records.extend(entry)
-  @list.count += 1
+  @list.push(entry, use.at, name)
   if @list.count == @slots.room() { @grow() }
   new_id
 }
 
 fn Assets.grow(edit self) {
+  claim @list == old @list
+
   @slots = Slots.with_room_for(@list.count + 1)
-  @list.each_id(id => {
+  var cursor: Size = 0
+  while @list.next_id(edit cursor) is some(id) {
+    invariant @list.is_between_records(cursor) and @is_indexed()
+
     entry = @list.entry(id)
     _ = @slots.find_or_add(hash_of(entry.folder, entry.rest, @hasher), id, _ => false)
-  })
+  }
 }
 
 // Hands over the paths, and starts again with none.
 pub fn Assets.take_list(edit self) -> AssetList {
+  claim result == old @list
+
   take replace(edit self, Assets(@hasher, @list.folders)).list
 }
 
@@ -99,12 +147,39 @@ pub type AssetList {
   pub readonly count: Size = 0,
   pub readonly uses: Size = 0,
   pub readonly moved_uses: Size = 0,
+  pub readonly items: ProofOnly<List<Item>> = proof_only([]),
 }
+  claim are_packed(@records, @items)
+
+pub spec data Item { id: AssetId, name: Name }
+
+pub spec fn AssetList.has_id(self, id: Int) -> Bool {
+  any item in @items { item.id == id }
+}
+
+spec fn AssetList.has(self, name: Name) -> Bool {
+  any item in @items { item.name == name }
+}
+
+// It has the earlier list's assets under the same ids, and these names, and nothing else.
+spec fn AssetList.has_gained(self, earlier: AssetList, names: [Name]) -> Bool {
+  @folders == earlier.folders
+    and earlier.items.is_prefix_of(@items)
+    and (every name in names { @has(name) })
+    and every i in earlier.items.size..@items.size { names.has(@items[i].name) }
+}
+
+pub spec fn AssetList.path_of(self, item: Item) -> [u8] { item.name.path(@folders) }
 
 pub fn AssetList.new() -> AssetList { AssetList {} }
 
 // A number that no other asset has, and that's below `number_limit`.
 pub inline fn number_of(id: AssetId) -> Size { id / first_use_size }
+
+pub proof fn no_number_is_shared(list: AssetList, a: Item, b: Item) {
+  require list.items.has(a), list.items.has(b), number_of(a.id) == number_of(b.id)
+  claim a == b
+}
 
 pub fn AssetList.number_limit(self) -> Size { number_of(@records.size) + 1 }
 
@@ -117,11 +192,45 @@ pub fn AssetList.first_use(self, id: AssetId) -> Size {
   Int(@records.load_le64(id - first_use_size))
 }
 
+inline fn AssetList.push(edit self, entry: [u8], used_at: Size, name: ProofOnly<Name>) {
+  proved require entry == name.entry() and not name.rest.has('\n')
+  claim @items == old @items + [Item { id: old @records.size + first_use_size, name }]
+    and @folders == old @folders
+
+  @items = proof_only(@items + [Item { id: @records.size + first_use_size, name }])
+  @records.put_le64(u64(used_at))
+  @records.extend(entry)
+  @count += 1
+}
+
+inline fn AssetList.note_use(edit self, id: AssetId, at: Size) {
+  proved require @has_id(id)
+  claim @items == old @items and @folders == old @folders
+
+  prove every item in @items { item.id >= id or item.end() <= id - first_use_size }
+  if at < @first_use(id) { @records.store_le64(id - first_use_size, u64(at)) }
+}
+
 inline fn AssetList.has_at(self, id: AssetId, entry: [u8]) -> Bool {
   @records[id..].starts_with(entry)
 }
 
 inline fn AssetList.entry(self, id: AssetId) -> Entry {
+  claim every item in @items {
+    if item.id == id {
+      result.folder == item.name.folder
+        and result.rest == item.name.rest
+        and result.end == item.end()
+    }
+  }
+
+  proof if @items.first_where(item => item.id == id) is some(first) {
+    entry_reads_back(first.name, @records, id)
+    prove every item in @items {
+      if item.id == id { item == first }
+    }
+  }
+
   var at: Int = id
   folder = leb128.read(@records, edit at) else panic("an entry starts with a number")
   rest = @records[at..].cut('\n').0
@@ -132,6 +241,12 @@ inline fn AssetList.entry(self, id: AssetId) -> Entry {
 pub data Asset { path: List<u8> = [], location: Location = Location() }
 
 pub simd fn AssetList.read(self, id: AssetId, edit asset: Asset) {
+  claim every item in @items {
+    if item.id == id { asset.path == @path_of(item) }
+  }
+
+  claim asset.location.is_of(asset.path)
+
   entry = @entry(id)
   asset.path.clear()
   asset.path.extend(@folders[entry.folder])
@@ -139,10 +254,33 @@ pub simd fn AssetList.read(self, id: AssetId, edit asset: Asset) {
   if not asset.location.read(asset.path) { panic("a path has a root, before a move and after it") }
 }
 
+pub spec fn AssetList.is_between_records(self, cursor: Int) -> Bool {
+  cursor == 0 or any item in @items { cursor == item.end() }
+}
+
 // Returns the asset whose record is at `cursor`, which starts at 0, and moves on to the next.
 pub inline fn AssetList.next_id(self, edit cursor: Size) -> AssetId? {
+  spec is_sound = @is_between_records(old cursor)
+  claim if is_sound {
+    @is_between_records(cursor) and if result is some(id) { @has_id(id) }
+  }
+
+  // No asset is passed over.
+  claim every item in @items {
+    if is_sound and item.id > old cursor {
+      result == item.id or (result is not none and item.id > cursor)
+    }
+  }
+
   if cursor == @records.size { return none }
   id = cursor + first_use_size
+  prove if is_sound { @has_id(id) } by {
+    prove if cursor == 0 { @items[0].id == id }
+    prove every i, item in @items {
+      if cursor == item.end() { @items[i + 1].id == id }
+    }
+  }
+
   cursor = @entry(id).end
   id
 }

@@ -13,6 +13,7 @@ type Target { folder: List<u8>, root: Root, slash: u8, number: Size }
   claim @root.size <= @folder.size
     and @folder[@folder.size - 1] == @slash
     and places.is_slash(@slash)
+  claim places.is_printable(@folder)
 
 // The start of a path, by its place in `Mappings.folders`.
 pub data Folder { number: Size = 0, size: Size = 0 }
@@ -89,6 +90,7 @@ fn read_target(path: [u8], number: Size) -> Target {
   location = read_folder(path)
   slash = path.first_where(byte => paths.is_slash(byte)) else panic("every root has a slash")
   folder = location.normal().map(byte => if paths.is_slash(byte) { slash } else { byte })
+  proof places.normal_form_is_printable(path)
   Target { folder, root: location.root, slash, number }
 }
 
@@ -119,6 +121,10 @@ spec fn Mappings.matched_size(self, key: [u8], most: Int) -> Int {
 // Where a path moves: to the longest mapping's target, and on by the rest of its own names.
 pub spec fn Mappings.destination(self, path: [u8]) -> [u8]? {
   opaque
+
+  claim if result is some(moved) and places.is_printable(path) { places.is_printable(moved) }
+
+  proof places.normal_form_is_printable(path)
 
   key = key_of(path)
   size = @matched_size(key, key.size)

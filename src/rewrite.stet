@@ -12,6 +12,7 @@ import ./hashing { Hasher }
 import ./mappings { Mappings }
 import ./model/draft { Draft, Move, Open }
 import ./model/marks { Mark }
+import ./model/places
 import ./model/rebuilt
 import ./model/text
 import ./output { Output }
@@ -147,12 +148,21 @@ simd fn move_piece(
     result.is_move_of(move, piece.start, piece.end(), piece.marks())
   }
 
+  // The table of assets is given each of the piece's paths, as the moved scene has it.
+  spec moved_paths = (old piece).marks().flat_map(mark => move.assets_at(mark))
+  claim before Used.add(uses) {
+    if piece.is_sound() { paths_of(uses, mappings) == moved_paths }
+  }
+
+  claim if succeeds and piece.is_sound() and moved_paths != [] { Used.add called }
+
   simd512.enable()
   var rewriter = Rewriter { moved: MovedPiece {}, copied_to: piece.start, max_stored_size }
   var scratch = Scratch {}, uses = Uses(hasher)
   var seen: scene.Seen = proof_only([])
   piece.walk(edit seen, event => {
     invariant rewriter.is_in(piece) and move.has_room_for(seen)
+    invariant paths_of(uses, mappings) == seen.flat_map(mark => move.assets_at(mark))
     invariant if piece.is_sound() {
       rewriter.draft(move.scene) == move.after(Draft { bytes: move.scene[piece.start..] }, seen)
     }
@@ -182,6 +192,11 @@ inline fn Rewriter.add(
 ) {
   spec move = Move { scene: piece.scene(), mappings }
   spec is_sound = (old self).is_in(piece)
+  proved require if event is :path(found) { places.is_printable(found.path) }
+  claim if succeeds {
+    paths_of(uses, mappings) == paths_of(old uses, mappings) + move.assets_at(event.mark())
+  }
+
   claim if succeeds and is_sound { @is_in(piece) and move.has_room_for([event.mark()]) }
   claim if succeeds and is_sound and piece.has_scene_bytes() {
     @has_taken(old self, move, event.mark())

@@ -9,7 +9,13 @@ const bucket_size = 8
 
 pub type Slots { slots: List<u64> }  // Their number is a power of two, and some are always free.
 
+pub spec fn Slots.holds(self, offset: Int) -> Bool {
+  any slot in @slots { slot != 0 and offset_in(slot) == offset }
+}
+
 pub fn Slots.with_room_for(count: Size) -> Slots {
+  claim every offset: Size { not result.holds(offset) }
+
   var size = 64
   while room_in(size) < count { size *= 2 }
   Slots { slots: List.filled(size, 0) }
@@ -23,6 +29,8 @@ pub inline fn Slots.prefetch(self, hash: u64) { @slots.prefetch(@home(hash)) }
 
 // Returns the first offset that may be for this hash. Adding others doesn't change which that is.
 pub inline fn Slots.first(self, hash: u64) -> Size? {
+  claim if result is some(offset) { @holds(offset) }
+
   home = @home(hash)
   bucket = @slots[home..home + bucket_size]
   var stops: u64 = 1 << bucket_size
@@ -43,6 +51,10 @@ pub inline fn Slots.find_or_add(
   is_match: fn(Size) -> Bool,
 ) -> Size? {
   require 0 < offset <= Int(offset_mask)
+  claim if result is some(found) { self == old self and @holds(found) and is_match(found) }
+  claim every other: Size {
+    if @holds(other) { other == offset or (old self).holds(other) }
+  }
 
   var index = @candidate(hash, @home(hash))
   while @slots[index] != 0 {

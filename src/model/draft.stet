@@ -107,6 +107,13 @@ pub spec fn Move.after(self, draft: Draft, met: [Mark]) -> Draft {
   @after_mark(@after(draft, met[..met.size - 1]), mark)
 }
 
+pub spec fn Move.assets_at(self, mark: Mark) -> [[u8]] {
+  match mark {
+    :stored_path(_, _, path) | :quoted_path(_, _, path) => [@mappings.destination(path) else path]
+    :chunk_start(_, _) | :chunk_end(_) | :damage(_) => []
+  }
+}
+
 // Each stored path that moves still fits its 4-byte length.
 pub spec fn Move.has_room_for(self, met: [Mark]) -> Bool {
   every mark in met {

@@ -1,4 +1,5 @@
 // What a path is, and where it leads, in the plainest terms. Only claims use the files in model/.
+part proofs/places
 
 pub spec fn is_slash(byte: u8) -> Bool { byte == '/' or byte == '\\' }
 
@@ -81,34 +82,4 @@ pub spec fn key_of(path: [u8]) -> [u8] {
   claim result.size == normal_form(path).size and result[result.size - 1] == '/'
 
   if root_size(path) == 1 { normal_form(path) } else { lowercase(normal_form(path)) }
-}
-
-proof fn step_is_added(names: [[u8]], steps: [u8], name: [u8]) {
-  require steps.size == 0 or steps[steps.size - 1] == '/', not name.has('/')
-  decreases steps.size
-  claim follow(names, steps + name + ['/']) == enter(follow(names, steps), name)
-
-  all = steps + name + ['/']
-  if steps.find('/') is some(slash) {
-    prove all.find('/') == slash
-      and all[..slash] == steps[..slash]
-      and all[slash + 1..] == steps[slash + 1..] + name + ['/']
-    step_is_added(enter(names, steps[..slash]), steps[slash + 1..], name)
-  } else {
-    prove all.find('/') == name.size and all[..name.size] == name
-  }
-}
-
-pub proof fn name_is_added(folder: [u8], name: [u8]) {
-  require root_size(folder) > 0 and is_slash(folder[folder.size - 1])
-  require name != [] and name != ['.'] and name != ['.', '.']
-  require every byte in name { not is_slash(byte) }
-  claim normal_form(folder + name) == normal_form(folder) + name + ['/']
-
-  prove root_size(folder + name) == root_size(folder)
-  prove steps_of(folder + name) == steps_of(folder) + name + ['/']
-
-  step_is_added([], steps_of(folder), name)
-  unfold normal_form(folder)
-  unfold normal_form(folder + name)
 }

@@ -80,3 +80,7 @@ proof fn piece_is_joined(
       == before.draft().joined(piece.draft(move.scene, end))
   }
 }
+
+spec fn paths_of(uses: Uses, mappings: Mappings) -> [[u8]] {
+  uses.names.map(name => name.path(mappings.folder_list()))
+}

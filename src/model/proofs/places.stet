@@ -1,0 +1,60 @@
+// Lemmas on what the normal form keeps of a path.
+part of places
+
+proof fn step_is_added(names: [[u8]], steps: [u8], name: [u8]) {
+  require steps.size == 0 or steps[steps.size - 1] == '/', not name.has('/')
+  decreases steps.size
+  claim follow(names, steps + name + ['/']) == enter(follow(names, steps), name)
+
+  all = steps + name + ['/']
+  if steps.find('/') is some(slash) {
+    prove all.find('/') == slash
+      and all[..slash] == steps[..slash]
+      and all[slash + 1..] == steps[slash + 1..] + name + ['/']
+    step_is_added(enter(names, steps[..slash]), steps[slash + 1..], name)
+  } else {
+    prove all.find('/') == name.size and all[..name.size] == name
+  }
+}
+
+pub proof fn name_is_added(folder: [u8], name: [u8]) {
+  require root_size(folder) > 0 and is_slash(folder[folder.size - 1])
+  require name != [] and name != ['.'] and name != ['.', '.']
+  require every byte in name { not is_slash(byte) }
+  claim normal_form(folder + name) == normal_form(folder) + name + ['/']
+
+  prove root_size(folder + name) == root_size(folder)
+  prove steps_of(folder + name) == steps_of(folder) + name + ['/']
+
+  step_is_added([], steps_of(folder), name)
+  unfold normal_form(folder)
+  unfold normal_form(folder + name)
+}
+
+proof fn steps_stay_printable(names: [[u8]], steps: [u8]) {
+  require is_printable(steps), every name in names { is_printable(name) }
+  decreases steps.size
+  claim every name in follow(names, steps) { is_printable(name) }
+
+  if steps.find('/') is some(slash) {
+    steps_stay_printable(enter(names, steps[..slash]), steps[slash + 1..])
+  }
+}
+
+proof fn names_stay_printable(names: [[u8]]) {
+  require every name in names { is_printable(name) }
+  decreases names.size
+  claim is_printable(joined(names))
+
+  if names.size > 0 { names_stay_printable(names[..names.size - 1]) }
+}
+
+pub proof fn normal_form_is_printable(path: [u8]) {
+  claim if is_printable(path) { is_printable(normal_form(path)) }
+
+  if is_printable(path) {
+    steps_stay_printable([], steps_of(path))
+    names_stay_printable(follow([], steps_of(path)))
+    unfold normal_form(path)
+  }
+}
