@@ -42,8 +42,20 @@ pub fn LineSource.next(edit self, file: io.File, take buffer: List<u8>) -> List<
   batch
 }
 
+// The lines of a batch, without their LF or CR LF.
+pub spec fn all_in(batch: [u8]) -> [[u8]] {
+  decreases batch.size
+
+  end = batch.find('\n') else return if batch.size == 0 { [] } else { [batch] }
+  [batch[..if batch.get(end - 1) == '\r' { end - 1 } else { end }]] + all_in(batch[end + 1..])
+}
+
+pub spec fn from(batch: [u8], at: Size) -> [[u8]] { all_in(batch[min(at, batch.size)..]) }
+
 // Returns the line at `at` without its LF or CR LF, and moves past it.
 pub inline fn next(batch: [u8], edit at: Size) -> [u8]? {
+  claim from(batch, old at) == if result is some(line) { [line] + from(batch, at) } else { [] }
+
   if at >= batch.size { return none }
   (line, rest) = batch[at..].cut('\n')
   at += line.size + 1

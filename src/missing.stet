@@ -10,6 +10,8 @@ import ./frames
 import ./hashing { Hasher }
 import ./lines { LineSource }
 import ./listing
+import ./model/places { key_of }
+import ./model/sequences { template_of }
 import ./paths { Location }
 
 // A line of the listing isn't an absolute path.
@@ -25,6 +27,12 @@ pub data Tuning {
 
 // Part of a line of the listing that may be an anchor.
 data Prefix { hash: u64, line: [u8] }
+
+spec fn are_in(prefixes: [Prefix], batch: [u8]) -> Bool {
+  every prefix in prefixes {
+    places.root_size(prefix.line) > 0 and lines.all_in(batch).has(prefix.line)
+  }
+}
 
 // An asset, and a line that may stand for it.
 data Lead { id: AssetId, line: Size }
@@ -65,18 +73,47 @@ pub fn find(
   }
 }
 
+// The key is that of a path on one of the batch's lines.
+spec fn is_listed(key: [u8], batch: [u8]) -> Bool {
+  any line in lines.all_in(batch) { places.root_size(line) > 0 and key == key_of(line) }
+}
+
+spec fn is_present(assets: AssetList, id: AssetId, batch: [u8]) -> Bool {
+  any key: List<u8> {
+    is_listed(key, batch) and every item in assets.items {
+      if item.id == id { template_of(assets.path_of(item)).is_covered_by(key) }
+    }
+  }
+}
+
 simd fn search(batch: [u8], assets: AssetList, anchors: Anchors, crowd_size: Size) -> Searched {
+  // Whatever the anchors suggest, an asset is only found if a line of the listing stands for it.
+  claim before Found.add(ids) {
+    every id in ids { is_present(assets, id, batch) }
+  }
+
+  claim every key in result.crowded { is_listed(key, batch) }
+
   simd512.enable()
   var searched = Searched {}, listed = Location(), prefixes = List<Prefix>(), at: Size = 0
   while lines.next(batch, edit at) is some(line) {
+    invariant searched.crowded.is_empty() and are_in(prefixes, batch)
+    invariant every later in lines.from(batch, at) { lines.all_in(batch).has(later) }
+
     searched.line_count += 1
     if line.is_empty() { continue }
     if not listed.read(line) { return Searched { ..searched, ends_badly: true } }
-    anchors.each_prefix(listed, hash => prefixes.push(Prefix { hash, line }))
+    anchors.each_prefix(listed, hash => {
+      invariant are_in(prefixes, batch)
+
+      prefixes.push(Prefix { hash, line })
+    })
   }
 
   var leads = List<Lead>()
   for i, prefix in prefixes {
+    invariant every key in searched.crowded { is_listed(key, batch) }
+
     if prefixes.get(i + 16) is some(later) { anchors.prefetch(later.hash) }
     first = anchors.first(prefix.hash) else continue
     others = anchors.others_like(first)
@@ -93,10 +130,13 @@ simd fn search(batch: [u8], assets: AssetList, anchors: Anchors, crowd_size: Siz
   Found.drop_found(edit leads)
   var wanted = Asset {}, found = List<AssetId>()
   for i, lead in leads {
+    invariant every id in found { is_present(assets, id, batch) }
+
     if leads.get(i + 4) is some(later) { assets.prefetch(later.id) }
     if found.last() == lead.id { continue }
     assets.read(lead.id, edit wanted)
     _ = listed.read(prefixes[lead.line].line)
+    prove is_listed(listed.key(), batch)
     if frames.is_covered(wanted.location, listed.key()) { found.push(lead.id) }
   }
 
@@ -105,18 +145,72 @@ simd fn search(batch: [u8], assets: AssetList, anchors: Anchors, crowd_size: Siz
 }
 
 fn Totals.add(edit self, take searched: Searched) {
+  claim if succeeds { @crowded.keys == old @crowded.keys + searched.crowded }
+
   @line_count += searched.line_count
   if searched.ends_badly { fail BadListing { line_number: @line_count } }
   for key in take searched.crowded { @crowded.add_key(key) }
 }
 
+spec fn is_in_crowd(path: [u8], crowded: listing.Listing) -> Bool {
+  any key in crowded.keys { template_of(path).is_covered_by(key) }
+}
+
+spec fn is_named(path: [u8], missing: [[u8]]) -> Bool {
+  any named in missing { key_of(named) == key_of(path) }
+}
+
+spec fn is_unfound(path: [u8], assets: AssetList, found: FoundSet) -> Bool {
+  any item in assets.items { assets.path_of(item) == path and not found.holds(item.id) }
+}
+
 fn report(assets: AssetList, found: FoundSet, crowded: listing.Listing) -> List<List<u8>> {
-  var unfound = List<AssetId>()
-  assets.each_id(id => if not found.has(id) { unfound.push(id) })
+  // No asset is left off the list, unless it was found or one of the kept files stands for it.
+  claim every item in assets.items {
+    found.holds(item.id)
+      or is_in_crowd(assets.path_of(item), crowded)
+      or is_named(assets.path_of(item), result)
+  }
+
+  // The list has only assets that weren't found, and no place twice.
+  claim every i, path in result {
+    is_unfound(path, assets, found) and not is_named(path, result[..i])
+  }
+
+  var unfound = List<AssetId>(), cursor: Size = 0
+  while assets.next_id(edit cursor) is some(id) {
+    invariant assets.is_between_records(cursor)
+    invariant every item in assets.items {
+      item.id > cursor or found.holds(item.id) or unfound.has(item.id)
+    }
+
+    invariant every other in unfound { assets.has_id(other) and not found.holds(other) }
+
+    if not found.has(id) { unfound.push(id) }
+  }
+
   unfound.sort_by_int(id => assets.first_use(id))
+  prove every item in assets.items { found.holds(item.id) or unfound.has(item.id) }
+  prove every other in unfound { assets.has_id(other) and not found.holds(other) }
 
   var missing = List<List<u8>>(), reported = Set<List<u8>>(), asset = Asset {}
-  for id in unfound {
+  for done, id in unfound {
+    invariant every key in reported {
+      any named in missing { key_of(named) == key }
+    }
+
+    invariant every i, path in missing {
+      reported.has(key_of(path))
+        and is_unfound(path, assets, found)
+        and not is_named(path, missing[..i])
+    }
+
+    invariant every item in assets.items {
+      if unfound[..done].has(item.id) {
+        is_in_crowd(assets.path_of(item), crowded) or is_named(assets.path_of(item), missing)
+      }
+    }
+
     assets.read(id, edit asset)
     if not crowded.has(asset.location) and reported.add(asset.location.key()) {
       missing.push(asset.path)
@@ -130,12 +224,32 @@ fn FoundSet.new(assets: AssetList) -> FoundSet {
   FoundSet { bits: List.filled(assets.number_limit() / 64 + 1, 0) }
 }
 
+spec fn FoundSet.holds(self, id: AssetId) -> Bool {
+  has_bit(@bits.get(number_of(id) / 64) else 0, number_of(id) % 64)
+}
+
 inline fn FoundSet.has(self, id: AssetId) -> Bool {
+  claim result == @holds(id)
+
   (@bits[number_of(id) / 64] >> (number_of(id) % 64)) & 1 == 1
 }
 
 fn FoundSet.add(edit self, ids: [AssetId]) {
-  for id in ids { @bits[number_of(id) / 64] |= u64(1) << (number_of(id) % 64) }
+  claim @bits.size == old @bits.size
+  claim every id: AssetId {
+    @holds(id) == ((old self).holds(id) or any added in ids { number_of(added) == number_of(id) })
+  }
+
+  for i, id in ids {
+    invariant @bits.size == old @bits.size
+    invariant every other: AssetId {
+      @holds(other)
+        == ((old self).holds(other)
+          or any added in ids[..i] { number_of(added) == number_of(other) })
+    }
+
+    @bits[number_of(id) / 64] |= u64(1) << (number_of(id) % 64)
+  }
 }
 
 fn FoundSet.drop_found(self, edit leads: List<Lead>) { leads.retain(lead => not @has(lead.id)) }
