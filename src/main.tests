@@ -1,9 +1,12 @@
 // These tests run the real main on a simulated machine.
 import file_details
+import random
+import sim
 import server/scenarios {
   CommandResult, check_all_or_nothing, check_concurrent, read_file_bytes, run_command, write_file,
 }
-import ./samples { chunk, group, scene_of, strings }
+import ./plain
+import ./samples { any_mappings, any_scene, mappings_text, chunk, group, scene_of, strings }
 
 fn shot(texture: Str = `P:\show\tex\wood.exr`) -> List<u8> {
   scene_of([group([strings(["wood", texture])]), chunk("GEOM", strings([`P:\show\tex\wood.exr`]))])
@@ -65,6 +68,26 @@ test "move prints each missing asset once, and still writes the scene" with scen
     }
 
     expect run_command("list moved.scene").stdout.lines().size == 6
+  })
+}
+
+test "the whole command does what the plain versions do" (seed: u32) with scenarios {
+  var rng = random.new(seed)
+  (bytes, folders) = (any_scene(edit rng), any_mappings(edit rng))
+  found = plain.paths_in(bytes).map(path => path.string.utf8_lossy())
+  used = found.map(path => plain.moved(path, folders) else copy path)
+  listed = used.filter(_ => rng.below(2) == 0).map(path => path.replace("####", "0012"))
+  absent = plain.missing(used, listed)
+  moved_count = found.count(path => plain.moved(path, folders) is not none)
+  with_tool(() => {
+    write_file("shot.scene", bytes)
+    write_file("map", mappings_text(folders))
+    write_file("files", listed.join("\n"))
+    outcome = run_command(move_shot)
+    expect outcome.stdout == absent.map(path => "{path}\n").join("")
+    expect outcome.exit_code == min(absent.size, 1)
+    expect outcome.stderr.starts_with("moved {moved_count} of {found.size} path")
+    expect read_file_bytes("moved.scene") == plain.moved_scene(bytes, folders)
   })
 }
 
@@ -143,6 +166,38 @@ test "after a kill or a failing disk, an output in an unreadable folder is old o
       except: [:power_loss],
       second_run_lasts: false,
     )
+  })
+}
+
+test "a scene that's edited in place while it's read is refused" with scenarios {
+  with_tool(() => {
+    var outcomes = List<Text>()
+    for operation in 1..=60 {
+      write_file("shot.scene", shot())
+      write_file("moved.scene", "old")
+      (outcome, edited) = sim.pause_at_file_operation(
+        operation,
+        1m,
+        () => run_command(move_shot),
+        _ => {
+          io.open_to_write("shot.scene").write_at(0, shot(`P:\show\tex\iron.exr`))
+        },
+      )
+
+      if operation == 60 { expect edited is none }
+      saved = read_file_bytes("moved.scene")
+      if outcome.exit_code == 2 {
+        expect outcome.stderr.contains("changed") and saved == "old".bytes
+        outcomes.push("refused")
+      } else {
+        name = if outcome.exit_code == 0 { "wood" } else { "iron" }
+        expect saved == shot("/mnt/show/tex/{name}.exr")
+        outcomes.push(name)
+      }
+    }
+
+    outcomes.dedup()
+    expect outcomes == ["iron", "refused", "wood"]
   })
 }
 

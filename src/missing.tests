@@ -6,8 +6,12 @@ import ./samples { any_path, pick }
 
 with Fs, Disk, FileInfo, FileControl = FakeDisk.new()
 
-fn missing_from(used: [Text], listed: [Text], tuning: Tuning = Tuning {}) -> List<Text> {
-  hasher = Hasher { seed: 0x1234_5678_9abc }
+fn missing_from(
+  used: [Text],
+  listed: [Text],
+  tuning: Tuning = Tuning {},
+  hasher: Hasher = Hasher { seed: 0x1234_5678_9abc },
+) -> List<Text> {
   var uses = Uses(hasher), assets = Assets(hasher, [[]])
   for at, path in used { uses.add(0, path, at, is_moved: false) }
   assets.add(edit uses)
@@ -63,6 +67,17 @@ test "an anchor is found wherever it ends in a block" {
   folder = "/" + "n".repeat(each(55..70) + each(0, 64))
   used = ["/a", "/b.##", "/c1##", "/c#"].map(name => folder + name)
   expect missing_from(used, ["/a", "/b.07", "/c107"].map(name => folder + name)) == []
+}
+
+test "a file with an asset's hash doesn't stand for it" {
+  // With this seed, all 16-byte keys in the folder have one hash.
+  hasher = Hasher { seed: "/folder/".bytes.load_le64(0) }
+  expect hasher.hash("/folder/one.exr/") == hasher.hash("/folder/two.exr/")
+
+  used = ["one", "two", "six"].map(name => "/folder/{name}.exr")
+  listed = ["two", "ten"].map(name => "/folder/{name}.exr")
+  expect missing_from(used, listed, Tuning { crowd_size: each(1, 16) }, hasher)
+    == ["/folder/one.exr", "/folder/six.exr"]
 }
 
 const patterns: [Str] = ["#", "##", "%d", "%03d", "$F", "$F2", "$f", "<UDIM>", "<udim>"]
