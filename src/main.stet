@@ -28,6 +28,9 @@ Move is cli.Cli {
   map as "-m --map FILE", listing as "-l --listing FILE", out as "-o --out FILE"
 }
 
+// Nothing is written but by the save that's whole or not at all.
+claim never uses files except [files.read, output.save, output.Output.add, output.Output.rewrite]
+
 const exit_assets_missing = 1
 const exit_failed = 2
 

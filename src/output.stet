@@ -24,10 +24,15 @@ type Sink = draft(FileId) | writer(Writer) | taken
 data Draft { folder: OpenFile, file: OpenFile }
 
 pub fn save<E>(path: Path, fill: fn(edit Output) fails E | io.Error) {
+  // A draft only gets its name once it's been filled and synced.
+  claim before Draft.publish(_, _) { Draft.fill returned _ } except [fill]
+  claim if succeeds {
+    save_by_library returned _ or (Draft.publish returned _ and Draft.sync_name returned _)
+  }
+
   draft = open_draft(path) else return save_by_library(path, fill)
   {
-    var out = Output { name: path.display(), sink: :draft(draft.file.id()) }
-    tasks.cancel_when(() => fill(edit out), () => keep_syncing(draft.file))
+    draft.fill(path, fill)
     draft.publish(path)
   } catch problem {
     _ = Disk.unlink(draft.file)
@@ -59,6 +64,11 @@ fn open_draft(path: Path) -> Draft? {
   Draft { folder, file }
 }
 
+fn Draft.fill<E>(self, path: Path, fill: fn(edit Output) fails E | io.Error) {
+  var out = Output { name: path.display(), sink: :draft(@file.id()) }
+  tasks.cancel_when(() => fill(edit out), () => keep_syncing(@file))
+}
+
 // After a sync has failed, so does every later write and sync, so no failure is lost here.
 fn keep_syncing(file: OpenFile) {
   while tasks.sleep(pause_between_syncs) is :woke {
@@ -68,6 +78,9 @@ fn keep_syncing(file: OpenFile) {
 }
 
 fn Draft.publish(self, path: Path) {
+  claim before Disk.publish(_, _, _) { last Disk.sync returned :done }
+  claim if succeeds { Disk.publish returned :done }
+
   if Disk.sync(@file, whole: true) is :failed(reason) { fail io.error(path, reason) }
   match Disk.publish(@file, even_if_canceled: false, stays_open: false) {
     :done => {}
