@@ -64,10 +64,6 @@ pub simd fn Assets.add(edit self, edit uses: Uses) {
   claim uses.names == old uses.names and @list.has_gained(old @list, uses.names)
 
   for i in 0..uses.items.size {
-    invariant uses.items.size == old uses.items.size and every k, use in uses.items {
-      use == Use { ..(old uses.items)[k], likely_id: use.likely_id }
-    }
-
     invariant every k in 0..i {
       uses.items[k].likely_id == 0 or @list.has_id(uses.items[k].likely_id)
     }
@@ -89,7 +85,6 @@ pub simd fn Assets.add(edit self, edit uses: Uses) {
     }
 
     proof entry_has_one_name(@list, id, uses.names[i])
-    prove @list.has_gained(old @list, uses.names[..i + 1])
     @list.note_use(id, use.at)
   }
 
@@ -119,8 +114,6 @@ fn Assets.grow(edit self) {
   @slots = Slots.with_room_for(@list.count + 1)
   var cursor: Size = 0
   while @list.next_id(edit cursor) is some(id) {
-    invariant @list.is_between_records(cursor) and @is_indexed()
-
     entry = @list.entry(id)
     _ = @slots.find_or_add(hash_of(entry.folder, entry.rest, @hasher), id, _ => false)
   }
@@ -207,7 +200,6 @@ inline fn AssetList.note_use(edit self, id: AssetId, at: Size) {
   proved require @has_id(id)
   claim @items == old @items and @folders == old @folders
 
-  prove every item in @items { item.id >= id or item.end() <= id - first_use_size }
   if at < @first_use(id) { @records.store_le64(id - first_use_size, u64(at)) }
 }
 
@@ -226,9 +218,6 @@ inline fn AssetList.entry(self, id: AssetId) -> Entry {
 
   proof if @items.first_where(item => item.id == id) is some(first) {
     entry_reads_back(first.name, @records, id)
-    prove every item in @items {
-      if item.id == id { item == first }
-    }
   }
 
   var at: Int = id
@@ -274,12 +263,7 @@ pub inline fn AssetList.next_id(self, edit cursor: Size) -> AssetId? {
 
   if cursor == @records.size { return none }
   id = cursor + first_use_size
-  prove if is_sound { @has_id(id) } by {
-    prove if cursor == 0 { @items[0].id == id }
-    prove every i, item in @items {
-      if cursor == item.end() { @items[i + 1].id == id }
-    }
-  }
+  prove if is_sound { @has_id(id) }
 
   cursor = @entry(id).end
   id

@@ -139,7 +139,6 @@ fn read_placeholder(rest: [u8]) -> (Placeholder, Size)? {
   claim sequences.pattern_of(rest)
     == if result is some((placeholder, size)) { some(placeholder.pattern(size)) } else { none }
 
-  proof unfold sequences.pattern_of(rest)
   match rest {
     ['#', ..] => (:frame(rest.skip(0, hashes)), rest.skip(0, hashes))
     ['%', 'd', ..] => (:frame(1), 2)
@@ -168,12 +167,10 @@ pub fn Sequence.compare(self, key: [u8]) -> Comparison {
   // A number can be followed by more digits, so this tracks every place where a part could end.
   var starts: List<Size> = [@prefix.size], last_read: Size = 0
   for i, part in @parts {
-    invariant every start in starts { start <= key.size }
     invariant @template.matches(0, key, 0) == @goes_on(i, key, starts)
 
     var ends = List<Size>()
     for done, start in starts {
-      invariant every end in ends { end <= key.size }
       invariant @goes_on(i + 1, key, ends) == @goes_on(i, key, starts[..done])
 
       spec earlier = ends
@@ -198,11 +195,6 @@ inline fn Part.add_ends(self, key: [u8], start: Size, edit ends: List<Size>, edi
   first_digit = start + Int(key.get(start) == '-')
   last = key.skip(first_digit, digits)
   last_read = max(last_read, last)
-  prove every next: Size {
-    if @spans(key, start, next) { first_digit < next - @suffix.size <= last }
-  } by {
-    number_ends_among_digits(@placeholder.pattern(0), key, start, next - @suffix.size)
-  }
 
   for end in first_digit + 1..last + 1 {
     invariant every next: Size {
@@ -212,7 +204,6 @@ inline fn Part.add_ends(self, key: [u8], start: Size, edit ends: List<Size>, edi
 
     if not @placeholder.accepts(key[start..end]) { continue }
     shared_size = key[end..].common_prefix(@suffix).size
-    prove (shared_size == @suffix.size) == @spans(key, start, end + @suffix.size)
     last_read = max(last_read, end + shared_size)
     if shared_size == @suffix.size { ends.push_unique(end + shared_size) }
   }

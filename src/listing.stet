@@ -31,8 +31,6 @@ pub fn Listing.has(self, location: Location) -> Bool {
   // Passing over whole runs matters when each frame is a folder of many files.
   var keys = @starting_with(sequence.prefix)
   while not keys.is_empty() {
-    invariant every key in keys { @keys.has(key) }
-
     :ruled_out(size) = sequence.compare(keys[0]) else return true
     keys = keys[first_run_size(keys, size)..]
   }

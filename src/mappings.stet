@@ -149,10 +149,6 @@ pub proof fn file_keeps_its_name(mappings: Mappings, folder: [u8], name: [u8]) {
   }
 
   places.name_is_added(folder, name)
-  unfold mappings.destination(folder + name)
-  key = key_of(folder + name)
-  prove every i in normal_form(folder).size..key.size - 1 { key[i] != '/' }
-  prove mappings.matched_size(key, key.size) <= normal_form(folder).size
 }
 
 // Adds the path to `out` as the other workstation knows it, and returns a folder that it starts
@@ -171,7 +167,6 @@ pub inline fn Mappings.move(
       and appears_at(out, start, old out.size)
   }
 
-  proof unfold @destination(path)
   if not location.read(path) { return none }
   (matched, target) = try @longest_match(location.key())
   prove matched == @matched_size(key_of(path), key_of(path).size)
@@ -184,8 +179,6 @@ pub inline fn Mappings.move(
     }
   }
 
-  prove out
-    == old out + target.folder + names.map(byte => if byte == '/' { target.slash } else { byte })
   is_root = names.is_empty() and target.folder.size == target.root.size
   if not is_root and not paths.is_slash(path[path.size - 1]) { _ = out.pop() }
   if names.is_empty() {

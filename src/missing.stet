@@ -103,17 +103,11 @@ simd fn search(batch: [u8], assets: AssetList, anchors: Anchors, crowd_size: Siz
     searched.line_count += 1
     if line.is_empty() { continue }
     if not listed.read(line) { return Searched { ..searched, ends_badly: true } }
-    anchors.each_prefix(listed, hash => {
-      invariant are_in(prefixes, batch)
-
-      prefixes.push(Prefix { hash, line })
-    })
+    anchors.each_prefix(listed, hash => prefixes.push(Prefix { hash, line }))
   }
 
   var leads = List<Lead>()
   for i, prefix in prefixes {
-    invariant every key in searched.crowded { is_listed(key, batch) }
-
     if prefixes.get(i + 16) is some(later) { anchors.prefetch(later.hash) }
     first = anchors.first(prefix.hash) else continue
     others = anchors.others_like(first)
@@ -130,13 +124,10 @@ simd fn search(batch: [u8], assets: AssetList, anchors: Anchors, crowd_size: Siz
   Found.drop_found(edit leads)
   var wanted = Asset {}, found = List<AssetId>()
   for i, lead in leads {
-    invariant every id in found { is_present(assets, id, batch) }
-
     if leads.get(i + 4) is some(later) { assets.prefetch(later.id) }
     if found.last() == lead.id { continue }
     assets.read(lead.id, edit wanted)
     _ = listed.read(prefixes[lead.line].line)
-    prove is_listed(listed.key(), batch)
     if frames.is_covered(wanted.location, listed.key()) { found.push(lead.id) }
   }
 
@@ -179,12 +170,9 @@ fn report(assets: AssetList, found: FoundSet, crowded: listing.Listing) -> List<
 
   var unfound = List<AssetId>(), cursor: Size = 0
   while assets.next_id(edit cursor) is some(id) {
-    invariant assets.is_between_records(cursor)
     invariant every item in assets.items {
       item.id > cursor or found.holds(item.id) or unfound.has(item.id)
     }
-
-    invariant every other in unfound { assets.has_id(other) and not found.holds(other) }
 
     if not found.has(id) { unfound.push(id) }
   }
@@ -240,16 +228,7 @@ fn FoundSet.add(edit self, ids: [AssetId]) {
     @holds(id) == ((old self).holds(id) or any added in ids { number_of(added) == number_of(id) })
   }
 
-  for i, id in ids {
-    invariant @bits.size == old @bits.size
-    invariant every other: AssetId {
-      @holds(other)
-        == ((old self).holds(other)
-          or any added in ids[..i] { number_of(added) == number_of(other) })
-    }
-
-    @bits[number_of(id) / 64] |= u64(1) << (number_of(id) % 64)
-  }
+  for id in ids { @bits[number_of(id) / 64] |= u64(1) << (number_of(id) % 64) }
 }
 
 fn FoundSet.drop_found(self, edit leads: List<Lead>) { leads.retain(lead => not @has(lead.id)) }

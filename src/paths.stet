@@ -141,7 +141,6 @@ inline fn Location.convert(edit self, path: [u8]) {
     @convert_row(padded, 0, to_lower)
   }
 
-  prove every i in 0..path.size { @has_converted(i, path[i], to_lower) }
   (@normal_blocks[path.size], @key_blocks[path.size]) = ('/', '/')
   @size = path.size + Int(not is_slash(path[path.size - 1]))
 }
@@ -161,15 +160,8 @@ inline fn may_have_special_name(path: [u8]) -> Bool {
 
   var may_be_special = path[path.size - 1] == '.'
   if path.size > row_size + 1 {
-    spec var done = 0
-
     // The first byte is left out, since a share starts with two slashes.
     rows.each_row(path.size - 1, at => {
-      invariant may_be_special or path[path.size - 1] != '.'
-      invariant may_be_special or every i in 1..done { not may_end_special_name(path, i) }
-      invariant at <= done
-
-      spec done = at + row_size
       may_be_special |= has_special_name_end(path[at..at + row_size + 1], skips_first: at == 0)
     })
   } else {

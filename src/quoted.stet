@@ -77,9 +77,11 @@ pub simd fn Scanner.scan(edit self, bytes: [u8], end: Size, edit candidates: Lis
 
   var open_quote: Size? = none, at: Size = 0
   while at < end {
-    invariant at <= end and @state() == reading.state(at)
-    invariant every i in 0..at { not reading.is_unclosed(i) }
-    invariant has_scanned(reading, at, candidates, open_quote)
+    // The blocks so far have been read just as they would be a byte at a time.
+    invariant at <= end
+      and @state() == reading.state(at)
+      and has_scanned(reading, at, candidates, open_quote)
+      and every i in 0..at { not reading.is_unclosed(i) }
 
     size = min(block_size, end - at)
     strings = @find_strings(block_at(bytes, at, end), size - 1, proof_only(reading), proof_only(at))
@@ -258,6 +260,7 @@ inline fn Scanner.find_regions(self, block: Block, quotes: u64) -> Regions {
   var regions = @regions(quotes, if @in_comment { rest_of_line(1, block.newlines) } else { 0 })
   proof first_comment_is_on_track(self, block, regions)
   loop {
+    // Comments are found from the first on, so a later one never undoes an earlier one.
     invariant regions.has_strings(self, quotes) and regions.is_on_track(self, block)
 
     comment_starts = block.hashes & ~regions.inside & ~regions.comments
@@ -391,7 +394,6 @@ inline fn copy_without(
   var left = backslashes
   spec var from: Int = at
   while left != 0 {
-    invariant at <= from <= next_block and dropped <= from and next_block - dropped <= out.size
     invariant every k in 0..64 {
       has_bit(left, k) == (from <= at + k < next_block and is_dropped(stored, at + k))
     }
@@ -400,16 +402,13 @@ inline fn copy_without(
     invariant out[from - dropped..next_block - dropped] == stored[from..next_block]
 
     next = masks.first_set_bit(left) + 1
-    prove every i in from..at + next - 1 { not has_bit(left, i - at) and not is_dropped(stored, i) }
     proof run_is_kept(stored, from, at + next - 1)
-    prove out[..at + next - 1 - dropped] == kept(stored, at + next)
     dropped += 1
     out[at + next - dropped..][..block_size].copy_from(block[next..next + block_size])
     left = masks.clear_first_set_bit(left)
     spec from = at + next
   }
 
-  prove every i in from..next_block { not has_bit(left, i - at) and not is_dropped(stored, i) }
   proof run_is_kept(stored, from, next_block)
 }
 
@@ -419,12 +418,10 @@ inline fn needs_escape(byte: u8) -> Bool { (byte == '\\') | (byte == '"') }
 pub inline fn escape(string: [u8], edit out: List<u8>) {
   claim out == old out + text.escaped(string)
 
-  proof plain_string_stays(string)
   if not rows.any(string, needs_escape) { return out.extend(string) }
   var size = out.size
   out.grow_by(2 * string.size, '\\')
   for at, byte in string {
-    invariant size <= old out.size + 2 * at and out.size == old out.size + 2 * string.size
     invariant out[..size] == old out + text.escaped(string[..at])
     invariant every i in size..out.size { out[i] == '\\' }
 
@@ -452,8 +449,6 @@ pub proof fn escaped_path_reads_back(before: [u8], path: [u8], after: [u8]) {
     first: [u8] = if text.needs_escape(path[0]) { ['\\', path[0]] } else { [path[0]] }
     prove stored == first + text.escaped(path[1..])
     prove stored[first.size..] == text.escaped(path[1..])
-    prove bytes == before + first + text.escaped(path[1..]) + ['"'] + after
     escaped_path_reads_back(before + first, path[1..], after)
-    unfold text.string_end(bytes, before.size, bytes.size, State { in_string: true }) 2
   }
 }

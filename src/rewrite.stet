@@ -327,7 +327,6 @@ fn Joiner.add(edit self, take piece: MovedPiece) {
 
     chunk = @open_chunks.pop() else panic("a chunk starts before it ends")
     @correct_length(chunk, start + end)
-    prove ends[..i + 1][..i] == ends[..i]
   }
 
   spec still_open = @open_chunks

@@ -117,7 +117,6 @@ pub simd fn walk<E>(
   var buffer = List<u8>()
   var visited: Seen = proof_only([])
   while splitter.next(file, buffer.take()) is some(piece) {
-    invariant splitter.scene() == scene
     invariant if io.holds(file.name, scene) { splitter.has_passed(visited) }
 
     var seen: Seen = proof_only([])
@@ -125,7 +124,6 @@ pub simd fn walk<E>(
     visited = proof_only(visited + seen)
     buffer = piece.into_bytes()
     while splitter.pass_gap() is not none {
-      invariant splitter.scene() == scene
       invariant if io.holds(file.name, scene) { splitter.has_passed(visited) }
     }
   }
@@ -239,10 +237,6 @@ inline fn Piece.read_header(self, at: Size, limit: Size) -> Chunk {
   start = at + header_size
   if start > limit { fail Damaged { at, problem: :chunk_overruns } }
   header = @slice(at, start)
-  prove if is_sound {
-    header == @scene()[at..start]
-      and header.load_le64(tag_size) == @scene().load_le64(at + tag_size)
-  }
 
   kind = kind_of(header) else fail Damaged { at, problem: :bad_tag }
   length = header.load_le64(tag_size)

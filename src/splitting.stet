@@ -100,7 +100,6 @@ pub fn Splitter.next(edit self, file: io.File, take buffer: List<u8>) -> Piece? 
   if @at == @context.file_size { return none }
   var piece = @read(file, @piece_size, buffer)
   loop {
-    invariant @is_by_end_of(piece)
     invariant if is_sound and io.holds(file.name, @scene()) {
       piece.is_next_of(old self)
         and @at == old @at
@@ -183,12 +182,10 @@ fn Splitter.advance(edit self, piece: Piece) {
   }
 
   loop {
-    invariant @is_by_end_of(piece)
     invariant if is_sound { @is_within(piece) and @has_gone_on_from(old self) }
 
     @at = max(@at, min(@context.opaque_end, piece.end()))
     while @context.close_chunk(@at) {
-      invariant @is_by_end_of(piece) and @at >= min(@context.opaque_end, piece.end())
       invariant if is_sound { @is_within(piece) and @has_gone_on_from(old self) }
 
       @passed = proof_only(@passed + [Mark.chunk_end(@at)])
@@ -253,9 +250,6 @@ fn Splitter.pass_string(edit self, piece: Piece) {
   end = piece.read_string_end(@at, @context.limit())
   if end <= piece.end() or piece.rules_out_root(start) {
     (@at, @context.opaque_end) = (start, end)
-    prove if (old self).is_within(piece) and end > piece.end() {
-      places.root_size(@scene()[start..end]) == 0
-    }
 
     @passed = proof_only(@passed + marks.of_stored(@scene(), start, end))
   }
@@ -283,11 +277,7 @@ fn Splitter.pass_text(edit self, piece: Piece) {
     @at = piece.scan_text(@at, piece.end(), edit @context.scanner, edit candidates)
   }
 
-  proof if (old self).is_within(piece) {
-    prove passage.reading().bytes == piece.slice(old @at, piece.end())
-    prove @context.scanner.state() == passage.reading().state(@at - old @at)
-    text_can_be_cut(passage, @at - old @at)
-  }
+  proof if (old self).is_within(piece) { text_can_be_cut(passage, @at - old @at) }
 
   @passed = proof_only(@passed + passage.met(@at - old @at))
 }

@@ -29,11 +29,6 @@ proof fn entry_reads_back(name: Name, records: [u8], id: Int) {
   spec size = leb128.encoding(name.folder).size
   claim leb128.end(records[id..], 0) == size and leb128.first(records[id..]) == name.folder
   claim records[id + size..].cut('\n').0 == name.rest
-
-  prove records[id..id + name.entry().size] == name.entry()
-  prove records[id..][..size] == leb128.encoding(name.folder)
-  leb128.reads_back(records[id..], u64(name.folder))
-  prove records[id + size..] == name.rest + ['\n'] + records[id + name.entry().size..]
 }
 
 // No entry starts with another.
@@ -42,11 +37,6 @@ proof fn entry_has_one_name(list: AssetList, id: Int, name: Name) {
   claim any item in list.items { item.id == id and item.name == name }
 
   entry_reads_back(name, list.records, id)
-  prove every item in list.items {
-    if item.id == id { item.name == name }
-  } by {
-    entry_reads_back(item.name, list.records, id)
-  }
 }
 
 spec fn Assets.is_indexed(self) -> Bool {

@@ -50,17 +50,6 @@ spec fn digits_end(key: [u8], start: Int) -> Int {
   key.skip(start + Int(key.get(start) == '-'), digits)
 }
 
-proof fn number_ends_among_digits(pattern: Pattern, key: [u8], start: Int, end: Int) {
-  require 0 <= start < end <= key.size
-  claim if pattern.accepts(key[start..end]) {
-    start + Int(key[start] == '-') < end <= digits_end(key, start)
-  }
-
-  prove if digits_end(key, start) < end {
-    key[start..end][digits_end(key, start) - start] == key[digits_end(key, start)]
-  }
-}
-
 // The part matches the key from `start` to `next`.
 spec fn Part.spans(self, key: [u8], start: Int, next: Int) -> Bool {
   end = next - @suffix.size
@@ -91,15 +80,6 @@ proof fn part_takes_a_step(
   } by {
     plain_bytes_match_themselves(template, suffix_at, next_at, key, end)
   }
-
-  prove every next in 0..key.size + 1 {
-    if part.spans(key, start, next) and template.matches(next_at, key, next) {
-      template.matches(at, key, start)
-    }
-  } by {
-    plain_bytes_match_themselves(template, suffix_at, next_at, key, next - part.suffix.size)
-    prove pattern.accepts(key[start..next - part.suffix.size])
-  }
 }
 
 // If no digit can come next, a number has to take all the digits that there are.
@@ -118,12 +98,6 @@ proof fn number_takes_every_digit(
   spec last = digits_end(listed, from)
   claim template.matches(at, listed, from)
     == (pattern.accepts(listed[from..last]) and template.matches(next_at, listed, last))
-
-  prove every end in from + 1..listed.size + 1 {
-    if pattern.accepts(listed[from..end]) and template.matches(next_at, listed, end) { end == last }
-  } by {
-    number_ends_among_digits(pattern, listed, from, end)
-  }
 }
 
 // Whether the key matches from part `number` on, starting at one of these places.
@@ -160,8 +134,4 @@ proof fn ends_are_added(
     start,
   )
   prove every next in ends { earlier.has(next) or part.spans(key, start, next) }
-  prove every next in earlier { ends.has(next) }
-  prove every next in 0..key.size + 1 {
-    if part.spans(key, start, next) { ends.has(next) }
-  }
 }

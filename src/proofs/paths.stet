@@ -19,9 +19,7 @@ proof fn ordinary_steps_stay(names: [[u8]], steps: [u8]) {
   claim joined(follow(names, steps)) == joined(names) + steps
 
   if steps.find('/') is some(slash) {
-    prove enter(names, steps[..slash]) == names + [steps[..slash]]
     ordinary_steps_stay(names + [steps[..slash]], steps[slash + 1..])
-    prove joined(names + [steps[..slash]]) == joined(names) + steps[..slash + 1]
   }
 }
 
@@ -31,13 +29,6 @@ proof fn ordinary_path_stays(path: [u8]) {
   claim joined(follow([], places.steps_of(path))) == places.steps_of(path)
 
   steps = places.steps_of(path)
-  root_size = places.root_size(path)
-  prove root_size == 1 or not may_end_special_name(path, root_size - 1)
-  prove every i in 1..steps.size {
-    if steps[i] == '/' { steps[i - 1] != '/' and steps[i - 1] != '.' }
-  } by {
-    prove not may_end_special_name(path, root_size + i - 1)
-  }
 
   ordinary_steps_stay([], steps)
 }
@@ -48,30 +39,20 @@ proof fn joining_ignores_case(names: [[u8]]) {
   decreases names.size
   claim joined(lowercase_names(names)) == lowercase(joined(names))
 
-  if names.size > 0 {
-    joining_ignores_case(names[..names.size - 1])
-    prove lowercase_names(names)[..names.size - 1] == lowercase_names(names[..names.size - 1])
-  }
+  if names.size > 0 { joining_ignores_case(names[..names.size - 1]) }
 }
 
 proof fn entering_ignores_case(names: [[u8]], name: [u8]) {
   claim enter(lowercase_names(names), lowercase(name)) == lowercase_names(enter(names, name))
-
-  prove (lowercase(name) == ['.']) == (name == ['.'])
-  prove (lowercase(name) == ['.', '.']) == (name == ['.', '.'])
 }
 
 proof fn following_ignores_case(names: [[u8]], steps: [u8]) {
   decreases steps.size
   claim follow(lowercase_names(names), lowercase(steps)) == lowercase_names(follow(names, steps))
 
-  prove lowercase(steps).find('/') == steps.find('/')
-
   if steps.find('/') is some(slash) {
     entering_ignores_case(names, steps[..slash])
     following_ignores_case(enter(names, steps[..slash]), steps[slash + 1..])
-    prove lowercase(steps)[..slash] == lowercase(steps[..slash])
-    prove lowercase(steps)[slash + 1..] == lowercase(steps[slash + 1..])
   }
 }
 

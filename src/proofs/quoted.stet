@@ -143,7 +143,6 @@ proof fn masks_take_a_step(first: Scanner, block: Block, escapes: u64, regions: 
 
   bit_of_shifted(escapes, first.is_escaping, k)
   bit_of_shifted(regions.inside, first.in_string, k)
-  bit_of_shifted(regions.comments, first.in_comment, k)
 }
 
 // The masks have the plain states, until a line ends inside a string.
@@ -167,9 +166,6 @@ proof fn masks_follow_reading(
   if count > 0 {
     masks_follow_reading(reading, at, first, block, escapes, regions, count - 1)
     masks_take_a_step(first, block, escapes, regions, count - 1)
-    prove not has_bit(block.newlines & regions.inside, count - 1)
-    prove regions.state(first, escapes, count)
-      == regions.state(first, escapes, count - 1).after(reading.bytes[at + count - 1])
   }
 }
 
@@ -198,10 +194,7 @@ proof fn string_goes_on(reading: Reading, from: Int, to: Int) {
   claim reading.string_end(from) == reading.string_end(to)
   claim candidate_starts(reading, to) == candidate_starts(reading, from)
 
-  if from < to {
-    prove not reading.closes(from)
-    string_goes_on(reading, from + 1, to)
-  }
+  if from < to { string_goes_on(reading, from + 1, to) }
 }
 
 // The candidates that start before `at` are these spans, and then perhaps one that's still open.
@@ -260,14 +253,9 @@ proof fn masks_have_strings(
       and has_bit(strings.ends, k) == (is_in_piece and reading.closes(at + k))
   }
 
-  masks_take_a_step(first, block, escapes, regions, k)
-  bit_of_shifted(regions.inside, first.in_string, k)
   was_inside = regions.state(first, escapes, k).in_string
   is_inside = has_bit(regions.inside, k)
-  prove has_bit(strings.unclosed, k) == (is_inside and has_bit(block.newlines, k))
   prove has_bit(strings.ends, k) == (was_inside and not is_inside)
-  prove has_bit(strings.candidate_starts, k)
-    == (is_inside and not was_inside and has_bit(block.before_roots, k))
   if is_in_piece {
     masks_follow_reading(reading, at, first, block, escapes, regions, k)
     if not has_bit(strings.unclosed, k) {
@@ -354,16 +342,5 @@ proof fn kept_bytes_are_unescaped(stored: [u8], at: Int, end: Int) {
   if at < end {
     next = at + if is_dropped(stored, at) { 2 } else { 1 }
     kept_bytes_are_unescaped(stored, next, end)
-    prove text.unescaped(stored[at..end]) == [stored[next - 1]] + text.unescaped(stored[next..end])
-    prove kept(stored, next) == kept(stored, at) + [stored[next - 1]] by {
-      unfold kept(stored, next) 2
-    }
   }
-}
-
-proof fn plain_string_stays(string: [u8]) {
-  decreases string.size
-  claim if every byte in string { not text.needs_escape(byte) } { text.escaped(string) == string }
-
-  if string.size > 0 { plain_string_stays(string[..string.size - 1]) }
 }

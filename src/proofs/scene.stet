@@ -29,10 +29,7 @@ proof fn up_to_of_join(first: [Mark], rest: [Mark], end: Int) {
   claim up_to(first + rest, end)
     == if are_by(first, end) { first + up_to(rest, end) } else { up_to(first, end) }
 
-  if first.size > 0 {
-    prove (first + rest)[1..] == first[1..] + rest
-    up_to_of_join(first[1..], rest, end)
-  }
+  if first.size > 0 { up_to_of_join(first[1..], rest, end) }
 }
 
 proof fn text_marks_are_inside(scene: [u8], at: Int, limit: Int, state: State) {
@@ -63,7 +60,6 @@ proof fn chunk_marks_are_inside(scene: [u8], at: Int, limit: Int) {
     chunk_marks_are_inside(scene, at + 12, end)
     string_marks_are_inside(scene, at + 12, end)
     text_marks_are_inside(scene, at + 12, end, State {})
-    prove are_between(marks.in_chunk(scene, at, end), at, end)
     chunk_marks_are_inside(scene, end, limit)
   }
 }
@@ -110,9 +106,6 @@ proof fn piece_is_done(context: Context, at: Int, met: [Mark], end: Int) {
 
   rest_is_inside(context, at)
   up_to_of_join(met, context.remaining(at), end)
-  prove if context.ends.size > 0 {
-    from_ends(context.scene, context.ends).first() == Mark.chunk_end(context.limit())
-  }
 }
 
 // A piece of a text chunk, from `at` to `end`. The chunk goes on to `limit`.
@@ -165,13 +158,6 @@ proof fn string_ends_alike(passage: Passage, start: Int) {
   if reading.state(start + 1).in_string { string_ends_alike(passage, start + 1) }
 }
 
-proof fn only_candidates_are_paths(stored: [u8]) {
-  require stored.get(0) is not some('/' | '\\'), stored.get(1) != ':'
-  claim not places.is_path(text.unescaped(stored))
-
-  prove places.root_size(text.unescaped(stored)) == 0 by { unfold text.unescaped(stored) 2 }
-}
-
 proof fn candidates_have_every_path(passage: Passage, size: Int) {
   spec reading = passage.reading()
 
@@ -187,22 +173,10 @@ proof fn candidates_have_every_path(passage: Passage, size: Int) {
   claim passage.met(size) == passage.paths_among(quoted.candidate_starts(reading, size))
 
   if size > 0 {
-    earlier = quoted.candidate_starts(reading, size - 1)
-    prove earlier.is_prefix_of(quoted.candidate_starts(reading, size))
     candidates_have_every_path(passage, size - 1)
-    prove not reading.is_unclosed(size - 1)
-    start = passage.at + size
     if quoted.is_candidate(reading, size - 1) {
-      prove quoted.candidate_starts(reading, size) == earlier + [size]
-      prove quoted.candidate_starts(reading, size)[earlier.size] == size
       string_ends_alike(passage, size)
-    } else if reading.opens(size - 1) {
-      only_candidates_are_paths(
-        passage.scene[
-          start..text.string_end(passage.scene, start, passage.limit, reading.state(size))
-        ]
-      )
-    }
+    } else if reading.opens(size - 1) {}
   }
 }
 
@@ -289,14 +263,9 @@ proof fn outer_chunks_are_not_reached(
   last = ends.size - 1
   if left_out == last {
     up_to_of_join(met, from_ends(scene, ends), end)
-    up_to_of_join(met, from_ends(scene, ends[left_out..]), end)
   } else {
     more = met + [Mark.chunk_end(ends[last])] + marks.in_chunks(scene, ends[last], ends[last - 1])
     outer_chunks_are_not_reached(scene, more, ends[..last], left_out, end)
-    prove ends[left_out..][..last - left_out] == ends[..last][left_out..]
-    prove met + from_ends(scene, ends) == more + from_ends(scene, ends[..last])
-    prove met + from_ends(scene, ends[left_out..])
-      == more + from_ends(scene, ends[..last][left_out..])
   }
 }
 
@@ -311,7 +280,6 @@ proof fn piece_has_passed_marks(before: Splitter, after: Splitter, piece: Piece)
 
   if is_sound {
     met = after.passed[before.passed.size..]
-    prove before.remaining() == met + after.remaining()
     piece_is_done(after.context, max(after.at, after.context.opaque_end), met, after.at)
     left_out = before.context.ends.size - piece.context.ends.size
     if left_out > 0 {

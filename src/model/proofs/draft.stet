@@ -5,10 +5,7 @@ pub proof fn marks_go_in_turn(move: Move, draft: Draft, first: [Mark], rest: [Ma
   decreases rest.size
   claim move.after(draft, first + rest) == move.after(move.after(draft, first), rest)
 
-  if rest.size > 0 {
-    marks_go_in_turn(move, draft, first, rest[..rest.size - 1])
-    prove (first + rest)[..first.size + rest.size - 1] == first + rest[..rest.size - 1]
-  }
+  if rest.size > 0 { marks_go_in_turn(move, draft, first, rest[..rest.size - 1]) }
 }
 
 proof fn splice_is_in_one_part(front: [u8], back: [u8], from: Int, to: Int, middle: [u8]) {
@@ -40,11 +37,6 @@ proof fn mark_can_come_before_join(move: Move, front: Draft, back: Draft, mark: 
       chunk.length_at + 8,
       le64(move.offset(whole, at) - chunk.length_at - 8),
     )
-    prove next.closed[..back.closed.size] == back.closed
-    prove front.joined(next).opened == whole.opened[..whole.opened.size - 1]
-    prove front.joined(next).bytes == corrected(whole.bytes, chunk, move.offset(whole, at)) by {
-      cases back.opened.size == 0
-    }
   }
 
   if mark is :stored_path(from, to, path) and move.mappings.destination(path) is some(moved) {
@@ -54,16 +46,6 @@ proof fn mark_can_come_before_join(move: Move, front: Draft, back: Draft, mark: 
       move.offset(whole, from - 4),
       move.offset(whole, to),
       le32(moved.size) + moved,
-    )
-  }
-
-  if mark is :quoted_path(from, to, path) and move.mappings.destination(path) is some(moved) {
-    splice_is_in_one_part(
-      start,
-      back.bytes,
-      move.offset(whole, from),
-      move.offset(whole, to),
-      text.escaped(moved),
     )
   }
 }

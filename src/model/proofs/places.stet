@@ -6,14 +6,8 @@ proof fn step_is_added(names: [[u8]], steps: [u8], name: [u8]) {
   decreases steps.size
   claim follow(names, steps + name + ['/']) == enter(follow(names, steps), name)
 
-  all = steps + name + ['/']
   if steps.find('/') is some(slash) {
-    prove all.find('/') == slash
-      and all[..slash] == steps[..slash]
-      and all[slash + 1..] == steps[slash + 1..] + name + ['/']
     step_is_added(enter(names, steps[..slash]), steps[slash + 1..], name)
-  } else {
-    prove all.find('/') == name.size and all[..name.size] == name
   }
 }
 
@@ -23,12 +17,9 @@ pub proof fn name_is_added(folder: [u8], name: [u8]) {
   require every byte in name { not is_slash(byte) }
   claim normal_form(folder + name) == normal_form(folder) + name + ['/']
 
-  prove root_size(folder + name) == root_size(folder)
   prove steps_of(folder + name) == steps_of(folder) + name + ['/']
 
   step_is_added([], steps_of(folder), name)
-  unfold normal_form(folder)
-  unfold normal_form(folder + name)
 }
 
 proof fn steps_stay_printable(names: [[u8]], steps: [u8]) {
@@ -55,6 +46,5 @@ pub proof fn normal_form_is_printable(path: [u8]) {
   if is_printable(path) {
     steps_stay_printable([], steps_of(path))
     names_stay_printable(follow([], steps_of(path)))
-    unfold normal_form(path)
   }
 }

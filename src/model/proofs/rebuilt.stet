@@ -42,7 +42,6 @@ proof fn string_has_no_marks(bytes: [u8], at: Int, limit: Int, state: State) {
   claim marks.in_text(bytes, at, limit, state)
     == marks.in_text(bytes, end, limit, State { in_string: true })
 
-  prove marks.of_byte(bytes, at, limit, state) == []
   if state.after(bytes[at]).in_string {
     string_has_no_marks(bytes, at + 1, limit, state.after(bytes[at]))
   }
@@ -109,7 +108,6 @@ proof fn length_is_rebuilt(
   draft.marks_go_in_turn(move, draft_at(move, done, at, opened), start, inner)
   prove move.after(draft_at(move, done, at, opened), start)
     == draft_at(move, done + header, at + 12, open)
-  loads_same(move.scene, at + 4, le64(end - at - 12), 0)
   prove header == move.scene[at..at + 4] + le64(end - at - 12)
   prove move.after_mark(draft_at(move, done + header + body, end, open), :chunk_end(end))
     == draft_at(move, done + move.scene[at..at + 4] + le64(body.size) + body, end, opened)
@@ -127,14 +125,10 @@ proof fn chunks_are_rebuilt(move: Move, done: [u8], at: Int, limit: Int, opened:
   if marks.chunk_end(move.scene, at, limit) is some(end) {
     (first, rest) = (marks.in_chunk(move.scene, at, end), marks.in_chunks(move.scene, end, limit))
     draft.marks_go_in_turn(move, draft_at(move, done, at, opened), first, rest)
-    prove are_undamaged(first) and are_undamaged(rest)
     if marks.is_geometry(move.scene, at) {
-      prove draft_at(move, done, at, opened)
-        == draft_at(move, done + move.scene[at..end], end, opened)
       chunks_are_rebuilt(move, done + move.scene[at..end], end, limit, opened)
     } else {
       body = body_of(move, at, end)
-      unfold marks.chunk_end(move.scene, at, limit)
       chunk_is_rebuilt(move, done, at, end, opened)
       chunks_are_rebuilt(
         move,
@@ -159,7 +153,6 @@ proof fn chunk_is_rebuilt(move: Move, done: [u8], at: Int, end: Int, opened: [Op
   more = done + move.scene[at..at + 12]
   open = opened + [Open { length_at: done.size + 4, length: end - at - 12 }]
   inner = marks.in_body(move.scene, at, end)
-  prove are_undamaged(inner)
   if marks.is_group(move.scene, at) {
     chunks_are_rebuilt(move, more, at + 12, end, open)
   } else if has_tag(move.scene, at, "STRS") {
