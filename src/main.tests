@@ -71,6 +71,15 @@ test "move prints each missing asset once, and still writes the scene" with scen
   })
 }
 
+test "a sequence is found in a folder whose real name looks like a pattern" with scenarios {
+  with_tool(() => {
+    write_file("shot.scene", shot(`P:\show\take #2\fire.####.vdb`))
+    write_file("files", "/mnt/show/take #2/fire.0001.vdb\n")
+    expect run_command(move_shot)
+      == CommandResult { stderr: "moved 1 of 1 path; 0 assets are missing\n" }
+  })
+}
+
 test "the whole command does what the plain versions do" (seed: u32) with scenarios {
   var rng = random.new(seed)
   (bytes, folders) = (any_scene(edit rng), any_mappings(edit rng))
