@@ -104,6 +104,39 @@ test "the missing assets are those of a plain search" (seed: u32, batch_size: u8
   expect missing_by_sorting(used, listed) == expected
 }
 
+const real_names: [Str] = ["fire", "take #2", "100%done", "US$F", "<UDIM> sets", "##", "v1"]
+
+const filled_patterns: [(Str, Str)] = [
+  ("####", "0012"),
+  ("#", "7"),
+  ("%03d", "-01"),
+  ("%d", "10"),
+  ("$F2", "100"),
+  ("<UDIM>", "1001"),
+]
+
+// The answer is known from how the paths are built, and owes nothing to any search.
+test "an asset is found by a file that was made for it, whatever the names are" (seed: u32) {
+  var rng = random.new(seed), used = List<Text>(), listed = List<Text>()
+  for _ in 0..=rng.below(20) {
+    root = pick(edit rng, ["/s", `P:\s`, `\\nas\s`])
+    var asset = root, file = root
+    for _ in 0..=rng.below(4) {
+      name = real_names[rng.below(real_names.size)]
+      filled = filled_patterns[rng.below(filled_patterns.size)]
+      (in_scene, on_disk) = if rng.below(2) == 0 { (name, name) } else { filled }
+      separator = pick(edit rng, ["/", ".", "_", "-"])
+      asset.add("{separator}{in_scene}")
+      file.add("{separator}{on_disk}")
+    }
+
+    used.push(asset)
+    listed.push(file)
+  }
+
+  expect missing_from(used, listed, Tuning { batch_size: 200, crowd_size: each(0, 16) }) == []
+}
+
 const numbers: [Str] = [
   "0", "7", "00", "07", "-7", "-0", "007", "-07", "-00", "0999", "1000", "1001", "10010", "-", "",
 ]
