@@ -21,7 +21,7 @@
 - A mappings file that sends one folder to two places is refused. So is a listing with a line that isn't an absolute path. Both may have empty lines and CR LF endings.
 - A missing asset is printed once, as the moved scene first spells it, in the order of first use.
 - A frame number may be negative, and its sign counts toward the width, as in `-012` for `####`. Frame 0 has no sign, so `a-000.exr` isn't one of `a####.exr`. Two patterns in one path needn't stand for the same frame.
-- A file whose real name looks like a pattern, such as `take #2.mov`, is present if it's listed under that name.
+- A real name may look like a pattern, so each pattern also stands for itself. `take #2/fire.####.vdb` is present if `take #2/fire.0001.vdb` is listed.
 - A damaged scene is refused with the offset of the damage, and `move` writes nothing. `list` may already have printed the paths before it.
 - The listing is read after the scene, so a mistake in it only shows then. Nothing is saved, and it's reported ahead of any problem with the scene.
 - The scene is saved before the missing assets are printed, so it stays if printing them fails.

@@ -9,8 +9,8 @@ type Placeholder =
   | frame(width: Size)  // ####, %04d or $F4
   | tile                // <UDIM>
 
-// A placeholder, and the plain bytes between it and the next.
-data Part { placeholder: Placeholder, suffix: List<u8> }
+// A placeholder, its own bytes, and the plain bytes between it and the next.
+data Part { placeholder: Placeholder, spelling: List<u8>, suffix: List<u8> }
 
 pub type Sequence {
   pub readonly prefix: List<u8>,
@@ -51,7 +51,8 @@ pub fn Sequence.of(location: Location) -> Sequence? {
 
     next = next_placeholder(path, current.end)
     suffix = key[current.end..next?.start else key.size]
-    parts.push(Part { placeholder: current.placeholder, suffix })
+    spelling = key[current.start..current.end]
+    parts.push(Part { placeholder: current.placeholder, spelling, suffix })
     spec offsets = offsets + [next?.start else key.size]
   }
 
@@ -99,6 +100,11 @@ pub fn is_covered(location: Location, listed: [u8]) -> Bool {
       listed,
       start,
     )
+    if listed[start..].starts_with(key[next.start..next.end]) {
+      (from, at) = (next.end, start + next.end - next.start)
+      continue
+    }
+
     first_digit = start + Int(listed.get(start) == '-')
     end = listed.skip(first_digit, digits)
     if end == first_digit or not next.placeholder.accepts(listed[start..end]) { return false }
@@ -193,16 +199,19 @@ inline fn Part.add_ends(self, key: [u8], start: Size, edit ends: List<Size>, edi
   }
 
   first_digit = start + Int(key.get(start) == '-')
-  last = key.skip(first_digit, digits)
+  spelled = start + key[start..].common_prefix(@spelling).size
+  last_digit = key.skip(first_digit, digits)
+  last = max(last_digit, spelled)
   last_read = max(last_read, last)
 
-  for end in first_digit + 1..last + 1 {
+  for end in start + 1..last + 1 {
     invariant every next: Size {
       ends.has(next)
         == ((old ends).has(next) or (next - @suffix.size < end and @spans(key, start, next)))
     }
 
-    if not @placeholder.accepts(key[start..end]) { continue }
+    is_number = first_digit < end <= last_digit and @placeholder.accepts(key[start..end])
+    if not is_number and key[start..end] != @spelling { continue }
     shared_size = key[end..].common_prefix(@suffix).size
     last_read = max(last_read, end + shared_size)
     if shared_size == @suffix.size { ends.push_unique(end + shared_size) }

@@ -195,23 +195,23 @@ fn is_frame(bytes: [u8], width: Int) -> Bool {
   bytes == concat([sign, "0".repeat(max(width - sign.size - magnitude.size, 0)), magnitude])
 }
 
-// Whether a name becomes the listed one, with a number in place of each of its patterns.
+// Whether a name becomes the listed one, with a number in place of any of its patterns.
 fn expands_to(name: [u8], listed: [u8], ignores_case: Bool) -> Bool {
   if name.is_empty() or listed.is_empty() { return name.size == listed.size }
+  var size = 1, ends = List<Int>()
   if name.starts_with("<UDIM>") {
-    return listed.first_items(4).parse_digits(10) is some(tile)
-      and tile >= 1001
-      and expands_to(name[6..], listed[4..], ignores_case)
-  }
-
-  if frame_pattern(name) is some((width, size)) {
-    return any end in 1..=listed.size {
-      is_frame(listed[..end], width) and expands_to(name[size..], listed[end..], ignores_case)
+    size = 6
+    if listed.first_items(4).parse_digits(10) is some(tile) and tile >= 1001 { ends.push(4) }
+  } else if frame_pattern(name) is some((width, pattern_size)) {
+    size = pattern_size
+    for end in 1..=listed.size {
+      if is_frame(listed[..end], width) { ends.push(end) }
     }
   }
 
-  listed[0] == (if ignores_case { name[0].lower_ascii() } else { name[0] })
-    and expands_to(name[1..], listed[1..], ignores_case)
+  spelling = name[..size].map(byte => if ignores_case { byte.lower_ascii() } else { byte })
+  if listed.starts_with(spelling) { ends.push(size) }
+  ends.any(end => expands_to(name[size..], listed[end..], ignores_case))
 }
 
 // Compares each path with each listed file, a name at a time, as README.md describes.

@@ -59,7 +59,8 @@ pub spec fn Template.pattern_at(self, at: Int) -> Pattern? {
   if 0 <= at <= @normal.size { pattern_of(@normal[at..]) } else { none }
 }
 
-// Whether the listed key, from `from` on, starts with the rest of the template, for some numbers.
+// Whether the listed key, from `from` on, starts with the rest of the template. Each pattern stands
+// for a number, or for itself, since it may be part of a real name.
 pub spec fn Template.matches(self, at: Int, listed: [u8], from: Int) -> Bool {
   decreases @key.size - at
 
@@ -67,7 +68,8 @@ pub spec fn Template.matches(self, at: Int, listed: [u8], from: Int) -> Bool {
   if at >= @key.size { return true }
   match @pattern_at(at) {
     some(pattern) => any end in from + 1..listed.size + 1 {
-      pattern.accepts(listed[from..end]) and @matches(at + pattern.size, listed, end)
+      (pattern.accepts(listed[from..end]) or @key.slice(at, at + pattern.size) == listed[from..end])
+        and @matches(at + pattern.size, listed, end)
     }
     none => listed.get(from) == @key[at] and @matches(at + 1, listed, from + 1)
   }

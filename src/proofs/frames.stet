@@ -32,6 +32,7 @@ spec fn Part.is_at(self, template: Template, start: Int, next: Int) -> Bool {
   end = next - @suffix.size
   template.pattern_at(start) == @placeholder.pattern(end - start)
     and is_plain(template, end, next)
+    and @spelling == template.key[start..end]
     and @suffix == template.key[end..next]
 }
 
@@ -55,7 +56,7 @@ spec fn Part.spans(self, key: [u8], start: Int, next: Int) -> Bool {
   end = next - @suffix.size
   0 <= start < end
     and appears_at(key, @suffix, end)
-    and @placeholder.pattern(0).accepts(key[start..end])
+    and (@placeholder.pattern(0).accepts(key[start..end]) or key[start..end] == @spelling)
 }
 
 proof fn part_takes_a_step(
@@ -74,7 +75,8 @@ proof fn part_takes_a_step(
   suffix_at = next_at - part.suffix.size
   pattern = part.placeholder.pattern(suffix_at - at)
   prove every end in start + 1..key.size + 1 {
-    (pattern.accepts(key[start..end]) and template.matches(suffix_at, key, end))
+    ((pattern.accepts(key[start..end]) or key[start..end] == part.spelling)
+        and template.matches(suffix_at, key, end))
       == (part.spans(key, start, end + part.suffix.size)
         and template.matches(next_at, key, end + part.suffix.size))
   } by {
@@ -94,10 +96,15 @@ proof fn number_takes_every_digit(
 
   require template.pattern_at(at) == pattern, 0 <= from <= listed.size, next_at < template.key.size
   require template.pattern_at(next_at) is none, not template.key[next_at].is_digit()
+  require template.key[at] == template.normal[at]
 
   spec last = digits_end(listed, from)
   claim template.matches(at, listed, from)
-    == (pattern.accepts(listed[from..last]) and template.matches(next_at, listed, last))
+    == if appears_at(listed, template.key[at..next_at], from) {
+      template.matches(next_at, listed, from + pattern.size)
+    } else {
+      pattern.accepts(listed[from..last]) and template.matches(next_at, listed, last)
+    }
 }
 
 // Whether the key matches from part `number` on, starting at one of these places.
