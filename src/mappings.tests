@@ -45,6 +45,11 @@ test "a mapping for / doesn't move a share" {
   expect mappings.moved("//a/b") is none
 }
 
+test "`..` doesn't take a path to another share's mapping" {
+  mappings = mappings_of("//nas/show => /mnt/show\n//nas/tex => /mnt/library")
+  expect mappings.moved(`\\nas\show\..\tex\a.exr`) == "/mnt/show/tex/a.exr"
+}
+
 test "a line that isn't a mapping is refused" {
   expect mappings_of(each("/a /b", "/a => /b => /c")) fails :not_a_mapping
   expect mappings_of(each("a => /b", "/a =>", "P: => /b", "/a => /b\tc")) fails :not_absolute
