@@ -1,6 +1,6 @@
 import random
 import ./plain
-import ./samples { any_path }
+import ./samples { any_path, pick }
 
 test is_path {
   "/mnt/show/wood.exr"    => true
@@ -34,6 +34,14 @@ test key_of {
   `\\Server\Show`      => `\/server/show/`
   "//server/show"      => `\/server/show/`
   "show/tex"           => none
+}
+
+test "a path on a share leads where it would on a drive that's mapped to that share" (seed: u32) {
+  var rng = random.new(seed)
+  steps = List.filled_by(rng.below(8), _ => pick(edit rng, ["..", "..", ".", "", "a", "B"]))
+  rest = steps.join(each("/", `\`))
+  expect key_of(each(`\\nas\show\`, "//NAS//show/") + rest)
+    == key_of(`P:\` + rest)?.replace("p:/", `\/nas/show/`)
 }
 
 test "a slash is found at any position in a block" {
