@@ -15,7 +15,7 @@
 7. I never lose my scene or get half of one. The inputs aren't changed, and the output is written whole or not at all.
 
 ## Other rules
-- `.`, `..` and repeated slashes are worked out from the text alone, before a path is mapped or looked up, and a moved path is written without them. A slash at its end is kept.
+- `.`, `..` and repeated slashes are worked out from the text alone, before a path is mapped or looked up, and a moved path is written without them. A slash at its end is kept. As on Windows, `..` stops at `P:\` or `\\server\share`.
 - A backslash separates names even in a path under `/`, and a path that starts with `//` is on a share.
 - A mapping also matches a path that's just its folder. A path is mapped once, so mappings don't chain.
 - A mappings file that sends one folder to two places is refused. So is a listing with a line that isn't an absolute path. Both may have empty lines and CR LF endings.

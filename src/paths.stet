@@ -8,10 +8,11 @@ import ./rows { row_size }
 // The most bytes that it takes to recognize a root.
 pub const max_root_size = 3
 
-pub table Root | size: Size {
-  posix        | 1  // /
-  share        | 2  // \\ or //
-  drive        | 3  // P:\ or P:/
+// No `..` goes above a root's fixed names, which for a share are the server's and its own.
+pub table Root | size: Size | fixed_names: Size {
+  posix        | 1          | 0  // /
+  share        | 2          | 2  // \\ or //
+  drive        | 3          | 0  // P:\ or P:/
 }
 
 pub fn is_slash(byte: u8) -> Bool { (byte == '/') | (byte == '\\') }
@@ -90,9 +91,10 @@ pub inline fn Location.read(edit self, path: [u8]) -> Bool {
   @convert(path)
   spec steps = places.steps_of(path)
   spec root = places.with_slashes(path, '/')[..@root.size]
-  spec normal = root + joined(follow([], steps))
+  spec fixed = places.fixed_names(path)
+  spec normal = root + joined(follow([], steps, fixed))
   if may_have_special_name(path) {
-    proof case_can_go_first(steps)
+    proof case_can_go_first(steps, fixed)
     prove @normal()[@root.size..] == steps and @key()[@root.size..] == cased(steps, @root)
     _ = drop_special_names(edit @normal_blocks[..@size], @root)
     @size = drop_special_names(edit @key_blocks[..@size], @root)
@@ -217,28 +219,33 @@ pub inline fn first_bits(count: Int) -> u64 {
 
 // Works out `.`, `..` and empty names in place, and returns the new size. Each name ends in a `/`.
 fn drop_special_names(edit path: [u8], root: Root) -> Size {
+  spec fixed = root.fixed_names
   proved require root.size <= path.size and path[root.size - 1] == '/'
   claim result <= path.size
-  claim path[..result] == (old path)[..root.size] + joined(follow([], (old path)[root.size..]))
+  claim path[..result]
+    == (old path)[..root.size] + joined(follow([], (old path)[root.size..], fixed))
 
-  var size = root.size, at = root.size
+  var size = root.size, at = root.size, depth = 0
   spec var names: [[u8]] = []
   while path[at..].find('/') is some(name_size) {
     invariant root.size <= size <= at <= path.size and path[at..] == (old path)[at..]
     invariant path[..size] == (old path)[..root.size] + joined(names)
-    invariant every name in names { not name.has('/') }
-    invariant follow(names, (old path)[at..]) == follow([], (old path)[root.size..])
+    invariant depth == names.size and every name in names { not name.has('/') }
+    invariant follow(names, (old path)[at..], fixed) == follow([], (old path)[root.size..], fixed)
 
-    spec names = enter(names, path[at..at + name_size])
-    prove follow(names, (old path)[at + name_size + 1..]) == follow([], (old path)[root.size..])
+    spec names = enter(names, path[at..at + name_size], fixed)
+    prove follow(names, (old path)[at + name_size + 1..], fixed)
+      == follow([], (old path)[root.size..], fixed)
     match path[at..at + name_size] {
       "" | "." => {}
-      ".." => if size > root.size {
+      ".." => if depth > root.fixed_names {
+        depth -= 1
         size = 1 + (path[..size - 1].find_last('/') else panic("a root ends in a slash"))
       }
       else => {
         path.copy_items(at, size, name_size + 1)
         size += name_size + 1
+        depth += 1
       }
     }
 

@@ -102,7 +102,7 @@ pub fn parts(path: Str) -> List<Text> {
   var found: List<Text> = [forward[..root_size]]
   for name in forward[root_size..].split('/') {
     if name == ".." {
-      if found.size > 1 { _ = found.pop() }
+      if found.size > (if root_size == 2 { 3 } else { 1 }) { _ = found.pop() }
     } else if name != "" and name != "." {
       found.push(name)
     }

@@ -31,18 +31,24 @@ pub spec fn lowercase(bytes: [u8]) -> [u8] {
   bytes.map(byte => if 'A' <= byte <= 'Z' { u8(byte + 32) } else { byte })
 }
 
+// How many of a path's first names no `..` can undo. A share's are its server's and its own.
+pub spec fn fixed_names(path: [u8]) -> Size {
+  if root_size(path) == 2 { 2 } else { 0 }
+}
+
 // The names that lead to a place, after one more step from there.
-pub spec fn enter(names: [[u8]], name: [u8]) -> [[u8]] {
+pub spec fn enter(names: [[u8]], name: [u8], fixed: Size) -> [[u8]] {
   if name == [] or name == ['.'] { return names }
-  if name == ['.', '.'] { names[..max(names.size - 1, 0)] } else { names + [name] }
+  if name != ['.', '.'] { return names + [name] }
+  if names.size > fixed { names[..names.size - 1] } else { names }
 }
 
 // The same, after each of these steps in turn. Each ends in a `/`.
-pub spec fn follow(names: [[u8]], steps: [u8]) -> [[u8]] {
+pub spec fn follow(names: [[u8]], steps: [u8], fixed: Size) -> [[u8]] {
   decreases steps.size
 
   slash = steps.find('/') else return names
-  follow(enter(names, steps[..slash]), steps[slash + 1..])
+  follow(enter(names, steps[..slash], fixed), steps[slash + 1..], fixed)
 }
 
 pub spec fn joined(names: [[u8]]) -> [u8] {
@@ -75,7 +81,7 @@ pub spec fn normal_form(path: [u8]) -> [u8] {
 
   claim result.size > 0 and result[result.size - 1] == '/'
 
-  normal_root(path) + joined(follow([], steps_of(path)))
+  normal_root(path) + joined(follow([], steps_of(path), fixed_names(path)))
 }
 
 pub spec fn key_of(path: [u8]) -> [u8] {

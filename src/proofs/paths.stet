@@ -9,28 +9,28 @@ spec fn may_end_special_name(path: [u8], at: Int) -> Bool {
     and (places.is_slash(path[at]) or path[at] == '.')
 }
 
-proof fn ordinary_steps_stay(names: [[u8]], steps: [u8]) {
+proof fn ordinary_steps_stay(names: [[u8]], steps: [u8], fixed: Size) {
   require steps.size == 0 or (steps[0] != '/' and steps[steps.size - 1] == '/')
   require every i in 1..steps.size {
     if steps[i] == '/' { steps[i - 1] != '/' and steps[i - 1] != '.' }
   }
 
   decreases steps.size
-  claim joined(follow(names, steps)) == joined(names) + steps
+  claim joined(follow(names, steps, fixed)) == joined(names) + steps
 
   if steps.find('/') is some(slash) {
-    ordinary_steps_stay(names + [steps[..slash]], steps[slash + 1..])
+    ordinary_steps_stay(names + [steps[..slash]], steps[slash + 1..], fixed)
   }
 }
 
 proof fn ordinary_path_stays(path: [u8]) {
   require places.root_size(path) > 0, path[path.size - 1] != '.'
   require every at in 1..path.size { not may_end_special_name(path, at) }
-  claim joined(follow([], places.steps_of(path))) == places.steps_of(path)
+  claim joined(follow([], places.steps_of(path), places.fixed_names(path))) == places.steps_of(path)
 
   steps = places.steps_of(path)
 
-  ordinary_steps_stay([], steps)
+  ordinary_steps_stay([], steps, places.fixed_names(path))
 }
 
 spec fn lowercase_names(names: [[u8]]) -> [[u8]] { names.map(name => lowercase(name)) }
@@ -42,24 +42,26 @@ proof fn joining_ignores_case(names: [[u8]]) {
   if names.size > 0 { joining_ignores_case(names[..names.size - 1]) }
 }
 
-proof fn entering_ignores_case(names: [[u8]], name: [u8]) {
-  claim enter(lowercase_names(names), lowercase(name)) == lowercase_names(enter(names, name))
+proof fn entering_ignores_case(names: [[u8]], name: [u8], fixed: Size) {
+  claim enter(lowercase_names(names), lowercase(name), fixed)
+    == lowercase_names(enter(names, name, fixed))
 }
 
-proof fn following_ignores_case(names: [[u8]], steps: [u8]) {
+proof fn following_ignores_case(names: [[u8]], steps: [u8], fixed: Size) {
   decreases steps.size
-  claim follow(lowercase_names(names), lowercase(steps)) == lowercase_names(follow(names, steps))
+  claim follow(lowercase_names(names), lowercase(steps), fixed)
+    == lowercase_names(follow(names, steps, fixed))
 
   if steps.find('/') is some(slash) {
-    entering_ignores_case(names, steps[..slash])
-    following_ignores_case(enter(names, steps[..slash]), steps[slash + 1..])
+    entering_ignores_case(names, steps[..slash], fixed)
+    following_ignores_case(enter(names, steps[..slash], fixed), steps[slash + 1..], fixed)
   }
 }
 
 // The code lowers a key's case before it works out the special names, and the model does so after.
-proof fn case_can_go_first(steps: [u8]) {
-  claim joined(follow([], lowercase(steps))) == lowercase(joined(follow([], steps)))
+proof fn case_can_go_first(steps: [u8], fixed: Size) {
+  claim joined(follow([], lowercase(steps), fixed)) == lowercase(joined(follow([], steps, fixed)))
 
-  following_ignores_case([], steps)
-  joining_ignores_case(follow([], steps))
+  following_ignores_case([], steps, fixed)
+  joining_ignores_case(follow([], steps, fixed))
 }

@@ -1,13 +1,14 @@
 // Lemmas on what the normal form keeps of a path.
 part of places
 
-proof fn step_is_added(names: [[u8]], steps: [u8], name: [u8]) {
+proof fn step_is_added(names: [[u8]], steps: [u8], name: [u8], fixed: Size) {
   require steps.size == 0 or steps[steps.size - 1] == '/', not name.has('/')
   decreases steps.size
-  claim follow(names, steps + name + ['/']) == enter(follow(names, steps), name)
+  claim follow(names, steps + name + ['/'], fixed)
+    == enter(follow(names, steps, fixed), name, fixed)
 
   if steps.find('/') is some(slash) {
-    step_is_added(enter(names, steps[..slash]), steps[slash + 1..], name)
+    step_is_added(enter(names, steps[..slash], fixed), steps[slash + 1..], name, fixed)
   }
 }
 
@@ -19,16 +20,16 @@ pub proof fn name_is_added(folder: [u8], name: [u8]) {
 
   prove steps_of(folder + name) == steps_of(folder) + name + ['/']
 
-  step_is_added([], steps_of(folder), name)
+  step_is_added([], steps_of(folder), name, fixed_names(folder))
 }
 
-proof fn steps_stay_printable(names: [[u8]], steps: [u8]) {
+proof fn steps_stay_printable(names: [[u8]], steps: [u8], fixed: Size) {
   require is_printable(steps), every name in names { is_printable(name) }
   decreases steps.size
-  claim every name in follow(names, steps) { is_printable(name) }
+  claim every name in follow(names, steps, fixed) { is_printable(name) }
 
   if steps.find('/') is some(slash) {
-    steps_stay_printable(enter(names, steps[..slash]), steps[slash + 1..])
+    steps_stay_printable(enter(names, steps[..slash], fixed), steps[slash + 1..], fixed)
   }
 }
 
@@ -44,7 +45,7 @@ pub proof fn normal_form_is_printable(path: [u8]) {
   claim if is_printable(path) { is_printable(normal_form(path)) }
 
   if is_printable(path) {
-    steps_stay_printable([], steps_of(path))
-    names_stay_printable(follow([], steps_of(path)))
+    steps_stay_printable([], steps_of(path), fixed_names(path))
+    names_stay_printable(follow([], steps_of(path), fixed_names(path)))
   }
 }
