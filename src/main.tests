@@ -210,6 +210,38 @@ test "a scene that's edited in place while it's read is refused" with scenarios 
   })
 }
 
+test "a listing or a map that's rewritten while it's read is refused" with scenarios {
+  set_time_limit(120s)
+
+  // The line that matters moves from the end to the start, so a mixture of the two lacks it.
+  (name, line, start) = each(("files", files, "/"), ("map", map, "#"))
+  filler = "{start}{"x".repeat(150_000)}\n"
+  with_tool(() => {
+    var refusals = 0
+    for operation in 1..=60 {
+      write_file(name, filler + line)
+      write_file("moved.scene", "old")
+      (outcome, edited) = sim.pause_at_file_operation(
+        operation,
+        1m,
+        () => run_command(move_shot),
+        _ => io.open_to_write("./{name}").write_at(0, line + filler),
+      )
+
+      if operation == 60 { expect edited is none }
+      if outcome.exit_code == 2 {
+        expect outcome == failure("{name}: it has changed since it was read")
+        expect read_file_bytes("moved.scene") == "old".bytes
+        refusals += 1
+      } else {
+        expect outcome == CommandResult { stderr: "moved 1 of 1 path; 0 assets are missing\n" }
+      }
+    }
+
+    expect refusals > 0
+  })
+}
+
 test "two runs at once act as if one ran after the other" with scenarios {
   with_tool(() => {
     write_file("other.scene", shot(`P:\show\other.exr`))
