@@ -77,7 +77,10 @@ fn move(scene_path: Path, options: Move) -> u8 {
 }
 
 fn find_missing(assets: AssetList, listing: io.File, hasher: Hasher) -> List<List<u8>> {
-  missing.find(assets, listing, hasher) catch missing.BadListing(bad) {
+  read_unchanged(
+    listing,
+    () => missing.find(assets, listing, hasher),
+  ) catch missing.BadListing(bad) {
     fail BadLine {
       file: listing.name,
       number: bad.line_number,
@@ -88,14 +91,20 @@ fn find_missing(assets: AssetList, listing: io.File, hasher: Hasher) -> List<Lis
 
 fn read_mappings(path: Path) -> Mappings {
   var folders = Mappings(), number = 0
-  io.reader(path).each_line(line => {
+  file = io.open(path)
+  read_unchanged(file, () => file.reader().each_line(line => {
     number += 1
     folders.add_line(line) catch problem {
       fail BadLine { file: "{path}", number, message: problem.message }
     }
-  })
+  }))
 
   folders
+}
+
+// Fails if the file changes meanwhile. It may also be a pipe, which can't.
+fn read_unchanged<T: Owned, E>(file: io.File, read_it: fn() -> T fails E | io.Error) -> T {
+  if file.stat().kind is :file { file.fail_if_changed(read_it) } else { read_it() }
 }
 
 fn run(command: Command) -> u8 {

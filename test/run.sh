@@ -27,10 +27,11 @@ C:\Users\ana\Desktop\logo.png
 END
 grep -qF 'P:\show\tex\only_vertices.tx' moved.scene
 
-# The listing can come from a pipe, and the output can be a link.
+# The listing or the map can come from a pipe, and the output can be a link.
 ln -s linked.scene link
 cat "$demo/listing.txt" | "$PROGRAM" move shot.scene -m "$demo/studio.map" -l /dev/stdin -o link | diff missing -
 cmp linked.scene moved.scene
+cat "$demo/studio.map" | "$PROGRAM" move shot.scene -m /dev/stdin -l "$demo/listing.txt" -o link | diff missing -
 
 # A small film set, which still has many pieces and batches.
 python3 "$(dirname "$0")/../slow/film_set.py" 40000
