@@ -108,6 +108,13 @@ test "a listing of relative paths is refused, and not taken for an empty one" wi
   })
 }
 
+test "a listing from find -print0 is refused, and not taken for one long path" with scenarios {
+  with_tool(() => {
+    write_file("files", files.replace("\n", "\0"))
+    expect run_command(move_shot) == failure("files: line 1: expected an absolute path")
+  })
+}
+
 test "a mistake in the listing is reported before one in the scene" with scenarios {
   with_tool(() => {
     write_file("files", "wood.exr\n")
