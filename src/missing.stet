@@ -86,6 +86,11 @@ spec fn is_present(assets: AssetList, id: AssetId, batch: [u8]) -> Bool {
   }
 }
 
+// No machine has a file by this name. Control characters other than NUL do turn up in real names.
+spec fn is_bad_line(line: [u8]) -> Bool {
+  line != [] and (places.root_size(line) == 0 or line.has(0))
+}
+
 simd fn search(batch: [u8], assets: AssetList, anchors: Anchors, crowd_size: Size) -> Searched {
   // Whatever the anchors suggest, an asset is only found if a line of the listing stands for it.
   claim before Found.add(ids) {
@@ -94,11 +99,17 @@ simd fn search(batch: [u8], assets: AssetList, anchors: Anchors, crowd_size: Siz
 
   claim every key in result.crowded { is_listed(key, batch) }
 
+  // A batch is refused just when it has a line that can't be a file's path.
+  claim result.ends_badly == any line in lines.all_in(batch) { is_bad_line(line) }
+
   simd512.enable()
   var searched = Searched {}, listed = Location(), prefixes = List<Prefix>(), at: Size = 0
   while lines.next(batch, edit at) is some(line) {
     invariant searched.crowded.is_empty() and are_in(prefixes, batch)
     invariant every later in lines.from(batch, at) { lines.all_in(batch).has(later) }
+    invariant every other in lines.all_in(batch) {
+      if is_bad_line(other) { lines.from(batch, at).has(other) }
+    }
 
     searched.line_count += 1
     if line.is_empty() { continue }
