@@ -18,7 +18,7 @@
 - `.`, `..` and repeated slashes are worked out from the text alone, before a path is mapped or looked up, and a moved path is written without them. A slash at its end is kept. As on Windows, `..` stops at `P:\` or `\\server\share`.
 - A backslash separates names even in a path under `/`, and a path that starts with `//` is on a share.
 - A mapping also matches a path that's just its folder. A path is mapped once, so mappings don't chain.
-- A mappings file that sends one folder to two places is refused. So is a listing with a line that isn't an absolute path. Both may have empty lines and CR LF endings.
+- A mappings file that sends one folder to two places is refused. So is a listing with a line that has no root or has a NUL byte. Both may have empty lines and CR LF endings.
 - A missing asset is printed once, as the moved scene first spells it, in the order of first use.
 - A frame number may be negative, and its sign counts toward the width, as in `-012` for `####`. Frame 0 has no sign, so `a-000.exr` isn't one of `a####.exr`. Two patterns in one path needn't stand for the same frame.
 - A real name may look like a pattern, so each pattern also stands for itself. `take #2/fire.####.vdb` is present if `take #2/fire.0001.vdb` is listed.

@@ -113,7 +113,7 @@ simd fn search(batch: [u8], assets: AssetList, anchors: Anchors, crowd_size: Siz
 
     searched.line_count += 1
     if line.is_empty() { continue }
-    if not listed.read(line) { return Searched { ..searched, ends_badly: true } }
+    if line.has(0) or not listed.read(line) { return Searched { ..searched, ends_badly: true } }
     anchors.each_prefix(listed, hash => prefixes.push(Prefix { hash, line }))
   }
 
