@@ -1,0 +1,43 @@
+#!/usr/bin/env python3
+"""Checks that the built program, $PROGRAM, stays quick when many assets are nearly alike.
+
+Each case should take a fraction of a second. One whose time goes by the number of assets times the
+number of frames takes a minute.
+"""
+import os
+import struct
+import subprocess
+
+AGENTS, FRAMES = range(40_000), range(1001, 5001)
+LISTED = AGENTS[::800]
+MAX_SECONDS = 15
+
+
+def chunk(tag, body):
+    return tag + struct.pack("<Q", len(body)) + body
+
+
+def check(assets, files, missing):
+    print(assets[0], flush=True)
+    strings = b"".join(struct.pack("<I", len(path)) + path.encode() for path in assets)
+    with open("crowd.scene", "wb") as out:
+        out.write(chunk(b"SCN1", chunk(b"STRS", strings)))
+    with open("crowd.listing", "w") as out:
+        out.write("\n".join(files))
+
+    arguments = "move crowd.scene --map /dev/null --listing crowd.listing --out crowd.moved".split()
+    run = subprocess.run(
+        [os.environ["PROGRAM"], *arguments], capture_output=True, text=True, timeout=MAX_SECONDS
+    )
+    assert run.returncode == 1, run.stderr
+    assert run.stdout.splitlines() == missing
+
+
+def check_agents(shape):
+    """A few agents have all of their frames, and the others have none."""
+    assets = [shape.format(agent) for agent in AGENTS]
+    files = [assets[agent].replace("$F4", str(frame)) for frame in FRAMES for agent in LISTED]
+    check(assets, files, [assets[agent] for agent in AGENTS if agent not in LISTED])
+
+
+check_agents("/cache/$F4/agent{:05}.bgeo")
