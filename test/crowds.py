@@ -4,6 +4,7 @@
 Each case should take a fraction of a second. One whose time goes by the number of assets times the
 number of frames takes a minute.
 """
+import itertools
 import os
 import struct
 import subprocess
@@ -40,4 +41,20 @@ def check_agents(shape):
     check(assets, files, [assets[agent] for agent in AGENTS if agent not in LISTED])
 
 
+def check_spellings():
+    """Every agent reaches the same two sequences, by a path of its own."""
+    names = ("walk.$F4.bgeo", "walk.$F4.vdb")
+    assets = [f"/cache/agent{agent}/../{name}" for agent in AGENTS for name in names]
+    files = [f"/cache/walk.{frame}.bgeo/part{part}" for frame in FRAMES for part in LISTED]
+    check(assets, files, [assets[1]])
+
+
 check_agents("/cache/$F4/agent{:05}.bgeo")
+
+# What tells the assets apart comes before, between or after their patterns, in a folder or a name.
+for separator, position in itertools.product(["/", ".", ""], range(3)):
+    names = ["$F4", "$F4"]
+    names.insert(position, "{:05}")
+    check_agents("/cache/" + separator.join(names) + ".bgeo")
+
+check_spellings()
