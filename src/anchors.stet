@@ -5,6 +5,7 @@
 import cores
 import masks
 import ./assets { Asset, AssetId, AssetList }
+import ./crowds { Crowd }
 import ./frames
 import ./hashing { Hasher }
 import ./paths { Location, block_size }
@@ -22,13 +23,14 @@ pub type Anchors {
   hasher: Hasher,
   firsts: Slots,
   others: Map<AssetId, List<AssetId>> = Map(),  // The assets that share a first one's slot.
+  crowds: Map<AssetId, Crowd> = Map(),          // Where those are many, all of them and the first.
 
   // These two rule out most prefixes. `sizes` has a mask for each block of a key and each Ending.
   sizes: List<[u64; 3]> = [],
   filter: List<u64>,
 }
 
-pub fn Anchors.of(assets: AssetList, hasher: Hasher) -> Anchors {
+pub fn Anchors.of(assets: AssetList, hasher: Hasher, crowd_size: Size) -> Anchors {
   filter = List.filled(1 << (assets.count / 8).bit_width(), u64(0))
   (anchors, _) = cores.fold_stream(
     Size(0),
@@ -48,7 +50,22 @@ pub fn Anchors.of(assets: AssetList, hasher: Hasher) -> Anchors {
     },
   )
 
-  anchors
+  anchors.with_crowds(assets, crowd_size)
+}
+
+fn Anchors.with_crowds(take self, assets: AssetList, crowd_size: Size) -> Anchors {
+  for first, others in @others {
+    if others.size < crowd_size { continue }
+    var crowd = Crowd(), asset = Asset {}
+    for id in [first] + others {
+      assets.read(id, edit asset)
+      crowd.add(id, asset.location)
+    }
+
+    @crowds.put(first, crowd)
+  }
+
+  self
 }
 
 fn next_batch(assets: AssetList, edit cursor: Size) -> List<AssetId>? {
@@ -118,3 +135,5 @@ pub inline fn Anchors.prefetch(self, hash: u64) { @firsts.prefetch(hash) }
 pub inline fn Anchors.first(self, hash: u64) -> AssetId? { @firsts.first(hash) }
 
 pub inline fn Anchors.others_like(self, first: AssetId) -> [AssetId] { @others.get(first) else [] }
+
+pub inline fn Anchors.crowd_of(self, first: AssetId) -> read Crowd? { @crowds.get(first) }

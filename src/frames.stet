@@ -9,12 +9,15 @@ type Placeholder =
   | frame(width: Size)  // ####, %04d or $F4
   | tile                // <UDIM>
 
-// A placeholder, its own bytes, and the plain bytes between it and the next.
-data Part { placeholder: Placeholder, spelling: List<u8>, suffix: List<u8> }
+// A placeholder, and the bytes that a key has for it.
+pub type Blank { placeholder: Placeholder, spelling: List<u8> }
+
+// A blank, and the plain bytes between it and the next.
+pub data Part { blank: Blank, suffix: List<u8> }
 
 pub type Sequence {
   pub readonly prefix: List<u8>,
-  parts: List<Part>,
+  pub readonly parts: List<Part>,
   pub readonly template: ProofOnly<Template>,
   offsets: ProofOnly<List<Size>>,  // Where each part starts in the template, and the last one ends.
 }
@@ -51,8 +54,8 @@ pub fn Sequence.of(location: Location) -> Sequence? {
 
     next = next_placeholder(path, current.end)
     suffix = key[current.end..next?.start else key.size]
-    spelling = key[current.start..current.end]
-    parts.push(Part { placeholder: current.placeholder, spelling, suffix })
+    blank = Blank { placeholder: current.placeholder, spelling: key[current.start..current.end] }
+    parts.push(Part { blank, suffix })
     spec offsets = offsets + [next?.start else key.size]
   }
 
@@ -87,7 +90,7 @@ pub fn is_covered(location: Location, listed: [u8]) -> Bool {
 
     if may_start_frame(key[next.end]) {
       prove template.pattern_at(next.start) is not none
-      return Sequence.of(location)?.compare(listed) is some(:covered)
+      return Sequence.of(location)?.is_covered_by(listed) == true
     }
 
     proof plain_bytes_match_themselves(template, from, next.start, listed, at)
@@ -160,18 +163,15 @@ fn read_placeholder(rest: [u8]) -> (Placeholder, Size)? {
   }
 }
 
-pub type Comparison =
-  | covered          // It's one of the sequence's files, or is within one of its folders.
-  | ruled_out(Size)  // Nor is any other key that has the same first so many bytes.
-
-pub fn Sequence.compare(self, key: [u8]) -> Comparison {
-  claim (result is :covered) == @template.matches(0, key, 0)
+// Whether the key is one of the sequence's files, or is within one of its folders.
+fn Sequence.is_covered_by(self, key: [u8]) -> Bool {
+  claim result == @template.matches(0, key, 0)
 
   proof plain_bytes_match_themselves(@template, 0, @prefix.size, key, 0)
-  if not key.starts_with(@prefix) { return :ruled_out(@prefix.size) }
+  if not key.starts_with(@prefix) { return false }
 
   // A number can be followed by more digits, so this tracks every place where a part could end.
-  var starts: List<Size> = [@prefix.size], last_read: Size = 0
+  var starts: List<Size> = [@prefix.size]
   for i, part in @parts {
     invariant @template.matches(0, key, 0) == @goes_on(i, key, starts)
 
@@ -180,7 +180,7 @@ pub fn Sequence.compare(self, key: [u8]) -> Comparison {
       invariant @goes_on(i + 1, key, ends) == @goes_on(i, key, starts[..done])
 
       spec earlier = ends
-      part.add_ends(key, start, edit ends, edit last_read)
+      part.add_ends(key, start, edit ends)
       proof ends_are_added(self, i, key, start, earlier, ends)
     }
 
@@ -188,34 +188,43 @@ pub fn Sequence.compare(self, key: [u8]) -> Comparison {
   }
 
   prove every start in starts { @template.matches(@offsets[@parts.size], key, start) }
-  if starts.is_empty() { :ruled_out(last_read + 1) } else { :covered }
+  not starts.is_empty()
 }
 
 // Adds each place where the part can end, if it starts at `start`.
-inline fn Part.add_ends(self, key: [u8], start: Size, edit ends: List<Size>, edit last_read: Size) {
+inline fn Part.add_ends(self, key: [u8], start: Size, edit ends: List<Size>) {
   require start <= key.size
   claim every next: Size {
     ends.has(next) == ((old ends).has(next) or @spans(key, start, next))
   }
 
-  first_digit = start + Int(key.get(start) == '-')
-  spelled = start + key[start..].common_prefix(@spelling).size
-  last_digit = key.skip(first_digit, digits)
-  last = max(last_digit, spelled)
-  last_read = max(last_read, last)
-
-  for end in start + 1..last + 1 {
+  for end in start + 1..@blank.last_end(key, start) + 1 {
     invariant every next: Size {
       ends.has(next)
         == ((old ends).has(next) or (next - @suffix.size < end and @spans(key, start, next)))
     }
 
-    is_number = first_digit < end <= last_digit and @placeholder.accepts(key[start..end])
-    if not is_number and key[start..end] != @spelling { continue }
-    shared_size = key[end..].common_prefix(@suffix).size
-    last_read = max(last_read, end + shared_size)
-    if shared_size == @suffix.size { ends.push_unique(end + shared_size) }
+    if @blank.fits(key[start..end]) and key[end..].starts_with(@suffix) {
+      ends.push_unique(end + @suffix.size)
+    }
   }
+}
+
+// Where the blank can end at the latest, if it starts at `start`.
+pub inline fn Blank.last_end(self, key: [u8], start: Size) -> Size {
+  require start <= key.size
+
+  number_end = key.skip(start + Int(key.get(start) == '-'), digits)
+  max(number_end, start + key[start..].common_prefix(@spelling).size)
+}
+
+// Whether the bytes are a number for the blank, or are the blank itself, as part of a real name.
+pub inline fn Blank.fits(self, bytes: [u8]) -> Bool {
+  claim result == (@placeholder.pattern(0).accepts(bytes) or bytes == @spelling)
+
+  first_digit = Int(bytes.get(0) == '-')
+  is_number = first_digit < bytes.size and bytes.skip(first_digit, digits) == bytes.size
+  (is_number and @placeholder.accepts(bytes)) or bytes == @spelling
 }
 
 // `number` is one or more digits, perhaps after a minus sign.

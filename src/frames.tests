@@ -1,7 +1,7 @@
 fn location(path: Str) -> Location { Location.of(path) else panic("the test's paths have roots") }
 
 fn stands_for(pattern: Str, file: Str) -> Bool? {
-  answer = (try Sequence.of(location(pattern))).compare(location(file).key()) is :covered
+  answer = (try Sequence.of(location(pattern))).is_covered_by(location(file).key())
   expect is_covered(location(pattern), location(file).key()) == answer
   answer
 }
@@ -46,20 +46,4 @@ test "a frame matches every spelling of its padding, and no other that pads" (
 
 test "many placeholders in a row don't take forever" {
   expect stands_for("/{"%d".repeat(30)}x", "/{"1".repeat(60)}y") == false
-}
-
-test "the bytes that rule out one key rule out every key that starts with them" {
-  pattern = each("/##a", "/%d1/a", "/$F$F2a", "/#-#")
-  sequence = Sequence.of(location(pattern)) else panic("each has a placeholder")
-  keys = List.filled_by(5.pow(4), number => {
-    concat(["/", List.filled_by(4, i => "01-a/".bytes[number / 5.pow(i) % 5]), "/"])
-  })
-
-  covered = keys.filter(key => sequence.compare(key) is :covered)
-  expect not covered.is_empty()
-  for key in keys {
-    if sequence.compare(key) is :ruled_out(size) {
-      expect covered.all(other => other.first_items(size) != key.first_items(size))
-    }
-  }
 }

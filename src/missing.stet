@@ -9,7 +9,6 @@ import ./buffers { Buffers, Spare }
 import ./frames
 import ./hashing { Hasher }
 import ./lines { LineSource }
-import ./listing
 import ./model/places { key_of }
 import ./model/sequences { template_of }
 import ./paths { Location }
@@ -21,7 +20,7 @@ pub data Tuning {
   batch_size: Size = 128 * 1024,
 
   // Where more assets than this share an anchor, as `/cache/####/part1.vdb` and its like may,
-  // comparing each with each file would be too slow. Those files are kept, sorted and searched.
+  // comparing each with each file would be too slow. They're put in a Crowd.
   crowd_size: Size = 16,
 }
 
@@ -38,9 +37,9 @@ spec fn are_in(prefixes: [Prefix], batch: [u8]) -> Bool {
 data Lead { id: AssetId, line: Size }
 
 // What's left to do in order, after a batch of lines has been searched.
-data Searched { line_count: Size = 0, ends_badly: Bool = false, crowded: List<List<u8>> = [] }
+data Searched { line_count: Size = 0, ends_badly: Bool = false }
 
-data Totals { line_count: Size = 0, crowded: listing.Builder = listing.Builder() }
+data Totals { line_count: Size = 0 }
 
 locked port Found = FoundSet { add, drop_found, take_all }
 
@@ -54,22 +53,22 @@ pub fn find(
   hasher: Hasher,
   tuning: Tuning = Tuning {},
 ) -> List<List<u8>> {
-  anchors = Anchors.of(assets, hasher)
+  anchors = Anchors.of(assets, hasher, tuning.crowd_size)
   with Found = FoundSet.new(assets), Spare = Buffers(tuning.batch_size) {
-    (totals, _) = cores.fold_stream(
+    _ = cores.fold_stream(
       LineSource(tuning.batch_size),
       (edit source) => source.next(file, Spare.get()),
       :in_order,
       Totals {},
       (take batch) => {
-        searched = search(batch, assets, anchors, tuning.crowd_size)
+        searched = search(batch, assets, anchors)
         Spare.put(batch)
         searched
       },
       (edit totals, take searched) => totals.add(searched),
     )
 
-    report(assets, Found.take_all(), (take totals.crowded).finish())
+    report(assets, Found.take_all())
   }
 }
 
@@ -91,13 +90,11 @@ spec fn is_bad_line(line: [u8]) -> Bool {
   line != [] and (places.root_size(line) == 0 or line.has(0))
 }
 
-simd fn search(batch: [u8], assets: AssetList, anchors: Anchors, crowd_size: Size) -> Searched {
+simd fn search(batch: [u8], assets: AssetList, anchors: Anchors) -> Searched {
   // Whatever the anchors suggest, an asset is only found if a line of the listing stands for it.
   claim before Found.add(ids) {
     every id in ids { is_present(assets, id, batch) }
   }
-
-  claim every key in result.crowded { is_listed(key, batch) }
 
   // A batch is refused just when it has a line that can't be a file's path.
   claim result.ends_badly == any line in lines.all_in(batch) { is_bad_line(line) }
@@ -105,7 +102,7 @@ simd fn search(batch: [u8], assets: AssetList, anchors: Anchors, crowd_size: Siz
   simd512.enable()
   var searched = Searched {}, listed = Location(), prefixes = List<Prefix>(), at: Size = 0
   while lines.next(batch, edit at) is some(line) {
-    invariant searched.crowded.is_empty() and are_in(prefixes, batch)
+    invariant are_in(prefixes, batch)
     invariant every later in lines.from(batch, at) { lines.all_in(batch).has(later) }
     invariant every other in lines.all_in(batch) {
       if is_bad_line(other) { lines.from(batch, at).has(other) }
@@ -117,17 +114,18 @@ simd fn search(batch: [u8], assets: AssetList, anchors: Anchors, crowd_size: Siz
     anchors.each_prefix(listed, hash => prefixes.push(Prefix { hash, line }))
   }
 
-  var leads = List<Lead>()
+  var leads = List<Lead>(), matched = Set<AssetId>()
   for i, prefix in prefixes {
     if prefixes.get(i + 16) is some(later) { anchors.prefetch(later.hash) }
     first = anchors.first(prefix.hash) else continue
-    others = anchors.others_like(first)
-    if others.size >= crowd_size {
+    if anchors.crowd_of(first) is some(crowd) {
       _ = listed.read(prefix.line)
-      if searched.crowded.last() != listed.key() { searched.crowded.push(listed.key()) }
+      crowd.each_match(listed.key(), ids => if matched.add(ids[0]) {
+        for id in ids { leads.push(Lead { id, line: i }) }
+      })
     } else {
       leads.push(Lead { id: first, line: i })
-      for id in others { leads.push(Lead { id, line: i }) }
+      for id in anchors.others_like(first) { leads.push(Lead { id, line: i }) }
     }
   }
 
@@ -146,16 +144,9 @@ simd fn search(batch: [u8], assets: AssetList, anchors: Anchors, crowd_size: Siz
   searched
 }
 
-fn Totals.add(edit self, take searched: Searched) {
-  claim if succeeds { @crowded.keys == old @crowded.keys + searched.crowded }
-
+fn Totals.add(edit self, searched: Searched) {
   @line_count += searched.line_count
   if searched.ends_badly { fail BadListing { line_number: @line_count } }
-  for key in take searched.crowded { @crowded.add_key(key) }
-}
-
-spec fn is_in_crowd(path: [u8], crowded: listing.Listing) -> Bool {
-  any key in crowded.keys { template_of(path).is_covered_by(key) }
 }
 
 spec fn is_named(path: [u8], missing: [[u8]]) -> Bool {
@@ -166,12 +157,10 @@ spec fn is_unfound(path: [u8], assets: AssetList, found: FoundSet) -> Bool {
   any item in assets.items { assets.path_of(item) == path and not found.holds(item.id) }
 }
 
-fn report(assets: AssetList, found: FoundSet, crowded: listing.Listing) -> List<List<u8>> {
-  // No asset is left off the list, unless it was found or one of the kept files stands for it.
+fn report(assets: AssetList, found: FoundSet) -> List<List<u8>> {
+  // No asset is left off the list, unless it was found.
   claim every item in assets.items {
-    found.holds(item.id)
-      or is_in_crowd(assets.path_of(item), crowded)
-      or is_named(assets.path_of(item), result)
+    found.holds(item.id) or is_named(assets.path_of(item), result)
   }
 
   // The list has only assets that weren't found, and no place twice.
@@ -205,15 +194,11 @@ fn report(assets: AssetList, found: FoundSet, crowded: listing.Listing) -> List<
     }
 
     invariant every item in assets.items {
-      if unfound[..done].has(item.id) {
-        is_in_crowd(assets.path_of(item), crowded) or is_named(assets.path_of(item), missing)
-      }
+      if unfound[..done].has(item.id) { is_named(assets.path_of(item), missing) }
     }
 
     assets.read(id, edit asset)
-    if not crowded.has(asset.location) and reported.add(asset.location.key()) {
-      missing.push(asset.path)
-    }
+    if reported.add(asset.location.key()) { missing.push(asset.path) }
   }
 
   missing

@@ -1,6 +1,7 @@
 import random
 import system { FakeDisk }
 import ./assets { Assets, Uses }
+import ./crowds { Crowd }
 import ./plain
 import ./samples { any_path, pick }
 
@@ -19,15 +20,16 @@ fn missing_from(
   find(assets.take_list(), io.open("listing"), hasher, tuning).map(path => path.utf8_lossy())
 }
 
-// The search of the whole listing, sorted, which the program only uses for a crowd.
-fn missing_by_sorting(used: [Text], listed: [Text]) -> List<Text> {
-  var builder = listing.Builder(), reported = Set<List<Text>>(), missing = List<Text>()
-  for line in listed { builder.add_key(location_of(line).key()) }
-  sorted = builder.finish()
-  for path in used {
-    if not sorted.has(location_of(path)) and reported.add(plain.comparable_parts(path)) {
-      missing.push(path)
-    }
+// Puts all of the assets in one crowd, and takes its word for which are found.
+fn missing_from_one_crowd(used: [Text], listed: [Text]) -> List<Text> {
+  var crowd = Crowd(), found = Set<AssetId>(), reported = Set<List<Text>>(), missing = List<Text>()
+  for id, path in used { crowd.add(id, location_of(path)) }
+  for line in listed {
+    crowd.each_match(location_of(line).key(), ids => found.extend(ids))
+  }
+
+  for id, path in used {
+    if not found.has(id) and reported.add(plain.comparable_parts(path)) { missing.push(path) }
   }
 
   missing
@@ -101,7 +103,7 @@ test "the missing assets are those of a plain search" (seed: u32, batch_size: u8
   tuning = Tuning { batch_size, crowd_size: [0, 2, 100][rng.below(3)] }
   expected = plain.missing(used, listed)
   expect missing_from(used, listed, tuning) == expected
-  expect missing_by_sorting(used, listed) == expected
+  expect missing_from_one_crowd(used, listed) == expected
 }
 
 const real_names: [Str] = ["fire", "take #2", "100%done", "US$F", "<UDIM> sets", "##", "v1"]

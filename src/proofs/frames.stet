@@ -30,9 +30,9 @@ proof fn plain_bytes_match_themselves(
 // The part is the template's, from `start` to `next`.
 spec fn Part.is_at(self, template: Template, start: Int, next: Int) -> Bool {
   end = next - @suffix.size
-  template.pattern_at(start) == @placeholder.pattern(end - start)
+  template.pattern_at(start) == @blank.placeholder.pattern(end - start)
     and is_plain(template, end, next)
-    and @spelling == template.key[start..end]
+    and @blank.spelling == template.key[start..end]
     and @suffix == template.key[end..next]
 }
 
@@ -56,7 +56,8 @@ spec fn Part.spans(self, key: [u8], start: Int, next: Int) -> Bool {
   end = next - @suffix.size
   0 <= start < end
     and appears_at(key, @suffix, end)
-    and (@placeholder.pattern(0).accepts(key[start..end]) or key[start..end] == @spelling)
+    and (@blank.placeholder.pattern(0).accepts(key[start..end])
+      or key[start..end] == @blank.spelling)
 }
 
 proof fn part_takes_a_step(
@@ -73,9 +74,9 @@ proof fn part_takes_a_step(
   }
 
   suffix_at = next_at - part.suffix.size
-  pattern = part.placeholder.pattern(suffix_at - at)
+  pattern = part.blank.placeholder.pattern(suffix_at - at)
   prove every end in start + 1..key.size + 1 {
-    ((pattern.accepts(key[start..end]) or key[start..end] == part.spelling)
+    ((pattern.accepts(key[start..end]) or key[start..end] == part.blank.spelling)
         and template.matches(suffix_at, key, end))
       == (part.spans(key, start, end + part.suffix.size)
         and template.matches(next_at, key, end + part.suffix.size))

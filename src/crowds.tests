@@ -2,17 +2,25 @@ import random
 import ./plain
 import ./samples { any_path, pick }
 
+data Listing { keys: List<List<u8>> }
+
 fn listing_of(lines: [Text]) -> Listing {
-  var builder = Builder()
-  for line in lines { builder.add_key(location_of(line).key()) }
-  builder.finish()
+  Listing { keys: lines.map(line => copy location_of(line).key()) }
 }
 
 fn location_of(path: Str) -> Location {
   Location.of(path) else panic("the test's paths have roots")
 }
 
-fn Listing.has_path(self, path: Str) -> Bool { @has(location_of(path)) }
+fn Listing.has_path(self, path: Str) -> Bool {
+  var crowd = Crowd(), is_found = false
+  crowd.add(1, location_of(path))
+  for key in @keys {
+    crowd.each_match(key, _ => { is_found = true })
+  }
+
+  is_found
+}
 
 fn is_on_workstation(path: Str) -> Bool {
   listing_of([
@@ -47,6 +55,10 @@ test "a sequence is found in any one frame's folder, among many other files" {
 }
 
 test "an empty listing has nothing" { expect not listing_of([]).has_path("/a") }
+
+test "many blanks in a row don't take forever" {
+  expect not listing_of(["/{"1".repeat(60)}y"]).has_path("/{"%d".repeat(30)}x")
+}
 
 test "lookups agree with a plain search that tries every frame" (seed: u32) {
   var rng = random.new(seed)

@@ -1,0 +1,72 @@
+// Assets that start alike, in a tree that leads a listed file to just those that it stands for.
+//
+// A path is plain bytes and blanks in turn, so the tree branches on each in turn.
+import ./assets { AssetId }
+import ./frames { Blank, Part, Sequence }
+import ./paths { Location }
+
+pub type Crowd { prefixes: Branches = Branches {}, nodes: List<Node> = [] }
+
+// Runs of plain bytes, and the node that each leads to.
+data Branches { nodes: Map<List<u8>, Size> = Map(), sizes: List<Size> = [] }
+
+// The assets that end here, and the ways in which others go on.
+data Node { ids: List<AssetId> = [], forks: List<Fork> = [] }
+data Fork { blank: Blank, suffixes: Branches = Branches {} }
+
+// A node, and how much of a listed key it took to get there.
+data Reached { node: Size, at: Size }
+
+pub fn Crowd.new() -> Crowd { Crowd {} }
+
+pub fn Crowd.add(edit self, id: AssetId, location: Location) {
+  key = location.key()
+  prefix = key[..frames.first_placeholder(location) else key.size]
+  var node = @prefixes.find_or_add(prefix, new_node: @nodes.size)
+  @nodes.grow_to(node + 1, Node {})
+  if Sequence.of(location) is some(sequence) {
+    for part in sequence.parts { node = @add_part(node, part) }
+  }
+
+  @nodes[node].ids.push(id)
+}
+
+// Returns the node that the part leads to.
+fn Crowd.add_part(edit self, parent: Size, part: Part) -> Size {
+  new_node = @nodes.size
+  edit forks = @nodes[parent].forks
+  number = forks.find_where(fork => fork.blank == part.blank) else forks.size
+  if number == forks.size { forks.push(Fork { blank: part.blank }) }
+  node = forks[number].suffixes.find_or_add(part.suffix, new_node)
+  @nodes.grow_to(node + 1, Node {})
+  node
+}
+
+fn Branches.find_or_add(edit self, bytes: [u8], new_node: Size) -> Size {
+  @sizes.push_unique(bytes.size)
+  @nodes.get_or_insert(bytes, new_node)
+}
+
+// Visits the assets that a listed key stands for. Each list has the spellings of one asset.
+pub fn Crowd.each_match(self, key: [u8], visit: fn([AssetId])) {
+  // Where numbers adjoin, there are many ways to one place, which is only explored once.
+  var reached = Set<Reached>(), done = 0
+  @prefixes.follow(key, 0, edit reached)
+  while done < reached.size {
+    Reached { node, at } = reached.key_at(done)
+    done += 1
+    if not @nodes[node].ids.is_empty() { visit(@nodes[node].ids) }
+    for fork in @nodes[node].forks {
+      for end in at + 1..=fork.blank.last_end(key, at) {
+        if fork.blank.fits(key[at..end]) { fork.suffixes.follow(key, end, edit reached) }
+      }
+    }
+  }
+}
+
+fn Branches.follow(self, key: [u8], at: Size, edit reached: Set<Reached>) {
+  for size in @sizes {
+    bytes = key.slice(at, at + size) else continue
+    if @nodes.get(bytes) is some(node) { reached.add(Reached { node, at: at + size }) }
+  }
+}
