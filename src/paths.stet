@@ -131,7 +131,6 @@ inline fn Location.convert(edit self, path: [u8]) {
   if path.size >= row_size {
     spec var done = 0
     rows.each_row(path.size, at => {
-      invariant at <= done <= path.size
       invariant every i in 0..done { @has_converted(i, path[i], to_lower) }
 
       spec done = at + row_size

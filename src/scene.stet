@@ -124,6 +124,7 @@ pub simd fn walk<E>(
     visited = proof_only(visited + seen)
     buffer = piece.into_bytes()
     while splitter.pass_gap() is not none {
+      // A gap holds nothing that the plain walk meets.
       invariant if io.holds(file.name, scene) { splitter.has_passed(visited) }
     }
   }

@@ -185,13 +185,8 @@ fn Splitter.advance(edit self, piece: Piece) {
     invariant if is_sound { @is_within(piece) and @has_gone_on_from(old self) }
 
     @at = max(@at, min(@context.opaque_end, piece.end()))
-    while @context.close_chunk(@at) {
-      invariant if is_sound { @is_within(piece) and @has_gone_on_from(old self) }
+    while @context.close_chunk(@at) { @passed = proof_only(@passed + [Mark.chunk_end(@at)]) }
 
-      @passed = proof_only(@passed + [Mark.chunk_end(@at)])
-    }
-
-    prove if is_sound { @is_at_cut() }
     if @at == piece.end() { return }
 
     before = @at

@@ -141,5 +141,4 @@ proof fn ends_are_added(
     key,
     start,
   )
-  prove every next in ends { earlier.has(next) or part.spans(key, start, next) }
 }

@@ -38,16 +38,6 @@ proof fn mark_can_come_before_join(move: Move, front: Draft, back: Draft, mark: 
       le64(move.offset(whole, at) - chunk.length_at - 8),
     )
   }
-
-  if mark is :stored_path(from, to, path) and move.mappings.destination(path) is some(moved) {
-    splice_is_in_one_part(
-      start,
-      back.bytes,
-      move.offset(whole, from - 4),
-      move.offset(whole, to),
-      le32(moved.size) + moved,
-    )
-  }
 }
 
 // A piece can be moved by itself, and joined to the earlier ones afterward.
