@@ -80,6 +80,34 @@ test "a sequence is found in a folder whose real name looks like a pattern" with
   })
 }
 
+fn write_inputs(scene_chunks: [List<u8>], map_lines: [Str], listed: [Str]) {
+  write_file("shot.scene", scene_of(scene_chunks))
+  write_file("map", map_lines.join("\n"))
+  write_file("files", listed.join("\n"))
+}
+
+test "a numbered take isn't found by another take" with scenarios {
+  with_tool(() => {
+    write_inputs(
+      [
+        strings(["/s/take #2.mov", "/s/take #3.mov", "/s/a.#.exr", "/s/b.##5.exr"]),
+        chunk("TEXT", `file "/s/v#1/fire.####.vdb" "/s/v#2/fire.####.vdb"`),
+      ],
+      map_lines: [],
+      listed: [
+        "/s/take 12.mov", "/s/take #3.mov", "/s/a.7.exr", "/s/b.075.exr", "/s/v11/fire.0001.vdb",
+        "/s/v#2/fire.0001.vdb",
+      ],
+    )
+
+    expect run_command(move_shot) == CommandResult {
+      exit_code: 1,
+      stdout: "/s/take #2.mov\n/s/v#1/fire.####.vdb\n",
+      stderr: "moved 0 of 6 paths; 2 assets are missing\n",
+    }
+  })
+}
+
 test "the whole command does what the plain versions do" (seed: u32) with scenarios {
   var rng = random.new(seed)
   (bytes, folders) = (any_scene(edit rng), any_mappings(edit rng))
