@@ -139,6 +139,45 @@ test "an asset is found by a file that was made for it, whatever the names are" 
   expect missing_from(used, listed, Tuning { batch_size: 200, crowd_size: each(0, 16) }) == []
 }
 
+// README.md has no pattern in any of these, though most have a byte that could start one.
+const plain_names: [Str] = [
+  "fire", "v1", "take #2", "#10", "#1#2", "50%", "my%20door", "%04x", "$5", "$FPS", "<a>", "<udim>",
+]
+
+// Some plain names and patterns, as a scene has them and as a file does.
+fn any_filled_names(edit rng: random.Rng) -> (Text, Text) {
+  var in_scene = "", on_disk = ""
+  for _ in 0..rng.below(3) {
+    name = pick(edit rng, plain_names) + pick(edit rng, ["/", ".", "_"])
+    (pattern, frame) = filled_patterns[rng.below(filled_patterns.size)]
+    in_scene.add("{name}{pattern}_")
+    on_disk.add("{name}{frame}_")
+  }
+
+  (in_scene, on_disk)
+}
+
+test "a number never stands for any part of a plain name" (seed: u32) {
+  var rng = random.new(seed), used = List<Text>(), own = List<Text>(), others = List<Text>()
+  for i, name in plain_names {
+    folder = "{pick(edit rng, ["/s", `P:\s`, `\\nas\s`])}/shot{i}/"
+    (before, after) = (any_filled_names(edit rng), any_filled_names(edit rng))
+    used.push("{folder}{before.0}{name}.{after.0}")
+    own.push("{folder}{before.1}{name}.{after.1}")
+    for start in 0..name.size {
+      for end in start + 1..=name.size {
+        number = pick(edit rng, ["7", "37", "1007"])
+        others.push("{folder}{before.1}{name[..start]}{number}{name[end..]}.{after.1}")
+      }
+    }
+  }
+
+  tuning = Tuning { batch_size: 2000, crowd_size: [0, 16][rng.below(2)] }
+  expect missing_from(used, own, tuning) == []
+  expect missing_from(used, others, tuning) == used
+  expect missing_from_one_crowd(used, others) == used
+}
+
 const numbers: [Str] = [
   "0", "7", "00", "07", "-7", "-0", "007", "-07", "-00", "0999", "1000", "1001", "10010", "-", "",
 ]

@@ -170,6 +170,7 @@ pub fn moved_scene(bytes: [u8], mappings: [Mapping]) -> List<u8> {
 // The width of the frame pattern that a name starts with, and the pattern's size.
 fn frame_pattern(name: [u8]) -> (Int, Int)? {
   hashes = name.find_where(byte => byte != '#') else name.size
+  if hashes == 1 and name.get(1) is some('0'..='9') { return none }
   if hashes > 0 { return (hashes, hashes) }
   if name.starts_with("%d") { return (1, 2) }
   if name.starts_with("%0")

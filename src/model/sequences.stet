@@ -15,6 +15,7 @@ pub spec fn pattern_of(rest: [u8]) -> Pattern? {
   }
 
   if appears_at(rest, "#", 0) {
+    if rest.get(1) is some('0'..='9') { return none }  // As in `take #2`.
     return Pattern { size: rest.skip(0, hashes), width: rest.skip(0, hashes) }
   }
 
