@@ -4,7 +4,6 @@
 - **Should the masks also run over geometry and stored strings?** The spec has masks find candidates, and the structure confirm them. That's how text is searched. But a chunk's header already says that it's geometry, so it isn't searched at all, and a stored string's length already says where it starts and ends, so its root is tested there. The paths found are the same, for less work.
 - **When is a frame sequence missing?** The spec gives a scene no frame range, so a sequence is missing only if the listing has none of its frames. A gap in the middle isn't reported.
 - **Which strings are paths?** The spec speaks of path roots, so every string that starts with a root is one, and a relative path isn't. An object's name such as `/world/camera` can't be told from a path, and is reported as missing. A mapping for `/` would also rewrite it, or a JPEG in base64, which starts with `/9j/`.
-- **Is a lone `#` before a digit a frame pattern?** It is now, so a missing `take #2.mov` passes for present if `take 12.mov` is listed. It could be read as plain text there instead.
 - **Does a backslash separate names in a path under `/`?** It does now, in the listing too. So an unmoved `/mnt/show\a.exr` passes for present if `/mnt/show/a.exr` is listed, though Linux won't open it. The lookup could be strict there instead.
 - **Do any scenes use Shift-JIS, GBK or Big5?** There a character's second byte can be a backslash or a letter. A move to `/` then breaks a name such as `表示.exr`, and two names on a drive can pass for one. A scene doesn't give its encoding, so it would take an option.
 - **Should `\\?\P:\show` match a mapping for `P:\show`?** It's now read as a share, so it stays and is reported as missing, unless it has a mapping of its own.
@@ -27,7 +26,7 @@
 - A mappings file that sends one folder to two places is refused. So is a listing with a line that has no root or has a NUL byte. Both may have empty lines and CR LF endings.
 - A missing asset is printed once, as the moved scene first spells it, in the order of first use.
 - A frame number may be negative, and its sign counts toward the width, as in `-012` for `####`. Frame 0 has no sign, so `a-000.exr` isn't one of `a####.exr`. Two patterns in one path needn't stand for the same frame.
-- A real name may look like a pattern, so each pattern also stands for itself. `take #2/fire.####.vdb` is present if `take #2/fire.0001.vdb` is listed.
+- A real name may look like a pattern, so each pattern also stands for itself. `100%done/fire.####.vdb` is present if `100%done/fire.0001.vdb` is listed.
 - A damaged scene is refused with the offset of the damage, and `move` writes nothing. `list` may already have printed the paths before it.
 - The listing is read after the scene, so a mistake in it only shows then. Nothing is saved, and it's reported ahead of any problem with the scene.
 - The scene is saved before the missing assets are printed, so it stays if printing them fails.

@@ -149,6 +149,7 @@ fn read_placeholder(rest: [u8]) -> (Placeholder, Size)? {
     == if result is some((placeholder, size)) { some(placeholder.pattern(size)) } else { none }
 
   match rest {
+    ['#', digit, ..] if digit.is_digit() => none  // Part of a name, such as `take #2`.
     ['#', ..] => (:frame(rest.skip(0, hashes)), rest.skip(0, hashes))
     ['%', 'd', ..] => (:frame(1), 2)
     ['%', '0', ..] => {

@@ -27,6 +27,10 @@ test stands_for {
   "/####/a.<UDIM>.$F2.tx", "/0003/a.1012.03.tx"   => true
   "/cache/%03d", "/cache/007/a.vdb"               => true
   `P:\Fx\A.$F4.<UDIM>.Tx`, "p:/fx/a.0001.1001.TX" => true
+  "/b.##5.exr", "/b.075.exr"                      => true
+  "/take #2/a.#.exr", "/take #2/a.7.exr"          => true
+  "/take #2/a.#.exr", "/take 12/a.7.exr"          => false
+  "/take #2.mov", "/take 12.mov"                  => none
   "/my%20door/%04x/50%/$FPS/<a>.exr", "/a"        => none
   "/a.%099999999999999999999d", "/a"              => none
 }

@@ -73,8 +73,9 @@ test "move prints each missing asset once, and still writes the scene" with scen
 
 test "a sequence is found in a folder whose real name looks like a pattern" with scenarios {
   with_tool(() => {
-    write_file("shot.scene", shot(`P:\show\take #2\fire.####.vdb`))
-    write_file("files", "/mnt/show/take #2/fire.0001.vdb\n")
+    folder = each("take #2", "take # 2")
+    write_file("shot.scene", shot("P:\\show\\{folder}\\fire.####.vdb"))
+    write_file("files", "/mnt/show/{folder}/fire.0001.vdb\n")
     expect run_command(move_shot)
       == CommandResult { stderr: "moved 1 of 1 path; 0 assets are missing\n" }
   })
