@@ -109,6 +109,51 @@ test "a numbered take isn't found by another take" with scenarios {
   })
 }
 
+test "a backslash under / is part of a name, in the scene and in the listing" with scenarios {
+  with_tool(() => {
+    write_inputs(
+      [
+        strings([
+          `/mnt/show\a.exr`,
+          "/mnt/show/a.exr",
+          `/mnt/show/b\c.exr`,
+          "/mnt/show/b/c.exr",
+          "/mnt/show/b",
+          "/mnt/show/d.exr",
+        ]),
+        chunk("TEXT", `file "/mnt/show\\d.exr" "P:/lib\\e.exr"`),
+      ],
+      map_lines: [],
+      listed: ["/mnt/show/a.exr", `/mnt/show/b\c.exr`, `P:\lib/e.exr`],
+    )
+
+    outcome = run_command(move_shot)
+    expect outcome.exit_code == 1
+    expect outcome.stdout.lines() == [
+      `/mnt/show\a.exr`,
+      "/mnt/show/b/c.exr",
+      "/mnt/show/b",
+      "/mnt/show/d.exr",
+      `/mnt/show\d.exr`,
+    ]
+  })
+}
+
+test "mapping a folder to itself repairs its backslashes" with scenarios {
+  with_tool(() => {
+    write_inputs(
+      [strings([`/mnt/show\a.exr`]), chunk("TEXT", `file "/mnt\\show\\tex\\b.####.exr"`)],
+      map_lines: ["/mnt/show => /mnt/show"],
+      listed: ["/mnt/show/a.exr", "/mnt/show/tex/b.1001.exr"],
+    )
+
+    expect run_command(move_shot)
+      == CommandResult { stderr: "moved 2 of 2 paths; 0 assets are missing\n" }
+    expect read_file_bytes("moved.scene")
+      == scene_of([strings(["/mnt/show/a.exr"]), chunk("TEXT", `file "/mnt/show/tex/b.####.exr"`)])
+  })
+}
+
 test "the whole command does what the plain versions do" (seed: u32) with scenarios {
   var rng = random.new(seed)
   (bytes, folders) = (any_scene(edit rng), any_mappings(edit rng))
