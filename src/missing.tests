@@ -178,6 +178,26 @@ test "a number never stands for any part of a plain name" (seed: u32) {
   expect missing_from_one_crowd(used, others) == used
 }
 
+// Linux allows every byte in a name but `/` and NUL. These are ones that mean more elsewhere.
+const name_parts: [Str] = ["a", "a", "A", `\`, `\`, `\..\`, `\.`, ":", " ", "é"]
+
+fn any_linux_names(edit rng: random.Rng) -> List<Text> {
+  List.filled_by(1 + rng.below(2), _ => {
+    List.filled_by(1 + rng.below(3), _ => pick(edit rng, name_parts)).join("")
+  })
+}
+
+test "a path under / is present just when Linux would find each of its names" (seed: u32) {
+  var rng = random.new(seed)
+  files = List.filled_by(40, _ => any_linux_names(edit rng))
+  wanted = Set.of(List.filled_by(40, _ => any_linux_names(edit rng))).keys()
+  absent = wanted.filter(names => not files.any(file => file.first_items(names.size) == names))
+  tuning = Tuning { batch_size: 200, crowd_size: [0, 16][rng.below(2)] }
+  expect missing_from(linux_paths(wanted), linux_paths(files), tuning) == linux_paths(absent)
+}
+
+fn linux_paths(files: [List<Text>]) -> List<Text> { files.map(names => "/s/{names.join("/")}") }
+
 const numbers: [Str] = [
   "0", "7", "00", "07", "-7", "-0", "007", "-07", "-00", "0999", "1000", "1001", "10010", "-", "",
 ]

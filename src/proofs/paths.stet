@@ -65,3 +65,19 @@ proof fn case_can_go_first(steps: [u8], fixed: Size) {
   following_ignores_case([], steps, fixed)
   joining_ignores_case(follow([], steps, fixed))
 }
+
+// Linux goes by a path's very bytes, so a lookup has to. This leaves out only the paths with a name
+// that's empty or ends in a dot, as `.` and `..` do.
+pub proof fn linux_path_is_its_own_key(path: [u8]) {
+  spec ended = path + ['/']
+
+  require places.root_size(path) == 1
+  require every i in 1..ended.size {
+    if ended[i] == '/' { ended[i - 1] != '/' and ended[i - 1] != '.' }
+  }
+
+  claim places.key_of(path) == ended
+
+  ordinary_steps_stay([], ended[1..], 0)
+  prove places.normal_form(path) == ended by { unfold places.normal_form(path) }
+}
