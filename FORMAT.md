@@ -23,7 +23,7 @@ A scene file is one `SCN1` chunk, with nothing after it. Numbers are unsigned an
 - A `#` outside a string starts a comment, which runs to the end of the line and holds no strings.
 
 ## Paths
-A whole string, quoted or stored, is a path if it starts with a root, has no ASCII control characters, and isn't just slashes. It's read as bytes, so any encoding will do in which a byte below 128 is always ASCII, as in UTF-8 or Latin-1. Both `/` and `\` are slashes.
+A whole string, quoted or stored, is a path if it starts with a root, has no ASCII control characters, and isn't just slashes. It's read as bytes, so any encoding will do in which a byte below 128 is always ASCII, as in UTF-8 or Latin-1. Both `/` and `\` are slashes, though README.md has a rule for looking up a path under `/`.
 
 | Root | Example |
 |-|-|

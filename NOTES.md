@@ -4,7 +4,6 @@
 - **Should the masks also run over geometry and stored strings?** The spec has masks find candidates, and the structure confirm them. That's how text is searched. But a chunk's header already says that it's geometry, so it isn't searched at all, and a stored string's length already says where it starts and ends, so its root is tested there. The paths found are the same, for less work.
 - **When is a frame sequence missing?** The spec gives a scene no frame range, so a sequence is missing only if the listing has none of its frames. A gap in the middle isn't reported.
 - **Which strings are paths?** The spec speaks of path roots, so every string that starts with a root is one, and a relative path isn't. An object's name such as `/world/camera` can't be told from a path, and is reported as missing. A mapping for `/` would also rewrite it, or a JPEG in base64, which starts with `/9j/`.
-- **Does a backslash separate names in a path under `/`?** It does now, in the listing too. So an unmoved `/mnt/show\a.exr` passes for present if `/mnt/show/a.exr` is listed, though Linux won't open it. The lookup could be strict there instead.
 - **Do any scenes use Shift-JIS, GBK or Big5?** There a character's second byte can be a backslash or a letter. A move to `/` then breaks a name such as `表示.exr`, and two names on a drive can pass for one. A scene doesn't give its encoding, so it would take an option.
 - **Should `\\?\P:\show` match a mapping for `P:\show`?** It's now read as a share, so it stays and is reported as missing, unless it has a mapping of its own.
 - **Should `move` fail where the output's folder can't be synced?** That's where the folder can't be read, or the disk syncs no folders. It now succeeds, and a power cut soon afterward may bring back the old output, whole.
@@ -20,7 +19,7 @@
 
 ## Other rules
 - `.`, `..` and repeated slashes are worked out from the text alone, before a path is mapped or looked up, and a moved path is written without them. A slash at its end is kept. As on Windows, `..` stops at `P:\` or `\\server\share`.
-- A path that starts with `//` is on a share.
+- A path that starts with `//` or `/\` is on a share, and not under `/`.
 - A mapping also matches a path that's just its folder. A path is mapped once, so mappings don't chain.
 - A comment among the mappings needs a line of its own. After a mapping, `#` is part of the folder's name.
 - A mappings file that sends one folder to two places is refused. So is a listing with a line that has no root or has a NUL byte. Both may have empty lines and CR LF endings.

@@ -1,5 +1,5 @@
 // The studio's folder mappings, and where they move a path.
-import ./model/places { key_of, normal_form, root_size }
+import ./model/places { forward, root_size }
 import ./paths { Location, Root }
 
 pub table Problem | message: Str {
@@ -27,6 +27,10 @@ pub type Mappings {
 
 pub fn Mappings.new() -> Mappings { Mappings {} }
 
+// A mapping takes either slash, whatever the root.
+spec fn loose_form(path: [u8]) -> [u8] { places.normal_form(forward(path)) }
+spec fn loose_key(path: [u8]) -> [u8] { places.key_of(forward(path)) }
+
 // Adds a line of a mappings file.
 pub fn Mappings.add_line(edit self, line: [u8]) {
   spec is_blank = line.trim().is_empty() or line.trim().starts_with("#")
@@ -38,10 +42,10 @@ pub fn Mappings.add_line(edit self, line: [u8]) {
   // The left side is mapped to the right, and every other folder is left as it was.
   claim if succeeds and not is_blank {
     line.split_bytes("=>") is [from, to]
-      and @targets.get(key_of(from.trim())) is some(target)
+      and @targets.get(loose_key(from.trim())) is some(target)
       and target.folder == spelled_folder(to.trim())
       and every other: List<u8> {
-        other == key_of(from.trim()) or @targets.get(other) == (old @targets).get(other)
+        other == loose_key(from.trim()) or @targets.get(other) == (old @targets).get(other)
       }
   }
 
@@ -64,19 +68,19 @@ pub fn Mappings.add_line(edit self, line: [u8]) {
 spec fn Mappings.can_map(self, from: [u8], to: [u8]) -> Bool {
   is_folder(from)
     and is_folder(to)
-    and if @targets.get(key_of(from)) is some(earlier) { earlier.folder == spelled_folder(to) }
+    and if @targets.get(loose_key(from)) is some(earlier) { earlier.folder == spelled_folder(to) }
 }
 
 spec fn is_folder(path: [u8]) -> Bool { root_size(path) > 0 and places.is_printable(path) }
 
 fn read_folder(path: [u8]) -> Location {
   if paths.has_control_character(path) { fail Problem.not_absolute }
-  Location.of(path) else fail Problem.not_absolute
+  Location.of(path, :either_slash) else fail Problem.not_absolute
 }
 
 // A folder in normal form, with the kind of slash that it uses first.
 spec fn spelled_folder(path: [u8]) -> [u8] {
-  places.with_slashes(normal_form(path), path.first_where(byte => places.is_slash(byte)) else '/')
+  places.with_slashes(loose_form(path), path.first_where(byte => places.is_slash(byte)) else '/')
 }
 
 fn read_target(path: [u8], number: Size) -> Target {
@@ -90,7 +94,7 @@ fn read_target(path: [u8], number: Size) -> Target {
   location = read_folder(path)
   slash = path.first_where(byte => paths.is_slash(byte)) else panic("every root has a slash")
   folder = location.normal().map(byte => if paths.is_slash(byte) { slash } else { byte })
-  proof places.normal_form_is_printable(path)
+  proof places.normal_form_is_printable(forward(path))
   Target { folder, root: location.root, slash, number }
 }
 
@@ -124,14 +128,14 @@ pub spec fn Mappings.destination(self, path: [u8]) -> [u8]? {
 
   claim if result is some(moved) and places.is_printable(path) { places.is_printable(moved) }
 
-  proof places.normal_form_is_printable(path)
+  proof places.normal_form_is_printable(forward(path))
 
-  key = key_of(path)
+  key = loose_key(path)
   size = @matched_size(key, key.size)
   if root_size(path) == 0 or size == 0 { return none }
   target = try @targets.get(key[..size])
   moved = target.folder
-    + normal_form(path)[size..].map(byte => if byte == '/' { target.slash } else { byte })
+    + loose_form(path)[size..].map(byte => if byte == '/' { target.slash } else { byte })
   keeps_slash = places.is_slash(path[path.size - 1]) or moved.size == target.root.size
   if keeps_slash { moved } else { moved[..moved.size - 1] }
 }
@@ -142,13 +146,13 @@ pub proof fn file_keeps_its_name(mappings: Mappings, folder: [u8], name: [u8]) {
   require root_size(folder) > 0 and places.is_slash(folder[folder.size - 1])
   require name != [] and name != ['.'] and name != ['.', '.']
   require every byte in name { not places.is_slash(byte) }
-  require not mappings.targets.has(key_of(folder + name))
+  require not mappings.targets.has(loose_key(folder + name))
   claim if mappings.destination(folder + name) is some(moved) {
     start = moved.size - name.size
     start > 0 and places.is_slash(moved[start - 1]) and moved[start..] == name
   }
 
-  places.name_is_added(folder, name)
+  places.name_is_added(forward(folder), name)
 }
 
 // Adds the path to `out` as the other workstation knows it, and returns a folder that it starts
@@ -167,9 +171,9 @@ pub inline fn Mappings.move(
       and appears_at(out, start, old out.size)
   }
 
-  if not location.read(path) { return none }
+  if not location.read(path, :either_slash) { return none }
   (matched, target) = try @longest_match(location.key())
-  prove matched == @matched_size(key_of(path), key_of(path).size)
+  prove matched == @matched_size(loose_key(path), loose_key(path).size)
   names = location.normal()[matched..]
   out.extend(target.folder)
   out.extend(names)

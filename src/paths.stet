@@ -45,6 +45,15 @@ pub inline fn is_path(string: [u8]) -> Bool {
 
 pub const block_size = 64
 
+// What separates the names of a path. The two only differ under `/`.
+pub type Separators =
+  | native        // As on the path's own machine. This is how a path is looked up.
+  | either_slash  // This is how a mapping matches.
+
+spec fn Separators.applied_to(self, path: [u8]) -> [u8] {
+  if self is :native { path } else { places.forward(path) }
+}
+
 // Where a path leads, with `.`, `..` and repeated slashes worked out. One Location can read many
 // paths in turn, and only allocates when it meets a longer one.
 pub type Location {
@@ -58,12 +67,12 @@ pub type Location {
 pub fn Location.new() -> Location { Location {} }
 
 // Returns none if the path has no root.
-pub simd fn Location.of(path: [u8]) -> Location? {
+pub simd fn Location.of(path: [u8], separators: Separators = :native) -> Location? {
   claim (result is none) == (places.root_size(path) == 0)
-  claim if result is some(location) { location.is_of(path) }
+  claim if result is some(location) { location.is_of(separators.applied_to(path)) }
 
   var location = Location()
-  if location.read(path) { location } else { none }
+  if location.read(path, separators) { location } else { none }
 }
 
 // The root and the names, each ending in `/`, so that one location is within another exactly when
@@ -83,15 +92,17 @@ pub spec fn Location.is_of(self, path: [u8]) -> Bool {
 }
 
 // Becomes the path's location, or returns false if the path has no root.
-pub inline fn Location.read(edit self, path: [u8]) -> Bool {
+pub inline fn Location.read(edit self, path: [u8], separators: Separators = :native) -> Bool {
+  spec meant = separators.applied_to(path)
   claim result == (places.root_size(path) > 0)
-  claim if result { @is_of(path) }
+  claim if result { @is_of(meant) }
 
   @root = root_of(path) else return false
-  @convert(path)
-  spec steps = places.steps_of(path)
-  spec root = places.with_slashes(path, '/')[..@root.size]
-  spec fixed = places.fixed_names(path)
+  @convert(path, backslash_as: if @root is :posix and separators is :native { '\\' } else { '/' })
+  spec steps = places.steps_of(meant)
+  spec root = places.forward(path)[..@root.size]
+  spec fixed = places.fixed_names(meant)
+  prove @normal() == root + steps
   spec normal = root + joined(follow([], steps, fixed))
   if may_have_special_name(path) {
     proof case_can_go_first(steps, fixed)
@@ -100,12 +111,12 @@ pub inline fn Location.read(edit self, path: [u8]) -> Bool {
     @size = drop_special_names(edit @key_blocks[..@size], @root)
     prove @normal() == normal and @key() == cased(normal, @root)
   } else {
-    proof ordinary_path_stays(path)
+    proof ordinary_path_stays(meant)
   }
 
   prove @normal() == normal and @key() == cased(normal, @root)
   if @root is :share { (@normal_blocks[0], @key_blocks[0]) = ('\\', '\\') }
-  prove @normal() == places.normal_form(path) by { unfold places.normal_form(path) }
+  prove @normal() == places.normal_form(meant) by { unfold places.normal_form(meant) }
   true
 }
 
@@ -114,10 +125,11 @@ spec fn cased(bytes: [u8], root: Root) -> [u8] {
 }
 
 // Stores a path with a `/` after every name, and its key.
-inline fn Location.convert(edit self, path: [u8]) {
-  proved require @root.size == places.root_size(path)
+inline fn Location.convert(edit self, path: [u8], backslash_as: u8) {
+  spec separated = path.map(byte => if byte == '\\' { backslash_as } else { byte })
+  proved require path.size > 0
   claim @root == old @root
-  claim @normal() == places.with_slashes(path, '/')[..@root.size] + places.steps_of(path)
+  claim @normal() == if separated.last() == '/' { separated } else { separated + ['/'] }
   claim @key() == cased(@normal(), @root)
 
   room = path.size + 1 + block_size
@@ -131,23 +143,23 @@ inline fn Location.convert(edit self, path: [u8]) {
   if path.size >= row_size {
     spec var done = 0
     rows.each_row(path.size, at => {
-      invariant every i in 0..done { @has_converted(i, path[i], to_lower) }
+      invariant every i in 0..done { @has_converted(i, path[i], backslash_as, to_lower) }
 
       spec done = at + row_size
-      @convert_row(path[at..at + row_size], at, to_lower)
+      @convert_row(path[at..at + row_size], at, backslash_as, to_lower)
     })
   } else {
     var padded = [u8(0); row_size]
     padded[..path.size].copy_from(path)
-    @convert_row(padded, 0, to_lower)
+    @convert_row(padded, 0, backslash_as, to_lower)
   }
 
   (@normal_blocks[path.size], @key_blocks[path.size]) = ('/', '/')
-  @size = path.size + Int(not is_slash(path[path.size - 1]))
+  @size = path.size + Int(@normal_blocks[path.size - 1] != '/')
 }
 
-spec fn Location.has_converted(self, at: Int, byte: u8, to_lower: u8) -> Bool {
-  normal = if byte == '\\' { '/' } else { byte }
+spec fn Location.has_converted(self, at: Int, byte: u8, backslash_as: u8, to_lower: u8) -> Bool {
+  normal = if byte == '\\' { backslash_as } else { byte }
   0 <= at < @normal_blocks.size
     and at < @key_blocks.size
     and @normal_blocks[at] == normal
@@ -185,12 +197,12 @@ inline fn has_special_name_end(bytes: [u8], skips_first: Bool) -> Bool {
   ends >> Int(skips_first) != 0
 }
 
-// Stores a row of a path with `/` for every slash, and the same row of its key.
-inline fn Location.convert_row(edit self, row: [u8], at: Size, to_lower: u8) {
+// Stores a row of a path with its backslashes replaced, and the same row of its key.
+inline fn Location.convert_row(edit self, row: [u8], at: Size, backslash_as: u8, to_lower: u8) {
   require row.size == row_size
   proved require to_lower == 0 or to_lower == 32
   claim @root == old @root and @normal_blocks.size == old @normal_blocks.size
-  claim every i in at..at + row_size { @has_converted(i, row[i - at], to_lower) }
+  claim every i in at..at + row_size { @has_converted(i, row[i - at], backslash_as, to_lower) }
   claim every i in 0..at {
     @normal_blocks[i] == (old @normal_blocks)[i] and @key_blocks[i] == (old @key_blocks)[i]
   }
@@ -199,7 +211,7 @@ inline fn Location.convert_row(edit self, row: [u8], at: Size, to_lower: u8) {
   edit key = @key_blocks[at..at + row_size]
   var bytes = [u8(0); row_size]
   for k in 0..row_size {
-    bytes[k] = if row[k] == '\\' { '/' } else { row[k] }
+    bytes[k] = if row[k] == '\\' { backslash_as } else { row[k] }
   }
 
   for k in 0..row_size { normal[k] = bytes[k] }

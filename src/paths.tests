@@ -23,17 +23,26 @@ test is_path {
 }
 
 fn key_of(path: Str) -> Text? { (try Location.of(path)).key().utf8_lossy() }
+fn loose_key_of(path: Str) -> Text? { (try Location.of(path, :either_slash)).key().utf8_lossy() }
 
 test key_of {
   "/"                  => "/"
   "/Show/tex"          => "/Show/tex/"
-  `/show\tex//./a/`    => "/show/tex/a/"
+  `/show\tex//./a/`    => `/show\tex/a/`
+  `/show/a\..\b\`      => `/show/a\..\b\/`
+  `/show/a\b/../c`     => "/show/c/"
+  `/\server\show`      => `\/server/show/`
   "/show/shots/../tex" => "/show/tex/"
   "/../.../..a"        => "/.../..a/"
   `P:\Show\..\..\Tex`  => "p:/tex/"
   `\\Server\Show`      => `\/server/show/`
   "//server/show"      => `\/server/show/`
   "show/tex"           => none
+}
+
+test loose_key_of {
+  `/show\tex//./a/` => "/show/tex/a/"
+  `/show/a\..\b\`   => "/show/b/"
 }
 
 test "a path on a share leads where it would on a drive that's mapped to that share" (seed: u32) {
@@ -46,7 +55,9 @@ test "a path on a share leads where it would on a drive that's mapped to that sh
 
 test "a slash is found at any position in a block" {
   name = "n".repeat(each(1..140))
-  expect key_of("/{name}\\{name}") == "/{name}/{name}/"
+  expect loose_key_of("/{name}\\{name}") == "/{name}/{name}/"
+  expect key_of("p:/{name}\\{name}") == "p:/{name}/{name}/"
+  expect key_of("/{name}\\{name}") == "/{name}\\{name}/"
 }
 
 test "a special name is found at any position in a block" {
@@ -59,10 +70,12 @@ test "a location keeps nothing of the paths that it read before" (seed: u32) {
   var rng = random.new(seed), location = Location()
   for _ in 0..20 {
     path = any_path(edit rng, max_names: rng.below(50))
-    expect location.read(path)
+    separators = Separators.all[rng.below(2)]
+    expect location.read(path, separators)
+    meant = if separators is :native { copy path } else { plain.loose(path) }
     for (bytes, parts) in [
-      (location.normal(), plain.parts(path)),
-      (location.key(), plain.comparable_parts(path)),
+      (location.normal(), plain.parts(meant)),
+      (location.key(), plain.comparable_parts(meant)),
     ] {
       root = parts[0].replace("//", `\/`)
       expect bytes.utf8_lossy() == root + parts[1..].map(name => "{name}/").join("")

@@ -100,7 +100,8 @@ pub fn parts(path: Str) -> List<Text> {
   forward = path.replace(`\`, "/")
   root_size = if forward.starts_with("//") { 2 } else if forward.starts_with("/") { 1 } else { 3 }
   var found: List<Text> = [forward[..root_size]]
-  for name in forward[root_size..].split('/') {
+  rest = if root_size == 1 { path[1..] } else { forward[root_size..] }
+  for name in rest.split('/') {
     if name == ".." {
       if found.size > (if root_size == 2 { 3 } else { 1 }) { _ = found.pop() }
     } else if name != "" and name != "." {
@@ -117,15 +118,18 @@ pub fn comparable_parts(path: Str) -> List<Text> {
 
 pub data Mapping { from: Text, to: Text }
 
+// A mapping takes either slash, even under `/`.
+pub fn loose(path: Str) -> Text { path.replace(`\`, "/") }
+
 pub fn moved(path: Str, mappings: [Mapping]) -> Text? {
-  mine = comparable_parts(path)
+  mine = comparable_parts(loose(path))
   matching = mappings.filter(mapping => {
-    theirs = comparable_parts(mapping.from)
+    theirs = comparable_parts(loose(mapping.from))
     mine.first_items(theirs.size) == theirs
   })
 
-  winner = try matching.max_by(mapping => parts(mapping.from).size)
-  all = parts(winner.to) + copy parts(path)[parts(winner.from).size..]
+  winner = try matching.max_by(mapping => parts(loose(mapping.from)).size)
+  all = parts(loose(winner.to)) + copy parts(loose(path))[parts(loose(winner.from)).size..]
   var forward = all[0] + all[1..].join("/")
   if all.size > 1 and is_slash(path[path.size - 1]) { forward.add("/") }
   if winner.to.bytes.first_where(byte => is_slash(byte)) == '\\' {

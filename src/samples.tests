@@ -72,10 +72,10 @@ pub fn any_scene(edit rng: random.Rng) -> List<u8> { scene_of(any_chunks(edit rn
 
 // No folder is mapped twice.
 pub fn any_mappings(edit rng: random.Rng) -> List<plain.Mapping> {
-  var mappings = List<plain.Mapping>()
+  var mappings = List<plain.Mapping>(), mapped = Set<List<Text>>()
   for _ in 0..rng.below(20) {
     from = any_path(edit rng, max_names: 2)
-    if mappings.all(other => plain.comparable_parts(other.from) != plain.comparable_parts(from)) {
+    if mapped.add(plain.comparable_parts(plain.loose(from))) {
       mappings.push(plain.Mapping { from, to: any_path(edit rng) })
     }
   }

@@ -61,10 +61,14 @@ pub spec fn joined(names: [[u8]]) -> [u8] {
   }
 }
 
-// What follows a path's root, with a `/` after each name.
+// The path with a `/` wherever it has either slash.
+pub spec fn forward(path: [u8]) -> [u8] { with_slashes(path, '/') }
+
+// What follows a path's root, with a `/` after each name. Under `/`, a backslash is part of a name.
 pub spec fn steps_of(path: [u8]) -> [u8] {
-  steps = with_slashes(path, '/')[root_size(path)..]
-  if path.size > 0 and is_slash(path[path.size - 1]) { steps } else { steps + ['/'] }
+  separated = if root_size(path) == 1 { path } else { forward(path) }
+  steps = separated[root_size(path)..]
+  if separated.last() == '/' { steps } else { steps + ['/'] }
 }
 
 pub spec fn normal_root(path: [u8]) -> [u8] {

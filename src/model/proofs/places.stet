@@ -13,7 +13,7 @@ proof fn step_is_added(names: [[u8]], steps: [u8], name: [u8], fixed: Size) {
 }
 
 pub proof fn name_is_added(folder: [u8], name: [u8]) {
-  require root_size(folder) > 0 and is_slash(folder[folder.size - 1])
+  require root_size(folder) > 0 and folder[folder.size - 1] == '/'
   require name != [] and name != ['.'] and name != ['.', '.']
   require every byte in name { not is_slash(byte) }
   claim normal_form(folder + name) == normal_form(folder) + name + ['/']
