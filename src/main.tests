@@ -154,6 +154,65 @@ test "mapping a folder to itself repairs its backslashes" with scenarios {
   })
 }
 
+test "a long path moves as its short form does, and stays as written if that does" with scenarios {
+  with_tool(() => {
+    write_inputs(
+      [
+        strings([
+          `\\?\P:\show\a.exr`,
+          "//?/p:/show/tex/b.####.exr",
+          `\\?\unc\nas\lib\..\c.exr`,
+          `\\?\P:\shows\d.exr`,
+          `P:\shows\d.exr`,
+        ]),
+        chunk("TEXT", `file "Q:\\e.exr" "\\\\?\\Volume{1}\\show\\a.exr"`),
+      ],
+      map_lines: [
+        `P:\show => /mnt/show`,
+        `\\?\P:\show\tex => /fast/tex`,
+        `\\nas\lib => /mnt/lib`,
+        `Q:\ => \\?\R:\deep`,
+      ],
+      listed: ["/mnt/show/a.exr", "/fast/tex/b.1001.exr", "/mnt/lib/c.exr", `R:\deep\e.exr`],
+    )
+
+    outcome = run_command(move_shot)
+    expect outcome.exit_code == 1
+    expect outcome.stdout.lines() == [`\\?\P:\shows\d.exr`, `\\?\Volume{1}\show\a.exr`]
+    expect read_file_bytes("moved.scene") == scene_of([
+      strings([
+        "/mnt/show/a.exr",
+        "/fast/tex/b.####.exr",
+        "/mnt/lib/c.exr",
+        `\\?\P:\shows\d.exr`,
+        `P:\shows\d.exr`,
+      ]),
+      chunk("TEXT", `file "\\\\?\\R:\\deep\\e.exr" "\\\\?\\Volume{1}\\show\\a.exr"`),
+    ])
+  })
+}
+
+test "a long path and its short form find each other in the listing" with scenarios {
+  with_tool(() => {
+    write_inputs(
+      [strings([`P:\show\a.exr`, `\\nas\lib\b.<UDIM>.tx`, `\\?\Q:\c.exr`])],
+      map_lines: [],
+      listed: [`\\?\P:\show\a.exr`, `\\?\UNC\nas\lib\b.1001.tx`, `q:\C.exr`],
+    )
+
+    expect run_command(move_shot)
+      == CommandResult { stderr: "moved 0 of 3 paths; 0 assets are missing\n" }
+  })
+}
+
+test "a long path and its short form can't be mapped to different places" with scenarios {
+  with_tool(() => {
+    write_file("map", [`P:\show => /mnt/show`, `\\?\P:\show => /mnt/other`].join("\n"))
+    expect run_command(move_shot)
+      == failure("map: line 2: this folder is already mapped to somewhere else")
+  })
+}
+
 test "the whole command does what the plain versions do" (seed: u32) with scenarios {
   var rng = random.new(seed)
   (bytes, folders) = (any_scene(edit rng), any_mappings(edit rng))
