@@ -155,6 +155,13 @@ pub proof fn file_keeps_its_name(mappings: Mappings, folder: [u8], name: [u8]) {
   places.name_is_added(forward(folder), name)
 }
 
+pub proof fn long_form_moves_alike(mappings: Mappings, long: [u8], short: [u8]) {
+  require places.is_long_form(long, short)
+  claim mappings.destination(long) == mappings.destination(short)
+
+  places.long_form_is_the_same_place(forward(long), forward(short))
+}
+
 // Adds the path to `out` as the other workstation knows it, and returns a folder that it starts
 // with. Returns none if no mapping matches. `location` is only scratch space.
 pub inline fn Mappings.move(

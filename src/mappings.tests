@@ -1,6 +1,6 @@
 import random
 import ./plain
-import ./samples { any_mappings, any_path, mappings_of, mappings_text }
+import ./samples { any_form, any_mappings, any_path, long_form, mappings_of, mappings_text }
 
 const studio = """
   # The order doesn't matter.
@@ -64,5 +64,19 @@ test "paths move as in a plain search of every mapping" (seed: u32) {
   for _ in 0..20 {
     path = any_path(edit rng)
     expect mappings.moved(path) == plain.moved(path, listed)
+  }
+}
+
+test "a long-path prefix only matters on a mapping's right side, which passes it on" (seed: u32) {
+  var rng = random.new(seed)
+  short = any_mappings(edit rng)
+  mixed = short.map(it => plain.Mapping { ..it, from: any_form(edit rng, it.from) })
+  long = mixed.map(it => plain.Mapping { ..it, to: long_form(it.to) })
+  (to_short, to_long) = (mappings_of(mappings_text(mixed)), mappings_of(mappings_text(long)))
+  for _ in 0..20 {
+    path = any_path(edit rng)
+    expected = plain.moved(path, short)
+    expect to_short.moved(any_form(edit rng, path)) == expected
+    expect to_long.moved(any_form(edit rng, path)) == expected.map(moved => long_form(moved))
   }
 }

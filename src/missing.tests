@@ -3,7 +3,7 @@ import system { FakeDisk }
 import ./assets { Assets, Uses }
 import ./crowds { Crowd }
 import ./plain
-import ./samples { any_path, pick }
+import ./samples { any_form, any_path, pick }
 
 with Fs, Disk, FileInfo, FileControl = FakeDisk.new()
 
@@ -197,6 +197,17 @@ test "a path under / is present just when Linux would find each of its names" (s
 }
 
 fn linux_paths(files: [List<Text>]) -> List<Text> { files.map(names => "/s/{names.join("/")}") }
+
+test "a long-path prefix changes nothing about which assets are missing" (seed: u32) {
+  var rng = random.new(seed)
+  used = List.filled_by(40, _ => any_path(edit rng, max_names: 3))
+  listed = List.filled_by(20, _ => any_path(edit rng).replace("####", "0012"))
+  spelled = used.map(path => any_form(edit rng, path))
+  first_spellings = plain.missing(used, listed).filter_map(path => spelled.get(try used.find(path)))
+  tuning = Tuning { batch_size: 200, crowd_size: [0, 16][rng.below(2)] }
+  expect missing_from(spelled, listed.map(line => any_form(edit rng, line)), tuning)
+    == first_spellings
+}
 
 const numbers: [Str] = [
   "0", "7", "00", "07", "-7", "-0", "007", "-07", "-00", "0999", "1000", "1001", "10010", "-", "",

@@ -30,6 +30,29 @@ pub fn any_path(edit rng: random.Rng, max_names: Int = 5) -> Text {
   path
 }
 
+// Puts a path on a drive or a share behind the long-path prefix, given that prefix's slashes.
+fn with_prefix(path: Str, slashes_used: [Text], unc: Str) -> Text {
+  prefix = "{slashes_used[0]}{slashes_used[1]}?{slashes_used[2]}"
+  match plain.parts(path)[0] {
+    "/" => path
+    "//" => "{prefix}{unc}{slashes_used[3]}{path[2..]}"
+    else => "{prefix}{path}"
+  }
+}
+
+// The prefix has the kind of slash that the path uses first.
+pub fn long_form(path: Str) -> Text {
+  slash = path.bytes.first_where(byte => plain.is_slash(byte)) else panic("a root has a slash")
+  with_prefix(path, List.filled(4, "{Char(slash)}"), "UNC")
+}
+
+// The path as it is, or any long form of it.
+pub fn any_form(edit rng: random.Rng, path: Str) -> Text {
+  if rng.below(2) == 0 { return path }
+  slashes_used = List.filled_by(4, _ => pick(edit rng, slashes))
+  with_prefix(path, slashes_used, pick(edit rng, ["UNC", "unc", "uNc"]))
+}
+
 fn any_string(edit rng: random.Rng) -> Text {
   match rng.below(6) {
     0 => pick(edit rng, ["", "#", `\`, `"`, "a:b", "/\t"]).repeat(rng.below(70))

@@ -49,3 +49,26 @@ pub proof fn normal_form_is_printable(path: [u8]) {
     names_stay_printable(follow([], steps_of(path), fixed_names(path)))
   }
 }
+
+// As `\\?\P:\show` is of `P:\show`, and `\\?\UNC\nas\lib` is of `\\nas\lib`. No server is named
+// `?`.
+pub spec fn is_long_form(long: [u8], short: [u8]) -> Bool {
+  match root_size(short) {
+    3 => long.size >= 4 and forward(long[..4]) == ['/', '/', '?', '/'] and long[4..] == short
+    2 => long.size >= 8
+      and lowercase(forward(long[..8])) == ['/', '/', '?', '/', 'u', 'n', 'c', '/']
+      and long[8..] == short[2..]
+      and short.get(2) != '?'
+    else => false
+  }
+}
+
+pub proof fn long_form_is_the_same_place(long: [u8], short: [u8]) {
+  require is_long_form(long, short)
+  claim normal_form(long) == normal_form(short) by {
+    unfold normal_form(long)
+    unfold normal_form(short)
+  }
+
+  claim key_of(long) == key_of(short)
+}
