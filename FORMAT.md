@@ -30,3 +30,5 @@ A whole string, quoted or stored, is a path if it starts with a root, has no ASC
 | a drive letter, a colon and a slash | `P:\show\wood.exr`, `P:/show/wood.exr` |
 | two slashes, for a network share | `\\server\show\wood.exr`, `//server/show/wood.exr` |
 | one `/` | `/mnt/show/wood.exr` |
+
+A Windows long path, such as `\\?\P:\show\wood.exr`, starts with two slashes, so it's a path too. README.md says where it leads.

@@ -5,7 +5,6 @@
 - **When is a frame sequence missing?** The spec gives a scene no frame range, so a sequence is missing only if the listing has none of its frames. A gap in the middle isn't reported.
 - **Which strings are paths?** The spec speaks of path roots, so every string that starts with a root is one, and a relative path isn't. An object's name such as `/world/camera` can't be told from a path, and is reported as missing. A mapping for `/` would also rewrite it, or a JPEG in base64, which starts with `/9j/`.
 - **Do any scenes use Shift-JIS, GBK or Big5?** There a character's second byte can be a backslash or a letter. A move to `/` then breaks a name such as `表示.exr`, and two names on a drive can pass for one. A scene doesn't give its encoding, so it would take an option.
-- **Should `\\?\P:\show` match a mapping for `P:\show`?** It's now read as a share, so it stays and is reported as missing, unless it has a mapping of its own.
 - **Should `move` fail where the output's folder can't be synced?** That's where the folder can't be read, or the disk syncs no folders. It now succeeds, and a power cut soon afterward may bring back the old output, whole.
 
 ## Rules that must always hold

@@ -6,7 +6,9 @@ import server/scenarios {
   CommandResult, check_all_or_nothing, check_concurrent, read_file_bytes, run_command, write_file,
 }
 import ./plain
-import ./samples { any_mappings, any_scene, mappings_text, chunk, group, scene_of, strings }
+import ./samples {
+  any_form, any_mappings, any_scene, mappings_text, chunk, group, scene_of, strings,
+}
 
 fn shot(texture: Str = `P:\show\tex\wood.exr`) -> List<u8> {
   scene_of([group([strings(["wood", texture])]), chunk("GEOM", strings([`P:\show\tex\wood.exr`]))])
@@ -215,7 +217,11 @@ test "a long path and its short form can't be mapped to different places" with s
 
 test "the whole command does what the plain versions do" (seed: u32) with scenarios {
   var rng = random.new(seed)
-  (bytes, folders) = (any_scene(edit rng), any_mappings(edit rng))
+  bytes = any_scene(edit rng)
+  folders = any_mappings(edit rng).map(it => {
+    plain.Mapping { from: any_form(edit rng, it.from), to: any_form(edit rng, it.to) }
+  })
+
   found = plain.paths_in(bytes).map(path => path.string.utf8_lossy())
   used = found.map(path => plain.moved(path, folders) else copy path)
   listed = used.filter(_ => rng.below(2) == 0).map(path => path.replace("####", "0012"))

@@ -1,6 +1,6 @@
 // The studio's folder mappings, and where they move a path.
 import ./model/places { forward, root_size }
-import ./paths { Location, Root }
+import ./paths { Location }
 
 pub table Problem | message: Str {
   not_a_mapping   | "expected a mapping, as in `P:\\show => /mnt/show`"
@@ -9,8 +9,8 @@ pub table Problem | message: Str {
 }
 
 // `folder` is spelled as it starts a moved path, and ends with a slash.
-type Target { folder: List<u8>, root: Root, slash: u8, number: Size }
-  claim @root.size <= @folder.size
+type Target { folder: List<u8>, root_end: Size, slash: u8, number: Size }
+  claim 0 < @root_end <= @folder.size
     and @folder[@folder.size - 1] == @slash
     and places.is_slash(@slash)
   claim places.is_printable(@folder)
@@ -78,24 +78,27 @@ fn read_folder(path: [u8]) -> Location {
   Location.of(path, :either_slash) else fail Problem.not_absolute
 }
 
-// A folder in normal form, with the kind of slash that it uses first.
+// A folder's root with any long-path prefix, and then the names of its normal form, all with the
+// kind of slash that it uses first.
 spec fn spelled_folder(path: [u8]) -> [u8] {
-  places.with_slashes(loose_form(path), path.first_where(byte => places.is_slash(byte)) else '/')
+  folder = path[..places.root_end(path)] + loose_form(path)[root_size(places.short_form(path))..]
+  places.with_slashes(folder, path.first_where(byte => places.is_slash(byte)) else '/')
 }
 
 fn read_target(path: [u8], number: Size) -> Target {
   claim succeeds == is_folder(path)
   claim if succeeds {
     result.folder == spelled_folder(path)
-      and result.root.size == root_size(path)
+      and result.root_end == places.root_end(path)
       and result.number == number
   }
 
   location = read_folder(path)
   slash = path.first_where(byte => paths.is_slash(byte)) else panic("every root has a slash")
-  folder = location.normal().map(byte => if paths.is_slash(byte) { slash } else { byte })
+  spelled = concat([path[..location.root_end], location.normal()[location.root.size..]])
+  folder = spelled.map(byte => if paths.is_slash(byte) { slash } else { byte })
   proof places.normal_form_is_printable(forward(path))
-  Target { folder, root: location.root, slash, number }
+  Target { folder, root_end: location.root_end, slash, number }
 }
 
 // An empty folder, and then each that a moved path can start with.
@@ -136,7 +139,7 @@ pub spec fn Mappings.destination(self, path: [u8]) -> [u8]? {
   target = try @targets.get(key[..size])
   moved = target.folder
     + loose_form(path)[size..].map(byte => if byte == '/' { target.slash } else { byte })
-  keeps_slash = places.is_slash(path[path.size - 1]) or moved.size == target.root.size
+  keeps_slash = places.is_slash(path[path.size - 1]) or moved.size == target.root_end
   if keeps_slash { moved } else { moved[..moved.size - 1] }
 }
 
@@ -190,7 +193,7 @@ pub inline fn Mappings.move(
     }
   }
 
-  is_root = names.is_empty() and target.folder.size == target.root.size
+  is_root = names.is_empty() and target.folder.size == target.root_end
   if not is_root and not paths.is_slash(path[path.size - 1]) { _ = out.pop() }
   if names.is_empty() {
     Folder {}

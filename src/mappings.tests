@@ -50,11 +50,19 @@ test "`..` doesn't take a path to another share's mapping" {
   expect mappings.moved(`\\nas\show\..\tex\a.exr`) == "/mnt/show/tex/a.exr"
 }
 
+test "a right side keeps its long-path prefix, and the slash after its root" {
+  mappings = mappings_of([`/a => \\?\R:\`, "/b => //?/unc/nas/lib/../x"].join("\n"))
+  expect mappings.moved("/a") == `\\?\R:\`
+  expect mappings.moved("/b/c") == "//?/unc/nas/lib/x/c"
+}
+
 test "a line that isn't a mapping is refused" {
   expect mappings_of(each("/a /b", "/a => /b => /c")) fails :not_a_mapping
   expect mappings_of(each("a => /b", "/a =>", "P: => /b", "/a => /b\tc")) fails :not_absolute
   expect mappings_of("P:\\a => /b\np:/A/ => /c") fails :conflict
   expect mappings_of("P:\\a => /b\np:/A/ => /b/") succeeds
+  expect mappings_of("P:/a => /b\n//?/P:/a => /b") succeeds
+  expect mappings_of("/a => Q:/b\n/a => //?/Q:/b") fails :conflict
 }
 
 test "paths move as in a plain search of every mapping" (seed: u32) {

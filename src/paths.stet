@@ -28,6 +28,27 @@ pub fn root_of(string: [u8]) -> Root? {
   }
 }
 
+// A path's root, and how many more bytes that takes for a Windows long-path prefix.
+data Start { root: Root, prefix_size: Size = 0 }
+
+inline fn start_of(path: [u8]) -> Start? {
+  spec short = places.short_form(path)
+  claim (result is none) == (places.root_size(path) == 0)
+  claim if result is some(start) {
+    start.root.size == places.root_size(short) and start.prefix_size == path.size - short.size
+  }
+
+  root = try root_of(path)
+  if root is :share and path is [_, _, '?', slash, ..] and is_slash(slash) {
+    if root_of(path[4..]) is some(:drive) { return Start { root: :drive, prefix_size: 4 } }
+    if path[4..] is ['U' | 'u', 'N' | 'n', 'C' | 'c', next, ..] and is_slash(next) {
+      return Start { root: :share, prefix_size: 6 }  // `\\?\UNC\` stands for `\\`.
+    }
+  }
+
+  Start { root }
+}
+
 pub inline fn has_control_character(string: [u8]) -> Bool {
   claim result != places.is_printable(string)
 
@@ -54,10 +75,11 @@ spec fn Separators.applied_to(self, path: [u8]) -> [u8] {
   if self is :native { path } else { places.forward(path) }
 }
 
-// Where a path leads, with `.`, `..` and repeated slashes worked out. One Location can read many
-// paths in turn, and only allocates when it meets a longer one.
+// Where a path leads, with any long-path prefix, `.`, `..` and repeated slashes worked out. One
+// Location can read many paths in turn, and only allocates when it meets a longer one.
 pub type Location {
   pub readonly root: Root = :posix,
+  pub readonly root_end: Size = 0,  // In the path as it was written, with any prefix.
   size: Size = 0,
   normal_blocks: List<u8> = [],  // These two have room for whole blocks.
   key_blocks: List<u8> = [],
@@ -86,7 +108,8 @@ pub fn Location.key(self) -> [u8] { @key_blocks[..@size] }
 pub inline fn Location.key_block(self, at: Size) -> [u8] { @key_blocks[at..at + block_size] }
 
 pub spec fn Location.is_of(self, path: [u8]) -> Bool {
-  @root.size == places.root_size(path)
+  @root.size == places.root_size(places.short_form(path))
+    and @root_end == places.root_end(path)
     and @normal() == places.normal_form(path)
     and @key() == places.key_of(path)
 }
@@ -97,21 +120,26 @@ pub inline fn Location.read(edit self, path: [u8], separators: Separators = :nat
   claim result == (places.root_size(path) > 0)
   claim if result { @is_of(meant) }
 
-  @root = root_of(path) else return false
-  @convert(path, backslash_as: if @root is :posix and separators is :native { '\\' } else { '/' })
-  spec steps = places.steps_of(meant)
-  spec root = places.forward(path)[..@root.size]
-  spec fixed = places.fixed_names(meant)
+  start = start_of(path) else return false
+  (@root, @root_end) = (start.root, start.prefix_size + start.root.size)
+
+  // A long share keeps the C of UNC for its first slash, but a share's first byte is set below.
+  rest = path[start.prefix_size..]
+  spec short = places.short_form(meant)
+  @convert(rest, backslash_as: if @root is :posix and separators is :native { '\\' } else { '/' })
+  spec steps = places.steps_of(short)
+  spec root = places.forward(rest)[..@root.size]
+  spec fixed = places.fixed_names(short)
   prove @normal() == root + steps
   spec normal = root + joined(follow([], steps, fixed))
-  if may_have_special_name(path) {
+  if may_have_special_name(rest) {
     proof case_can_go_first(steps, fixed)
     prove @normal()[@root.size..] == steps and @key()[@root.size..] == cased(steps, @root)
     _ = drop_special_names(edit @normal_blocks[..@size], @root)
     @size = drop_special_names(edit @key_blocks[..@size], @root)
     prove @normal() == normal and @key() == cased(normal, @root)
   } else {
-    proof ordinary_path_stays(meant)
+    proof ordinary_path_stays(short)
   }
 
   prove @normal() == normal and @key() == cased(normal, @root)
@@ -128,7 +156,7 @@ spec fn cased(bytes: [u8], root: Root) -> [u8] {
 inline fn Location.convert(edit self, path: [u8], backslash_as: u8) {
   spec separated = path.map(byte => if byte == '\\' { backslash_as } else { byte })
   proved require path.size > 0
-  claim @root == old @root
+  claim @root == old @root and @root_end == old @root_end
   claim @normal() == if separated.last() == '/' { separated } else { separated + ['/'] }
   claim @key() == cased(@normal(), @root)
 
@@ -201,7 +229,8 @@ inline fn has_special_name_end(bytes: [u8], skips_first: Bool) -> Bool {
 inline fn Location.convert_row(edit self, row: [u8], at: Size, backslash_as: u8, to_lower: u8) {
   require row.size == row_size
   proved require to_lower == 0 or to_lower == 32
-  claim @root == old @root and @normal_blocks.size == old @normal_blocks.size
+  claim @root == old @root and @root_end == old @root_end
+  claim @normal_blocks.size == old @normal_blocks.size
   claim every i in at..at + row_size { @has_converted(i, row[i - at], backslash_as, to_lower) }
   claim every i in 0..at {
     @normal_blocks[i] == (old @normal_blocks)[i] and @key_blocks[i] == (old @key_blocks)[i]

@@ -26,18 +26,30 @@ fn key_of(path: Str) -> Text? { (try Location.of(path)).key().utf8_lossy() }
 fn loose_key_of(path: Str) -> Text? { (try Location.of(path, :either_slash)).key().utf8_lossy() }
 
 test key_of {
-  "/"                  => "/"
-  "/Show/tex"          => "/Show/tex/"
-  `/show\tex//./a/`    => `/show\tex/a/`
-  `/show/a\..\b\`      => `/show/a\..\b\/`
-  `/show/a\b/../c`     => "/show/c/"
-  `/\server\show`      => `\/server/show/`
-  "/show/shots/../tex" => "/show/tex/"
-  "/../.../..a"        => "/.../..a/"
-  `P:\Show\..\..\Tex`  => "p:/tex/"
-  `\\Server\Show`      => `\/server/show/`
-  "//server/show"      => `\/server/show/`
-  "show/tex"           => none
+  "/"                    => "/"
+  "/Show/tex"            => "/Show/tex/"
+  `/show\tex//./a/`      => `/show\tex/a/`
+  `/show/a\..\b\`        => `/show/a\..\b\/`
+  `/show/a\b/../c`       => "/show/c/"
+  `/\server\show`        => `\/server/show/`
+  "/show/shots/../tex"   => "/show/tex/"
+  "/../.../..a"          => "/.../..a/"
+  `P:\Show\..\..\Tex`    => "p:/tex/"
+  `\\Server\Show`        => `\/server/show/`
+  "//server/show"        => `\/server/show/`
+  `\\?\P:\Show\..\..\a`  => "p:/a/"
+  `/\?/p:\`              => "p:/"
+  `\\?\uNc\Nas\Lib\..\a` => `\/nas/lib/a/`
+  `\\?\P:`               => `\/?/p:/`
+  `\\?\P:a\b`            => `\/?/p:a/b/`
+  `\\?\4:\a`             => `\/?/4:/a/`
+  `\\?\\P:\a`            => `\/?/p:/a/`
+  `\\?\UNC`              => `\/?/unc/`
+  `\\?\UNCLE\a\..\..`    => `\/?/uncle/`
+  `\\.\P:\a`             => `\/p:/a/`
+  `\\.\UNC\nas\lib`      => `\/unc/nas/lib/`
+  "/?/P:/a"              => "/?/P:/a/"
+  "show/tex"             => none
 }
 
 test loose_key_of {

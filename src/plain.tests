@@ -95,15 +95,26 @@ pub fn paths_in(scene: [u8]) -> List<Located> {
   strings_in(scene).filter(located => is_path(located.string))
 }
 
+// A path's root as it's written, but with forward slashes, and then the root that this stands for.
+fn roots(path: Str) -> (Text, Text) {
+  forward = path.replace(`\`, "/")
+  if forward.lower_ascii().starts_with("//?/unc/") { return (forward[..8], "//") }
+  if forward.bytes is ['/', '/', '?', '/', 'a'..='z' | 'A'..='Z', ':', '/', ..] {
+    return (forward[..7], forward[4..7])
+  }
+
+  size = if forward.starts_with("//") { 2 } else if forward.starts_with("/") { 1 } else { 3 }
+  (forward[..size], forward[..size])
+}
+
 // A path's root, which is "/", "//" or as in "P:/", and then its names.
 pub fn parts(path: Str) -> List<Text> {
-  forward = path.replace(`\`, "/")
-  root_size = if forward.starts_with("//") { 2 } else if forward.starts_with("/") { 1 } else { 3 }
-  var found: List<Text> = [forward[..root_size]]
-  rest = if root_size == 1 { path[1..] } else { forward[root_size..] }
+  (written, root) = roots(path)
+  var found: List<Text> = [root]
+  rest = if root == "/" { path[1..] } else { path[written.size..].replace(`\`, "/") }
   for name in rest.split('/') {
     if name == ".." {
-      if found.size > (if root_size == 2 { 3 } else { 1 }) { _ = found.pop() }
+      if found.size > (if root == "//" { 3 } else { 1 }) { _ = found.pop() }
     } else if name != "" and name != "." {
       found.push(name)
     }
@@ -130,7 +141,7 @@ pub fn moved(path: Str, mappings: [Mapping]) -> Text? {
 
   winner = try matching.max_by(mapping => parts(loose(mapping.from)).size)
   all = parts(loose(winner.to)) + copy parts(loose(path))[parts(loose(winner.from)).size..]
-  var forward = all[0] + all[1..].join("/")
+  var forward = roots(winner.to).0 + all[1..].join("/")
   if all.size > 1 and is_slash(path[path.size - 1]) { forward.add("/") }
   if winner.to.bytes.first_where(byte => is_slash(byte)) == '\\' {
     forward.replace("/", `\`)

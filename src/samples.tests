@@ -58,7 +58,7 @@ fn any_string(edit rng: random.Rng) -> Text {
     0 => pick(edit rng, ["", "#", `\`, `"`, "a:b", "/\t"]).repeat(rng.below(70))
     1 => "in {any_path(edit rng)}"
     2 => any_path(edit rng, max_names: 40)
-    else => any_path(edit rng)
+    else => any_form(edit rng, any_path(edit rng))
   }
 }
 

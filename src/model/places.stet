@@ -64,6 +64,26 @@ pub spec fn joined(names: [[u8]]) -> [u8] {
 // The path with a `/` wherever it has either slash.
 pub spec fn forward(path: [u8]) -> [u8] { with_slashes(path, '/') }
 
+// The path without any long-path prefix, which is `\\?\` before a drive or `\\?\UNC\` for `\\`.
+pub spec fn short_form(path: [u8]) -> [u8] {
+  if path.size < 7 or root_size(path) != 2 or path[2] != '?' or not is_slash(path[3]) {
+    return path
+  }
+
+  if root_size(path[4..]) == 3 { return path[4..] }
+  is_share = path.size >= 8
+    and path[4] is 'U' | 'u'
+    and path[5] is 'N' | 'n'
+    and path[6] is 'C' | 'c'
+    and is_slash(path[7])
+  if is_share { ['/'] + path[7..] } else { path }
+}
+
+// Where a path's root ends, with any long-path prefix.
+pub spec fn root_end(path: [u8]) -> Int {
+  path.size - short_form(path).size + root_size(short_form(path))
+}
+
 // What follows a path's root, with a `/` after each name. Under `/`, a backslash is part of a name.
 pub spec fn steps_of(path: [u8]) -> [u8] {
   separated = if root_size(path) == 1 { path } else { forward(path) }
@@ -84,8 +104,10 @@ pub spec fn normal_form(path: [u8]) -> [u8] {
   opaque
 
   claim result.size > 0 and result[result.size - 1] == '/'
+  claim result.size >= root_size(short_form(path))
 
-  normal_root(path) + joined(follow([], steps_of(path), fixed_names(path)))
+  short = short_form(path)
+  normal_root(short) + joined(follow([], steps_of(short), fixed_names(short)))
 }
 
 pub spec fn key_of(path: [u8]) -> [u8] {

@@ -18,9 +18,11 @@ pub proof fn name_is_added(folder: [u8], name: [u8]) {
   require every byte in name { not is_slash(byte) }
   claim normal_form(folder + name) == normal_form(folder) + name + ['/']
 
-  prove steps_of(folder + name) == steps_of(folder) + name + ['/']
+  short = short_form(folder)
+  prove short_form(folder + name) == short + name
+  prove steps_of(short + name) == steps_of(short) + name + ['/']
 
-  step_is_added([], steps_of(folder), name, fixed_names(folder))
+  step_is_added([], steps_of(short), name, fixed_names(short))
 }
 
 proof fn steps_stay_printable(names: [[u8]], steps: [u8], fixed: Size) {
@@ -45,8 +47,9 @@ pub proof fn normal_form_is_printable(path: [u8]) {
   claim if is_printable(path) { is_printable(normal_form(path)) }
 
   if is_printable(path) {
-    steps_stay_printable([], steps_of(path), fixed_names(path))
-    names_stay_printable(follow([], steps_of(path), fixed_names(path)))
+    short = short_form(path)
+    steps_stay_printable([], steps_of(short), fixed_names(short))
+    names_stay_printable(follow([], steps_of(short), fixed_names(short)))
   }
 }
 
