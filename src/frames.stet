@@ -85,7 +85,6 @@ pub fn is_covered(location: Location, listed: [u8]) -> Bool {
 
   var from: Size = 0, at: Size = 0
   while next_placeholder(path, from) is some(next) {
-    invariant from <= key.size and at <= listed.size
     invariant template.matches(from, listed, at) == template.matches(0, listed, 0)
 
     if may_start_frame(key[next.end]) {

@@ -117,6 +117,7 @@ pub simd fn walk<E>(
   var buffer = List<u8>()
   var visited: Seen = proof_only([])
   while splitter.next(file, buffer.take()) is some(piece) {
+    // What has been visited is just what the splitter has passed, wherever the pieces ended.
     invariant if io.holds(file.name, scene) { splitter.has_passed(visited) }
 
     var seen: Seen = proof_only([])

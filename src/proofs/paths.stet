@@ -79,5 +79,4 @@ pub proof fn linux_path_is_its_own_key(path: [u8]) {
   claim places.key_of(path) == ended
 
   ordinary_steps_stay([], ended[1..], 0)
-  prove places.normal_form(path) == ended by { unfold places.normal_form(path) }
 }

@@ -106,7 +106,6 @@ proof fn length_is_rebuilt(
     == draft_at(move, done + move.scene[at..at + 4] + le64(body.size) + body, end, opened)
 
   draft.marks_go_in_turn(move, draft_at(move, done, at, opened), start, inner)
-  prove header == move.scene[at..at + 4] + le64(end - at - 12)
   prove move.after_mark(draft_at(move, done + header + body, end, open), :chunk_end(end))
     == draft_at(move, done + move.scene[at..at + 4] + le64(body.size) + body, end, opened)
 }
