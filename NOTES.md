@@ -18,7 +18,8 @@
 - A path that starts with `//` or `/\` is on a share, and not under `/`.
 - A mapping also matches a path that's just its folder. A path is mapped once, so mappings don't chain.
 - A comment among the mappings needs a line of its own. After a mapping, `#` is part of the folder's name.
-- A mappings file that sends one folder to two places is refused, even if they only differ in case, in the kind of slash or by a long-path prefix, since a moved path is spelled as its right side is. So is a listing with a line that has no root or has a NUL byte. Both may have empty lines and CR LF endings.
+- A mappings file that sends one folder to two places is refused, even if they only differ in case, in the kind of slash or by a long-path prefix, since a moved path is spelled as its right side is.
+- A listing is refused if a line has no root or has a NUL byte. It and the mappings file may have empty lines and CR LF endings.
 - A missing asset is printed once, as the moved scene first spells it, in the order of first use.
 - A frame number may be negative, and its sign counts toward the width, as in `-012` for `####`. Frame 0 has no sign, so `a-000.exr` isn't one of `a####.exr`. Two patterns in one path needn't stand for the same frame.
 - A real name may look like a pattern, so each pattern also stands for itself. `100%done/fire.####.vdb` is present if `100%done/fire.0001.vdb` is listed.

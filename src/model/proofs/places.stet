@@ -53,8 +53,8 @@ pub proof fn normal_form_is_printable(path: [u8]) {
   }
 }
 
-// As `\\?\P:\show` is of `P:\show`, and `\\?\UNC\nas\lib` is of `\\nas\lib`. No server is named
-// `?`.
+// As `\\?\P:\show` is of `P:\show`, and `\\?\UNC\nas\lib` is of `\\nas\lib`. This leaves out a
+// server whose name starts with `?`, since such a share may itself be a long path.
 pub spec fn is_long_form(long: [u8], short: [u8]) -> Bool {
   match root_size(short) {
     3 => long.size >= 4 and forward(long[..4]) == ['/', '/', '?', '/'] and long[4..] == short
