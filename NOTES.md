@@ -1,17 +1,19 @@
 # Notes
 
 ## Open questions about the spec
-- **Should a mapping for `\\?\P:` or `\\?\UNC`, with no slash at its end, match the long paths that start with it?** Neither has a drive's or a share's root, so each is read as a share on a server named `?`, and doesn't match `\\?\P:\show` or `\\?\UNC\nas\lib`. With the slash, it does.
+None.
 
 ## Rules that must always hold
 1. The longest mapping that matches whole folder names wins, with or without the long-path prefix. A mapping for `/show/tex` never moves `/show/textures`.
-2. The moved scene opens: every length around a changed path is correct.
+2. The moved scene opens, relinked or not: every length around a changed path is correct.
 3. Nothing but paths and their lengths changes. Geometry, comments and other strings are untouched, even where they look like a path.
 4. No path is overlooked or made up: the paths found are those of a plain walk of the file.
 5. A frame pattern such as `####` or `%04d` comes through as it was written.
 6. An asset is on the missing list exactly when the listing doesn't have it.
 7. I never lose my scene or get half of one. The inputs aren't changed, and the output is written whole or not at all.
-8. A path that no mapping matches is never rewritten.
+8. A path that no mapping matches is never rewritten, unless `--relink` relinks it.
+9. Relinking never changes a path that's present, and never writes one that's missing or outside the given folders.
+10. The order of the listing never decides which place a path is relinked to.
 
 ## Other rules
 - `.`, `..` and repeated slashes are worked out from the text alone, before a path is mapped or looked up, and a moved path is written without them. A slash at its end is kept. As on Windows, `..` stops at `P:\` or `\\server\share`.
@@ -24,6 +26,11 @@
 - A frame number may be negative, and its sign counts toward the width, as in `-012` for `####`. Frame 0 has no sign, so `a-000.exr` isn't one of `a####.exr`. Two patterns in one path needn't stand for the same frame.
 - A real name may look like a pattern, so each pattern also stands for itself. `100%done/fire.####.vdb` is present if `100%done/fire.0001.vdb` is listed.
 - A damaged scene is refused with the offset of the damage, and `move` writes nothing. `list` may already have printed the paths before it.
-- The listing is read after the scene, so a mistake in it only shows then. Nothing is saved, and it's reported ahead of any problem with the scene.
+- The listing is read after the scene's paths, so a mistake in it only shows then. Nothing is saved, and it's reported ahead of any problem with the scene.
 - The scene is saved before the missing assets are printed, so it stays if printing them fails.
 - A `move` that's interrupted or killed leaves a hidden draft beside the output, until the next `move` to that name.
+- A `--relink` folder with a control character is refused, as in a mapping. A line of the listing that's just that folder isn't inside it.
+- A line that ends in a slash, `.` or `..` offers no candidate.
+- When folders are compared for relinking, a server and a share are names, and a drive isn't.
+- A pattern that stands for itself offers a candidate only in its own case under `/`, as in a lookup. So `/lib/skin.<udim>.tx` offers nothing for `skin.<UDIM>.tx`.
+- Each spelling of a place is relinked by itself. So `/old/maps.fbm/` stays missing even if `/old/maps.fbm` is relinked, and the report names the first spelling that was relinked or tied.
