@@ -210,6 +210,8 @@ inline fn Part.add_ends(self, key: [u8], start: Size, edit ends: List<Size>) {
   }
 }
 
+pub fn Blank.size(self) -> Size { @spelling.size }
+
 // Where the blank can end at the latest, if it starts at `start`.
 pub inline fn Blank.last_end(self, key: [u8], start: Size) -> Size {
   require start <= key.size

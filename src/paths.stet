@@ -97,6 +97,12 @@ pub simd fn Location.of(path: [u8], separators: Separators = :native) -> Locatio
   if location.read(path, separators) { location } else { none }
 }
 
+// A file's name by itself, with no root. Its key ignores case.
+pub fn Location.of_name(name: [u8]) -> Location {
+  normal_blocks = concat([name, "/", [u8(0); block_size]])
+  Location { size: name.size + 1, key_blocks: normal_blocks.lower_ascii(), normal_blocks }
+}
+
 // The root and the names, each ending in `/`, so that one location is within another exactly when
 // it starts with the other. A share's root is `\/`, which keeps shares from being within `/`.
 pub fn Location.normal(self) -> [u8] { @normal_blocks[..@size] }
