@@ -110,6 +110,17 @@ pub fn Location.normal(self) -> [u8] { @normal_blocks[..@size] }
 // Two locations are the same place if their keys are equal. A key lines up with `normal`.
 pub fn Location.key(self) -> [u8] { @key_blocks[..@size] }
 
+// The names before the last, each ending in `/`.
+pub fn Location.folder_names(self) -> [u8] {
+  names = @normal()[@root.size..]
+  names[..names.size - if @last_name() is some(name) { name.size + 1 } else { 0 }]
+}
+
+// Returns none for just a root.
+pub fn Location.last_name(self) -> [u8]? {
+  if @size == @root.size { none } else { @normal()[..@size - 1].cut_last('/').1 }
+}
+
 // A block of the key, with any bytes at all past the key's end.
 pub inline fn Location.key_block(self, at: Size) -> [u8] { @key_blocks[at..at + block_size] }
 

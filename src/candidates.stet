@@ -1,0 +1,76 @@
+// The places in the listing that a missing asset could be relinked to.
+import ./assets { Asset, AssetId }
+import ./frames
+import ./lines
+import ./names { NameId, Names }
+import ./paths { Location }
+
+// The folders that `--relink` names, by their keys.
+pub type Folders { keys: List<List<u8>> = [] }
+
+pub fn Folders.new() -> Folders { Folders {} }
+
+// Returns false if the folder isn't an absolute path.
+pub fn Folders.add(edit self, folder: [u8]) -> Bool {
+  if paths.has_control_character(folder) { return false }
+  location = Location.of(folder) else return false
+  @keys.push(location.key())
+  true
+}
+
+pub fn Folders.is_empty(self) -> Bool { @keys.is_empty() }
+
+fn Folders.contain(self, key: [u8]) -> Bool {
+  @keys.any(folder => key.size > folder.size and key.starts_with(folder))
+}
+
+// `place` is the path's key.
+pub type Candidate { pub readonly path: List<u8>, pub readonly place: List<u8> }
+
+// A candidate for every asset that has this name.
+pub data Offer { name: NameId, candidate: Candidate }
+
+// The assets to find candidates for, and where to look.
+pub type Wanted {
+  folders: Folders,
+  names: Names = Names(),
+  pub readonly by_name: List<List<AssetId>> = [],
+}
+
+pub fn Wanted.new(take folders: Folders = Folders()) -> Wanted { Wanted { folders } }
+
+// Leaves out an asset that's never relinked.
+pub fn Wanted.add(edit self, id: AssetId, asset: Asset) {
+  name = @names.add(name_to_try(asset) else return)
+  @by_name.grow_to(name + 1, [])
+  @by_name[name].push(id)
+}
+
+fn name_to_try(asset: Asset) -> [u8]? {
+  location = asset.location
+  name = try location.last_name()
+  ends_in_slash =
+    asset.path.ends_with("/") or (location.root is not :posix and asset.path.ends_with(`\`))
+  has_pattern_in_folder = frames.first_placeholder(location) is some(at)
+    and at < location.root.size + location.folder_names().size
+  if not name.has('.') or ends_in_slash or has_pattern_in_folder { none } else { name }
+}
+
+// What a batch of the listing's lines offers, in their order.
+pub simd fn Wanted.offers_in(self, batch: [u8]) -> List<Offer> {
+  var offers = List<Offer>(), listed = Location(), offered = Location(), at: Size = 0
+  if @by_name.is_empty() { return offers }
+  while lines.next(batch, edit at) is some(line) {
+    if not listed.read(line) or not @folders.contain(listed.key()) { continue }
+    listed_name = listed.last_name() else continue
+    folder = line.strip_suffix(listed_name) else continue
+    for name, spelled in @names.matches(listed_name, listed.root) {
+      path = concat([folder, spelled])
+      if paths.is_path(path) and offered.read(path) and frames.is_covered(offered, listed.key()) {
+        offers.push(Offer { name, candidate: Candidate { path, place: offered.key() } })
+      }
+    }
+  }
+
+  offers
+}
