@@ -7,6 +7,7 @@ import ./hashing { Hasher }
 import ./mappings { Mappings }
 import ./missing
 import ./output
+import ./relinks { Relinks }
 import ./rewrite
 import ./scene
 
@@ -59,7 +60,8 @@ fn move(scene_path: Path, options: Move) -> u8 {
   {
     file = io.open(scene_path)
     output.save(out_path, (edit out) => {
-      assets = file.fail_if_changed(() => rewrite.move_paths(file, folders, hasher, edit out))
+      assets =
+        file.fail_if_changed(() => rewrite.move_paths(file, folders, Relinks(), hasher, edit out))
       has_read_listing = true
       absent = find_missing(assets, listing, hasher)
     })

@@ -18,6 +18,7 @@ import ./model/text
 import ./output { Output }
 import ./paths { Location }
 import ./quoted
+import ./relinks { Relinks }
 import ./scene { Found, Gap, Piece, Splitter }
 
 const chunk_length_size = 8
@@ -41,6 +42,7 @@ locked port Used = Assets { add, take_list }
 pub fn move_paths(
   file: io.File,
   mappings: Mappings,
+  relinks: Relinks,
   hasher: Hasher,
   edit out: Output,
   piece_size: Size = scene.default_piece_size,
@@ -52,7 +54,7 @@ pub fn move_paths(
       (edit splitter) => next_job(edit splitter, file),
       :in_order,
       Joiner { out: out.take() },
-      (take job) => job.run(file, mappings, hasher, max_stored_size),
+      (take job) => job.run(file, mappings, relinks, hasher, max_stored_size),
       (edit joiner, take moved) => joiner.add(moved),
     )
 
@@ -66,15 +68,16 @@ pub fn move_paths(
 pub fn move_paths_in_turn(
   file: io.File,
   mappings: Mappings,
+  relinks: Relinks,
   hasher: Hasher,
   edit out: Output,
   piece_size: Size,
   contents: scene.Contents = scene.any_contents(),
 ) -> AssetList {
   require out.size == 0
-  spec move = Move { scene: contents, mappings }
+  spec move = Move { scene: contents, mappings, relinks }
 
-  // Every enclosing length is correct, and nothing else changes but the paths that are mapped.
+  // Every enclosing length is correct, and nothing else changes but the paths that move.
   claim if succeeds and io.holds(file.name, contents) { out.written == rebuilt.scene(move) }
 
   // A damaged scene is refused, and so is a path that no longer fits its length.
@@ -96,7 +99,7 @@ pub fn move_paths_in_turn(
       spec (start, earlier, before) = (splitter.at, splitter.passed, joiner)
       job = next_job(edit splitter, file) else break
       spec met = job.marks()
-      moved = job.run(file, mappings, hasher, u32.max_value())
+      moved = job.run(file, mappings, relinks, hasher, u32.max_value())
       spec piece = moved
       joiner.add(moved)
       prove if io.holds(file.name, contents) {
@@ -124,12 +127,13 @@ inline fn Job.run(
   take self,
   file: io.File,
   mappings: Mappings,
+  relinks: Relinks,
   hasher: Hasher,
   max_stored_size: u32,
 ) -> MovedPiece {
   match take self {
     :copy_gap(gap) => MovedPiece { bytes: gap.read(file, Spare.get()) }
-    :rewrite(piece) => move_piece(piece, mappings, hasher, max_stored_size)
+    :rewrite(piece) => move_piece(piece, mappings, relinks, hasher, max_stored_size)
   }
 }
 
@@ -140,10 +144,11 @@ type Rewriter { moved: MovedPiece, copied_to: Size, max_stored_size: u32 }
 simd fn move_piece(
   take piece: Piece,
   mappings: Mappings,
+  relinks: Relinks,
   hasher: Hasher,
   max_stored_size: u32,
 ) -> MovedPiece {
-  spec move = Move { scene: (old piece).scene(), mappings }
+  spec move = Move { scene: (old piece).scene(), mappings, relinks }
   claim if succeeds and piece.is_sound() {
     result.is_move_of(move, piece.start, piece.end(), piece.marks())
   }
@@ -167,7 +172,7 @@ simd fn move_piece(
       rewriter.draft(move.scene) == move.after(Draft { bytes: move.scene[piece.start..] }, seen)
     }
 
-    rewriter.add(event, piece, mappings, edit scratch, edit uses)
+    rewriter.add(event, piece, mappings, relinks, edit scratch, edit uses)
   })
 
   prove rewriter.is_in(piece) and move.has_room_for(seen)
@@ -187,10 +192,11 @@ inline fn Rewriter.add(
   event: scene.Event,
   piece: Piece,
   mappings: Mappings,
+  relinks: Relinks,
   edit scratch: Scratch,
   edit uses: Uses,
 ) {
-  spec move = Move { scene: piece.scene(), mappings }
+  spec move = Move { scene: piece.scene(), mappings, relinks }
   spec is_sound = (old self).is_in(piece)
   proved require if event is :path(found) { places.is_printable(found.path) }
   claim if succeeds {
@@ -208,7 +214,11 @@ inline fn Rewriter.add(
     :path(found) => {
       edit path = scratch.path
       path.clear()
-      if mappings.move(found.path, edit scratch.location, edit path) is some(folder) {
+      mapped = mappings.move(found.path, edit scratch.location, edit path)
+      if relinks.get(if mapped is none { found.path } else { path }) is some(winner) {
+        @replace(piece, found, winner)
+        uses.add(0, winner, found.start, is_moved: mapped is not none)
+      } else if mapped is some(folder) {
         @replace(piece, found, path)
         uses.add(folder.number, path[folder.size..], found.start, is_moved: true)
       } else {

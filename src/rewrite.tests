@@ -12,12 +12,13 @@ fn rewritten(
   mapping_lines: Str,
   capacity: Size = 64,
   max_stored_size: u32 = u32.max_value(),
+  relinks: Relinks = Relinks(),
 ) -> List<u8> {
   Fs.files["in"] = bytes
   mappings = mappings_of(mapping_lines)
   file = io.open("in")
   output.save("out", (edit out) => {
-    _ = move_paths(file, mappings, Hasher { seed: 1 }, edit out, capacity, max_stored_size)
+    _ = move_paths(file, mappings, relinks, Hasher { seed: 1 }, edit out, capacity, max_stored_size)
   })
 
   io.read("out")
@@ -46,6 +47,15 @@ test "a length counts the escapes in quoted text" {
 
 test "inner lengths change when the outer one doesn't" {
   expect rewritten(shot("/a/x", "/bb/x"), "/a => /aa\n/bb => /b") == shot("/aa/x", "/b/x")
+}
+
+test "a path is relinked as the mappings left it, and isn't mapped again" {
+  var relinks = Relinks()
+  relinks.add("/mnt/a", "/show/lib/a")
+  relinks.add("/old/b", `Q:\12" reel\b`)
+  relinks.add("/show/a", "/unmapped/a")
+  expect rewritten(shot("/show/a", "/old/b"), "/show => /mnt", each(1, 1000), relinks: relinks)
+    == shot("/show/lib/a", `Q:\\12\" reel\\b`)
 }
 
 test "a length is corrected long after it was written out" {
@@ -77,11 +87,17 @@ test "the cores write what the proved loop does, for any scene that's whole" (
   var rng = random.new(seed)
   bytes = any_scene(edit rng)
   lines = mappings_text(any_mappings(edit rng))
-  by_cores = rewritten(bytes, lines, capacity)
+  var relinks = Relinks()
+  for path in plain.paths_in(bytes) {
+    if rng.below(4) == 0 { relinks.add(path.string, "/lib/a") }
+  }
+
+  by_cores = rewritten(bytes, lines, capacity, relinks: relinks)
   output.save("in turn", (edit out) => {
     _ = move_paths_in_turn(
       io.open("in"),
       mappings_of(lines),
+      relinks,
       Hasher { seed: 1 },
       edit out,
       capacity,
@@ -96,7 +112,7 @@ test "the assets are the moved scene's paths, in the order of first use" (seed: 
   Fs.files["in"] = any_scene(edit rng)
   mappings = mappings_of(mappings_text(any_mappings(edit rng)))
   output.save("out", (edit out) => {
-    list = move_paths(io.open("in"), mappings, Hasher { seed: 1 }, edit out, capacity)
+    list = move_paths(io.open("in"), mappings, Relinks(), Hasher { seed: 1 }, edit out, capacity)
   })
 
   list.each_id(id => ids.push(id))

@@ -3,6 +3,7 @@
 part proofs/draft
 
 import ../mappings { Mappings }
+import ../relinks { Relinks }
 import ./marks { Mark }
 import ./text
 
@@ -54,7 +55,13 @@ pub spec fn corrected(bytes: [u8], chunk: Open, end: Int) -> [u8] {
   }
 }
 
-pub spec data Move { scene: List<u8>, mappings: Mappings }
+pub spec data Move { scene: List<u8>, mappings: Mappings, relinks: Relinks }
+
+// Mappings come first, and a relinked path isn't mapped again. This is none if the path stays.
+pub spec fn Move.destination(self, path: [u8]) -> [u8]? {
+  mapped = @mappings.destination(path)
+  if @relinks.winners.get(mapped else path) is some(winner) { winner } else { mapped }
+}
 
 // Where a byte of the scene that's past every edit is in the draft.
 pub spec fn Move.offset(self, draft: Draft, at: Int) -> Int {
@@ -89,11 +96,11 @@ pub spec fn Move.after_mark(self, draft: Draft, mark: Mark) -> Draft {
       none => Draft { ..draft, closed: draft.closed + [@offset(draft, at)] }
     }
     :stored_path(start, end, path) => {
-      moved = @mappings.destination(path) else return draft
+      moved = @destination(path) else return draft
       @replaced(draft, start - 4, end, le32(moved.size) + moved)
     }
     :quoted_path(start, end, path) => {
-      moved = @mappings.destination(path) else return draft
+      moved = @destination(path) else return draft
       @replaced(draft, start, end, text.escaped(moved))
     }
     :damage(_) => draft
@@ -109,7 +116,7 @@ pub spec fn Move.after(self, draft: Draft, met: [Mark]) -> Draft {
 
 pub spec fn Move.assets_at(self, mark: Mark) -> [[u8]] {
   match mark {
-    :stored_path(_, _, path) | :quoted_path(_, _, path) => [@mappings.destination(path) else path]
+    :stored_path(_, _, path) | :quoted_path(_, _, path) => [@destination(path) else path]
     :chunk_start(_, _) | :chunk_end(_) | :damage(_) => []
   }
 }
@@ -117,7 +124,7 @@ pub spec fn Move.assets_at(self, mark: Mark) -> [[u8]] {
 // Each stored path that moves still fits its 4-byte length.
 pub spec fn Move.has_room_for(self, met: [Mark]) -> Bool {
   every mark in met {
-    if mark is :stored_path(_, _, path) and @mappings.destination(path) is some(moved) {
+    if mark is :stored_path(_, _, path) and @destination(path) is some(moved) {
       moved.size < 1 << 32
     }
   }

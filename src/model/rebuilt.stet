@@ -32,7 +32,7 @@ spec fn strings(move: Move, at: Int, limit: Int) -> [u8] {
 
   end = marks.stored_end(move.scene, at, limit) else return []
   string = move.scene[at + 4..end]
-  if places.is_path(string) and move.mappings.destination(string) is some(moved) {
+  if places.is_path(string) and move.destination(string) is some(moved) {
     le32(moved.size) + moved + strings(move, end, limit)
   } else {
     move.scene[at..end] + strings(move, end, limit)
@@ -44,7 +44,7 @@ spec fn lines(move: Move, at: Int, limit: Int, state: State) -> [u8] {
 
   if not (0 <= at < limit <= move.scene.size) { return [] }
   if marks.of_byte(move.scene, at, limit, state) is [:quoted_path(_, end, path)]
-      and move.mappings.destination(path) is some(moved) {
+      and move.destination(path) is some(moved) {
     ['"'] + text.escaped(moved) + lines(move, end, limit, State { in_string: true })
   } else {
     [move.scene[at]] + lines(move, at + 1, limit, state.after(move.scene[at]))

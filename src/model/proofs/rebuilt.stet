@@ -19,7 +19,7 @@ proof fn strings_are_rebuilt(move: Move, done: [u8], at: Int, limit: Int, opened
     (first, rest) =
       (marks.of_stored(move.scene, at + 4, end), marks.in_strings(move.scene, end, limit))
     string = move.scene[at + 4..end]
-    stored = if places.is_path(string) and move.mappings.destination(string) is some(moved) {
+    stored = if places.is_path(string) and move.destination(string) is some(moved) {
       le32(moved.size) + moved
     } else {
       move.scene[at..end]
@@ -69,7 +69,7 @@ proof fn lines_are_rebuilt(
       (marks.of_byte(move.scene, at, limit, state), marks.in_text(move.scene, at + 1, limit, next))
     draft.marks_go_in_turn(move, draft_at(move, done, at, opened), first, rest)
     prove are_undamaged(rest)
-    if first is [:quoted_path(_, end, path)] and move.mappings.destination(path) is some(moved) {
+    if first is [:quoted_path(_, end, path)] and move.destination(path) is some(moved) {
       more = done + ['"'] + text.escaped(moved)
       string_has_no_marks(move.scene, at + 1, limit, next)
       prove move.after(draft_at(move, done, at, opened), first) == draft_at(move, more, end, opened)
