@@ -2,6 +2,7 @@
 import ./assets { Asset, AssetId }
 import ./frames
 import ./lines
+import ./model/places
 import ./names { NameId, Names }
 import ./paths { Location }
 
@@ -24,11 +25,14 @@ fn Folders.contain(self, key: [u8]) -> Bool {
   @keys.any(folder => key.size > folder.size and key.starts_with(folder))
 }
 
-// `place` is the path's key.
-pub type Candidate { pub readonly path: List<u8>, pub readonly place: List<u8> }
+pub type Candidate { pub readonly path: List<u8> }
+  claim places.is_path(@path)
 
-// A candidate for every asset that has this name.
-pub data Offer { name: NameId, candidate: Candidate }
+// A candidate for every asset that has this name. `place` is its key.
+pub data Offer { name: NameId, place: List<u8>, candidate: Candidate }
+
+// Assets that have one name, and the first candidate that was offered for each place.
+pub data Group { assets: List<AssetId>, candidates: Map<List<u8>, Candidate> = Map() }
 
 // The assets to find candidates for, and where to look.
 pub type Wanted {
@@ -67,7 +71,7 @@ pub simd fn Wanted.offers_in(self, batch: [u8]) -> List<Offer> {
     for name, spelled in @names.matches(listed_name, listed.root) {
       path = concat([folder, spelled])
       if paths.is_path(path) and offered.read(path) and frames.is_covered(offered, listed.key()) {
-        offers.push(Offer { name, candidate: Candidate { path, place: offered.key() } })
+        offers.push(Offer { name, place: offered.key(), candidate: Candidate { path } })
       }
     }
   }

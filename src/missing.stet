@@ -6,6 +6,7 @@ import cpu/simd512
 import ./anchors { Anchors }
 import ./assets { Asset, AssetId, AssetList, number_of }
 import ./buffers { Buffers, Spare }
+import ./candidates { Group, Offer, Wanted }
 import ./frames
 import ./hashing { Hasher }
 import ./lines { LineSource }
@@ -37,13 +38,16 @@ spec fn are_in(prefixes: [Prefix], batch: [u8]) -> Bool {
 data Lead { id: AssetId, line: Size }
 
 // What's left to do in order, after a batch of lines has been searched.
-data Searched { line_count: Size = 0, ends_badly: Bool = false }
+data Searched { line_count: Size = 0, ends_badly: Bool = false, offers: List<Offer> = [] }
 
-data Totals { line_count: Size = 0 }
+data Totals { line_count: Size = 0, groups: List<Group> }
 
-locked port Found = FoundSet { add, drop_found, take_all }
+// A group may have lost some of the assets that were found.
+pub data Findings { found: FoundSet, groups: List<Group> }
 
-type FoundSet { bits: List<u64> }
+locked port Found = FoundSet { add, drop_found, pop_found, take_all }
+
+pub type FoundSet { bits: List<u64> }
 
 // The paths of the moved scene that aren't in the listing, in the order of their first use. Each
 // place is named once, as it was spelled first.
@@ -53,22 +57,33 @@ pub fn find(
   hasher: Hasher,
   tuning: Tuning = Tuning {},
 ) -> List<List<u8>> {
+  report(assets, look_up(assets, Wanted(), file, hasher, tuning).found)
+}
+
+// Reads the listing once, for the assets that it has and for the wanted ones' candidates.
+pub fn look_up(
+  assets: AssetList,
+  wanted: Wanted,
+  file: io.File,
+  hasher: Hasher,
+  tuning: Tuning,
+) -> Findings {
   anchors = Anchors.of(assets, hasher, tuning.crowd_size)
   with Found = FoundSet.new(assets), Spare = Buffers(tuning.batch_size) {
-    _ = cores.fold_stream(
+    (all, _) = cores.fold_stream(
       LineSource(tuning.batch_size),
       (edit source) => source.next(file, Spare.get()),
       :in_order,
-      Totals {},
+      Totals { groups: wanted.by_name.map(ids => Group { assets: ids }) },
       (take batch) => {
-        searched = search(batch, assets, anchors)
+        searched = Searched { ..search(batch, assets, anchors), offers: wanted.offers_in(batch) }
         Spare.put(batch)
         searched
       },
       (edit totals, take searched) => totals.add(searched),
     )
 
-    report(assets, Found.take_all())
+    Findings { found: Found.take_all(), groups: all.groups }
   }
 }
 
@@ -144,9 +159,17 @@ simd fn search(batch: [u8], assets: AssetList, anchors: Anchors) -> Searched {
   searched
 }
 
-fn Totals.add(edit self, searched: Searched) {
+fn Totals.add(edit self, take searched: Searched) {
   @line_count += searched.line_count
   if searched.ends_badly { fail BadListing { line_number: @line_count } }
+  for offer in take searched.offers {
+    edit group = @groups[offer.name]
+    if group.candidates.has(offer.place) { continue }
+
+    // A group has no use for more candidates once all of its assets are found.
+    Found.pop_found(edit group.assets)
+    if not group.assets.is_empty() { group.candidates.put(offer.place, offer.candidate) }
+  }
 }
 
 spec fn is_named(path: [u8], missing: [[u8]]) -> Bool {
@@ -157,7 +180,7 @@ spec fn is_unfound(path: [u8], assets: AssetList, found: FoundSet) -> Bool {
   any item in assets.items { assets.path_of(item) == path and not found.holds(item.id) }
 }
 
-fn report(assets: AssetList, found: FoundSet) -> List<List<u8>> {
+pub fn report(assets: AssetList, found: FoundSet) -> List<List<u8>> {
   // No asset is left off the list, unless it was found.
   claim every item in assets.items {
     found.holds(item.id) or is_named(assets.path_of(item), result)
@@ -204,21 +227,21 @@ fn report(assets: AssetList, found: FoundSet) -> List<List<u8>> {
   missing
 }
 
-fn FoundSet.new(assets: AssetList) -> FoundSet {
+pub fn FoundSet.new(assets: AssetList) -> FoundSet {
   FoundSet { bits: List.filled(assets.number_limit() / 64 + 1, 0) }
 }
 
-spec fn FoundSet.holds(self, id: AssetId) -> Bool {
+pub spec fn FoundSet.holds(self, id: AssetId) -> Bool {
   has_bit(@bits.get(number_of(id) / 64) else 0, number_of(id) % 64)
 }
 
-inline fn FoundSet.has(self, id: AssetId) -> Bool {
+pub inline fn FoundSet.has(self, id: AssetId) -> Bool {
   claim result == @holds(id)
 
   (@bits[number_of(id) / 64] >> (number_of(id) % 64)) & 1 == 1
 }
 
-fn FoundSet.add(edit self, ids: [AssetId]) {
+pub fn FoundSet.add(edit self, ids: [AssetId]) {
   claim @bits.size == old @bits.size
   claim every id: AssetId {
     @holds(id) == ((old self).holds(id) or any added in ids { number_of(added) == number_of(id) })
@@ -228,5 +251,9 @@ fn FoundSet.add(edit self, ids: [AssetId]) {
 }
 
 fn FoundSet.drop_found(self, edit leads: List<Lead>) { leads.retain(lead => not @has(lead.id)) }
+
+fn FoundSet.pop_found(self, edit ids: List<AssetId>) {
+  while ids.last() is some(id) and @has(id) { _ = ids.pop() }
+}
 
 fn FoundSet.take_all(edit self) -> FoundSet { FoundSet { bits: @bits.take() } }

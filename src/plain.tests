@@ -248,3 +248,96 @@ pub fn missing(used: [Text], listed: [Text]) -> List<Text> {
 
   absent
 }
+
+// The listed name with the other's patterns put back, if it stands for that one in any case.
+fn put_back(name: [u8], listed: [u8], is_on_windows: Bool) -> List<u8>? {
+  if name.is_empty() {
+    return if listed.is_empty() { List<u8>() } else { none }
+  }
+
+  pattern_size = if name.starts_with("<UDIM>") { 6 } else { frame_pattern(name)?.1 else 0 }
+  if pattern_size == 0 {
+    if (try listed.first()).lower_ascii() != name[0].lower_ascii() { return none }
+    return concat([listed[..1], try put_back(name[1..], listed[1..], is_on_windows)])
+  }
+
+  pattern = name[..pattern_size]
+  for end in 1..=listed.size {
+    filling = if is_on_windows { listed[..end].lower_ascii() } else { copy listed[..end] }
+    if expands_to(pattern, filling, ignores_case: is_on_windows)
+        and put_back(name[pattern_size..], listed[end..], is_on_windows) is some(rest) {
+      return concat([pattern, rest])
+    }
+  }
+
+  none
+}
+
+fn folder_names(path: Str) -> List<Text> {
+  names = parts(path)
+  names[1..max(names.size - 1, 1)]
+}
+
+fn has_pattern(name: [u8]) -> Bool {
+  name.contains("<UDIM>") or any at in 0..name.size { frame_pattern(name[at..]) is not none }
+}
+
+pub fn is_inside(path: Str, folders: [Text]) -> Bool {
+  place = comparable_parts(path)
+  folders
+    .map(folder => comparable_parts(folder))
+    .any(folder => { folder.size < place.size and place[..folder.size] == folder })
+}
+
+// The candidates for a missing path that have the most folder names like its own.
+fn best_candidates(path: Str, listed: [Text], folders: [Text]) -> List<Text> {
+  names = parts(path)
+  name = names[names.size - 1]
+  is_folder = path.ends_with("/") or (names[0] != "/" and path.ends_with(`\`))
+  if not name.has('.') or is_folder or folder_names(path).any(it => has_pattern(it)) { return [] }
+
+  var candidates = List<Text>(), places = Set<List<Text>>()
+  for line in listed {
+    theirs = parts(line)
+    folder = line.strip_suffix(theirs[theirs.size - 1]) else continue
+    spelled = put_back(name, line[folder.size..], is_on_windows: theirs[0] != "/") else continue
+    candidate = "{folder}{spelled.utf8_lossy()}"
+    if is_path(line) and is_inside(line, folders) and places.add(comparable_parts(candidate)) {
+      candidates.push(candidate)
+    }
+  }
+
+  most = candidates.map(candidate => names_alike(path, candidate)).max()
+  candidates.filter(candidate => names_alike(path, candidate) == most)
+}
+
+fn names_alike(a: Str, b: Str) -> Int {
+  var ours = folder_names(a.lower_ascii()), theirs = folder_names(b.lower_ascii()), count = 0
+  while ours.pop() is some(name) and theirs.pop() == name { count += 1 }
+  count
+}
+
+pub data Relinked {
+  winners: Map<Text, Text> = Map(),
+  report: List<Text> = [],
+  missing: List<Text> = [],
+}
+
+// Compares each missing path with each line, as README.md describes.
+pub fn relinked(used: [Text], listed: [Text], folders: [Text]) -> Relinked {
+  var winners = Map<Text, Text>(), report = List<Text>(), reported = Set<List<Text>>()
+  for path in Set.of(used) {
+    best = best_candidates(path, listed, folders)
+    if best.is_empty() or missing([path], listed).is_empty() { continue }
+    if best is [winner] { winners[path] = winner }
+    if reported.add(comparable_parts(path)) {
+      report.push(match best {
+        [winner] => "relinked {path} => {winner}\n"
+        else => "tied {path}: {best.size} candidates\n"
+      })
+    }
+  }
+
+  after = used.map(path => copy (winners.get(path) else path))
+  Relinked { winners, report, missing: missing(after, listed) }
+}

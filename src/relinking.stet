@@ -1,0 +1,92 @@
+// Decides where each missing asset is relinked to.
+import io
+import ./assets { Asset, AssetId, AssetList }
+import ./candidates { Candidate, Folders, Wanted }
+import ./hashing { Hasher }
+import ./missing { Findings, FoundSet, Tuning }
+import ./ranking { Ranking }
+import ./relinks { Relinks }
+
+pub type Outcome = relinked(Candidate) | tied(count: Size)
+
+// `path` is the asset's, as the mappings left it.
+pub data Verdict { id: AssetId, path: List<u8>, outcome: Outcome }
+
+// Both lists name each place once, in the order of first use.
+pub data Plan {
+  relinks: Relinks = Relinks(),
+  verdicts: List<Verdict> = [],
+  missing: List<List<u8>> = [],
+}
+
+pub fn plan(
+  assets: AssetList,
+  folders: Folders,
+  listing: io.File,
+  hasher: Hasher,
+  can_read_twice: Bool,
+  tuning: Tuning = Tuning {},
+) -> Plan {
+  // A first reading saves keeping candidates for assets that turn out to be present.
+  present = if can_read_twice {
+    missing.look_up(assets, Wanted(), listing, hasher, tuning).found
+  } else {
+    FoundSet.new(assets)
+  }
+
+  var wanted = Wanted(folders), asset = Asset {}
+  assets.each_id(id => if not present.has(id) {
+    assets.read(id, edit asset)
+    wanted.add(id, asset)
+  })
+
+  decide(assets, missing.look_up(assets, wanted, listing, hasher, tuning))
+}
+
+fn decide(assets: AssetList, findings: Findings) -> Plan {
+  var verdicts = judge(assets, findings), relinks = Relinks(), settled = copy findings.found
+  verdicts.sort_by_int(verdict => assets.first_use(verdict.id))
+  for verdict in verdicts {
+    if verdict.outcome is :relinked(winner) {
+      relinks.add(verdict.path, winner.path)
+      settled.add([verdict.id])
+    }
+  }
+
+  var reported = Set<List<u8>>(), asset = Asset {}
+  verdicts.retain(verdict => {
+    assets.read(verdict.id, edit asset)
+    reported.add(asset.location.key())
+  })
+
+  Plan { relinks, verdicts, missing: missing.report(assets, settled) }
+}
+
+// Gives a verdict on each asset that wasn't found, and has a candidate.
+fn judge(assets: AssetList, findings: Findings) -> List<Verdict> {
+  var verdicts = List<Verdict>(), asset = Asset {}
+  for group in findings.groups {
+    ranked = Ranking.of(group.candidates.values())
+    for id in group.assets {
+      if findings.found.has(id) { continue }
+      assets.read(id, edit asset)
+      closest = ranked.closest(ranking.trail_of(asset.path))
+      outcome: Outcome = match closest {
+        [] => continue
+        [winner] => :relinked(winner.candidate)
+        else => :tied(closest.size)
+      }
+
+      verdicts.push(Verdict { id, path: asset.path, outcome })
+    }
+  }
+
+  verdicts
+}
+
+pub fn Verdict.line(self) -> List<u8> {
+  match @outcome {
+    :relinked(winner) => concat(["relinked ", @path, " => ", winner.path, "\n"])
+    :tied(count) => concat(["tied ", @path, ": {count.with_commas()} candidates\n"])
+  }
+}
