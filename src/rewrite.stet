@@ -9,7 +9,7 @@ import cpu/simd512
 import ./assets { AssetList, Assets, Uses }
 import ./buffers { Buffers, Spare }
 import ./hashing { Hasher }
-import ./mappings { Mappings }
+import ./mappings { Folder, Mappings }
 import ./model/draft { Draft, Move, Open }
 import ./model/marks { Mark }
 import ./model/places
@@ -60,6 +60,55 @@ pub fn move_paths(
 
     out = joiner.finish()
     Used.take_list()
+  }
+}
+
+// Returns the paths of the scene as the mappings leave them, and writes nothing.
+pub fn find_assets(
+  file: io.File,
+  mappings: Mappings,
+  hasher: Hasher,
+  piece_size: Size = scene.default_piece_size,
+) -> AssetList {
+  with Used = Assets(hasher, mappings.folders()), Spare = Buffers(piece_size) {
+    _ = cores.fold_stream(
+      Splitter(file, piece_size),
+      (edit splitter) => {
+        while splitter.pass_gap() is not none {}
+        splitter.next(file, Spare.get())
+      },
+      :in_order,  // So that the first damage is what's reported.
+      0,
+      (take piece) => add_assets(piece, mappings, hasher),
+      (edit _, take _) => {},
+    )
+
+    Used.take_list()
+  }
+}
+
+simd fn add_assets(take piece: Piece, mappings: Mappings, hasher: Hasher) {
+  simd512.enable()
+  var scratch = Scratch {}, uses = Uses(hasher)
+  var seen: scene.Seen = proof_only([])
+  piece.walk(edit seen, event => {
+    if event is :path(found) {
+      edit path = scratch.path
+      path.clear()
+      add_use(edit uses, found, mappings.move(found.path, edit scratch.location, edit path), path)
+    }
+  })
+
+  Used.add(edit uses)
+  Spare.put(piece.into_bytes())
+}
+
+// `mapped` and `path` are what `Mappings.move` made of the path that was found.
+inline fn add_use(edit uses: Uses, found: Found, mapped: Folder?, path: [u8]) {
+  if mapped is some(folder) {
+    uses.add(folder.number, path[folder.size..], found.start, is_moved: true)
+  } else {
+    uses.add(0, found.path, found.start, is_moved: false)
   }
 }
 
@@ -218,11 +267,9 @@ inline fn Rewriter.add(
       if relinks.get(if mapped is none { found.path } else { path }) is some(winner) {
         @replace(piece, found, winner)
         uses.add(0, winner, found.start, is_moved: mapped is not none)
-      } else if mapped is some(folder) {
-        @replace(piece, found, path)
-        uses.add(folder.number, path[folder.size..], found.start, is_moved: true)
       } else {
-        uses.add(0, found.path, found.start, is_moved: false)
+        if mapped is not none { @replace(piece, found, path) }
+        add_use(edit uses, found, mapped, path)
       }
     }
   }

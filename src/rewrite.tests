@@ -107,14 +107,8 @@ test "the cores write what the proved loop does, for any scene that's whole" (
   expect io.read("in turn") == by_cores
 }
 
-test "the assets are the moved scene's paths, in the order of first use" (seed: u32, capacity: u8) {
-  var rng = random.new(seed), list = AssetList(), ids = List<Size>(), asset = assets.Asset {}
-  Fs.files["in"] = any_scene(edit rng)
-  mappings = mappings_of(mappings_text(any_mappings(edit rng)))
-  output.save("out", (edit out) => {
-    list = move_paths(io.open("in"), mappings, Relinks(), Hasher { seed: 1 }, edit out, capacity)
-  })
-
+fn in_order_of_use(list: AssetList) -> List<List<u8>> {
+  var ids = List<Size>(), asset = assets.Asset {}
   list.each_id(id => ids.push(id))
   ids.sort_by_int(id => list.first_use(id))
   var kept = Set<List<u8>>()
@@ -123,7 +117,22 @@ test "the assets are the moved scene's paths, in the order of first use" (seed: 
     if plain.is_path(asset.path) { _ = kept.add(asset.path) }  // A mapping can leave just a root.
   }
 
-  expect kept.keys() == Set.of(plain.paths_in(io.read("out")).map(path => path.string)).keys()
+  kept.keys()
+}
+
+test "the assets are the moved scene's paths, in the order of first use" (seed: u32, capacity: u8) {
+  var rng = random.new(seed), list = AssetList()
+  Fs.files["in"] = any_scene(edit rng)
+  mappings = mappings_of(mappings_text(any_mappings(edit rng)))
+  output.save("out", (edit out) => {
+    list = move_paths(io.open("in"), mappings, Relinks(), Hasher { seed: 1 }, edit out, capacity)
+  })
+
+  expected = Set.of(plain.paths_in(io.read("out")).map(path => path.string)).keys()
+  expect in_order_of_use(list) == expected
+  unwritten = find_assets(io.open("in"), mappings, Hasher { seed: 1 }, capacity)
+  expect in_order_of_use(unwritten) == expected
+  expect (unwritten.uses, unwritten.moved_uses) == (list.uses, list.moved_uses)
 }
 
 test "with no mapping that matches, not one byte changes" (seed: u32) {
@@ -143,4 +152,12 @@ test "cores that each meet damage report the first" {
     at: 27,
     problem: :unclosed_quote,
   }
+}
+
+test "cores that only find the assets report the first damage too" {
+  Fs.files["in"] =
+    scene_of([chunk("TEXT", "\"/a"), chunk("TEXT", "\"/b"), chunk("geom", "x".repeat(30))])
+  expect simulate(only: [], () => {
+    find_assets(io.open("in"), Mappings(), Hasher { seed: 1 }, piece_size: 28).count
+  }) fails scene.Damaged { at: 27, problem: :unclosed_quote }
 }
