@@ -2,11 +2,14 @@
 import cli
 import io
 import system
+import unix { Stderr }
 import ./assets { AssetList }
+import ./candidates { Folders }
 import ./hashing { Hasher }
 import ./mappings { Mappings }
 import ./missing
 import ./output
+import ./relinking { Plan }
 import ./relinks { Relinks }
 import ./rewrite
 import ./scene
@@ -18,15 +21,19 @@ type Command =
   | list(scene: cli.File)  // print each path in a scene, after its offset
 
 data Move {
-  map: cli.File,      // the folder mappings, a line of FROM => TO for each
-  listing: cli.File,  // the other workstation's files, an absolute path on each line
-  out: cli.File,      // where to write the moved scene
+  map: cli.File,       // the folder mappings, a line of FROM => TO for each
+  listing: cli.File,   // the other workstation's files, an absolute path on each line
+  out: cli.File,       // where to write the moved scene
+  relink: List<Text>,  // relink missing assets to files that the listing has in this folder
 }
 
 Command is cli.Cli
 
 Move is cli.Cli {
-  map as "-m --map FILE", listing as "-l --listing FILE", out as "-o --out FILE"
+  map as "-m --map FILE",
+  listing as "-l --listing FILE",
+  out as "-o --out FILE",
+  relink as "--relink FOLDER"
 }
 
 // Nothing is written but by the save that's whole or not at all.
@@ -37,6 +44,7 @@ const exit_failed = 2
 
 data BadLine { file: Text, number: Int, message: Text }
 data OutputIsInput {}
+data BadRelinkFolder {}
 
 fn list(scene_path: Path) {
   file = io.open(scene_path)
@@ -48,6 +56,7 @@ fn list(scene_path: Path) {
 }
 
 fn move(scene_path: Path, options: Move) -> u8 {
+  relink_folders = read_relink_folders(options.relink)
   out_path = options.out.path()
   for input in [scene_path, options.map.path(), options.listing.path()] {
     if io.is_same_file(out_path, input) { fail OutputIsInput {} }
@@ -56,39 +65,70 @@ fn move(scene_path: Path, options: Move) -> u8 {
   folders = read_mappings(options.map.path())
   listing = io.open(options.listing.path())
   hasher = Hasher.random()
-  var assets = AssetList(), absent = List<List<u8>>(), has_read_listing = false
+  var assets = AssetList(), plan = Plan {}, has_read_listing = false
   {
     file = io.open(scene_path)
-    output.save(out_path, (edit out) => {
+    output.save(out_path, (edit out) => if relink_folders.is_empty() {
       assets =
         file.fail_if_changed(() => rewrite.move_paths(file, folders, Relinks(), hasher, edit out))
       has_read_listing = true
-      absent = find_missing(assets, listing, hasher)
+      plan.missing = read_listing(listing, () => missing.find(assets, listing, hasher))
+    } else {
+      // What's written depends on the listing, so the scene is read both before and after that.
+      file.fail_if_changed(() => {
+        assets = rewrite.find_assets(file, folders, hasher)
+        has_read_listing = true
+        plan = read_listing(listing, () => {
+          relinking.plan(assets, relink_folders, listing, hasher, listing.stat().kind is :file)
+        })
+
+        _ = rewrite.move_paths(file, folders, plan.relinks, hasher, edit out)
+      })
     })
   } catch problem {
-    // The listing is read last, but a mistake in it is reported first.
-    if not has_read_listing { _ = find_missing(AssetList(), listing, hasher) }
+    // The listing is read after the scene, but a mistake in it is reported first.
+    if not has_read_listing {
+      _ = read_listing(listing, () => missing.find(AssetList(), listing, hasher))
+    }
+
     fail problem
   }
 
-  io.with_stdout(print => for path in absent { print(concat([path, "\n"])) })
-  uses = assets.uses.with_noun("path", "paths")
-  count = absent.size.with_noun("asset is", "assets are")
-  io.print_error("moved {assets.moved_uses.with_commas()} of {uses}; {count} missing")
-  if absent.is_empty() { 0 } else { exit_assets_missing }
+  // Paths needn't be UTF-8, so they're written as bytes.
+  for verdict in plan.verdicts { _ = Stderr.write(verdict.line()) }
+  io.with_stdout(print => for path in plan.missing { print(concat([path, "\n"])) })
+  io.print_error(summary(assets, plan, is_relinking: not relink_folders.is_empty()))
+  if plan.missing.is_empty() { 0 } else { exit_assets_missing }
 }
 
-fn find_missing(assets: AssetList, listing: io.File, hasher: Hasher) -> List<List<u8>> {
-  read_unchanged(
-    listing,
-    () => missing.find(assets, listing, hasher),
-  ) catch missing.BadListing(bad) {
+fn summary(assets: AssetList, plan: Plan, is_relinking: Bool) -> Text {
+  uses = assets.uses.with_noun("path", "paths")
+  relinked = plan.verdicts.count(verdict => verdict.outcome is :relinked(_))
+  middle = if is_relinking { "relinked {relinked.with_noun("asset", "assets")}; " } else { "" }
+  count = plan.missing.size.with_noun("asset is", "assets are")
+  "moved {assets.moved_uses.with_commas()} of {uses}; {middle}{count} missing"
+}
+
+fn read_listing<T: Owned>(
+  listing: io.File,
+  read_it: fn() -> T fails missing.BadListing | io.Error,
+) -> T {
+  read_unchanged(listing, read_it) catch missing.BadListing(bad) {
     fail BadLine {
       file: listing.name,
       number: bad.line_number,
       message: "expected an absolute path",
     }
   }
+}
+
+fn read_relink_folders(arguments: [Text]) -> Folders {
+  var folders = Folders()
+  for argument in arguments {
+    if not folders.add(system.raw_name_bytes(argument)) { fail BadRelinkFolder {} }
+  }
+
+  folders
 }
 
 fn read_mappings(path: Path) -> Mappings {
@@ -130,6 +170,7 @@ fn main() -> u8 {
       io.Error(failure) => failure.unquoted()
       BadLine(line) => "{line.file}: line {line.number}: {line.message}"
       OutputIsInput(_) => "--out names one of the inputs"
+      BadRelinkFolder(_) => "--relink needs an absolute path"
       scene.Damaged(damage) => "{scene_name}: byte {damage.at}: {damage.problem.message}"
       rewrite.PathTooLong(path) =>
         "{scene_name}: byte {path.at}: the moved path is too long to store"

@@ -7,7 +7,7 @@ import server/scenarios {
 }
 import ./plain
 import ./samples {
-  any_form, any_mappings, any_scene, mappings_text, chunk, group, scene_of, strings,
+  any_form, any_mappings, any_path, any_scene, mappings_text, chunk, group, scene_of, strings,
 }
 
 fn shot(texture: Str = `P:\show\tex\wood.exr`) -> List<u8> {
@@ -17,6 +17,7 @@ fn shot(texture: Str = `P:\show\tex\wood.exr`) -> List<u8> {
 const map = "P:\\show => /mnt/show\r\n"
 const files = "/mnt/show/tex/wood.exr\n/mnt/show/other.exr\n"
 const move_shot = "move shot.scene --map map --listing files --out moved.scene"
+const relink_shot = "{move_shot} --relink /lib"
 
 fn with_tool(steps: fn()) {
   scenarios.run(
@@ -239,10 +240,173 @@ test "the whole command does what the plain versions do" (seed: u32) with scenar
   })
 }
 
+test "missing assets are relinked, in every use and with their patterns" with scenarios {
+  with_tool(() => {
+    geometry = chunk("GEOM", strings([`C:\Users\ana\logo.png`]))
+    write_inputs(
+      [
+        strings([`P:\Show\Hero\Skin.<UDIM>.TX`, `P:\show\hero\hero.abc`, `C:\Users\ana\logo.png`]),
+        chunk("TEXT", `file "P:\\show\\cache\\smoke.%04d.vdb" "c:/users/ana/LOGO.png"`),
+        geometry,
+      ],
+      map_lines: [map],
+      listed: [
+        "/mnt/show/hero/skin.1001.tx",
+        "/mnt/show/hero/skin.1002.tx",
+        "/mnt/show/villain/Skin.1001.TX",
+        "/mnt/show/old/hero/hero.abc",
+        "/mnt/show/hero/hero.abc",
+        `/mnt/show/from "ana"/logo.png`,
+        "/mnt/show/fx/cache/smoke.0001.vdb",
+        "/mnt/show/fx/cache/smoke.0002.vdb",
+        "/mnt/show/old/cache/smoke.1.vdb",
+      ],
+    )
+
+    outcome = run_command("{move_shot} --relink /mnt/show")
+    expect outcome.exit_code == 0 and outcome.stdout == ""
+    expect outcome.stderr.lines() == [
+      "relinked /mnt/show/Hero/Skin.<UDIM>.TX => /mnt/show/hero/skin.<UDIM>.tx",
+      `relinked C:\Users\ana\logo.png => /mnt/show/from "ana"/logo.png`,
+      "relinked /mnt/show/cache/smoke.%04d.vdb => /mnt/show/fx/cache/smoke.%04d.vdb",
+      "moved 3 of 5 paths; relinked 3 assets; 0 assets are missing",
+    ]
+
+    expect read_file_bytes("moved.scene") == scene_of([
+      strings([
+        "/mnt/show/hero/skin.<UDIM>.tx",
+        "/mnt/show/hero/hero.abc",
+        `/mnt/show/from "ana"/logo.png`,
+      ]),
+      chunk("TEXT", `file "/mnt/show/fx/cache/smoke.%04d.vdb" "/mnt/show/from \"ana\"/logo.png"`),
+      geometry,
+    ])
+  })
+}
+
+test "a tied asset stays as the mappings left it" with scenarios {
+  with_tool(() => {
+    write_inputs(
+      [strings([`P:\show\oak\tex\wood.exr`, `P:\show\oak\tex\bark.exr`])],
+      map_lines: [map],
+      listed: [
+        "/lib/oak/old/wood.exr", "/lib/ash/tex/wood.exr", "/lib/elm/TEX/wood.exr",
+        "/lib/ash/tex/bark.exr", "/lib/Oak/Tex/bark.exr",
+      ],
+    )
+
+    outcome = run_command(relink_shot)
+    expect outcome.exit_code == 1 and outcome.stdout == "/mnt/show/oak/tex/wood.exr\n"
+    expect outcome.stderr.lines() == [
+      "tied /mnt/show/oak/tex/wood.exr: 2 candidates",
+      "relinked /mnt/show/oak/tex/bark.exr => /lib/Oak/Tex/bark.exr",
+      "moved 2 of 2 paths; relinked 1 asset; 1 asset is missing",
+    ]
+
+    expect read_file_bytes("moved.scene")
+      == scene_of([strings(["/mnt/show/oak/tex/wood.exr", "/lib/Oak/Tex/bark.exr"])])
+  })
+}
+
+test "--relink may be repeated, and only looks in its folders" with scenarios {
+  with_tool(() => {
+    write_inputs(
+      [strings(["/old/a.exr", "/old/b.exr", "/old/c.exr", "/old/d.exr"])],
+      map_lines: [map],
+      listed: [
+        "/lib/tex/a.exr", "/lib/textures/b.exr", "/Lib/tex/c.exr", "/in/x/d.exr",
+        "/trash/old/d.exr",
+      ],
+    )
+
+    outcome = run_command("{move_shot} --relink /lib/tex --relink /in/ --relink /in/x")
+    expect outcome.exit_code == 1 and outcome.stdout == "/old/b.exr\n/old/c.exr\n"
+    expect outcome.stderr.lines() == [
+      "relinked /old/a.exr => /lib/tex/a.exr",
+      "relinked /old/d.exr => /in/x/d.exr",
+      "moved 0 of 4 paths; relinked 2 assets; 2 assets are missing",
+    ]
+  })
+}
+
+test "the summary says so when nothing can be relinked" with scenarios {
+  with_tool(() => {
+    write_inputs(
+      [strings(["/world/hero/body", "/old/maps.fbm/", "/old/####/part.vdb", "/old/e.exr"])],
+      map_lines: [map],
+      listed: ["/lib/hero/body", "/lib/maps.fbm", "/lib/0001/part.vdb", "/lib/a\tb/e.exr"],
+    )
+
+    expect run_command("{move_shot} --relink /") == CommandResult {
+      exit_code: 1,
+      stdout: "/world/hero/body\n/old/maps.fbm/\n/old/####/part.vdb\n/old/e.exr\n",
+      stderr: "moved 0 of 4 paths; relinked 0 assets; 4 assets are missing\n",
+    }
+  })
+}
+
+test "a sequence is one candidate however it's spelled, and isn't mapped again" with scenarios {
+  with_tool(() => {
+    write_inputs(
+      [chunk("TEXT", `file "/mnt/show/plate.$F4.exr"`)],
+      map_lines: [`/mnt/show => P:\show`, `Q:\Lib => R:\gone`],
+      listed: [`Q:\Lib\Plate.1001.EXR`, `\\?\q:\lib\plate.1002.exr`, "q:/LIB/plate.1003.exr"],
+    )
+
+    outcome = run_command("{move_shot} --relink q:/lib")
+    expect outcome.exit_code == 0 and outcome.stdout == ""
+    expect outcome.stderr.lines() == [
+      `relinked P:\show\plate.$F4.exr => Q:\Lib\Plate.$F4.EXR`,
+      "moved 1 of 1 path; relinked 1 asset; 0 assets are missing",
+    ]
+
+    expect read_file_bytes("moved.scene")
+      == scene_of([chunk("TEXT", `file "Q:\\Lib\\Plate.$F4.EXR"`)])
+  })
+}
+
+test "a relative folder to relink to is refused" with scenarios {
+  with_tool(() => {
+    expect run_command("{move_shot} --relink /lib --relink lib")
+      == failure("--relink needs an absolute path")
+    expect read_file_bytes("moved.scene") is none
+  })
+}
+
+test "the whole command relinks as the plain versions do" (seed: u32) with scenarios {
+  var rng = random.new(seed)
+  bytes = any_scene(edit rng)
+  folders = any_mappings(edit rng)
+  found = plain.paths_in(bytes).map(path => path.string.utf8_lossy())
+  used = found.map(path => plain.moved(path, folders) else copy path)
+  listed = List.filled_by(rng.below(6), _ => "{any_path(edit rng, max_names: 3)}/F.0012.exr")
+  expected = plain.relinked(used, listed, ["/", "p:/"])
+  moved_count = found.count(path => plain.moved(path, folders) is not none)
+  with_tool(() => {
+    write_file("shot.scene", bytes)
+    write_file("map", mappings_text(folders))
+    write_file("files", listed.join("\n"))
+    outcome = run_command("{move_shot} --relink / --relink p:/")
+    expect outcome.stdout == expected.missing.map(path => "{path}\n").join("")
+    expect outcome.exit_code == min(expected.missing.size, 1)
+    report = expected.report.join("")
+    expect outcome.stderr.starts_with("{report}moved {moved_count} of {found.size} path")
+    expect read_file_bytes("moved.scene") == plain.moved_scene(bytes, folders, expected.winners)
+  })
+}
+
+test "whatever fails, a relinked output is whole or absent" with scenarios {
+  with_tool(() => {
+    write_file("files", "/lib/wood.exr\n")
+    check_all_or_nothing(relink_shot)
+  })
+}
+
 test "a listing of relative paths is refused, and not taken for an empty one" with scenarios {
   with_tool(() => {
     write_file("files", "\n./tex/wood.exr\n")
-    expect run_command(move_shot) == failure("files: line 2: expected an absolute path")
+    expect run_command(each(move_shot, relink_shot))
+      == failure("files: line 2: expected an absolute path")
     expect read_file_bytes("moved.scene") is none
   })
 }
@@ -258,7 +422,7 @@ test "a mistake in the listing is reported before one in the scene" with scenari
   with_tool(() => {
     write_file("files", "wood.exr\n")
     write_file("cut.scene", shot()[..50])
-    expect run_command(move_shot.replace("shot.", each("cut.", "absent.")))
+    expect run_command(each(move_shot, relink_shot).replace("shot.", each("cut.", "absent.")))
       == failure("files: line 1: expected an absolute path")
   })
 }
@@ -283,7 +447,7 @@ test "damage late in a scene leaves an earlier output as it was" with scenarios 
   with_tool(() => {
     write_file("shot.scene", scene_of([strings([`P:\show\a`]), chunk("TEXT", `"open`)]))
     write_file("moved.scene", shot())
-    expect run_command(move_shot)
+    expect run_command(each(move_shot, relink_shot))
       == failure("shot.scene: byte 54: a quoted string isn't closed by the end of its line")
     expect read_file_bytes("moved.scene") == shot()
   })
@@ -325,6 +489,7 @@ test "after a kill or a failing disk, an output in an unreadable folder is old o
 }
 
 test "a scene that's edited in place while it's read is refused" with scenarios {
+  command = each(move_shot, relink_shot)
   with_tool(() => {
     var outcomes = List<Text>()
     for operation in 1..=60 {
@@ -333,7 +498,7 @@ test "a scene that's edited in place while it's read is refused" with scenarios 
       (outcome, edited) = sim.pause_at_file_operation(
         operation,
         1m,
-        () => run_command(move_shot),
+        () => run_command(command),
         _ => {
           io.open_to_write("shot.scene").write_at(0, shot(`P:\show\tex\iron.exr`))
         },
@@ -361,6 +526,7 @@ test "a listing or a map that's rewritten while it's read is refused" with scena
 
   // The line that matters moves from the end to the start, so a mixture of the two lacks it.
   (name, line, start) = each(("files", files, "/"), ("map", map, "#"))
+  (command, middle) = each((move_shot, ""), (relink_shot, "relinked 0 assets; "))
   filler = "{start}{"x".repeat(150_000)}\n"
   with_tool(() => {
     var refusals = 0
@@ -370,7 +536,7 @@ test "a listing or a map that's rewritten while it's read is refused" with scena
       (outcome, edited) = sim.pause_at_file_operation(
         operation,
         1m,
-        () => run_command(move_shot),
+        () => run_command(command),
         _ => io.open_to_write("./{name}").write_at(0, line + filler),
       )
 
@@ -380,7 +546,8 @@ test "a listing or a map that's rewritten while it's read is refused" with scena
         expect read_file_bytes("moved.scene") == "old".bytes
         refusals += 1
       } else {
-        expect outcome == CommandResult { stderr: "moved 1 of 1 path; 0 assets are missing\n" }
+        expect outcome
+          == CommandResult { stderr: "moved 1 of 1 path; {middle}0 assets are missing\n" }
       }
     }
 

@@ -152,24 +152,26 @@ pub fn moved(path: Str, mappings: [Mapping]) -> Text? {
 
 pub fn quote(string: [u8]) -> List<u8> { string.replace(`\`, `\\`).replace(`"`, `\"`) }
 
-fn moved_string(string: [u8], mappings: [Mapping]) -> List<u8>? {
+fn moved_string(string: [u8], mappings: [Mapping], winners: Map<Text, Text>) -> List<u8>? {
   if not is_path(string) { return none }
-  (try moved(string.utf8_lossy(), mappings)).into_bytes()
+  mapped = moved(string.utf8_lossy(), mappings)
+  if winners.get(mapped else string.utf8_lossy()) is some(winner) { return copy winner.bytes }
+  (try mapped).into_bytes()
 }
 
 // Builds each chunk again from the inside out, so that no length is ever adjusted.
-pub fn moved_scene(bytes: [u8], mappings: [Mapping]) -> List<u8> {
+pub fn moved_scene(bytes: [u8], mappings: [Mapping], winners: Map<Text, Text> = Map()) -> List<u8> {
   var out = List<u8>()
   for chunk in chunks(bytes) {
     var body = copy chunk.body
     match chunk.tag {
-      "SCN1" | "GRUP" => body = moved_scene(chunk.body, mappings)
+      "SCN1" | "GRUP" => body = moved_scene(chunk.body, mappings, winners)
       "STRS" => body = stored_strings(chunk.body).flat_map(it => {
-        string = moved_string(it.string, mappings) else copy it.string
+        string = moved_string(it.string, mappings, winners) else copy it.string
         concat([u32(string.size).le_bytes(), string])
       })
       "TEXT" => for it in reverse quoted_strings(chunk.body) {
-        if moved_string(it.string, mappings) is some(path) {
+        if moved_string(it.string, mappings, winners) is some(path) {
           body = concat([body[..it.start], quote(path), body[it.end..]])
         }
       }
