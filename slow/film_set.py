@@ -3,7 +3,7 @@
 
 `film_set.py NODES` sets the size. The default makes a scene of 3 GB, and leaves its files in this
 folder. The scene is generated twice, for Windows and for Linux, so the expected output owes nothing
-to a parser.
+to a parser. A second set then needs every asset relinked, and a quarter of those have one name.
 """
 import contextlib
 import filecmp
@@ -47,14 +47,19 @@ def make_mappings():
     return mappings
 
 
-def make_assets(rng, mappings, count):
+def make_assets(rng, mappings, count, shares_names):
     """Returns each asset's Windows path, its Linux path, and the files that it stands for."""
     assets = []
     for number in range(count):
         old, new = rng.choice(mappings)
         word = rng.choice(WORDS)
         name = b"/%s%06d/v%03d/%s_%s" % (word, number, rng.randrange(40), word, rng.choice(CHANNELS))
-        if rng.random() < 0.85:
+        if shares_names:
+            name += b"_%d" % number
+        if shares_names and number % 4 == 0:
+            name = name.rpartition(b"/")[0] + b"/albedo.<UDIM>.exr"
+            files = [new + name.replace(b"<UDIM>", it) for it in TILES[:10]]
+        elif rng.random() < 0.85:
             pattern, numbers = rng.choice(PATTERNS)
             files = [b"%s%s.%s.exr" % (new, name, it) for it in numbers[: rng.randint(4, 20)]]
             name += b".%s.exr" % pattern
@@ -108,39 +113,57 @@ def write_scene(name, paths, uses):
                     out.write(chunk(b"GRUP", group) if rng.randrange(2) else group)
 
 
-def write_files(nodes):
+def write_lines(name, lines):
+    with open(name, "wb") as out:
+        out.writelines(line + b"\n" for line in lines)
+
+
+def write_files(nodes, library):
+    """The files are in the library's folder if there is one, and otherwise a few are missing."""
     rng = random.Random(1)
     mappings = make_mappings()
-    assets = make_assets(rng, mappings, nodes // 10)
+    assets = make_assets(rng, mappings, nodes // 10, shares_names=bool(library))
     uses = list(range(len(assets))) * 20
     rng.shuffle(uses)
-    files = [file for number, asset in enumerate(assets) if number % 50 for file in asset[2]]
+    lost = range(0 if library else len(assets))[::50]
+    files = [file for number, asset in enumerate(assets) if number not in lost for file in asset[2]]
     rng.shuffle(files)
 
-    with open("map", "wb") as out:
-        out.writelines(b"%s => %s\n" % mapping for mapping in mappings)
-    with open("listing", "wb") as out:
-        out.writelines(file + b"\n" for file in files)
-    with open("expected.missing", "wb") as out:
-        out.writelines(assets[it][1] + b"\n" for it in dict.fromkeys(uses) if it % 50 == 0)
+    moved = {it: assets[it][1] for it in uses}
+    write_lines("map", (b"%s => %s" % mapping for mapping in mappings))
+    write_lines("listing", (library + file for file in files))
+    write_lines("expected.missing", (path for it, path in moved.items() if it in lost))
+    relinked = moved.values() if library else []
+    write_lines("expected.report", (b"relinked %s => %s" % (it, library + it) for it in relinked))
     write_scene("set.scene", [asset[0] for asset in assets], uses)
-    write_scene("expected.scene", [asset[1] for asset in assets], uses)
+    write_scene("expected.scene", [library + asset[1] for asset in assets], uses)
 
 
-def main():
-    write_files(int(sys.argv[1]) if len(sys.argv) > 1 else 2_000_000)
+def check(nodes, library=b""):
+    write_files(nodes, library)
     for name in ("set.scene", "expected.scene"):  # Or the disk would still be busy with them.
         with open(name, "rb") as scene:
             os.fsync(scene.fileno())
     arguments = "move set.scene --map map --listing listing --out moved.scene".split()
+    if library:
+        arguments += ["--relink", library]
     start = time.monotonic()
     run = subprocess.run([os.environ["PROGRAM"], *arguments], capture_output=True)
     seconds = time.monotonic() - start
-    print(f"{os.path.getsize('set.scene') >> 20} MB in {seconds:.2f} s: {run.stderr.decode().strip()}")
-    assert run.returncode == 1
+    *report, summary = run.stderr.splitlines(keepends=True)
+    print(f"{os.path.getsize('set.scene') >> 20} MB in {seconds:.2f} s: {summary.decode().strip()}")
+    assert run.returncode == (0 if library else 1)
     with open("expected.missing", "rb") as expected:
         assert run.stdout == expected.read()
+    with open("expected.report", "rb") as expected:
+        assert report == expected.readlines()
     assert filecmp.cmp("moved.scene", "expected.scene", shallow=False)
+
+
+def main():
+    nodes = int(sys.argv[1]) if len(sys.argv) > 1 else 2_000_000
+    check(nodes)
+    check(nodes, library=b"/library")
 
 
 main()

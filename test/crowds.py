@@ -18,7 +18,7 @@ def chunk(tag, body):
     return tag + struct.pack("<Q", len(body)) + body
 
 
-def check(assets, files, missing):
+def check(assets, files, missing, options=()):
     print(assets[0], flush=True)
     strings = b"".join(struct.pack("<I", len(path)) + path.encode() for path in assets)
     with open("crowd.scene", "wb") as out:
@@ -27,6 +27,7 @@ def check(assets, files, missing):
         out.write("\n".join(files))
 
     arguments = "move crowd.scene --map /dev/null --listing crowd.listing --out crowd.moved".split()
+    arguments += options
     run = subprocess.run(
         [os.environ["PROGRAM"], *arguments], capture_output=True, text=True, timeout=MAX_SECONDS
     )
@@ -49,6 +50,14 @@ def check_spellings():
     check(assets, files, [assets[1]])
 
 
+def check_relinking(shape):
+    """Every agent is in the library. Where they share a name, all of them tie for each extra."""
+    agents = [shape.format(f"agent{agent}") for agent in AGENTS]
+    extras = [shape.format(f"extra{agent}") for agent in AGENTS]
+    files = ["/lib" + path.replace("$F4", str(frame)) for frame in FRAMES[:5] for path in agents]
+    check(agents + extras, files, extras, options=["--relink", "/lib"])
+
+
 check_agents("/cache/$F4/agent{:05}.bgeo")
 
 # What tells the assets apart comes before, between or after their patterns, in a folder or a name.
@@ -58,3 +67,6 @@ for separator, position in itertools.product(["/", ".", ""], range(3)):
     check_agents("/cache/" + separator.join(names) + ".bgeo")
 
 check_spellings()
+
+for shape in ["/{}/geo/walk.abc", "/{}/geo/walk.$F4.bgeo", "/geo/$F4.{}.$F4", "/geo/{}.$F4.bgeo"]:
+    check_relinking(shape)

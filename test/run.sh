@@ -33,6 +33,16 @@ cat "$demo/listing.txt" | "$PROGRAM" move shot.scene -m "$demo/studio.map" -l /d
 cmp linked.scene moved.scene
 cat "$demo/studio.map" | "$PROGRAM" move shot.scene -m /dev/stdin -l "$demo/listing.txt" -o link | diff missing -
 
+# Relinking takes a pipe too, and a folder that isn't UTF-8 is reported by its very bytes.
+folder=$(printf '/caf\351')
+echo "$folder/Smoke.0001.vdb" | cat - "$demo/listing.txt" |
+  "$PROGRAM" move shot.scene -m "$demo/studio.map" -l /dev/stdin -o link --relink "$folder" 2> report |
+  grep -xF 'C:\Users\ana\Desktop\logo.png'
+diff - report <<END
+relinked /mnt/show/cache/smoke.####.vdb => $folder/Smoke.####.vdb
+moved 4 of 5 paths; relinked 1 asset; 1 asset is missing
+END
+
 # A small film set, which still has many pieces and batches.
 python3 "$(dirname "$0")/../slow/film_set.py" 40000
 
