@@ -88,19 +88,35 @@ pub fn find_assets(
 }
 
 simd fn add_assets(take piece: Piece, mappings: Mappings, hasher: Hasher) {
+  // The table of assets is given each of the piece's paths, as the mappings leave it.
+  spec mapped_paths = (old piece).marks().flat_map(mark => mapped_at(mark, mappings))
+  claim before Used.add(uses) {
+    if piece.is_sound() { paths_of(uses, mappings) == mapped_paths }
+  }
+
+  claim if succeeds { Used.add called }
+
   simd512.enable()
   var scratch = Scratch {}, uses = Uses(hasher)
   var seen: scene.Seen = proof_only([])
   piece.walk(edit seen, event => {
-    if event is :path(found) {
-      edit path = scratch.path
-      path.clear()
-      add_use(edit uses, found, mappings.move(found.path, edit scratch.location, edit path), path)
-    }
+    invariant paths_of(uses, mappings) == seen.flat_map(mark => mapped_at(mark, mappings))
+
+    if event is :path(found) { add_asset(found, mappings, edit scratch, edit uses) }
   })
 
   Used.add(edit uses)
   Spare.put(piece.into_bytes())
+}
+
+inline fn add_asset(found: Found, mappings: Mappings, edit scratch: Scratch, edit uses: Uses) {
+  proved require places.is_printable(found.path)
+  claim paths_of(uses, mappings)
+    == paths_of(old uses, mappings) + [mappings.destination(found.path) else found.path]
+
+  edit path = scratch.path
+  path.clear()
+  add_use(edit uses, found, mappings.move(found.path, edit scratch.location, edit path), path)
 }
 
 // `mapped` and `path` are what `Mappings.move` made of the path that was found.

@@ -84,3 +84,10 @@ proof fn piece_is_joined(
 spec fn paths_of(uses: Uses, mappings: Mappings) -> [[u8]] {
   uses.names.map(name => name.path(mappings.folder_list()))
 }
+
+spec fn mapped_at(mark: Mark, mappings: Mappings) -> [[u8]] {
+  match mark {
+    :stored_path(_, _, path) | :quoted_path(_, _, path) => [mappings.destination(path) else path]
+    :chunk_start(_, _) | :chunk_end(_) | :damage(_) => []
+  }
+}
