@@ -2,7 +2,8 @@
 import ./assets { Asset, AssetId }
 import ./frames
 import ./lines
-import ./model/places
+import ./model/places { key_of }
+import ./model/sequences { template_of }
 import ./names { NameId, Names }
 import ./paths { Location }
 
@@ -13,6 +14,9 @@ pub fn Folders.new() -> Folders { Folders {} }
 
 // Returns false if the folder isn't an absolute path.
 pub fn Folders.add(edit self, folder: [u8]) -> Bool {
+  claim result == (places.root_size(folder) > 0 and places.is_printable(folder))
+  claim @keys == if result { old @keys + [key_of(folder)] } else { old @keys }
+
   if paths.has_control_character(folder) { return false }
   location = Location.of(folder) else return false
   @keys.push(location.key())
@@ -60,17 +64,39 @@ fn name_to_try(asset: Asset) -> [u8]? {
   if not name.has('.') or ends_in_slash or has_pattern_in_folder { none } else { name }
 }
 
+spec fn is_inside(path: [u8], folders: Folders) -> Bool {
+  any folder in folders.keys { folder.is_prefix_of(key_of(path)) and folder != key_of(path) }
+}
+
+spec fn is_present(path: [u8], batch: [u8]) -> Bool {
+  any line in lines.all_in(batch) {
+    places.root_size(line) > 0 and template_of(path).is_covered_by(key_of(line))
+  }
+}
+
+spec fn Offer.is_sound(self, folders: Folders, batch: [u8]) -> Bool {
+  path = @candidate.path
+  is_inside(path, folders) and is_present(path, batch) and @place == key_of(path)
+}
+
 // What a batch of the listing's lines offers, in their order.
 pub simd fn Wanted.offers_in(self, batch: [u8]) -> List<Offer> {
+  // However the names match, no candidate is missing or outside the folders.
+  claim every offer in result { offer.is_sound(@folders, batch) }
+
   var offers = List<Offer>(), listed = Location(), offered = Location(), at: Size = 0
   if @by_name.is_empty() { return offers }
   while lines.next(batch, edit at) is some(line) {
+    invariant every offer in offers { offer.is_sound(@folders, batch) }
+    invariant every later in lines.from(batch, at) { lines.all_in(batch).has(later) }
+
     if not listed.read(line) or not @folders.contain(listed.key()) { continue }
     listed_name = listed.last_name() else continue
     folder = line.strip_suffix(listed_name) else continue
     for name, spelled in @names.matches(listed_name, listed.root) {
       path = concat([folder, spelled])
-      if paths.is_path(path) and offered.read(path) and frames.is_covered(offered, listed.key()) {
+      if not paths.is_path(path) or not offered.read(path) { continue }
+      if @folders.contain(offered.key()) and frames.is_covered(offered, listed.key()) {
         offers.push(Offer { name, place: offered.key(), candidate: Candidate { path } })
       }
     }

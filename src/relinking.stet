@@ -43,7 +43,29 @@ pub fn plan(
   decide(assets, missing.look_up(assets, wanted, listing, hasher, tuning))
 }
 
+// The asset wasn't found, and any winner is one of its own group's candidates.
+spec fn Verdict.is_sound(self, assets: AssetList, findings: Findings) -> Bool {
+  not findings.found.holds(@id)
+    and (every item in assets.items {
+      if item.id == @id { assets.path_of(item) == @path }
+    })
+    and any group in findings.groups {
+      group.assets.has(@id)
+        and if @outcome is :relinked(winner) { group.candidates.values().has(winner) }
+    }
+}
+
 fn decide(assets: AssetList, findings: Findings) -> Plan {
+  // Only a path that wasn't found is relinked, and only to one that was offered for it.
+  claim every path, winner in result.relinks.winners {
+    any verdict: Verdict {
+      verdict.is_sound(assets, findings)
+        and verdict.path == path
+        and verdict.outcome is :relinked(candidate)
+        and candidate.path == winner
+    }
+  }
+
   var verdicts = judge(assets, findings), relinks = Relinks(), settled = copy findings.found
   verdicts.sort_by_int(verdict => assets.first_use(verdict.id))
   for verdict in verdicts {
@@ -64,6 +86,8 @@ fn decide(assets: AssetList, findings: Findings) -> Plan {
 
 // Gives a verdict on each asset that wasn't found, and has a candidate.
 fn judge(assets: AssetList, findings: Findings) -> List<Verdict> {
+  claim every verdict in result { verdict.is_sound(assets, findings) }
+
   var verdicts = List<Verdict>(), asset = Asset {}
   for group in findings.groups {
     ranked = Ranking.of(group.candidates.values())
