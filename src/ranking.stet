@@ -51,7 +51,6 @@ pub fn Ranking.closest(self, trail: [u8]) -> [Ranked] {
   spec var shared = 0
   for at, byte in trail {
     invariant 0 <= shared <= at and (shared == 0 or trail[shared - 1] == '/')
-    invariant every i in shared..at { trail[i] != '/' }
     invariant closest == sharing(@sorted, trail[..shared])
     invariant (closest == []) == (@sorted == [])
 
@@ -74,17 +73,6 @@ fn starting_with(sorted: [Ranked], names: [u8]) -> [Ranked] {
   from sorted
   proved require are_sorted(sorted)
   claim result == sharing(sorted, names) and are_sorted(result)
-
-  prove every a in sorted {
-    every b in sorted {
-      if names.is_prefix_of(b.trail) {
-        not b.trail.less(names)
-          and (a.trail.less(names) or b.trail.less(a.trail) or names.is_prefix_of(a.trail))
-      }
-    }
-  } by {
-    starts_are_together(names, a.trail, b.trail)
-  }
 
   start = sorted.partition_point(ranked => ranked.trail < names)
   end = start + sorted[start..].partition_point(ranked => ranked.trail.starts_with(names))

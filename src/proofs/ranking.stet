@@ -1,23 +1,9 @@
-// Why the trails that start alike are together, once they're sorted.
+// Lemmas on the runs of sorted trails that start alike.
 part of ranking
 
 spec fn are_sorted(all: [Ranked]) -> Bool {
   every j in 0..all.size {
     every i in 0..j { not all[j].trail.less(all[i].trail) }
-  }
-}
-
-proof fn starts_are_together(start: [u8], earlier: [u8], later: [u8]) {
-  claim if start.is_prefix_of(later) { not later.less(start) }
-  claim if start.is_prefix_of(later) and not earlier.less(start) and not later.less(earlier) {
-    start.is_prefix_of(earlier)
-  }
-
-  if start.is_prefix_of(later) {
-    same = start.common_prefix(earlier).size
-    less_past(later, start, start.size)
-    less_past(earlier, start, same)
-    less_past(later, earlier, same)
   }
 }
 

@@ -68,7 +68,6 @@ proof fn lines_are_rebuilt(
     (first, rest) =
       (marks.of_byte(move.scene, at, limit, state), marks.in_text(move.scene, at + 1, limit, next))
     draft.marks_go_in_turn(move, draft_at(move, done, at, opened), first, rest)
-    prove are_undamaged(rest)
     if first is [:quoted_path(_, end, path)] and move.destination(path) is some(moved) {
       more = done + ['"'] + text.escaped(moved)
       string_has_no_marks(move.scene, at + 1, limit, next)
