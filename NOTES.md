@@ -1,7 +1,7 @@
 # Notes
 
 ## Open questions about the spec
-None.
+- **May `--relink` keep candidates for a present asset, when the listing is a pipe?** It does, until the line that has the asset comes, since it can't know sooner. Two million such lines take about 640 MB. Avoiding that would need a temporary file, and the program may write nothing but `--out`.
 
 ## Rules that must always hold
 1. The longest mapping that matches whole folder names wins, with or without the long-path prefix. A mapping for `/show/tex` never moves `/show/textures`.
