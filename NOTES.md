@@ -1,19 +1,21 @@
 # Notes
 
 ## Open questions about the spec
-- **May `--relink` keep candidates for a present asset, when the listing is a pipe?** It does, until the line that has the asset comes, since it can't know sooner. Two million such lines take about 640 MB. Avoiding that would need a temporary file, and the program may write nothing but `--out`.
+- **Should `--lower-case` leave `<UDIM>` and `$F4` as they are?** It does. The ticket makes no exception for them, but rule 5 outranks it, and `<udim>` and `$f4` would stand for no files.
+- **May `--lower-case` make a pattern out of plain text?** It does, since the ticket has those letters change: `100%Done` becomes `100%done`, and `%04D` becomes `%04d`. Each is then read like any real name that looks like a pattern.
 
 ## Rules that must always hold
 1. The longest mapping that matches whole folder names wins, with or without the long-path prefix. A mapping for `/show/tex` never moves `/show/textures`.
-2. The moved scene opens, relinked or not: every length around a changed path is correct.
+2. The moved scene opens, relinked, in lower case or neither: every length around a changed path is correct.
 3. Nothing but paths and their lengths changes. Geometry, comments and other strings are untouched, even where they look like a path.
 4. No path is overlooked or made up: the paths found are those of a plain walk of the file.
-5. A frame pattern such as `####` or `%04d` comes through as it was written.
+5. A frame pattern such as `####`, `%04d`, `$F4` or `<UDIM>` comes through as it was written, even with `--lower-case`.
 6. An asset is on the missing list exactly when the listing doesn't have it.
 7. I never lose my scene or get half of one. The inputs aren't changed, and the output is written whole or not at all.
 8. A path that no mapping matches is never rewritten, unless `--relink` relinks it.
 9. Relinking never changes a path that's present, and never writes one that's missing or outside the given folders.
 10. The order of the listing never decides which place a path is relinked to.
+11. `--lower-case` never changes which mapping wins, or what becomes of a path that no mapping matches.
 
 ## Other rules
 - `.`, `..` and repeated slashes are worked out from the text alone, before a path is mapped or looked up, and a moved path is written without them. A slash at its end is kept. As on Windows, `..` stops at `P:\` or `\\server\share`.
