@@ -67,6 +67,16 @@ pub fn first_placeholder(location: Location) -> Size? {
   next_placeholder(location.normal(), 0)?.start
 }
 
+// Puts ASCII letters in lower case, except in frame patterns, since `$f4` stands for no frames.
+pub fn lower_outside_patterns(edit names: [u8]) {
+  var from: Size = 0
+  loop {
+    next = next_placeholder(names, from)
+    for edit byte in names[from..next?.start else names.size] { byte = byte.lower_ascii() }
+    from = next?.end else return
+  }
+}
+
 // Whether a frame number or a placeholder can start with the byte.
 pub inline fn may_start_frame(byte: u8) -> Bool {
   (byte -% '0' < 10) | (byte == '-') | (byte == '#') | (byte == '$') | (byte == '%') | (byte == '<')

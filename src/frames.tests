@@ -1,3 +1,7 @@
+import random
+import ./plain
+import ./samples { pick }
+
 fn location(path: Str) -> Location { Location.of(path) else panic("the test's paths have roots") }
 
 fn stands_for(pattern: Str, file: Str) -> Bool? {
@@ -50,4 +54,31 @@ test "a frame matches every spelling of its padding, and no other that pads" (
 
 test "many placeholders in a row don't take forever" {
   expect stands_for("/{"%d".repeat(30)}x", "/{"1".repeat(60)}y") == false
+}
+
+fn lowered(names: Str) -> Text {
+  var bytes = copy names.bytes
+  lower_outside_patterns(edit bytes)
+  bytes.utf8_lossy()
+}
+
+test lowered {
+  ""                          => ""
+  "Hero/Skin.TX"              => "hero/skin.tx"
+  "ÉTÉ_V2/@[A-Z] Sky.HDR"     => "ÉtÉ_v2/@[a-z] sky.hdr"
+  "Skin.<UDIM>.TX"            => "skin.<UDIM>.tx"
+  "V$F/A.$F4X.####.%04dB.$F"  => "v$F/a.$F4x.####.%04db.$F"
+  "<<UDIM><UDIM>$$F$F2"       => "<<UDIM><UDIM>$$F$F2"
+  "$FPS/<Udim>/UDIM/<UDIM/$f" => "$fps/<udim>/udim/<udim/$f"
+  "100%Done/A.%04D"           => "100%done/a.%04d"
+}
+
+const name_pieces: [Str] = [
+  "<UDIM>", "<", "UDIM>", "$F", "$", "F", "#", "%", "%0", "4", "d", "D", "É", "/", ".",
+]
+
+test "names are lowered as the plain version lowers each" (seed: u32) {
+  var rng = random.new(seed)
+  names = List.filled_by(rng.below(80), _ => pick(edit rng, name_pieces)).join("")
+  expect lowered(names) == names.split('/').map(name => plain.in_lower_case(name)).join("/")
 }

@@ -204,6 +204,21 @@ fn frame_pattern(name: [u8]) -> (Int, Int)? {
   }
 }
 
+// This is 0 if the name doesn't start with a pattern.
+fn size_of_pattern(name: [u8]) -> Int {
+  if name.starts_with("<UDIM>") { 6 } else { frame_pattern(name)?.1 else 0 }
+}
+
+// Lowers the whole name, and then puts each of its patterns back.
+pub fn in_lower_case(name: Str) -> Text {
+  var lowered = name.bytes.lower_ascii()
+  for start in 0..name.size {
+    for at in start..start + size_of_pattern(name.bytes[start..]) { lowered[at] = name[at] }
+  }
+
+  lowered.utf8_lossy()
+}
+
 // Whether these bytes are how printf writes some frame, at this width.
 fn is_frame(bytes: [u8], width: Int) -> Bool {
   digits = bytes.strip_prefix("-") else bytes
@@ -257,7 +272,7 @@ fn put_back(name: [u8], listed: [u8], is_on_windows: Bool) -> List<u8>? {
     return if listed.is_empty() { List<u8>() } else { none }
   }
 
-  pattern_size = if name.starts_with("<UDIM>") { 6 } else { frame_pattern(name)?.1 else 0 }
+  pattern_size = size_of_pattern(name)
   if pattern_size == 0 {
     if (try listed.first()).lower_ascii() != name[0].lower_ascii() { return none }
     return concat([listed[..1], try put_back(name[1..], listed[1..], is_on_windows)])
