@@ -6,7 +6,7 @@ import unix { Stderr }
 import ./assets { AssetList }
 import ./candidates { Folders }
 import ./hashing { Hasher }
-import ./mappings { Mappings }
+import ./mappings { Mappings, NameCase }
 import ./missing
 import ./output
 import ./relinking { Plan }
@@ -25,6 +25,7 @@ data Move {
   listing: cli.File,   // the other workstation's files, an absolute path on each line
   out: cli.File,       // where to write the moved scene
   relink: List<Text>,  // relink missing assets to files that the listing has in this folder
+  lower_case: Bool,    // write a moved path's own names in lower case, but not its frame patterns
 }
 
 Command is cli.Cli
@@ -62,7 +63,7 @@ fn move(scene_path: Path, options: Move) -> u8 {
     if io.is_same_file(out_path, input) { fail OutputIsInput {} }
   }
 
-  folders = read_mappings(options.map.path())
+  folders = read_mappings(options.map.path(), if options.lower_case { :lower } else { :as_written })
   listing = io.open(options.listing.path())
   hasher = Hasher.random()
   var assets = AssetList(), plan = Plan {}, has_read_listing = false
@@ -131,8 +132,8 @@ fn read_relink_folders(arguments: [Text]) -> Folders {
   folders
 }
 
-fn read_mappings(path: Path) -> Mappings {
-  var folders = Mappings(), number = 0
+fn read_mappings(path: Path, name_case: NameCase) -> Mappings {
+  var folders = Mappings(name_case), number = 0
   file = io.open(path)
   read_unchanged(file, () => file.reader().each_line(line => {
     number += 1

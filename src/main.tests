@@ -18,6 +18,7 @@ const map = "P:\\show => /mnt/show\r\n"
 const files = "/mnt/show/tex/wood.exr\n/mnt/show/other.exr\n"
 const move_shot = "move shot.scene --map map --listing files --out moved.scene"
 const relink_shot = "{move_shot} --relink /lib"
+const lower_shot = "{move_shot} --lower-case"
 
 fn with_tool(steps: fn()) {
   scenarios.run(
@@ -217,6 +218,7 @@ test "a long path and its short form can't be mapped to different places" with s
 }
 
 test "the whole command does what the plain versions do" (seed: u32) with scenarios {
+  (command, lower_case) = each((move_shot, false), (lower_shot, true))
   var rng = random.new(seed)
   bytes = any_scene(edit rng)
   folders = any_mappings(edit rng).map(it => {
@@ -224,7 +226,7 @@ test "the whole command does what the plain versions do" (seed: u32) with scenar
   })
 
   found = plain.paths_in(bytes).map(path => path.string.utf8_lossy())
-  used = found.map(path => plain.moved(path, folders) else copy path)
+  used = found.map(path => plain.moved(path, folders, lower_case) else copy path)
   listed = used.filter(_ => rng.below(2) == 0).map(path => path.replace("####", "0012"))
   absent = plain.missing(used, listed)
   moved_count = found.count(path => plain.moved(path, folders) is not none)
@@ -232,11 +234,12 @@ test "the whole command does what the plain versions do" (seed: u32) with scenar
     write_file("shot.scene", bytes)
     write_file("map", mappings_text(folders))
     write_file("files", listed.join("\n"))
-    outcome = run_command(move_shot)
+    outcome = run_command(command)
     expect outcome.stdout == absent.map(path => "{path}\n").join("")
     expect outcome.exit_code == min(absent.size, 1)
     expect outcome.stderr.starts_with("moved {moved_count} of {found.size} path")
-    expect read_file_bytes("moved.scene") == plain.moved_scene(bytes, folders)
+    expect read_file_bytes("moved.scene")
+      == plain.moved_scene(bytes, folders, lower_case: lower_case)
   })
 }
 
@@ -374,11 +377,12 @@ test "a relative folder to relink to is refused" with scenarios {
 }
 
 test "the whole command relinks as the plain versions do" (seed: u32) with scenarios {
+  (command, lower_case) = each((move_shot, false), (lower_shot, true))
   var rng = random.new(seed)
   bytes = any_scene(edit rng)
   folders = any_mappings(edit rng)
   found = plain.paths_in(bytes).map(path => path.string.utf8_lossy())
-  used = found.map(path => plain.moved(path, folders) else copy path)
+  used = found.map(path => plain.moved(path, folders, lower_case) else copy path)
   listed = List.filled_by(rng.below(6), _ => "{any_path(edit rng, max_names: 3)}/F.0012.exr")
   expected = plain.relinked(used, listed, ["/", "p:/"])
   moved_count = found.count(path => plain.moved(path, folders) is not none)
@@ -386,12 +390,134 @@ test "the whole command relinks as the plain versions do" (seed: u32) with scena
     write_file("shot.scene", bytes)
     write_file("map", mappings_text(folders))
     write_file("files", listed.join("\n"))
-    outcome = run_command("{move_shot} --relink / --relink p:/")
+    outcome = run_command("{command} --relink / --relink p:/")
     expect outcome.stdout == expected.missing.map(path => "{path}\n").join("")
     expect outcome.exit_code == min(expected.missing.size, 1)
     report = expected.report.join("")
     expect outcome.stderr.starts_with("{report}moved {moved_count} of {found.size} path")
-    expect read_file_bytes("moved.scene") == plain.moved_scene(bytes, folders, expected.winners)
+    expect read_file_bytes("moved.scene")
+      == plain.moved_scene(bytes, folders, expected.winners, lower_case)
+  })
+}
+
+test "--lower-case lowers the names after a mapping's right side, stored or quoted" with scenarios {
+  with_tool(() => {
+    geometry = chunk("GEOM", strings([`P:\Show\Hero\Skin.TX`]))
+    write_inputs(
+      [
+        strings([`P:\Show\Hero\Skin.TX`, `P:\Show\Hero\Groom\`, "/World/Hero"]),
+        chunk("TEXT", `File "p:/SHOW/hero/SKIN.tx" "Q:\\Lib\\Oak.EXR"`),
+        geometry,
+      ],
+      map_lines: [`P:\Show => /Volumes/Show`, `Q:\ => \\NAS\Share`],
+      listed: [
+        "/Volumes/Show/hero/skin.tx",
+        "/Volumes/Show/hero/groom/a.xgen",
+        `\\nas\share\LIB\oak.exr`,
+      ],
+    )
+
+    expect run_command(lower_shot) == CommandResult {
+      exit_code: 1,
+      stdout: "/World/Hero\n",
+      stderr: "moved 4 of 5 paths; 1 asset is missing\n",
+    }
+
+    expect read_file_bytes("moved.scene") == scene_of([
+      strings(["/Volumes/Show/hero/skin.tx", "/Volumes/Show/hero/groom/", "/World/Hero"]),
+      chunk("TEXT", `File "/Volumes/Show/hero/skin.tx" "\\\\NAS\\Share\\lib\\oak.exr"`),
+      geometry,
+    ])
+  })
+}
+
+test "paths that come out the same are one asset, whatever the listing has" with scenarios {
+  (command, absent) = each((lower_shot, "hero/skin.tx"), (move_shot, "HERO/skin.tx"))
+  with_tool(() => {
+    write_inputs(
+      [
+        strings([`P:\Show\Hero\Skin.TX`, `P:\Show\HERO\skin.tx`]),
+        chunk("TEXT", `file "C:\\Users\\Ana\\Logo.png"`),
+      ],
+      map_lines: [map],
+      listed: ["/mnt/show/Hero/Skin.TX"],
+    )
+
+    expect run_command(command) == CommandResult {
+      exit_code: 1,
+      stdout: "/mnt/show/{absent}\nC:\\Users\\Ana\\Logo.png\n",
+      stderr: "moved 2 of 3 paths; 2 assets are missing\n",
+    }
+  })
+}
+
+test "mappings match before a path is lowered" with scenarios {
+  with_tool(() => {
+    write_inputs(
+      [strings(["/old/Tex/A.exr", "/old/tex/B.exr", "/old/TEX/C.exr", "/Old/tex/D.exr"])],
+      map_lines: ["/old => /New", "/old/Tex => /Big", "/old/tex => /small"],
+      listed: ["/x/y.exr"],
+    )
+
+    expect run_command(lower_shot) == CommandResult {
+      exit_code: 1,
+      stdout: "/Big/a.exr\n/small/b.exr\n/New/tex/c.exr\n/Old/tex/D.exr\n",
+      stderr: "moved 3 of 4 paths; 4 assets are missing\n",
+    }
+  })
+}
+
+test "--lower-case leaves frame patterns, and letters that aren't ASCII" with scenarios {
+  with_tool(() => {
+    write_inputs(
+      [
+        strings([`P:\Show\ÉTÉ_V2\[A-Z] Sky.HDR`, `P:\Show\Skin.<UDIM>.TX`]),
+        chunk("TEXT", `file "P:\\Show\\Fx\\Dust.$F4.VDB" "P:\\Show\\100%Done.MOV"`),
+      ],
+      map_lines: [map],
+      listed: [
+        "/mnt/show/ÉtÉ_v2/[a-z] sky.hdr",
+        "/mnt/show/skin.1001.tx",
+        "/mnt/show/fx/dust.0012.vdb",
+        "/mnt/show/100%done.mov",
+      ],
+    )
+
+    expect run_command(lower_shot)
+      == CommandResult { stderr: "moved 4 of 4 paths; 0 assets are missing\n" }
+    expect read_file_bytes("moved.scene") == scene_of([
+      strings(["/mnt/show/ÉtÉ_v2/[a-z] sky.hdr", "/mnt/show/skin.<UDIM>.tx"]),
+      chunk("TEXT", `file "/mnt/show/fx/dust.$F4.vdb" "/mnt/show/100%done.mov"`),
+    ])
+  })
+}
+
+test "lower case comes before relinking, and a winner keeps its capitals" with scenarios {
+  with_tool(() => {
+    write_inputs(
+      [
+        strings([`P:\Show\Hero\Skin.TX`, `P:\Show\Set\OAK.exr`]),
+        chunk("TEXT", `file "P:\\Show\\Fx\\Dust.VDB"`),
+      ],
+      map_lines: [map],
+      listed: [
+        "/mnt/show/hero/skin.tx", "/Lib/Hero/Skin.TX", "/Lib/Wood/Oak.EXR", "/Lib/a/dust.vdb",
+        "/Lib/b/Dust.vdb",
+      ],
+    )
+
+    outcome = run_command("{lower_shot} --relink /Lib")
+    expect outcome.exit_code == 1 and outcome.stdout == "/mnt/show/fx/dust.vdb\n"
+    expect outcome.stderr.lines() == [
+      "relinked /mnt/show/set/oak.exr => /Lib/Wood/Oak.EXR",
+      "tied /mnt/show/fx/dust.vdb: 2 candidates",
+      "moved 3 of 3 paths; relinked 1 asset; 1 asset is missing",
+    ]
+
+    expect read_file_bytes("moved.scene") == scene_of([
+      strings(["/mnt/show/hero/skin.tx", "/Lib/Wood/Oak.EXR"]),
+      chunk("TEXT", `file "/mnt/show/fx/dust.vdb"`),
+    ])
   })
 }
 

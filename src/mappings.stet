@@ -1,5 +1,7 @@
 // The studio's folder mappings, and where they move a path.
+import ./frames
 import ./model/places { forward, root_size }
+import ./model/sequences
 import ./paths { Location }
 
 pub table Problem | message: Str {
@@ -18,14 +20,22 @@ type Target { folder: List<u8>, root_end: Size, slash: u8, number: Size }
 // The start of a path, by its place in `Mappings.folders`.
 pub data Folder { number: Size = 0, size: Size = 0 }
 
+// How a moved path has its own names, after the mapping's right side.
+pub type NameCase = as_written | lower
+
+spec fn NameCase.applied_to(self, names: [u8]) -> [u8] {
+  if self is :lower { sequences.lowered(names) } else { names }
+}
+
 pub type Mappings {
   targets: Map<List<u8>, Target> = Map(),  // By the key of the folder that's mapped.
   longest_key: Size = 0,
+  name_case: NameCase,
 }
   claim every folder, _ in @targets { folder.size <= @longest_key }
   claim every i, entry in @targets.entry_list() { entry.value.number == i + 1 }
 
-pub fn Mappings.new() -> Mappings { Mappings {} }
+pub fn Mappings.new(name_case: NameCase = :as_written) -> Mappings { Mappings { name_case } }
 
 // A mapping takes either slash, whatever the root.
 spec fn loose_form(path: [u8]) -> [u8] { places.normal_form(forward(path)) }
@@ -137,8 +147,8 @@ pub spec fn Mappings.destination(self, path: [u8]) -> [u8]? {
   size = @matched_size(key, key.size)
   if root_size(path) == 0 or size == 0 { return none }
   target = try @targets.get(key[..size])
-  moved = target.folder
-    + loose_form(path)[size..].map(byte => if byte == '/' { target.slash } else { byte })
+  names = @name_case.applied_to(loose_form(path)[size..])
+  moved = target.folder + names.map(byte => if byte == '/' { target.slash } else { byte })
   keeps_slash = places.is_slash(path[path.size - 1]) or moved.size == target.root_end
   if keeps_slash { moved } else { moved[..moved.size - 1] }
 }
@@ -187,6 +197,10 @@ pub inline fn Mappings.move(
   names = location.normal()[matched..]
   out.extend(target.folder)
   out.extend(names)
+  if @name_case is :lower {
+    frames.lower_outside_patterns(edit out.last_items(names.size))
+  }
+
   if target.slash != '/' {
     for edit byte in out.last_items(names.size) {
       byte = if byte == '/' { target.slash } else { byte }

@@ -39,6 +39,18 @@ test moved_in_studio {
   "/chroot"                          => "/"
 }
 
+fn lowered_in_studio(path: Str) -> Text? { mappings_of(studio, :lower).moved(path) }
+
+test lowered_in_studio {
+  `P:\Show\Tex\Oak\Wood.<UDIM>.EXR` => "/mnt/textures/oak/wood.<UDIM>.exr"
+  `P:\show\Tex\..\Geo\A.$F`         => "/mnt/show/geo/a.$F"
+  `\\?\P:\show\Groom\`              => "/mnt/show/groom/"
+  "/mnt/show/A.exr"                 => "Q:/again/a.exr"
+  "/mnt/show"                       => "Q:/again"
+  "/mnt/SHOW/a.exr"                 => none
+  "/Volumes/cache/V$F/A.VDB"        => `\\nas\cache\v$F\a.vdb`
+}
+
 test "a mapping for / doesn't move a share" {
   mappings = mappings_of(`/ => Z:\`)
   expect mappings.moved("/a/b") == `Z:\a\b`
@@ -69,9 +81,11 @@ test "paths move as in a plain search of every mapping" (seed: u32) {
   var rng = random.new(seed)
   listed = any_mappings(edit rng)
   mappings = mappings_of(mappings_text(listed))
+  lowering = mappings_of(mappings_text(listed), :lower)
   for _ in 0..20 {
     path = any_path(edit rng)
     expect mappings.moved(path) == plain.moved(path, listed)
+    expect lowering.moved(path) == plain.moved(path, listed, lower_case: true)
   }
 }
 

@@ -132,7 +132,7 @@ pub data Mapping { from: Text, to: Text }
 // A mapping takes either slash, even under `/`.
 pub fn loose(path: Str) -> Text { path.replace(`\`, "/") }
 
-pub fn moved(path: Str, mappings: [Mapping]) -> Text? {
+pub fn moved(path: Str, mappings: [Mapping], lower_case: Bool = false) -> Text? {
   mine = comparable_parts(loose(path))
   matching = mappings.filter(mapping => {
     theirs = comparable_parts(loose(mapping.from))
@@ -140,7 +140,9 @@ pub fn moved(path: Str, mappings: [Mapping]) -> Text? {
   })
 
   winner = try matching.max_by(mapping => parts(loose(mapping.from)).size)
-  all = parts(loose(winner.to)) + copy parts(loose(path))[parts(loose(winner.from)).size..]
+  own = copy parts(loose(path))[parts(loose(winner.from)).size..]
+  all = parts(loose(winner.to))
+    + if lower_case { own.map(name => in_lower_case(name)) } else { own }
   var forward = roots(winner.to).0 + all[1..].join("/")
   if all.size > 1 and is_slash(path[path.size - 1]) { forward.add("/") }
   if winner.to.bytes.first_where(byte => is_slash(byte)) == '\\' {
@@ -152,26 +154,36 @@ pub fn moved(path: Str, mappings: [Mapping]) -> Text? {
 
 pub fn quote(string: [u8]) -> List<u8> { string.replace(`\`, `\\`).replace(`"`, `\"`) }
 
-fn moved_string(string: [u8], mappings: [Mapping], winners: Map<Text, Text>) -> List<u8>? {
+fn moved_string(
+  string: [u8],
+  mappings: [Mapping],
+  winners: Map<Text, Text>,
+  lower_case: Bool,
+) -> List<u8>? {
   if not is_path(string) { return none }
-  mapped = moved(string.utf8_lossy(), mappings)
+  mapped = moved(string.utf8_lossy(), mappings, lower_case)
   if winners.get(mapped else string.utf8_lossy()) is some(winner) { return copy winner.bytes }
   (try mapped).into_bytes()
 }
 
 // Builds each chunk again from the inside out, so that no length is ever adjusted.
-pub fn moved_scene(bytes: [u8], mappings: [Mapping], winners: Map<Text, Text> = Map()) -> List<u8> {
+pub fn moved_scene(
+  bytes: [u8],
+  mappings: [Mapping],
+  winners: Map<Text, Text> = Map(),
+  lower_case: Bool = false,
+) -> List<u8> {
   var out = List<u8>()
   for chunk in chunks(bytes) {
     var body = copy chunk.body
     match chunk.tag {
-      "SCN1" | "GRUP" => body = moved_scene(chunk.body, mappings, winners)
+      "SCN1" | "GRUP" => body = moved_scene(chunk.body, mappings, winners, lower_case)
       "STRS" => body = stored_strings(chunk.body).flat_map(it => {
-        string = moved_string(it.string, mappings, winners) else copy it.string
+        string = moved_string(it.string, mappings, winners, lower_case) else copy it.string
         concat([u32(string.size).le_bytes(), string])
       })
       "TEXT" => for it in reverse quoted_strings(chunk.body) {
-        if moved_string(it.string, mappings, winners) is some(path) {
+        if moved_string(it.string, mappings, winners, lower_case) is some(path) {
           body = concat([body[..it.start], quote(path), body[it.end..]])
         }
       }

@@ -1,6 +1,6 @@
 // Builds scenes for the tests, straight from FORMAT.md.
 import random
-import ./mappings { Mappings }
+import ./mappings { Mappings, NameCase }
 import ./plain
 
 pub fn chunk(tag: Str, body: [u8]) -> List<u8> { concat([tag, u64(body.size).le_bytes(), body]) }
@@ -15,7 +15,11 @@ pub fn strings(items: [Str]) -> List<u8> {
 
 // Few names, some of which start with others, so that paths and mappings often meet.
 const roots: [Str] = ["/", "/", `P:\`, "p:/", `\\`, "//"]
-const names: [Str] = ["a", "a", "ab", "A", "b", "é \"q\"", "f.####.exr", "%04d", ".", "..", ""]
+
+const names: [Str] = [
+  "a", "a", "ab", "A", "b", "é \"q\"", "f.####.exr", "%04d", "B$F4<UDIM>", ".", "..", "",
+]
+
 const slashes: [Str] = ["/", "/", `\`]
 
 pub fn pick(edit rng: random.Rng, choices: [Str]) -> Text { choices[rng.below(choices.size)] }
@@ -110,8 +114,8 @@ pub fn mappings_text(mappings: [plain.Mapping]) -> Text {
   mappings.map(mapping => "{mapping.from} => {mapping.to}\n").join("")
 }
 
-pub fn mappings_of(text: Str) -> Mappings {
-  var mappings = Mappings()
+pub fn mappings_of(text: Str, name_case: NameCase = :as_written) -> Mappings {
+  var mappings = Mappings(name_case)
   for line in text.lines() { mappings.add_line(line) }
   mappings
 }

@@ -39,6 +39,19 @@ pub spec fn pattern_of(rest: [u8]) -> Pattern? {
   }
 }
 
+pub spec fn is_in_pattern(names: [u8], at: Int) -> Bool {
+  any start in 0..names.size {
+    pattern_of(names[start..]) is some(pattern) and start <= at < start + pattern.size
+  }
+}
+
+// What `--lower-case` makes of a path's own names.
+pub spec fn lowered(names: [u8]) -> [u8] {
+  range_list(0, names.size).map(at => {
+    if is_in_pattern(names, at) { names[at] } else { names[at].lower_ascii() }
+  })
+}
+
 // Whether these bytes are a number, as the pattern would have it written.
 pub spec fn Pattern.accepts(self, number: [u8]) -> Bool {
   first = if number.get(0) == '-' { 1 } else { 0 }
