@@ -4,6 +4,7 @@
 `film_set.py NODES` sets the size. The default makes a scene of 3 GB, and leaves its files in this
 folder. The scene is generated twice, for Windows and for Linux, so the expected output owes nothing
 to a parser. A second set then needs every asset relinked, and a quarter of those have one name.
+Both are also tried with their Windows names in capitals, and moved with --lower-case.
 """
 import contextlib
 import filecmp
@@ -118,7 +119,11 @@ def write_lines(name, lines):
         out.writelines(line + b"\n" for line in lines)
 
 
-def write_files(nodes, library):
+def in_capitals(path):
+    return path.upper().replace(b"%04D", b"%04d")
+
+
+def write_files(nodes, library, lower_case):
     """The files are in the library's folder if there is one, and otherwise a few are missing."""
     rng = random.Random(1)
     mappings = make_mappings()
@@ -135,18 +140,20 @@ def write_files(nodes, library):
     write_lines("expected.missing", (path for it, path in moved.items() if it in lost))
     relinked = moved.values() if library else []
     write_lines("expected.report", (b"relinked %s => %s" % (it, library + it) for it in relinked))
-    write_scene("set.scene", [asset[0] for asset in assets], uses)
+    write_scene("set.scene", [in_capitals(it[0]) if lower_case else it[0] for it in assets], uses)
     write_scene("expected.scene", [library + asset[1] for asset in assets], uses)
 
 
-def check(nodes, library=b""):
-    write_files(nodes, library)
+def check(nodes, library=b"", lower_case=False):
+    write_files(nodes, library, lower_case)
     for name in ("set.scene", "expected.scene"):  # Or the disk would still be busy with them.
         with open(name, "rb") as scene:
             os.fsync(scene.fileno())
     arguments = "move set.scene --map map --listing listing --out moved.scene".split()
     if library:
         arguments += ["--relink", library]
+    if lower_case:
+        arguments += ["--lower-case"]
     start = time.monotonic()
     run = subprocess.run([os.environ["PROGRAM"], *arguments], capture_output=True)
     seconds = time.monotonic() - start
@@ -162,8 +169,9 @@ def check(nodes, library=b""):
 
 def main():
     nodes = int(sys.argv[1]) if len(sys.argv) > 1 else 2_000_000
-    check(nodes)
-    check(nodes, library=b"/library")
+    for lower_case in (False, True):
+        check(nodes, lower_case=lower_case)
+        check(nodes, library=b"/library", lower_case=lower_case)
 
 
 main()
