@@ -69,9 +69,17 @@ pub fn first_placeholder(location: Location) -> Size? {
 
 // Puts ASCII letters in lower case, except in frame patterns, since `$f4` stands for no frames.
 pub fn lower_outside_patterns(edit names: [u8]) {
+  claim names == sequences.lowered(old names)
+
   var from: Size = 0
   loop {
+    invariant from <= names.size and names[from..] == (old names)[from..]
+    invariant names[..from] == sequences.lowered(old names)[..from]
+    invariant cuts_no_pattern(old names, from)
+
     next = next_placeholder(names, from)
+    prove every i in from..names.size { names[i..] == (old names)[i..] }
+    proof lowering_takes_a_step(old names, from, next)
     for edit byte in names[from..next?.start else names.size] { byte = byte.lower_ascii() }
     from = next?.end else return
   }

@@ -60,6 +60,7 @@ pub fn Mappings.add_line(edit self, line: [u8]) {
   }
 
   claim every folder, target in old @targets { @targets.get(folder) == target }
+  claim @name_case == old @name_case
 
   if line.trim().is_empty() or line.trim().starts_with("#") { return }
   [from, to] = line.split_bytes("=>") else fail Problem.not_a_mapping
@@ -153,8 +154,8 @@ pub spec fn Mappings.destination(self, path: [u8]) -> [u8]? {
   if keeps_slash { moved } else { moved[..moved.size - 1] }
 }
 
-// A move never changes a file's name, and so any frame pattern in it, unless a mapping names that
-// very file.
+// A move never changes a file's name, except to lower it if asked, unless a mapping names that very
+// file. By `lowering_keeps_patterns`, any frame pattern in it stays either way.
 pub proof fn file_keeps_its_name(mappings: Mappings, folder: [u8], name: [u8]) {
   require root_size(folder) > 0 and places.is_slash(folder[folder.size - 1])
   require name != [] and name != ['.'] and name != ['.', '.']
@@ -162,10 +163,31 @@ pub proof fn file_keeps_its_name(mappings: Mappings, folder: [u8], name: [u8]) {
   require not mappings.targets.has(loose_key(folder + name))
   claim if mappings.destination(folder + name) is some(moved) {
     start = moved.size - name.size
-    start > 0 and places.is_slash(moved[start - 1]) and moved[start..] == name
+    start > 0
+      and places.is_slash(moved[start - 1])
+      and moved[start..] == mappings.name_case.applied_to(name)
   }
 
   places.name_is_added(forward(folder), name)
+  key = loose_key(folder + name)
+  names = loose_form(folder + name)[mappings.matched_size(key, key.size)..]
+  (first, end) = (names.size - name.size - 1, names.size - 1)
+  prove first >= 0 and names[first..end] == name
+  sequences.name_is_lowered_alone(names, first, end)
+}
+
+// `--lower-case` moves the same paths by the same mappings. It spells the right side alike, and
+// changes nothing but case after that.
+pub proof fn lowering_only_changes_case(usual: Mappings, lowering: Mappings, path: [u8]) {
+  require identical(usual.targets, lowering.targets)
+  require usual.name_case is :as_written and lowering.name_case is :lower
+  claim (lowering.destination(path) is none) == (usual.destination(path) is none)
+  claim if usual.destination(path) is some(moved) and lowering.destination(path) is some(lowered) {
+    key = loose_key(path)
+    usual.targets.get(key[..usual.matched_size(key, key.size)]) is some(target)
+      and lowered.first_items(target.folder.size) == moved.first_items(target.folder.size)
+      and places.lowercase(lowered) == places.lowercase(moved)
+  }
 }
 
 pub proof fn long_form_moves_alike(mappings: Mappings, long: [u8], short: [u8]) {

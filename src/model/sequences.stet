@@ -1,4 +1,6 @@
 // README.md's frame patterns, and when a listed file shows that an asset is present.
+part proofs/sequences
+
 import ./places
 
 const hashes = ascii_set("#")

@@ -142,3 +142,39 @@ proof fn ends_are_added(
     start,
   )
 }
+
+spec fn cuts_no_pattern(names: [u8], at: Int) -> Bool {
+  every start in 0..min(at, names.size) {
+    if sequences.pattern_of(names[start..]) is some(pattern) { start + pattern.size <= at }
+  }
+}
+
+// Only a run of hashes has other patterns inside it, and they end where it does.
+proof fn patterns_nest(names: [u8], outer: Located, start: Int) {
+  require outer.is_in(names), outer.start <= start < outer.end
+  claim if sequences.pattern_of(names[start..]) is some(inner) {
+    start + inner.size <= outer.end
+  } by {
+    unfold sequences.pattern_of(names[outer.start..])
+    unfold sequences.pattern_of(names[start..])
+  }
+}
+
+proof fn lowering_takes_a_step(names: [u8], from: Int, next: Located?) {
+  spec (start, end) = (next?.start else names.size, next?.end else names.size)
+
+  require 0 <= from <= start, cuts_no_pattern(names, from)
+  require if next is some(located) { located.is_in(names) }
+  require every i in from..start { sequences.pattern_of(names[i..]) is none }
+
+  claim every at in from..end { sequences.is_in_pattern(names, at) == (at >= start) }
+  claim cuts_no_pattern(names, end)
+
+  if next is some(located) {
+    prove every i in start..end {
+      if sequences.pattern_of(names[i..]) is some(inner) { i + inner.size <= end }
+    } by {
+      patterns_nest(names, located, i)
+    }
+  }
+}
