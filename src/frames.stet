@@ -75,10 +75,9 @@ pub fn lower_outside_patterns(edit names: [u8]) {
   loop {
     invariant from <= names.size and names[from..] == (old names)[from..]
     invariant names[..from] == sequences.lowered(old names)[..from]
-    invariant cuts_no_pattern(old names, from)
+    invariant cuts_no_pattern(old names, from)  // So the search can start again from there.
 
     next = next_placeholder(names, from)
-    prove every i in from..names.size { names[i..] == (old names)[i..] }
     proof lowering_takes_a_step(old names, from, next)
     for edit byte in names[from..next?.start else names.size] { byte = byte.lower_ascii() }
     from = next?.end else return

@@ -149,17 +149,6 @@ spec fn cuts_no_pattern(names: [u8], at: Int) -> Bool {
   }
 }
 
-// Only a run of hashes has other patterns inside it, and they end where it does.
-proof fn patterns_nest(names: [u8], outer: Located, start: Int) {
-  require outer.is_in(names), outer.start <= start < outer.end
-  claim if sequences.pattern_of(names[start..]) is some(inner) {
-    start + inner.size <= outer.end
-  } by {
-    unfold sequences.pattern_of(names[outer.start..])
-    unfold sequences.pattern_of(names[start..])
-  }
-}
-
 proof fn lowering_takes_a_step(names: [u8], from: Int, next: Located?) {
   spec (start, end) = (next?.start else names.size, next?.end else names.size)
 
@@ -171,10 +160,9 @@ proof fn lowering_takes_a_step(names: [u8], from: Int, next: Located?) {
   claim cuts_no_pattern(names, end)
 
   if next is some(located) {
+    // Only a run of hashes has other patterns inside it, and they end where it does.
     prove every i in start..end {
       if sequences.pattern_of(names[i..]) is some(inner) { i + inner.size <= end }
-    } by {
-      patterns_nest(names, located, i)
     }
   }
 }
