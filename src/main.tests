@@ -492,6 +492,30 @@ test "--lower-case leaves frame patterns, and letters that aren't ASCII" with sc
   })
 }
 
+test "--lower-case leaves variables, which a lookup takes for plain text" with scenarios {
+  with_tool(() => {
+    write_inputs(
+      [
+        strings([`P:\Show\$HIPNAME.$OS.$F4.EXR`]),
+        chunk("TEXT", `file "P:\\Show\\$SHOT_A\\Fx.${F4}.VDB"`),
+        chunk("TEXT", `file "P:\\Show\\Skin.<UVTILE>.TX" "P:\\Show\\A<B\\C$-D.TX"`),
+      ],
+      map_lines: [map],
+      listed: ["/mnt/show/$HIPNAME.$OS.0001.exr", "/mnt/show/skin.u1_v1.tx"],
+    )
+
+    outcome = run_command(lower_shot)
+    expect outcome.exit_code == 1
+    expect outcome.stdout.lines()
+      == [`/mnt/show/$SHOT_A/fx.${F4}.vdb`, "/mnt/show/skin.<UVTILE>.tx", "/mnt/show/a<B/c$-d.tx"]
+    expect read_file_bytes("moved.scene") == scene_of([
+      strings(["/mnt/show/$HIPNAME.$OS.$F4.exr"]),
+      chunk("TEXT", `file "/mnt/show/$SHOT_A/fx.${F4}.vdb"`),
+      chunk("TEXT", `file "/mnt/show/skin.<UVTILE>.tx" "/mnt/show/a<B/c$-d.tx"`),
+    ])
+  })
+}
+
 test "lower case comes before relinking, and a winner keeps its capitals" with scenarios {
   with_tool(() => {
     write_inputs(
