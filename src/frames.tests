@@ -82,3 +82,29 @@ test "names are lowered as the plain version lowers each" (seed: u32) {
   names = List.filled_by(rng.below(80), _ => pick(edit rng, name_pieces)).join("")
   expect lowered(names) == names.split('/').map(name => plain.in_lower_case(name)).join("/")
 }
+
+const plain_pieces: [Str] = [".Exr", "V2_A", " É", `}B`, ">C", `{D}`, "#E", "%04D", "/", "/Hero"]
+
+fn any_run(edit rng: random.Rng, pieces: [Str]) -> Text {
+  List.filled_by(rng.below(12), _ => pick(edit rng, pieces)).join("")
+}
+
+// The answer is known from how the names are built, and owes nothing to any reading of them.
+test "every variable comes through as it was written, and all else is lowered" (seed: u32) {
+  var rng = random.new(seed), names = "", expected = ""
+  for _ in 0..rng.below(12) {
+    in_braces = `${` + any_run(edit rng, ["F", "a", ".", " ", "$", `{`, "<", ">"])
+    in_angles = "<" + any_run(edit rng, ["UDIM", "a", ".", " ", "$", `{`, `}`, "<"])
+    kept = match rng.below(5) {
+      0 => in_braces + pick(edit rng, [`}`, "/"])
+      1 => in_angles + pick(edit rng, [">", "/"])
+      else => "$" + any_run(edit rng, ["F", "OS", "a", "4", "_"]) + pick(edit rng, [".", "$-", "/"])
+    }
+
+    rest = any_run(edit rng, plain_pieces)
+    names.add(kept + rest)
+    expected.add(kept + rest.lower_ascii())
+  }
+
+  expect lowered(names) == expected
+}

@@ -41,6 +41,8 @@ pub spec fn pattern_of(rest: [u8]) -> Pattern? {
   }
 }
 
+pub spec fn is_word_byte(byte: u8) -> Bool { byte is 'a'..='z' | 'A'..='Z' | '0'..='9' | '_' }
+
 pub spec fn is_in_pattern(names: [u8], at: Int) -> Bool {
   any start in 0..names.size {
     pattern_of(names[start..]) is some(pattern) and start <= at < start + pattern.size

@@ -14,6 +14,13 @@ proof fn pattern_reads_alike(rest: [u8], other: [u8], pattern: Pattern) {
   prove other[1..end] == rest[1..end]
 }
 
+// No renderer loses a variable: a word after `$`, `${` or `<` keeps its letters, wherever it is.
+pub proof fn lowering_keeps_variables(names: [u8], start: Int, end: Int) {
+  require 0 < start <= end <= names.size, every i in start..end { is_word_byte(names[i]) }
+  require names[start - 1] is '$' | '<' or (names[start - 1] == '{' and names.get(start - 2) == '$')
+  claim lowered(names)[start..end] == names[start..end]
+}
+
 // No sequence loses its frames: each pattern is spelled as before, and still reads the same.
 pub proof fn lowering_keeps_patterns(names: [u8], start: Int, pattern: Pattern) {
   require 0 <= start < names.size, pattern_of(names[start..]) == pattern
