@@ -1,15 +1,14 @@
 # Notes
 
 ## Open questions about the spec
-- **Should `--lower-case` leave `<UDIM>` and `$F4` as they are?** It does. The ticket makes no exception for them, but rule 5 outranks it, and `<udim>` and `$f4` would stand for no files.
-- **May `--lower-case` make a pattern out of plain text?** It does, since the ticket has those letters change: `100%Done` becomes `100%done`, and `%04D` becomes `%04d`. Each is then read like any real name that looks like a pattern.
+None.
 
 ## Rules that must always hold
 1. The longest mapping that matches whole folder names wins, with or without the long-path prefix. A mapping for `/show/tex` never moves `/show/textures`.
 2. The moved scene opens, relinked, in lower case or neither: every length around a changed path is correct.
 3. Nothing but paths and their lengths changes. Geometry, comments and other strings are untouched, even where they look like a path.
 4. No path is overlooked or made up: the paths found are those of a plain walk of the file.
-5. A frame pattern such as `####`, `%04d`, `$F4` or `<UDIM>` comes through as it was written, even with `--lower-case`.
+5. A frame pattern such as `####`, `%04d`, `$F4` or `<UDIM>`, or a variable such as `$OS`, comes through as it was written, even with `--lower-case`.
 6. An asset is on the missing list exactly when the listing doesn't have it.
 7. I never lose my scene or get half of one. The inputs aren't changed, and the output is written whole or not at all.
 8. A path that no mapping matches is never rewritten, unless `--relink` relinks it.

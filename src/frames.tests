@@ -58,7 +58,7 @@ test "many placeholders in a row don't take forever" {
 
 fn lowered(names: Str) -> Text {
   var bytes = copy names.bytes
-  lower_outside_patterns(edit bytes)
+  lower_outside_variables(edit bytes)
   bytes.utf8_lossy()
 }
 
@@ -67,14 +67,36 @@ test lowered {
   "Hero/Skin.TX"              => "hero/skin.tx"
   "ÉTÉ_V2/@[A-Z] Sky.HDR"     => "ÉtÉ_v2/@[a-z] sky.hdr"
   "Skin.<UDIM>.TX"            => "skin.<UDIM>.tx"
-  "V$F/A.$F4X.####.%04dB.$F"  => "v$F/a.$F4x.####.%04db.$F"
+  "V$F/A.$F4X.####.%04dB.$F"  => "v$F/a.$F4X.####.%04db.$F"
   "<<UDIM><UDIM>$$F$F2"       => "<<UDIM><UDIM>$$F$F2"
-  "$FPS/<Udim>/UDIM/<UDIM/$f" => "$fps/<udim>/udim/<udim/$f"
+  "$FPS/<Udim>/UDIM/<UDIM/$f" => "$FPS/<Udim>/udim/<UDIM/$f"
   "100%Done/A.%04D"           => "100%done/a.%04d"
+  `A${B.C}D${E/F}G`           => `a${B.C}d${E/f}g`
+  `<A${B>C}D${E<F}G>`         => `<A${B>c}d${E<F}g>`
+  `$A_1B-C$$D$ÉF$`            => `$A_1B-c$$D$Éf$`
+  `$A${B.C}$D<E.F>G`          => `$A${B.C}$D<E.F>g`
 }
 
 const name_pieces: [Str] = [
-  "<UDIM>", "<", "UDIM>", "$F", "$", "F", "#", "%", "%0", "4", "d", "D", "É", "/", ".",
+  "<UDIM>",
+  "<",
+  "UDIM>",
+  "$F",
+  "$",
+  "F",
+  "#",
+  "%",
+  "%0",
+  "4",
+  "d",
+  "D",
+  "É",
+  "/",
+  ".",
+  "$\{",
+  "\{",
+  "\}",
+  "_",
 ]
 
 test "names are lowered as the plain version lowers each" (seed: u32) {

@@ -25,7 +25,7 @@ data Move {
   listing: cli.File,   // the other workstation's files, an absolute path on each line
   out: cli.File,       // where to write the moved scene
   relink: List<Text>,  // relink missing assets to files that the listing has in this folder
-  lower_case: Bool,    // write a moved path's own names in lower case, but not its frame patterns
+  lower_case: Bool,    // put a moved path's own names in lower case, but not variables or patterns
 }
 
 Command is cli.Cli

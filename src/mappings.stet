@@ -155,7 +155,7 @@ pub spec fn Mappings.destination(self, path: [u8]) -> [u8]? {
 }
 
 // A move never changes a file's name, except to lower it if asked, unless a mapping names that very
-// file. By `lowering_keeps_patterns`, any frame pattern in it stays either way.
+// file. Either way, its frame patterns and variables stay, by the lemmas on `sequences.lowered`.
 pub proof fn file_keeps_its_name(mappings: Mappings, folder: [u8], name: [u8]) {
   require root_size(folder) > 0 and places.is_slash(folder[folder.size - 1])
   require name != [] and name != ['.'] and name != ['.', '.']
@@ -220,7 +220,7 @@ pub inline fn Mappings.move(
   out.extend(target.folder)
   out.extend(names)
   if @name_case is :lower {
-    frames.lower_outside_patterns(edit out.last_items(names.size))
+    frames.lower_outside_variables(edit out.last_items(names.size))
   }
 
   if target.slash != '/' {

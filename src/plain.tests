@@ -221,11 +221,21 @@ fn size_of_pattern(name: [u8]) -> Int {
   if name.starts_with("<UDIM>") { 6 } else { frame_pattern(name)?.1 else 0 }
 }
 
-// Lowers the whole name, and then puts each of its patterns back.
+// This is 0 if the name doesn't start with a variable.
+fn size_of_variable(name: [u8]) -> Int {
+  if name.starts_with(`${`) { return min(name.find_or_end('}') + 1, name.size) }
+  if name.starts_with("<") { return min(name.find_or_end('>') + 1, name.size) }
+  word = name.strip_prefix("$") else return 0
+  1 + (word.find_where(byte => byte is not 'a'..='z' | 'A'..='Z' | '0'..='9' | '_') else word.size)
+}
+
+// Lowers the whole name, and then puts each of its variables back.
 pub fn in_lower_case(name: Str) -> Text {
-  var lowered = name.bytes.lower_ascii()
-  for start in 0..name.size {
-    for at in start..start + size_of_pattern(name.bytes[start..]) { lowered[at] = name[at] }
+  var lowered = name.bytes.lower_ascii(), start = 0
+  while start < name.size {
+    size = size_of_variable(name.bytes[start..])
+    for at in start..start + size { lowered[at] = name[at] }
+    start += max(size, 1)
   }
 
   lowered.utf8_lossy()

@@ -17,7 +17,8 @@ pub fn strings(items: [Str]) -> List<u8> {
 const roots: [Str] = ["/", "/", `P:\`, "p:/", `\\`, "//"]
 
 const names: [Str] = [
-  "a", "a", "ab", "A", "b", "é \"q\"", "f.####.exr", "%04d", "B$F4<UDIM>", ".", "..", "",
+  "a", "a", "ab", "A", "b", "é \"q\"", "f.####.exr", "%04d", "B$F4<UDIM>", "$OS.X<Y.Z", ".", "..",
+  "",
 ]
 
 const slashes: [Str] = ["/", "/", `\`]

@@ -1,4 +1,4 @@
-// README.md's frame patterns, and when a listed file shows that an asset is present.
+// README.md's frame patterns and variables, and when a listed file shows that an asset is present.
 part proofs/sequences
 
 import ./places
@@ -43,16 +43,39 @@ pub spec fn pattern_of(rest: [u8]) -> Pattern? {
 
 pub spec fn is_word_byte(byte: u8) -> Bool { byte is 'a'..='z' | 'A'..='Z' | '0'..='9' | '_' }
 
-pub spec fn is_in_pattern(names: [u8], at: Int) -> Bool {
-  any start in 0..names.size {
-    pattern_of(names[start..]) is some(pattern) and start <= at < start + pattern.size
+// A variable is `$` and a word, or runs from `${` or `<` up to its closing byte or its name's end.
+pub spec type Variable = word | braces | angles
+
+pub spec fn variable_of(rest: [u8]) -> Variable? {
+  match rest {
+    ['$', '{', ..] => Variable.braces
+    ['$', ..] => Variable.word
+    ['<', ..] => Variable.angles
+    else => none
   }
+}
+
+pub spec fn Variable.goes_on_with(self, byte: u8) -> Bool {
+  match self {
+    :word => is_word_byte(byte)
+    :braces => byte != '}' and byte != '/'
+    :angles => byte != '>' and byte != '/'
+  }
+}
+
+// The variable that a byte is in, as the names are read from left to right.
+pub spec fn variable_at(names: [u8], at: Int) -> Variable? {
+  decreases at + 1
+
+  if at < 0 or at >= names.size { return none }
+  if variable_at(names, at - 1) is some(open) and open.goes_on_with(names[at]) { return open }
+  variable_of(names[at..])
 }
 
 // What `--lower-case` makes of a path's own names.
 pub spec fn lowered(names: [u8]) -> [u8] {
   range_list(0, names.size).map(at => {
-    if is_in_pattern(names, at) { names[at] } else { names[at].lower_ascii() }
+    if variable_at(names, at) is none { names[at].lower_ascii() } else { names[at] }
   })
 }
 

@@ -143,26 +143,38 @@ proof fn ends_are_added(
   )
 }
 
-spec fn cuts_no_pattern(names: [u8], at: Int) -> Bool {
-  every start in 0..min(at, names.size) {
-    if sequences.pattern_of(names[start..]) is some(pattern) { start + pattern.size <= at }
+spec fn cuts_no_variable(names: [u8], at: Int) -> Bool {
+  if sequences.variable_at(names, at - 1) is some(open) and names.get(at) is some(byte) {
+    not open.goes_on_with(byte)
   }
 }
 
-proof fn lowering_takes_a_step(names: [u8], from: Int, next: Located?) {
-  spec (start, end) = (next?.start else names.size, next?.end else names.size)
+proof fn plain_text_goes_on(names: [u8], from: Int, end: Int) {
+  require 0 <= from <= end <= names.size, cuts_no_variable(names, from)
+  require every at in from..end { names[at] != '$' and names[at] != '<' }
+  decreases end - from
+  claim every at in from..end { sequences.variable_at(names, at) is none }
+  claim cuts_no_variable(names, end)
 
-  require 0 <= from <= start, cuts_no_pattern(names, from)
-  require if next is some(located) { located.is_in(names) }
-  require every i in from..start { sequences.pattern_of(names[i..]) is none }
+  if from < end { plain_text_goes_on(names, from, end - 1) }
+}
 
-  claim every at in from..end { sequences.is_in_pattern(names, at) == (at >= start) }
-  claim cuts_no_pattern(names, end)
+proof fn lowering_takes_a_step(names: [u8], from: Int, start: Int, end: Int) {
+  require 0 <= from <= start <= end <= names.size, cuts_no_variable(names, from)
+  require every at in from..start { names[at] != '$' and names[at] != '<' }
+  require if sequences.variable_of(names[start..]) is some(variable) {
+    start < end
+      and (every at in start + 1..end { variable.goes_on_with(names[at]) })
+      and (end == names.size or not variable.goes_on_with(names[end]))
+  } else {
+    start == names.size
+  }
 
-  if next is some(located) {
-    // Only a run of hashes has other patterns inside it, and they end where it does.
-    prove every i in start..end {
-      if sequences.pattern_of(names[i..]) is some(inner) { i + inner.size <= end }
-    }
+  claim every at in from..end { (sequences.variable_at(names, at) is none) == (at < start) }
+  claim cuts_no_variable(names, end)
+
+  plain_text_goes_on(names, from, start)
+  if sequences.variable_of(names[start..]) is some(variable) {
+    sequences.variable_goes_on(names, start, end, variable)
   }
 }

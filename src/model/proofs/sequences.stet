@@ -14,11 +14,26 @@ proof fn pattern_reads_alike(rest: [u8], other: [u8], pattern: Pattern) {
   prove other[1..end] == rest[1..end]
 }
 
+pub proof fn variable_goes_on(names: [u8], start: Int, end: Int, variable: Variable) {
+  require 0 <= start < end <= names.size, variable_at(names, start) == variable
+  require every at in start + 1..end { variable.goes_on_with(names[at]) }
+  decreases end - start
+  claim every at in start..end { variable_at(names, at) == variable }
+
+  if start + 1 < end { variable_goes_on(names, start, end - 1, variable) }
+}
+
 // No renderer loses a variable: a word after `$`, `${` or `<` keeps its letters, wherever it is.
 pub proof fn lowering_keeps_variables(names: [u8], start: Int, end: Int) {
   require 0 < start <= end <= names.size, every i in start..end { is_word_byte(names[i]) }
   require names[start - 1] is '$' | '<' or (names[start - 1] == '{' and names.get(start - 2) == '$')
   claim lowered(names)[start..end] == names[start..end]
+
+  prove variable_at(names, start - 1) is not none by { unfold variable_at(names, start - 1) 2 }
+
+  if variable_at(names, start - 1) is some(variable) {
+    variable_goes_on(names, start - 1, end, variable)
+  }
 }
 
 // No sequence loses its frames: each pattern is spelled as before, and still reads the same.
@@ -27,6 +42,11 @@ pub proof fn lowering_keeps_patterns(names: [u8], start: Int, pattern: Pattern) 
   claim lowered(names)[start..start + pattern.size] == names[start..start + pattern.size]
   claim pattern_of(lowered(names)[start..]) == pattern
 
+  if names[start] == '$' {
+    lowering_keeps_variables(names, start + 1, start + pattern.size)
+  }
+
+  if names[start] == '<' { lowering_keeps_variables(names, start + 1, start + 5) }
   pattern_reads_alike(names[start..], lowered(names)[start..], pattern)
 }
 
@@ -35,10 +55,17 @@ pub proof fn name_is_lowered_alone(names: [u8], start: Int, end: Int) {
   require start == 0 or names[start - 1] == '/', names[end] == '/'
   claim lowered(names)[start..end] == lowered(names[start..end])
 
-  name = names[start..end]
+  name_is_read_alone(names, start, end, end - start)
+}
 
-  // No pattern reaches across a slash.
-  prove every i in start..end { pattern_of(name[i - start..]) == pattern_of(names[i..]) }
+// No variable reaches across a slash.
+proof fn name_is_read_alone(names: [u8], start: Int, end: Int, count: Int) {
+  require 0 <= start <= end < names.size, 0 <= count <= end - start
+  require start == 0 or names[start - 1] == '/', names[end] == '/'
+  decreases count
+  claim every at in 0..count {
+    variable_at(names[start..end], at) == variable_at(names, start + at)
+  }
 
-  prove every at in 0..name.size { is_in_pattern(name, at) == is_in_pattern(names, start + at) }
+  if count > 0 { name_is_read_alone(names, start, end, count - 1) }
 }
