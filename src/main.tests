@@ -584,6 +584,30 @@ test "move won't write over an input" with scenarios {
   })
 }
 
+test "a second map, listing or output is refused, in any spelling" with scenarios {
+  (name, first) = each(("map", "map"), ("listing", "files"), ("out", "moved.scene"))
+  option = each("--{name} ", "--{name}=", "-{name[..1]} ", "-{name[..1]}")
+  with_tool(() => {
+    write_file("other", "")
+    for command in [move_shot, "move shot.scene -m map -l files -o moved.scene --relink /"] {
+      for value in [first, "other"] {
+        outcome = run_command("{command} {option}{value}")
+        expect outcome.exit_code == 2 and outcome.stdout == ""
+        expect outcome.stderr.contains("--{name}")
+        expect read_file_bytes("moved.scene") is none and read_file_bytes("other") == "".bytes
+      }
+    }
+  })
+}
+
+test "--lower-case may be repeated" with scenarios {
+  with_tool(() => {
+    write_file("shot.scene", shot(`P:\show\Tex\Wood.EXR`))
+    expect run_command("{lower_shot} --lower-case").exit_code == 0
+    expect read_file_bytes("moved.scene") == shot("/mnt/show/tex/wood.exr")
+  })
+}
+
 test "a bad mapping is reported with its line" with scenarios {
   with_tool(() => {
     write_file("map", "# Textures\ntex => /mnt/tex\n")
