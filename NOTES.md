@@ -15,6 +15,7 @@ None.
 9. Relinking never changes a path that's present, and never writes one that's missing or outside the given folders.
 10. The order of the listing never decides which place a path is relinked to.
 11. `--lower-case` never changes which mapping wins, or what becomes of a path that no mapping matches.
+12. No map or listing that I give is silently ignored.
 
 ## Other rules
 - `.`, `..` and repeated slashes are worked out from the text alone, before a path is mapped or looked up, and a moved path is written without them. A slash at its end is kept. As on Windows, `..` stops at `P:\` or `\\server\share`.

@@ -161,7 +161,7 @@ fn run(command: Command) -> u8 {
 }
 
 fn main() -> u8 {
-  command = cli.read<Command>("scenemove") catch e { return cli.report(e) }
+  command = cli.read<Command>("scenemove", reject_repeats: true) catch e { return cli.report(e) }
   run(command) catch e {
     scene_name = match command {
       :move(file, _) | :list(file) => "{file}"
