@@ -113,6 +113,28 @@ test "a numbered take isn't found by another take" with scenarios {
   })
 }
 
+test "all the digits after $F are its width" with scenarios {
+  with_tool(() => {
+    write_inputs(
+      [
+        strings([
+          "/s/a.$F04.bgeo", "/s/b.$F04.bgeo", "/s/c.$F10.bgeo", "/s/d.$F10.bgeo", "/s/e.$F00.bgeo",
+        ]),
+      ],
+      map_lines: [],
+      listed: [
+        "/s/a.0001.bgeo", "/s/b.14.bgeo", "/s/c.0000000012.bgeo", "/s/d.10.bgeo", "/s/e.7.bgeo",
+      ],
+    )
+
+    expect run_command(move_shot) == CommandResult {
+      exit_code: 1,
+      stdout: "/s/b.$F04.bgeo\n/s/d.$F10.bgeo\n",
+      stderr: "moved 0 of 5 paths; 2 assets are missing\n",
+    }
+  })
+}
+
 test "a backslash under / is part of a name, in the scene and in the listing" with scenarios {
   with_tool(() => {
     write_inputs(
@@ -365,6 +387,19 @@ test "a sequence is one candidate however it's spelled, and isn't mapped again" 
 
     expect read_file_bytes("moved.scene")
       == scene_of([chunk("TEXT", `file "Q:\\Lib\\Plate.$F4.EXR"`)])
+  })
+}
+
+test "relinking reads all of a width, and puts it back as written" with scenarios {
+  with_tool(() => {
+    write_inputs([strings(["/old/Smoke.$F04.vdb"])], map_lines: [], listed: [
+      "/lib/smoke.0012.vdb", "/lib/old/smoke.14.vdb",
+    ])
+
+    outcome = run_command(relink_shot)
+    expect outcome.exit_code == 0 and outcome.stdout == ""
+    expect outcome.stderr.starts_with("relinked /old/Smoke.$F04.vdb => /lib/smoke.$F04.vdb\n")
+    expect read_file_bytes("moved.scene") == scene_of([strings(["/lib/smoke.$F04.vdb"])])
   })
 }
 
