@@ -42,10 +42,11 @@ test stands_for {
 test "a frame matches every spelling of its padding, and no other that pads" (
   frame: u16,
   padding: u8,
+  zero_count: u8,
 ) {
-  width = Int(padding) % 9 + 1
-  pattern = each("#".repeat(width), "%0{width}d", "$F{width}")
-  for other_width in 1..=10 {
+  (width, zeros) = (Int(padding) % 25, "0".repeat(Int(zero_count) % 25))
+  pattern = each("#".repeat(max(width, 1)), "%0{zeros}{width}d", "$F{width}", "$F{zeros}{width}")
+  for other_width in 1..=25 {
     number = Int(frame).zero_pad(other_width)
     expect stands_for("/a.{pattern}.exr", "/a.{number}.exr")
       == (number == Int(frame).zero_pad(width))
