@@ -26,6 +26,7 @@ None.
 - A listing is refused if a line has no root or has a NUL byte. It and the mappings file may have empty lines and CR LF endings.
 - A missing asset is printed once, as the moved scene first spells it, in the order of first use.
 - A frame number may be negative, and its sign counts toward the width, as in `-012` for `####`. Frame 0 has no sign, so `a-000.exr` isn't one of `a####.exr`. Two patterns in one path needn't stand for the same frame.
+- A width above 2^56 makes no pattern, after `$F` or after `%0`. It's plain text.
 - A real name may look like a pattern, so each pattern also stands for itself. `100%done/fire.####.vdb` is present if `100%done/fire.0001.vdb` is listed.
 - A damaged scene is refused with the offset of the damage, and `move` writes nothing. `list` may already have printed the paths before it.
 - The listing is read after the scene's paths, so a mistake in it only shows then. Nothing is saved, and it's reported ahead of any problem with the scene.

@@ -192,7 +192,10 @@ fn read_placeholder(rest: [u8]) -> (Placeholder, Size)? {
       if rest.get(end) != 'd' { return none }
       (:frame(try Size.of(try rest[1..end].parse_digits(10))), end + 1)
     }
-    ['$', 'F', width, ..] if width.is_digit() => (:frame(width - '0'), 3)
+    ['$', 'F', digit, ..] if digit.is_digit() => {
+      end = rest.skip(2, digits)
+      (:frame(try Size.of(try rest[2..end].parse_digits(10))), end)
+    }
     ['$', 'F', letter, ..] if letter.is_letter() => none  // Another variable, such as $FPS.
     ['$', 'F', ..] => (:frame(1), 2)
     else => if rest.starts_with("<UDIM>") { (:tile, 6) } else { none }

@@ -37,6 +37,8 @@ test stands_for {
   "/take #2.mov", "/take 12.mov"                  => none
   "/my%20door/%04x/50%/$FPS/<a>.exr", "/a"        => none
   "/a.%099999999999999999999d", "/a"              => none
+  "/a.$F99999999999999999999", "/a"               => none
+  "/$F_DIR/a.exr", "/1_DIR/a.exr"                 => true
 }
 
 test "a frame matches every spelling of its padding, and no other that pads" (

@@ -82,7 +82,7 @@ test "a file with an asset's hash doesn't stand for it" {
     == ["/folder/one.exr", "/folder/six.exr"]
 }
 
-const patterns: [Str] = ["#", "##", "%d", "%03d", "$F", "$F2", "$f", "<UDIM>", "<udim>"]
+const patterns: [Str] = ["#", "##", "%d", "%03d", "$F", "$F2", "$F03", "$f", "<UDIM>", "<udim>"]
 const fillers: [Str] = ["0", "1", "07", "1001", "-", "-1", "a", "A", ".", "/", "x/../"]
 
 fn any_numbered_path(edit rng: random.Rng, pattern_odds: Int) -> Text {
@@ -114,6 +114,7 @@ const filled_patterns: [(Str, Str)] = [
   ("%03d", "-01"),
   ("%d", "10"),
   ("$F2", "100"),
+  ("$F010", "0000000012"),
   ("<UDIM>", "1001"),
 ]
 

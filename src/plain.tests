@@ -210,7 +210,10 @@ fn frame_pattern(name: [u8]) -> (Int, Int)? {
 
   rest = try name.strip_prefix("$F")
   match rest.first() else ' ' {
-    '0'..='9' => (Int(rest[0] - '0'), 3)
+    '0'..='9' => {
+      count = rest.find_where(byte => byte is not '0'..='9') else rest.size
+      (try rest[..count].parse_digits(10), 2 + count)
+    }
     'a'..='z' | 'A'..='Z' => none
     else => (1, 2)
   }
@@ -243,6 +246,7 @@ pub fn in_lower_case(name: Str) -> Text {
 
 // Whether these bytes are how printf writes some frame, at this width.
 fn is_frame(bytes: [u8], width: Int) -> Bool {
+  if bytes.size < width { return false }
   digits = bytes.strip_prefix("-") else bytes
   if digits.is_empty() or not digits.all(byte => byte is '0'..='9') { return false }
   magnitude = digits[digits.find_where(byte => byte != '0') else digits.size - 1..]

@@ -86,7 +86,11 @@ test "no more candidates are kept for a name, once its assets are found" {
 const roots: [Str] = ["/", "/", "/", `P:\`, "p:/", "//"]
 const folder_names: [Str] = ["a/", "a/", "A/", "b/", "b/", "ab/", `a\`, "#/", "1/", "../", "/"]
 const stems: [Str] = ["f.", "f.", "f.", "F.", "f"]
-const patterns: [Str] = ["", "1", "#", "##", "%d", "%D", "$F", "$f", "<UDIM>", "#$F", "%d1#"]
+
+const patterns: [Str] = [
+  "", "1", "#", "##", "%d", "%D", "$F", "$F02", "$f", "<UDIM>", "#$F", "%d1#",
+]
+
 const fillings: [Str] = ["", "1", "2", "01", "1011", "-1", "#", "%D", "$f", "<udim>", "1$F"]
 const endings: [Str] = ["", "", "", "", ".x", ".x", ".X", "/", `\`, "/."]
 

@@ -35,7 +35,11 @@ pub spec fn pattern_of(rest: [u8]) -> Pattern? {
 
   if not appears_at(rest, "$F", 0) { return none }
   match rest.get(2) else ' ' {
-    '0'..='9' => Pattern { size: 3, width: rest[2] - '0' }
+    '0'..='9' => {
+      end = rest.skip(2, digits)
+      width = try rest[2..end].parse_digits(10)
+      if width <= 1 << 56 { Pattern { size: end, width: Int(width) } } else { none }
+    }
     'a'..='z' | 'A'..='Z' => none
     else => Pattern { size: 2, width: 1 }
   }

@@ -12,6 +12,10 @@ proof fn pattern_reads_alike(rest: [u8], other: [u8], pattern: Pattern) {
   prove other.skip(0, hashes) == rest.skip(0, hashes)
   prove other.skip(1, digits) == end
   prove other[1..end] == rest[1..end]
+  if rest[0] == '$' {
+    prove other.skip(2, digits) == rest.skip(2, digits)
+    prove other[2..rest.skip(2, digits)] == rest[2..rest.skip(2, digits)]
+  }
 }
 
 pub proof fn variable_goes_on(names: [u8], start: Int, end: Int, variable: Variable) {
