@@ -135,6 +135,25 @@ test "all the digits after $F are its width" with scenarios {
   })
 }
 
+test "on a drive or a share, a pattern and text that looks like it are two assets" with scenarios {
+  with_tool(() => {
+    write_inputs(
+      [
+        strings([`P:\s.<UDIM>.tx`, `P:\s.<udim>.tx`, "p:/S.<UDIM>.TX", `P:\s.<Udim>.tx`]),
+        chunk("TEXT", `file "\\\\nas\\l\\f.%04D.exr" "\\\\nas\\l\\f.%04d.exr"`),
+      ],
+      map_lines: [],
+      listed: [],
+    )
+
+    outcome = run_command(move_shot)
+    expect outcome.exit_code == 1
+    expect outcome.stdout.lines()
+      == [`P:\s.<UDIM>.tx`, `P:\s.<udim>.tx`, `\\nas\l\f.%04D.exr`, `\\nas\l\f.%04d.exr`]
+    expect outcome.stderr == "moved 0 of 6 paths; 4 assets are missing\n"
+  })
+}
+
 test "a backslash under / is part of a name, in the scene and in the listing" with scenarios {
   with_tool(() => {
     write_inputs(
@@ -400,6 +419,22 @@ test "relinking reads all of a width, and puts it back as written" with scenario
     expect outcome.exit_code == 0 and outcome.stdout == ""
     expect outcome.stderr.starts_with("relinked /old/Smoke.$F04.vdb => /lib/smoke.$F04.vdb\n")
     expect read_file_bytes("moved.scene") == scene_of([strings(["/lib/smoke.$F04.vdb"])])
+  })
+}
+
+test "a pattern and text that looks like it each have a line in the report" with scenarios {
+  with_tool(() => {
+    write_inputs([strings([`P:\old\f.$f4.exr`, `P:\old\f.$F4.exr`])], map_lines: [], listed: [
+      `Q:\a\f.$f4.exr`,
+    ])
+
+    outcome = run_command("{move_shot} --relink Q:/")
+    expect outcome.exit_code == 0 and outcome.stdout == ""
+    expect outcome.stderr.lines() == [
+      `relinked P:\old\f.$f4.exr => Q:\a\f.$f4.exr`,
+      `relinked P:\old\f.$F4.exr => Q:\a\f.$F4.exr`,
+      "moved 0 of 2 paths; relinked 2 assets; 0 assets are missing",
+    ]
   })
 }
 
