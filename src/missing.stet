@@ -173,7 +173,7 @@ fn Totals.add(edit self, take searched: Searched) {
 }
 
 spec fn is_named(path: [u8], missing: [[u8]]) -> Bool {
-  any named in missing { key_of(named) == key_of(path) }
+  any named in missing { template_of(named).is_same_asset(template_of(path)) }
 }
 
 spec fn is_unfound(path: [u8], assets: AssetList, found: FoundSet) -> Bool {
@@ -186,7 +186,7 @@ pub fn report(assets: AssetList, found: FoundSet) -> List<List<u8>> {
     found.holds(item.id) or is_named(assets.path_of(item), result)
   }
 
-  // The list has only assets that weren't found, and no place twice.
+  // The list has only assets that weren't found, and none twice.
   claim every i, path in result {
     is_unfound(path, assets, found) and not is_named(path, result[..i])
   }

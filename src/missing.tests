@@ -106,6 +106,35 @@ test "the missing assets are those of a plain search" (seed: u32, batch_size: u8
   expect missing_from_one_crowd(used, listed) == expected
 }
 
+// Spellings that only differ in case, and what a file has for each.
+const look_alikes: [[(Str, Str)]] = [
+  [("<UDIM>", "1001"), ("<udim>", "<udim>"), ("<Udim>", "<udim>")],
+  [("$F04", "0012"), ("$f04", "$f04")],
+  [("%d", "7"), ("%D", "%d")],
+  [("a##", "a07"), ("A##", "a07")],
+]
+
+// The answer is known from how the paths are built: two are one asset if they need the same file.
+test "the missing list asks once for each file that's needed" (seed: u32) {
+  var rng = random.new(seed), used = List<Text>(), first_to_need = Map<Text, Text>()
+  for _ in 0..rng.below(60) {
+    var path = pick(edit rng, [`P:\s`, "p:/S", `\\nas\s`]), file = plain.loose(path.lower_ascii())
+    for _ in 0..=rng.below(2) {
+      spellings = look_alikes[rng.below(look_alikes.size)]
+      (in_scene, on_disk) = spellings[rng.below(spellings.size)]
+      separator = pick(edit rng, ["/", "."])
+      path.add("{separator}{in_scene}")
+      file.add("{separator}{on_disk}")
+    }
+
+    used.push(path)
+    _ = first_to_need.get_or_insert(file, path)
+  }
+
+  expect missing_from(used, []) == first_to_need.values()
+  expect missing_from(used, first_to_need.keys()) == []
+}
+
 const real_names: [Str] = ["fire", "take #2", "100%done", "US$F", "<UDIM> sets", "##", "v1"]
 
 const filled_patterns: [(Str, Str)] = [

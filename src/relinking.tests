@@ -143,3 +143,24 @@ test "the order of the listing never decides which place wins" (seed: u32) {
     expect plain.comparable_parts(winner) == plain.comparable_parts(before.winners[path])
   }
 }
+
+test "a path has its own line in the report, unless one there has the same patterns" (seed: u32) {
+  var rng = random.new(seed), used = List<Text>(), first_with = Map<List<Bool>, Text>()
+  for _ in 0..rng.below(20) {
+    var path = pick(edit rng, [`P:\f`, "p:/F"]), is_pattern = List<Bool>()
+    for (pattern, text) in [("<UDIM>", "<Udim>"), ("$F4", "$f4"), ("%04d", "%04D")] {
+      is_pattern.push(rng.below(2) == 0)
+      path.add(".{if is_pattern.last() == true { pattern } else { text }}")
+    }
+
+    used.push(path)
+    _ = first_with.get_or_insert(is_pattern, path)
+  }
+
+  (line, other) = ("Q:/a/f.<udim>.$f4.%04d", "Q:/b/f.<udim>.$f4.%04d")
+  paths = first_with.values()
+  expect relinked(used, [line], ["Q:/"]).report.map(it => copy it.cut_text(" => ").0)
+    == paths.map(path => "relinked {path}")
+  expect relinked(used, [line, other], ["Q:/"]).report
+    == paths.map(path => "tied {path}: 2 candidates\n")
+}

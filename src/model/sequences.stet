@@ -127,3 +127,9 @@ pub spec fn Template.is_covered_by(self, listed: [u8]) -> Bool {
 pub spec fn template_of(path: [u8]) -> Template {
   Template { normal: places.normal_form(path), key: places.key_of(path) }
 }
+
+// Two paths are one asset if they lead to one place, and have the same patterns in the same
+// positions. On a drive, `$F4` and the plain text `$f4` only differ in the second way.
+pub spec fn Template.is_same_asset(self, other: Template) -> Bool {
+  @key == other.key and every at in 0..@key.size { @pattern_at(at) == other.pattern_at(at) }
+}

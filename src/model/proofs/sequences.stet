@@ -73,3 +73,26 @@ proof fn name_is_read_alone(names: [u8], start: Int, end: Int, count: Int) {
 
   if count > 0 { name_is_read_alone(names, start, end, count - 1) }
 }
+
+// No asset hides behind another: a file that stands for one spelling stands for all of them.
+pub proof fn one_asset_is_found_alike(a: Template, b: Template, listed: [u8]) {
+  require a.is_same_asset(b)
+  claim a.is_covered_by(listed) == b.is_covered_by(listed)
+
+  one_asset_matches_alike(a, b, 0, listed, 0)
+}
+
+proof fn one_asset_matches_alike(a: Template, b: Template, at: Int, listed: [u8], from: Int) {
+  require a.is_same_asset(b)
+  decreases a.key.size - at
+  claim a.matches(at, listed, from) == b.matches(at, listed, from)
+
+  if 0 <= at < a.key.size {
+    next = at + (a.pattern_at(at)?.size else 1)
+    prove every end in from + 1..listed.size + 1 {
+      a.matches(next, listed, end) == b.matches(next, listed, end)
+    } by {
+      one_asset_matches_alike(a, b, next, listed, end)
+    }
+  }
+}
