@@ -9,7 +9,7 @@ None.
 3. Nothing but paths and their lengths changes. Geometry, comments and other strings are untouched, even where they look like a path.
 4. No path is overlooked or made up: the paths found are those of a plain walk of the file.
 5. A frame pattern such as `####`, `%04d`, `$F4` or `<UDIM>`, or a variable such as `$OS`, comes through as it was written, even with `--lower-case`.
-6. An asset is on the missing list exactly when the listing doesn't have it.
+6. An asset is on the missing list exactly when the listing doesn't have it, whatever else the scene has.
 7. I never lose my scene or get half of one. The inputs aren't changed, and the output is written whole or not at all.
 8. A path that no mapping matches is never rewritten, unless `--relink` relinks it.
 9. Relinking never changes a path that's present, and never writes one that's missing or outside the given folders.
@@ -34,6 +34,7 @@ None.
 - A `move` that's interrupted or killed leaves a hidden draft beside the output, until the next `move` to that name.
 - A `--relink` folder with a control character is refused, as in a mapping. A line of the listing that's just that folder isn't inside it.
 - A line that ends in a slash, `.` or `..` offers no candidate.
+- Candidates are counted by place, since they're real files. So the lines `Q:\$F4\a.exr` and `Q:\$f4\a.exr` offer one.
 - When folders are compared for relinking, a server and a share are names, and a drive isn't.
 - A pattern that stands for itself offers a candidate only in its own case under `/`, as in a lookup. So `/lib/skin.<udim>.tx` offers nothing for `skin.<UDIM>.tx`.
-- Each spelling of a place is relinked by itself. So `/old/maps.fbm/` stays missing even if `/old/maps.fbm` is relinked, and the report names the first spelling that was relinked or tied.
+- Each spelling of a place is relinked by itself. So `/old/maps.fbm/` stays missing even if `/old/maps.fbm` is relinked, and the report names an asset's first spelling that was relinked or tied.

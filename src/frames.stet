@@ -67,6 +67,27 @@ pub fn first_placeholder(location: Location) -> Size? {
   next_placeholder(location.normal(), 0)?.start
 }
 
+// Two paths are one asset just when these are equal. A key won't do, since on a drive or a share
+// `$F4` and the plain text `$f4` have the same one.
+pub type Identity { key: List<u8>, pattern_starts: List<Size> }
+
+pub fn Identity.of(location: Location) -> Identity {
+  claim result.is_of(template_of(location))
+
+  path = location.normal()
+  var pattern_starts = List<Size>()
+  for at, byte in path {
+    invariant pattern_starts == cased_starts(template_of(location), at)
+
+    // A run of hashes has no case, so the key tells it from plain text.
+    if byte is '%' | '$' | '<' and read_placeholder(path[at..]) is not none {
+      pattern_starts.push(at)
+    }
+  }
+
+  Identity { key: location.key(), pattern_starts }
+}
+
 const variable_starts = ascii_set("$<")
 const brace_ends = ascii_set(`}/`)
 const angle_ends = ascii_set(">/")

@@ -7,7 +7,7 @@ import ./anchors { Anchors }
 import ./assets { Asset, AssetId, AssetList, number_of }
 import ./buffers { Buffers, Spare }
 import ./candidates { Group, Offer, Wanted }
-import ./frames
+import ./frames { Identity }
 import ./hashing { Hasher }
 import ./lines { LineSource }
 import ./model/places { key_of }
@@ -50,7 +50,7 @@ locked port Found = FoundSet { add, drop_found, pop_found, take_all }
 pub type FoundSet { bits: List<u64> }
 
 // The paths of the moved scene that aren't in the listing, in the order of their first use. Each
-// place is named once, as it was spelled first.
+// asset is named once, as it was spelled first.
 pub fn find(
   assets: AssetList,
   file: io.File,
@@ -204,14 +204,12 @@ pub fn report(assets: AssetList, found: FoundSet) -> List<List<u8>> {
   prove every item in assets.items { found.holds(item.id) or unfound.has(item.id) }
   prove every other in unfound { assets.has_id(other) and not found.holds(other) }
 
-  var missing = List<List<u8>>(), reported = Set<List<u8>>(), asset = Asset {}
+  var missing = List<List<u8>>(), reported = Set<Identity>(), asset = Asset {}
   for done, id in unfound {
-    invariant every key in reported {
-      any named in missing { key_of(named) == key }
-    }
+    invariant reported.size == missing.size
 
     invariant every i, path in missing {
-      reported.has(key_of(path))
+      reported.key_at(i).is_of(template_of(path))
         and is_unfound(path, assets, found)
         and not is_named(path, missing[..i])
     }
@@ -221,7 +219,14 @@ pub fn report(assets: AssetList, found: FoundSet) -> List<List<u8>> {
     }
 
     assets.read(id, edit asset)
-    if reported.add(asset.location.key()) { missing.push(asset.path) }
+    identity = Identity.of(asset.location)
+    prove every i, path in missing {
+      (reported.key_at(i) == identity) == template_of(path).is_same_asset(template_of(asset.path))
+    } by {
+      frames.identity_is_the_assets(reported.key_at(i), path, identity, asset.path)
+    }
+
+    if reported.add(identity) { missing.push(asset.path) }
   }
 
   missing

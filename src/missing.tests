@@ -22,14 +22,17 @@ fn missing_from(
 
 // Puts all of the assets in one crowd, and takes its word for which are found.
 fn missing_from_one_crowd(used: [Text], listed: [Text]) -> List<Text> {
-  var crowd = Crowd(), found = Set<AssetId>(), reported = Set<List<Text>>(), missing = List<Text>()
+  var crowd = Crowd()
+  var found = Set<AssetId>()
+  var reported = Set<plain.Identity>()
+  var missing = List<Text>()
   for id, path in used { crowd.add(id, location_of(path)) }
   for line in listed {
     crowd.each_match(location_of(line).key(), ids => found.extend(ids))
   }
 
   for id, path in used {
-    if not found.has(id) and reported.add(plain.comparable_parts(path)) { missing.push(path) }
+    if not found.has(id) and reported.add(plain.identity(path)) { missing.push(path) }
   }
 
   missing

@@ -273,10 +273,19 @@ fn expands_to(name: [u8], listed: [u8], ignores_case: Bool) -> Bool {
   ends.any(end => expands_to(name[size..], listed[end..], ignores_case))
 }
 
+// A path's place, and the size of the pattern that starts at each byte of its names.
+pub data Identity { place: List<Text>, patterns: List<Int> }
+
+pub fn identity(path: Str) -> Identity {
+  names = parts(path).join("/")
+  patterns = List.filled_by(names.size, at => size_of_pattern(names.bytes[at..]))
+  Identity { place: comparable_parts(path), patterns }
+}
+
 // Compares each path with each listed file, a name at a time, as README.md describes.
 pub fn missing(used: [Text], listed: [Text]) -> List<Text> {
   files = listed.map(line => comparable_parts(line))
-  var absent = List<Text>(), reported = Set<List<Text>>()
+  var absent = List<Text>(), reported = Set<Identity>()
   for path in used {
     (names, place) = (parts(path), comparable_parts(path))
     is_listed = files.any(file => {
@@ -286,7 +295,7 @@ pub fn missing(used: [Text], listed: [Text]) -> List<Text> {
         })
     })
 
-    if not is_listed and reported.add(place) { absent.push(path) }
+    if not is_listed and reported.add(identity(path)) { absent.push(path) }
   }
 
   absent
@@ -368,12 +377,12 @@ pub data Relinked {
 
 // Compares each missing path with each line, as README.md describes.
 pub fn relinked(used: [Text], listed: [Text], folders: [Text]) -> Relinked {
-  var winners = Map<Text, Text>(), report = List<Text>(), reported = Set<List<Text>>()
+  var winners = Map<Text, Text>(), report = List<Text>(), reported = Set<Identity>()
   for path in Set.of(used) {
     best = best_candidates(path, listed, folders)
     if best.is_empty() or missing([path], listed).is_empty() { continue }
     if best is [winner] { winners[path] = winner }
-    if reported.add(comparable_parts(path)) {
+    if reported.add(identity(path)) {
       report.push(match best {
         [winner] => "relinked {path} => {winner}\n"
         else => "tied {path}: {best.size} candidates\n"

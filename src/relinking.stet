@@ -2,6 +2,7 @@
 import io
 import ./assets { Asset, AssetId, AssetList }
 import ./candidates { Candidate, Folders, Wanted }
+import ./frames { Identity }
 import ./hashing { Hasher }
 import ./missing { Findings, FoundSet, Tuning }
 import ./ranking { Ranking }
@@ -12,7 +13,7 @@ pub type Outcome = relinked(Candidate) | tied(count: Size)
 // `path` is the asset's, as the mappings left it.
 pub data Verdict { id: AssetId, path: List<u8>, outcome: Outcome }
 
-// Both lists name each place once, in the order of first use.
+// Both lists name each asset once, in the order of first use.
 pub data Plan {
   relinks: Relinks = Relinks(),
   verdicts: List<Verdict> = [],
@@ -75,10 +76,10 @@ fn decide(assets: AssetList, findings: Findings) -> Plan {
     }
   }
 
-  var reported = Set<List<u8>>(), asset = Asset {}
+  var reported = Set<Identity>(), asset = Asset {}
   verdicts.retain(verdict => {
     assets.read(verdict.id, edit asset)
-    reported.add(asset.location.key())
+    reported.add(Identity.of(asset.location))
   })
 
   Plan { relinks, verdicts, missing: missing.report(assets, settled) }

@@ -178,3 +178,34 @@ proof fn lowering_takes_a_step(names: [u8], from: Int, start: Int, end: Int) {
     sequences.variable_goes_on(names, start, end, variable)
   }
 }
+
+// Where the patterns that have letters start, among a template's first `count` bytes.
+spec fn cased_starts(template: Template, count: Int) -> [Int] {
+  range_list(0, count)
+    .filter(at => template.pattern_at(at) is not none and template.normal.get(at) != '#')
+}
+
+pub spec fn Identity.is_of(self, template: Template) -> Bool {
+  @key == template.key and @pattern_starts == cased_starts(template, template.normal.size)
+}
+
+pub proof fn identity_is_the_assets(ours: Identity, path: [u8], theirs: Identity, other: [u8]) {
+  spec (a, b) = (sequences.template_of(path), sequences.template_of(other))
+
+  require ours.is_of(a), theirs.is_of(b)
+
+  claim (ours == theirs) == a.is_same_asset(b)
+
+  if a.is_same_asset(b) {
+    prove every at in 0..a.key.size { (a.normal[at] == '#') == (b.normal[at] == '#') }
+    prove cased_starts(a, a.key.size) == cased_starts(b, a.key.size)
+  }
+
+  if ours == theirs {
+    prove every at in 0..a.key.size { a.pattern_at(at) == b.pattern_at(at) } by {
+      prove ours.pattern_starts.has(at) == (a.pattern_at(at) is not none and a.normal[at] != '#')
+      prove ours.pattern_starts.has(at) == (b.pattern_at(at) is not none and b.normal[at] != '#')
+      sequences.case_changes_no_width(a.normal[at..], b.normal[at..])
+    }
+  }
+}

@@ -18,6 +18,25 @@ proof fn pattern_reads_alike(rest: [u8], other: [u8], pattern: Pattern) {
   }
 }
 
+// Case may decide whether there's a pattern, but never which, and it means nothing to hashes.
+pub proof fn case_changes_no_width(rest: [u8], other: [u8]) {
+  require other.size == rest.size
+  require every i in 0..rest.size { other[i].lower_ascii() == rest[i].lower_ascii() }
+  claim if rest.first() == '#' or (pattern_of(rest) is not none and pattern_of(other) is not none) {
+    pattern_of(other) == pattern_of(rest)
+  }
+
+  unfold pattern_of(rest)
+  unfold pattern_of(other)
+  prove other.skip(0, hashes) == rest.skip(0, hashes)
+  if rest.size >= 2 {
+    prove other.skip(1, digits) == rest.skip(1, digits)
+    prove other[1..rest.skip(1, digits)] == rest[1..rest.skip(1, digits)]
+    prove other.skip(2, digits) == rest.skip(2, digits)
+    prove other[2..rest.skip(2, digits)] == rest[2..rest.skip(2, digits)]
+  }
+}
+
 pub proof fn variable_goes_on(names: [u8], start: Int, end: Int, variable: Variable) {
   require 0 <= start < end <= names.size, variable_at(names, start) == variable
   require every at in start + 1..end { variable.goes_on_with(names[at]) }
