@@ -43,6 +43,19 @@ relinked /mnt/show/cache/smoke.####.vdb => $folder/Smoke.####.vdb
 moved 4 of 5 paths; relinked 1 asset; 1 asset is missing
 END
 
+# A report that can't be written is an error, but the scene and the missing list aren't lost with it.
+echo /lib/smoke.0001.vdb | cat - "$demo/listing.txt" > library
+code=0
+"$PROGRAM" move shot.scene -m "$demo/studio.map" -l library -o relinked.scene --relink /lib > absent 2> /dev/full || code=$?
+test "$code" = 2
+tail -n 1 missing | diff - absent
+"$PROGRAM" list relinked.scene | grep -qF '/lib/smoke.####.vdb'
+
+# A run that has no such report keeps its exit code.
+code=0
+"$PROGRAM" move shot.scene -m "$demo/studio.map" -l library -o relinked.scene --relink /none > absent 2> /dev/full || code=$?
+test "$code" = 1
+
 # A small film set, which still has many pieces and batches.
 python3 "$(dirname "$0")/../slow/film_set.py" 40000
 
