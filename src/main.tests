@@ -615,6 +615,44 @@ test "lower case comes before relinking, and a winner keeps its capitals" with s
   })
 }
 
+// Standard error, on a disk that's full whenever one of these lines comes.
+data FullAtTimes { lost: List<Text> }
+
+FullAtTimes is Stderr {
+  fn write(self, bytes: [u8]) -> Stderr.write {
+    if @lost.any(line => bytes.contains(line)) { :failed(:full) } else { Stderr.write(bytes) }
+  }
+}
+
+fn main_that_loses_lines() -> u8 {
+  lost = io.read_text("lost") catch _ { panic("the test writes this file") }
+  with Stderr = FullAtTimes { lost: lost.lines().map(line => copy line) } { main() }
+}
+
+test "losing any line of the report is an error, and loses nothing else" (seed: u32)
+    with scenarios {
+  var rng = random.new(seed)
+  used = List.filled_by(rng.below(5), i => "/old/{i}.exr")
+
+  // Each asset is missing, relinked or tied.
+  listed =
+    used.flat_map(path => List.filled_by(rng.below(3), copy_number => "/lib/{copy_number}{path}"))
+  expected = plain.relinked(used, listed, ["/lib"])
+  lost = expected.report.filter(_ => rng.below(3) == 0)
+  bytes = scene_of([strings(used.map(path => path[..]))])
+  scenarios.run(main_that_loses_lines, autostart: false, () => {
+    write_file("shot.scene", bytes)
+    write_file("map", "")
+    write_file("files", listed.join("\n"))
+    write_file("lost", lost.join("") + each("", "moved 0 of"))
+    outcome = run_command(relink_shot)
+    expect outcome.exit_code == if lost.is_empty() { min(expected.missing.size, 1) } else { 2 }
+    expect outcome.stderr.starts_with(expected.report.filter(line => not lost.has(line)).join(""))
+    expect outcome.stdout == expected.missing.map(path => "{path}\n").join("")
+    expect read_file_bytes("moved.scene") == plain.moved_scene(bytes, [], expected.winners)
+  })
+}
+
 test "whatever fails, a relinked output is whole or absent" with scenarios {
   with_tool(() => {
     write_file("files", "/lib/wood.exr\n")
