@@ -46,6 +46,7 @@ const exit_failed = 2
 data BadLine { file: Text, number: Int, message: Text }
 data OutputIsInput {}
 data BadRelinkFolder {}
+data ReportLost {}
 
 fn list(scene_path: Path) {
   file = io.open(scene_path)
@@ -96,9 +97,14 @@ fn move(scene_path: Path, options: Move) -> u8 {
   }
 
   // Paths needn't be UTF-8, so they're written as bytes.
-  for verdict in plan.verdicts { _ = Stderr.write(verdict.line()) }
+  var has_lost_line = false
+  for verdict in plan.verdicts {
+    if Stderr.write(verdict.line()) is :failed(_) { has_lost_line = true }
+  }
+
   io.with_stdout(print => for path in plan.missing { print(concat([path, "\n"])) })
   io.print_error(summary(assets, plan, is_relinking: not relink_folders.is_empty()))
+  if has_lost_line { fail ReportLost {} }
   if plan.missing.is_empty() { 0 } else { exit_assets_missing }
 }
 
@@ -172,6 +178,7 @@ fn main() -> u8 {
       BadLine(line) => "{line.file}: line {line.number}: {line.message}"
       OutputIsInput(_) => "--out names one of the inputs"
       BadRelinkFolder(_) => "--relink needs an absolute path"
+      ReportLost(_) => "some of the report of relinking couldn't be written"
       scene.Damaged(damage) => "{scene_name}: byte {damage.at}: {damage.problem.message}"
       rewrite.PathTooLong(path) =>
         "{scene_name}: byte {path.at}: the moved path is too long to store"
