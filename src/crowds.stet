@@ -5,7 +5,15 @@ import ./assets { AssetId }
 import ./frames { Blank, Part, Sequence }
 import ./paths { Location }
 
-pub type Crowd { prefixes: Branches = Branches {}, nodes: List<Node> = [] }
+// Each asset may have a width of its own, as with `$F4` and then an id, which is too many forks to
+// try in turn. So a blank that's wider than this is under a node that's found by its spelling.
+const max_usual_width = 64
+
+pub type Crowd {
+  prefixes: Branches = Branches {},
+  nodes: List<Node> = [],
+  wide_blanks: Map<Size, Branches> = Map(),  // By the node that they follow.
+}
 
 // Runs of plain bytes, and the node that each leads to.
 data Branches { nodes: Map<List<u8>, Size> = Map(), sizes: List<Size> = [] }
@@ -25,10 +33,21 @@ pub fn Crowd.add(edit self, id: AssetId, location: Location) {
   var node = @prefixes.find_or_add(prefix, new_node: @nodes.size)
   @nodes.grow_to(node + 1, Node {})
   if Sequence.of(location) is some(sequence) {
-    for part in sequence.parts { node = @add_part(node, part) }
+    for part in sequence.parts {
+      if part.blank.is_wider_than(max_usual_width) { node = @add_wide_blank(node, part.blank) }
+      node = @add_part(node, part)
+    }
   }
 
   @nodes[node].ids.push(id)
+}
+
+// Returns the node for the blank's fork.
+fn Crowd.add_wide_blank(edit self, parent: Size, blank: Blank) -> Size {
+  edit spellings = @wide_blanks.get_or_insert(parent, Branches {})
+  node = spellings.find_or_add(blank.spelling, new_node: @nodes.size)
+  @nodes.grow_to(node + 1, Node {})
+  node
 }
 
 // Returns the node that the part leads to.
@@ -56,6 +75,7 @@ pub fn Crowd.each_match(self, key: [u8], visit: fn([AssetId])) {
     Reached { node, at } = reached.key_at(done)
     done += 1
     if not @nodes[node].ids.is_empty() { visit(@nodes[node].ids) }
+    if @wide_blanks.get(node) is some(spellings) { spellings.offer_wide(key, at, edit reached) }
     for fork in @nodes[node].forks {
       for end in at + 1..=fork.blank.last_end(key, at) {
         if fork.blank.fits(key[at..end]) { fork.suffixes.follow(key, end, edit reached) }
@@ -68,5 +88,18 @@ fn Branches.follow(self, key: [u8], at: Size, edit reached: Set<Reached>) {
   for size in @sizes {
     bytes = key.slice(at, at + size) else continue
     if @nodes.get(bytes) is some(node) { reached.add(Reached { node, at: at + size }) }
+  }
+}
+
+// Reaches the nodes of the wide blanks that may fit here, without using up any of the key.
+fn Branches.offer_wide(self, key: [u8], at: Size, edit reached: Set<Reached>) {
+  if key.slice(at + 1, at + 1 + max_usual_width)?.all(byte => byte.is_digit()) == true {
+    for _, node in @nodes { reached.add(Reached { node, at }) }
+  }
+
+  // With no number that long, a blank can only stand for itself.
+  for size in @sizes {
+    bytes = key.slice(at, at + size) else continue
+    if @nodes.get(bytes) is some(node) { reached.add(Reached { node, at }) }
   }
 }

@@ -10,7 +10,7 @@ type Placeholder =
   | tile                // <UDIM>
 
 // A placeholder, and the bytes that a key has for it.
-pub type Blank { placeholder: Placeholder, spelling: List<u8> }
+pub type Blank { placeholder: Placeholder, pub readonly spelling: List<u8> }
 
 // A blank, and the plain bytes between it and the next.
 pub data Part { blank: Blank, suffix: List<u8> }
@@ -271,6 +271,10 @@ inline fn Part.add_ends(self, key: [u8], start: Size, edit ends: List<Size>) {
 }
 
 pub fn Blank.size(self) -> Size { @spelling.size }
+
+pub fn Blank.is_wider_than(self, limit: Size) -> Bool {
+  @placeholder is :frame(width) and width > limit
+}
 
 // Where the blank can end at the latest, if it starts at `start`.
 pub inline fn Blank.last_end(self, key: [u8], start: Size) -> Size {

@@ -74,6 +74,28 @@ test "an anchor is found wherever it ends in a block" {
   expect missing_from(used, ["/a", "/b.07", "/c107"].map(name => folder + name)) == []
 }
 
+test "a very wide pattern is found by its frames or by itself, in a crowd or not" {
+  used = [62, 63, 64, 65, 66, 67].flat_map(width => [
+    "/a.$F{width}.#",
+    "/a.$F0{width}.#",
+    "P:/a.%0{width}d",
+  ])
+  width = each(62..68)
+  filling = each(
+    7.zero_pad(width),
+    "-{7.zero_pad(width - 1)}",
+    "1".repeat(width),
+    "$F{width}",
+    "%0{width}D",
+  )
+  listed: List<Text> = ["/a.{filling}.1", "p:/a.{filling}"]
+  expected = plain.missing(used, listed)
+  expect expected.size < used.size
+  expect missing_from(used, listed, Tuning { batch_size: 200, crowd_size: each(0, 100) })
+    == expected
+  expect missing_from_one_crowd(used, listed) == expected
+}
+
 test "a file with an asset's hash doesn't stand for it" {
   // With this seed, all 16-byte keys in the folder have one hash.
   hasher = Hasher { seed: "/folder/".bytes.load_le64(0) }

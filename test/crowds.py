@@ -35,11 +35,19 @@ def check(assets, files, missing, options=()):
     assert run.stdout.splitlines() == missing
 
 
-def check_agents(shape):
+def check_agents(shape, pattern="$F4"):
     """A few agents have all of their frames, and the others have none."""
     assets = [shape.format(agent) for agent in AGENTS]
-    files = [assets[agent].replace("$F4", str(frame)) for frame in FRAMES for agent in LISTED]
+    files = [assets[agent].replace(pattern, str(frame)) for frame in FRAMES for agent in LISTED]
     check(assets, files, [assets[agent] for agent in AGENTS if agent not in LISTED])
+
+
+def check_widths(shape):
+    """An id straight after `$F4` is more of its width, so only a file of that very name will do."""
+    assets = [shape.format(agent) for agent in AGENTS]
+    files = [assets[agent].replace("$F4", str(frame)) for frame in FRAMES for agent in LISTED]
+    for options in ([], ["--relink", "/"]):
+        check(assets, files + assets[:1], assets[1:], options)
 
 
 def check_spellings():
@@ -64,7 +72,12 @@ check_agents("/cache/$F4/agent{:05}.bgeo")
 for separator, position in itertools.product(["/", ".", ""], range(3)):
     names = ["$F4", "$F4"]
     names.insert(position, "{:05}")
-    check_agents("/cache/" + separator.join(names) + ".bgeo")
+    shape = "/cache/" + separator.join(names) + ".bgeo"
+    if "$F4{" in shape:
+        check_widths(shape)
+        check_agents(shape.replace("$F4", "%04d"), "%04d")
+    else:
+        check_agents(shape)
 
 check_spellings()
 
