@@ -1,7 +1,8 @@
 # Notes
 
 ## Open questions about the spec
-None.
+- **Should relinking keep a variable that isn't a frame pattern?** It takes one for plain text, as a lookup does, though rule 5 could be read to forbid that. So `/old/$SHOT/a.exr` can be relinked to `/lib/a.exr`, and `/old/$OS.exr` to a listed `/lib/$os.exr`. The report shows both.
+- **Should a mappings file with CR alone for its line ends be refused?** It's read as one line. If that starts with `#`, it's all a comment and nothing moves, which rule 12 could be read to forbid.
 
 ## Rules that must always hold
 1. The longest mapping that matches whole folder names wins, with or without the long-path prefix. A mapping for `/show/tex` never moves `/show/textures`.
