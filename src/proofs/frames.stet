@@ -149,16 +149,6 @@ spec fn cuts_no_variable(names: [u8], at: Int) -> Bool {
   }
 }
 
-proof fn plain_text_goes_on(names: [u8], from: Int, end: Int) {
-  require 0 <= from <= end <= names.size, cuts_no_variable(names, from)
-  require every at in from..end { names[at] != '$' and names[at] != '<' }
-  decreases end - from
-  claim every at in from..end { sequences.variable_at(names, at) is none }
-  claim cuts_no_variable(names, end)
-
-  if from < end { plain_text_goes_on(names, from, end - 1) }
-}
-
 proof fn lowering_takes_a_step(names: [u8], from: Int, start: Int, end: Int) {
   require 0 <= from <= start <= end <= names.size, cuts_no_variable(names, from)
   require every at in from..start { names[at] != '$' and names[at] != '<' }
@@ -173,7 +163,6 @@ proof fn lowering_takes_a_step(names: [u8], from: Int, start: Int, end: Int) {
   claim every at in from..end { (sequences.variable_at(names, at) is none) == (at < start) }
   claim cuts_no_variable(names, end)
 
-  plain_text_goes_on(names, from, start)
   if sequences.variable_of(names[start..]) is some(variable) {
     sequences.variable_goes_on(names, start, end, variable)
   }
@@ -203,8 +192,6 @@ pub proof fn identity_is_the_assets(ours: Identity, path: [u8], theirs: Identity
 
   if ours == theirs {
     prove every at in 0..a.key.size { a.pattern_at(at) == b.pattern_at(at) } by {
-      prove ours.pattern_starts.has(at) == (a.pattern_at(at) is not none and a.normal[at] != '#')
-      prove ours.pattern_starts.has(at) == (b.pattern_at(at) is not none and b.normal[at] != '#')
       sequences.case_changes_no_width(a.normal[at..], b.normal[at..])
     }
   }

@@ -11,11 +11,7 @@ proof fn pattern_reads_alike(rest: [u8], other: [u8], pattern: Pattern) {
   end = rest.skip(1, digits)
   prove other.skip(0, hashes) == rest.skip(0, hashes)
   prove other.skip(1, digits) == end
-  prove other[1..end] == rest[1..end]
-  if rest[0] == '$' {
-    prove other.skip(2, digits) == rest.skip(2, digits)
-    prove other[2..rest.skip(2, digits)] == rest[2..rest.skip(2, digits)]
-  }
+  if rest[0] == '$' { prove other.skip(2, digits) == rest.skip(2, digits) }
 }
 
 // Case may decide whether there's a pattern, but never which, and it means nothing to hashes.
@@ -26,14 +22,10 @@ pub proof fn case_changes_no_width(rest: [u8], other: [u8]) {
     pattern_of(other) == pattern_of(rest)
   }
 
-  unfold pattern_of(rest)
-  unfold pattern_of(other)
   prove other.skip(0, hashes) == rest.skip(0, hashes)
+
   if rest.size >= 2 {
-    prove other.skip(1, digits) == rest.skip(1, digits)
     prove other[1..rest.skip(1, digits)] == rest[1..rest.skip(1, digits)]
-    prove other.skip(2, digits) == rest.skip(2, digits)
-    prove other[2..rest.skip(2, digits)] == rest[2..rest.skip(2, digits)]
   }
 }
 
@@ -52,8 +44,6 @@ pub proof fn lowering_keeps_variables(names: [u8], start: Int, end: Int) {
   require names[start - 1] is '$' | '<' or (names[start - 1] == '{' and names.get(start - 2) == '$')
   claim lowered(names)[start..end] == names[start..end]
 
-  prove variable_at(names, start - 1) is not none by { unfold variable_at(names, start - 1) 2 }
-
   if variable_at(names, start - 1) is some(variable) {
     variable_goes_on(names, start - 1, end, variable)
   }
@@ -69,7 +59,6 @@ pub proof fn lowering_keeps_patterns(names: [u8], start: Int, pattern: Pattern) 
     lowering_keeps_variables(names, start + 1, start + pattern.size)
   }
 
-  if names[start] == '<' { lowering_keeps_variables(names, start + 1, start + 5) }
   pattern_reads_alike(names[start..], lowered(names)[start..], pattern)
 }
 
