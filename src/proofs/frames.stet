@@ -178,6 +178,15 @@ pub spec fn Identity.is_of(self, template: Template) -> Bool {
   @key == template.key and @pattern_starts == cased_starts(template, template.normal.size)
 }
 
+proof fn one_asset_has_one_set_of_starts(a: Template, b: Template, count: Int) {
+  require a.is_same_asset(b), 0 <= count <= a.key.size
+  require every at in 0..count { (a.normal.get(at) == '#') == (b.normal.get(at) == '#') }
+  decreases count
+  claim cased_starts(a, count) == cased_starts(b, count)
+
+  if count > 0 { one_asset_has_one_set_of_starts(a, b, count - 1) }
+}
+
 pub proof fn identity_is_the_assets(ours: Identity, path: [u8], theirs: Identity, other: [u8]) {
   spec (a, b) = (sequences.template_of(path), sequences.template_of(other))
 
@@ -187,7 +196,7 @@ pub proof fn identity_is_the_assets(ours: Identity, path: [u8], theirs: Identity
 
   if a.is_same_asset(b) {
     prove every at in 0..a.key.size { (a.normal[at] == '#') == (b.normal[at] == '#') }
-    prove cased_starts(a, a.key.size) == cased_starts(b, a.key.size)
+    one_asset_has_one_set_of_starts(a, b, a.key.size)
   }
 
   if ours == theirs {
