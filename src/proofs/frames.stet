@@ -194,10 +194,7 @@ pub proof fn identity_is_the_assets(ours: Identity, path: [u8], theirs: Identity
 
   claim (ours == theirs) == a.is_same_asset(b)
 
-  if a.is_same_asset(b) {
-    prove every at in 0..a.key.size { (a.normal[at] == '#') == (b.normal[at] == '#') }
-    one_asset_has_one_set_of_starts(a, b, a.key.size)
-  }
+  if a.is_same_asset(b) { one_asset_has_one_set_of_starts(a, b, a.key.size) }
 
   if ours == theirs {
     prove every at in 0..a.key.size { a.pattern_at(at) == b.pattern_at(at) } by {

@@ -55,10 +55,6 @@ pub proof fn lowering_keeps_patterns(names: [u8], start: Int, pattern: Pattern) 
   claim lowered(names)[start..start + pattern.size] == names[start..start + pattern.size]
   claim pattern_of(lowered(names)[start..]) == pattern
 
-  if names[start] == '$' {
-    lowering_keeps_variables(names, start + 1, start + pattern.size)
-  }
-
   pattern_reads_alike(names[start..], lowered(names)[start..], pattern)
 }
 
