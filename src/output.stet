@@ -23,7 +23,8 @@ type Sink = draft(FileId) | writer(Writer) | taken
 
 data Draft { folder: OpenFile, file: OpenFile }
 
-pub fn save<E>(path: Path, fill: fn(edit Output) fails E | io.Error) {
+// Returns what `fill` does.
+pub fn save<T: Owned, E>(path: Path, fill: fn(edit Output) -> T fails E | io.Error) -> T {
   // A draft only gets its name once it's been filled and synced.
   claim before Draft.publish(_, _) { Draft.fill returned _ } except [fill]
   claim if succeeds {
@@ -31,9 +32,10 @@ pub fn save<E>(path: Path, fill: fn(edit Output) fails E | io.Error) {
   }
 
   draft = open_draft(path) else return save_by_library(path, fill)
-  {
-    draft.fill(path, fill)
+  answer = {
+    filled = draft.fill(path, fill)
     draft.publish(path)
+    filled
   } catch problem {
     _ = Disk.unlink(draft.file)
     _ = Disk.close(draft.file)  // Dropping it would report a failed sync a second time.
@@ -41,15 +43,19 @@ pub fn save<E>(path: Path, fill: fn(edit Output) fails E | io.Error) {
   }
 
   draft.sync_name(path)
+  answer
 }
 
-fn save_by_library<E>(path: Path, fill: fn(edit Output) fails E | io.Error) {
+fn save_by_library<T: Owned, E>(path: Path, fill: fn(edit Output) -> T fails E | io.Error) -> T {
+  var answer: T? = none
   file_changes.save_by_writer(path, (edit writer) => {
     var out = Output { name: path.display(), sink: :writer(writer.take()) }
-    fill(edit out)
+    answer = some(fill(edit out))
     :writer(filled) = take out.sink else panic("an output that's taken is put back")
     writer = filled
   })
+
+  answer else panic("a save that succeeds has been filled")
 }
 
 // Returns none on any failure too, which the library then meets and explains.
@@ -64,7 +70,7 @@ fn open_draft(path: Path) -> Draft? {
   Draft { folder, file }
 }
 
-fn Draft.fill<E>(self, path: Path, fill: fn(edit Output) fails E | io.Error) {
+fn Draft.fill<T: Owned, E>(self, path: Path, fill: fn(edit Output) -> T fails E | io.Error) -> T {
   var out = Output { name: path.display(), sink: :draft(@file.id()) }
   tasks.cancel_when(() => fill(edit out), () => keep_syncing(@file))
 }

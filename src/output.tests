@@ -39,6 +39,17 @@ test "a save to a link replaces what it leads to" {
   expect io.read_text("target") == "one two ten"
 }
 
+test "a save returns what its caller worked out meanwhile" {
+  io.save("target", "old")
+  file_details.make_symlink("target", "link")
+  size = save(if each(false, true) { "link" } else { "target" }, (edit out) => {
+    out.add("four")
+    out.size
+  })
+
+  expect size == 4
+}
+
 fn is_link(path: Path) -> Bool { io.stat_no_follow(path)?.kind == :link }
 
 test "whichever change fails in a save to a link, what it leads to is old or whole" {
