@@ -3,14 +3,11 @@ import cli
 import io
 import system
 import unix { Stderr }
-import ./assets { AssetList }
 import ./candidates { Folders }
-import ./hashing { Hasher }
-import ./mappings { Mappings, NameCase }
-import ./missing
+import ./inputs { BadLine, ListingFile }
+import ./mappings { NameCase }
+import ./moving { Results, Request }
 import ./output
-import ./relinking { Plan }
-import ./relinks { Relinks }
 import ./rewrite
 import ./scene
 
@@ -43,7 +40,6 @@ claim never uses files except [files.read, output.save, output.Output.add, outpu
 const exit_assets_missing = 1
 const exit_failed = 2
 
-data BadLine { file: Text, number: Int, message: Text }
 data OutputIsInput {}
 data BadRelinkFolder {}
 data ReportLost {}
@@ -58,75 +54,23 @@ fn list(scene_path: Path) {
 }
 
 fn move(scene_path: Path, options: Move) -> u8 {
+  request = read_request(scene_path, options)
+  var listing = ListingFile.open(options.listing.path())
+  results = request.carry_out(edit listing)
+  print_results(results)
+  if results.missing.is_empty() { 0 } else { exit_assets_missing }
+}
+
+fn read_request(scene_path: Path, options: Move) -> Request {
   relink_folders = read_relink_folders(options.relink)
   out_path = options.out.path()
   for input in [scene_path, options.map.path(), options.listing.path()] {
     if io.is_same_file(out_path, input) { fail OutputIsInput {} }
   }
 
-  folders = read_mappings(options.map.path(), if options.lower_case { :lower } else { :as_written })
-  listing = io.open(options.listing.path())
-  hasher = Hasher.random()
-  var assets = AssetList(), plan = Plan {}, has_read_listing = false
-  {
-    file = io.open(scene_path)
-    output.save(out_path, (edit out) => if relink_folders.is_empty() {
-      assets =
-        file.fail_if_changed(() => rewrite.move_paths(file, folders, Relinks(), hasher, edit out))
-      has_read_listing = true
-      plan.missing = read_listing(listing, () => missing.find(assets, listing, hasher))
-    } else {
-      // What's written depends on the listing, so the scene is read both before and after that.
-      file.fail_if_changed(() => {
-        assets = rewrite.find_assets(file, folders, hasher)
-        has_read_listing = true
-        plan = read_listing(listing, () => {
-          relinking.plan(assets, relink_folders, listing, hasher, listing.stat().kind is :file)
-        })
-
-        _ = rewrite.move_paths(file, folders, plan.relinks, hasher, edit out)
-      })
-    })
-  } catch problem {
-    // The listing is read after the scene, but a mistake in it is reported first.
-    if not has_read_listing {
-      _ = read_listing(listing, () => missing.find(AssetList(), listing, hasher))
-    }
-
-    fail problem
-  }
-
-  // Paths needn't be UTF-8, so they're written as bytes.
-  var has_lost_line = false
-  for verdict in plan.verdicts {
-    if Stderr.write(verdict.line()) is :failed(_) { has_lost_line = true }
-  }
-
-  io.with_stdout(print => for path in plan.missing { print(concat([path, "\n"])) })
-  io.print_error(summary(assets, plan, is_relinking: not relink_folders.is_empty()))
-  if has_lost_line { fail ReportLost {} }
-  if plan.missing.is_empty() { 0 } else { exit_assets_missing }
-}
-
-fn summary(assets: AssetList, plan: Plan, is_relinking: Bool) -> Text {
-  uses = assets.uses.with_noun("path", "paths")
-  relinked = plan.verdicts.count(verdict => verdict.outcome is :relinked(_))
-  middle = if is_relinking { "relinked {relinked.with_noun("asset", "assets")}; " } else { "" }
-  count = plan.missing.size.with_noun("asset is", "assets are")
-  "moved {assets.moved_uses.with_commas()} of {uses}; {middle}{count} missing"
-}
-
-fn read_listing<T: Owned>(
-  listing: io.File,
-  read_it: fn() -> T fails missing.BadListing | io.Error,
-) -> T {
-  read_unchanged(listing, read_it) catch missing.BadListing(bad) {
-    fail BadLine {
-      file: listing.name,
-      number: bad.line_number,
-      message: "expected an absolute path",
-    }
-  }
+  name_case: NameCase = if options.lower_case { :lower } else { :as_written }
+  mappings = inputs.read_mappings(options.map.path(), name_case)
+  Request { scene_path, out_path, mappings, relink_folders }
 }
 
 fn read_relink_folders(arguments: [Text]) -> Folders {
@@ -138,22 +82,17 @@ fn read_relink_folders(arguments: [Text]) -> Folders {
   folders
 }
 
-fn read_mappings(path: Path, name_case: NameCase) -> Mappings {
-  var folders = Mappings(name_case), number = 0
-  file = io.open(path)
-  read_unchanged(file, () => file.reader().each_line(line => {
-    number += 1
-    folders.add_line(line) catch problem {
-      fail BadLine { file: "{path}", number, message: problem.message }
-    }
-  }))
+// Paths needn't be UTF-8, so they're written as bytes. If a verdict's line is lost, the rest is
+// still printed before this fails.
+fn print_results(results: Results) {
+  var has_lost_line = false
+  for verdict in results.verdicts else [] {
+    if Stderr.write(verdict.line()) is :failed(_) { has_lost_line = true }
+  }
 
-  folders
-}
-
-// Fails if the file changes meanwhile. It may also be a pipe, which can't.
-fn read_unchanged<T: Owned, E>(file: io.File, read_it: fn() -> T fails E | io.Error) -> T {
-  if file.stat().kind is :file { file.fail_if_changed(read_it) } else { read_it() }
+  io.with_stdout(print => for path in results.missing { print(concat([path, "\n"])) })
+  io.print_error(results.summary())
+  if has_lost_line { fail ReportLost {} }
 }
 
 fn run(command: Command) -> u8 {

@@ -14,11 +14,7 @@ pub type Outcome = relinked(Candidate) | tied(count: Size)
 pub data Verdict { id: AssetId, path: List<u8>, outcome: Outcome }
 
 // Both lists name each asset once, in the order of first use.
-pub data Plan {
-  relinks: Relinks = Relinks(),
-  verdicts: List<Verdict> = [],
-  missing: List<List<u8>> = [],
-}
+pub data Plan { relinks: Relinks, verdicts: List<Verdict>, missing: List<List<u8>> }
 
 pub fn plan(
   assets: AssetList,
