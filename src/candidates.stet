@@ -35,9 +35,6 @@ pub type Candidate { pub readonly path: List<u8> }
 // A candidate for every asset that has this name. `place` is its key.
 pub data Offer { name: NameId, place: List<u8>, candidate: Candidate }
 
-// Assets that have one name, and the first candidate that was offered for each place.
-pub data Group { assets: List<AssetId>, candidates: Map<List<u8>, Candidate> = Map() }
-
 // The assets to find candidates for, and where to look.
 pub type Wanted {
   folders: Folders,
@@ -45,7 +42,7 @@ pub type Wanted {
   pub readonly by_name: List<List<AssetId>> = [],
 }
 
-pub fn Wanted.new(take folders: Folders = Folders()) -> Wanted { Wanted { folders } }
+pub fn Wanted.new(take folders: Folders) -> Wanted { Wanted { folders } }
 
 // Leaves out an asset that's never relinked.
 pub fn Wanted.add(edit self, id: AssetId, asset: Asset) {

@@ -1,19 +1,47 @@
 // Reads a file or a pipe in batches of whole lines, which different cores can then take apart.
+import cores
 import io
+import ./buffers { Buffers, Spare }
 
 const byte_order_mark: [u8] = [0xef, 0xbb, 0xbf]
 
-pub type LineSource {
+// Does `work` on each batch, on all cores, and gives the results to `add` in the file's order.
+pub inline fn fold_batches<S: Owned, R: Copy + Owned, E: Copy>(
+  file: io.File,
+  batch_size: Size,
+  take initial: S,
+  work: concurrent fn([u8]) -> R,
+  add: concurrent fn(edit S, take R) fails E | io.Error,
+) -> S {
+  with Spare = Buffers(batch_size) {
+    (total, _) = cores.fold_stream(
+      LineSource(batch_size),
+      (edit source) => source.next(file, Spare.get()),
+      :in_order,
+      initial,
+      (take batch) => {
+        done = work(batch)
+        Spare.put(batch)
+        done
+      },
+      add,
+    )
+
+    total
+  }
+}
+
+type LineSource {
   batch_size: Size,
   at: Size = 0,
   unfinished: List<u8> = [],  // The start of a line that the last read ended in.
   has_ended: Bool = false,
 }
 
-pub fn LineSource.new(batch_size: Size) -> LineSource { LineSource { batch_size } }
+fn LineSource.new(batch_size: Size) -> LineSource { LineSource { batch_size } }
 
 // Reads the next batch into `buffer`, whose contents don't matter.
-pub fn LineSource.next(edit self, file: io.File, take buffer: List<u8>) -> List<u8>? {
+fn LineSource.next(edit self, file: io.File, take buffer: List<u8>) -> List<u8>? {
   if @has_ended { return none }
   is_first = @at == 0
   var batch = buffer, size = @unfinished.size

@@ -1,15 +1,12 @@
 // Finds the assets that a listing doesn't have. The listing is usually much the larger, so it's the
 // assets that are kept in memory, while the listing streams past them on all cores.
-import cores
 import io
 import cpu/simd512
 import ./anchors { Anchors }
 import ./assets { Asset, AssetId, AssetList, number_of }
-import ./buffers { Buffers, Spare }
-import ./candidates { Group, Offer, Wanted }
 import ./frames { Identity }
 import ./hashing { Hasher }
-import ./lines { LineSource }
+import ./lines
 import ./model/places { key_of }
 import ./model/sequences { template_of }
 import ./paths { Location }
@@ -37,15 +34,14 @@ spec fn are_in(prefixes: [Prefix], batch: [u8]) -> Bool {
 // An asset, and a line that may stand for it.
 data Lead { id: AssetId, line: Size }
 
-// What's left to do in order, after a batch of lines has been searched.
-data Searched { line_count: Size = 0, ends_badly: Bool = false, offers: List<Offer> = [] }
+// How many of a batch's lines were searched, and whether that stopped at a bad one.
+pub data Searched { line_count: Size = 0, ends_badly: Bool = false }
 
-data Totals { line_count: Size = 0, groups: List<Group> }
+// A core doesn't know where its batch starts, so this adds them up in order to number a bad line.
+pub data LineCounter { count: Size = 0 }
 
-// A group may have lost some of the assets that were found.
-pub data Findings { found: FoundSet, groups: List<Group> }
-
-locked port Found = FoundSet { add, drop_found, pop_found, take_all }
+// The assets that any core has found so far.
+pub locked port Found = FoundSet { add, drop_found, pop_found, take_all }
 
 pub type FoundSet { bits: List<u64> }
 
@@ -53,38 +49,32 @@ pub type FoundSet { bits: List<u64> }
 // asset is named once, as it was spelled first.
 pub fn find(
   assets: AssetList,
-  file: io.File,
+  listing: io.File,
   hasher: Hasher,
   tuning: Tuning = Tuning {},
 ) -> List<List<u8>> {
-  report(assets, look_up(assets, Wanted(), file, hasher, tuning).found)
+  report(assets, look_up(assets, listing, hasher, tuning))
 }
 
-// Reads the listing once, for the assets that it has and for the wanted ones' candidates.
-pub fn look_up(
-  assets: AssetList,
-  wanted: Wanted,
-  file: io.File,
-  hasher: Hasher,
-  tuning: Tuning,
-) -> Findings {
+// Returns the assets that the listing has.
+pub fn look_up(assets: AssetList, listing: io.File, hasher: Hasher, tuning: Tuning) -> FoundSet {
   anchors = Anchors.of(assets, hasher, tuning.crowd_size)
-  with Found = FoundSet.new(assets), Spare = Buffers(tuning.batch_size) {
-    (all, _) = cores.fold_stream(
-      LineSource(tuning.batch_size),
-      (edit source) => source.next(file, Spare.get()),
-      :in_order,
-      Totals { groups: wanted.by_name.map(ids => Group { assets: ids }) },
-      (take batch) => {
-        searched = Searched { ..search(batch, assets, anchors), offers: wanted.offers_in(batch) }
-        Spare.put(batch)
-        searched
-      },
-      (edit totals, take searched) => totals.add(searched),
+  with Found = FoundSet.new(assets) {
+    _ = lines.fold_batches(
+      listing,
+      tuning.batch_size,
+      LineCounter {},
+      batch => search(batch, assets, anchors),
+      (edit counter, take searched) => counter.add(searched),
     )
 
-    Findings { found: Found.take_all(), groups: all.groups }
+    Found.take_all()
   }
+}
+
+pub fn LineCounter.add(edit self, searched: Searched) {
+  @count += searched.line_count
+  if searched.ends_badly { fail BadListing { line_number: @count } }
 }
 
 // The key is that of a path on one of the batch's lines.
@@ -105,7 +95,7 @@ spec fn is_bad_line(line: [u8]) -> Bool {
   line != [] and (places.root_size(line) == 0 or line.has(0))
 }
 
-simd fn search(batch: [u8], assets: AssetList, anchors: Anchors) -> Searched {
+pub simd fn search(batch: [u8], assets: AssetList, anchors: Anchors) -> Searched {
   // Whatever the anchors suggest, an asset is only found if a line of the listing stands for it.
   claim before Found.add(ids) {
     every id in ids { is_present(assets, id, batch) }
@@ -157,19 +147,6 @@ simd fn search(batch: [u8], assets: AssetList, anchors: Anchors) -> Searched {
 
   Found.add(found)
   searched
-}
-
-fn Totals.add(edit self, take searched: Searched) {
-  @line_count += searched.line_count
-  if searched.ends_badly { fail BadListing { line_number: @line_count } }
-  for offer in take searched.offers {
-    edit group = @groups[offer.name]
-    if group.candidates.has(offer.place) { continue }
-
-    // A group has no use for more candidates once all of its assets are found.
-    Found.pop_found(edit group.assets)
-    if not group.assets.is_empty() { group.candidates.put(offer.place, offer.candidate) }
-  }
 }
 
 spec fn is_named(path: [u8], missing: [[u8]]) -> Bool {

@@ -3,8 +3,9 @@ import io
 import ./assets { Asset, AssetId, AssetList }
 import ./candidates { Candidate, Folders, Wanted }
 import ./frames { Identity }
+import ./gathering { Findings }
 import ./hashing { Hasher }
-import ./missing { Findings, FoundSet, Tuning }
+import ./missing { FoundSet, Tuning }
 import ./ranking { Ranking }
 import ./relinks { Relinks }
 
@@ -26,7 +27,7 @@ pub fn plan(
 ) -> Plan {
   // A first reading saves keeping candidates for assets that turn out to be present.
   present = if can_read_twice {
-    missing.look_up(assets, Wanted(), listing, hasher, tuning).found
+    missing.look_up(assets, listing, hasher, tuning)
   } else {
     FoundSet.new(assets)
   }
@@ -37,7 +38,7 @@ pub fn plan(
     wanted.add(id, asset)
   })
 
-  decide(assets, missing.look_up(assets, wanted, listing, hasher, tuning))
+  decide(assets, gathering.gather(assets, wanted, listing, hasher, tuning))
 }
 
 // The asset wasn't found, and any winner is one of its own group's candidates.

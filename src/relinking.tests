@@ -79,7 +79,8 @@ test "no more candidates are kept for a name, once its assets are found" {
   })
 
   listing = listing_of(List.filled_by(50, i => "/{i}/a.x"))
-  expect missing.look_up(assets, wanted, listing, hasher, Tuning {}).groups[0].candidates.is_empty()
+  findings = gathering.gather(assets, wanted, listing, hasher, Tuning {})
+  expect findings.groups[0].candidates.is_empty()
 }
 
 // Few names, so that assets and lines often meet.
