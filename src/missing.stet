@@ -22,18 +22,6 @@ pub data Tuning {
   crowd_size: Size = 16,
 }
 
-// Part of a line of the listing that may be an anchor.
-data Prefix { hash: u64, line: [u8] }
-
-spec fn are_in(prefixes: [Prefix], batch: [u8]) -> Bool {
-  every prefix in prefixes {
-    places.root_size(prefix.line) > 0 and lines.all_in(batch).has(prefix.line)
-  }
-}
-
-// An asset, and a line that may stand for it.
-data Lead { id: AssetId, line: Size }
-
 // How many of a batch's lines were searched, and whether that stopped at a bad one.
 pub data Searched { line_count: Size = 0, ends_badly: Bool = false }
 
@@ -95,6 +83,11 @@ spec fn is_bad_line(line: [u8]) -> Bool {
   line != [] and (places.root_size(line) == 0 or line.has(0))
 }
 
+// Adds the assets that a batch of lines stands for to `Found`.
+//
+// The anchors and the assets are too large for the processor's cache. So this takes the whole batch
+// through each of three passes, and the last two can fetch memory ahead of where they are. That
+// way, it also takes the lock on `Found` just twice.
 pub simd fn search(batch: [u8], assets: AssetList, anchors: Anchors) -> Searched {
   // Whatever the anchors suggest, an asset is only found if a line of the listing stands for it.
   claim before Found.add(ids) {
@@ -105,6 +98,29 @@ pub simd fn search(batch: [u8], assets: AssetList, anchors: Anchors) -> Searched
   claim result.ends_badly == any line in lines.all_in(batch) { is_bad_line(line) }
 
   simd512.enable()
+  (searched, prefixes) = find_prefixes(batch, anchors)
+  if searched.ends_badly { return searched }
+
+  // Most assets have many files, and only one of them has to be compared.
+  var leads = find_leads(prefixes, anchors)
+  Found.drop_found(edit leads)
+  Found.add(confirm_leads(leads, prefixes, assets))
+  searched
+}
+
+// Part of a line of the listing that may be an anchor.
+data Prefix { hash: u64, line: [u8] }
+
+spec fn are_in(prefixes: [Prefix], batch: [u8]) -> Bool {
+  every prefix in prefixes {
+    places.root_size(prefix.line) > 0 and lines.all_in(batch).has(prefix.line)
+  }
+}
+
+// The first pass reads each line, and hashes the parts of it that may be anchors.
+inline fn find_prefixes(batch: [u8], anchors: Anchors) -> (Searched, List<Prefix>) {
+  from batch
+
   var searched = Searched {}, listed = Location(), prefixes = List<Prefix>(), at: Size = 0
   while lines.next(batch, edit at) is some(line) {
     invariant are_in(prefixes, batch)
@@ -115,38 +131,51 @@ pub simd fn search(batch: [u8], assets: AssetList, anchors: Anchors) -> Searched
 
     searched.line_count += 1
     if line.is_empty() { continue }
-    if line.has(0) or not listed.read(line) { return Searched { ..searched, ends_badly: true } }
+    if line.has(0) or not listed.read(line) {
+      return (Searched { ..searched, ends_badly: true }, [])
+    }
+
     anchors.each_prefix(listed, hash => prefixes.push(Prefix { hash, line }))
   }
 
-  var leads = List<Lead>(), matched = Set<AssetId>()
+  (searched, prefixes)
+}
+
+// An asset, and which of the prefixes has a line that may stand for it.
+data Lead { id: AssetId, prefix: Size }
+
+// The second pass looks up the assets that have each prefix for their anchor.
+inline fn find_leads(prefixes: [Prefix], anchors: Anchors) -> List<Lead> {
+  var leads = List<Lead>(), matched = Set<AssetId>(), listed = Location()
   for i, prefix in prefixes {
     if prefixes.get(i + 16) is some(later) { anchors.prefetch(later.hash) }
     first = anchors.first(prefix.hash) else continue
     if anchors.crowd_of(first) is some(crowd) {
       _ = listed.read(prefix.line)
       crowd.each_match(listed.key(), ids => if matched.add(ids[0]) {
-        for id in ids { leads.push(Lead { id, line: i }) }
+        for id in ids { leads.push(Lead { id, prefix: i }) }
       })
     } else {
-      leads.push(Lead { id: first, line: i })
-      for id in anchors.others_like(first) { leads.push(Lead { id, line: i }) }
+      leads.push(Lead { id: first, prefix: i })
+      for id in anchors.others_like(first) { leads.push(Lead { id, prefix: i }) }
     }
   }
 
-  // Most assets have many files, and only one of them has to be compared.
-  Found.drop_found(edit leads)
-  var wanted = Asset {}, found = List<AssetId>()
+  leads
+}
+
+// The third pass compares each lead's line with its asset, and returns the assets that match.
+inline fn confirm_leads(leads: [Lead], prefixes: [Prefix], assets: AssetList) -> List<AssetId> {
+  var confirmed = List<AssetId>(), asset = Asset {}, listed = Location()
   for i, lead in leads {
     if leads.get(i + 4) is some(later) { assets.prefetch(later.id) }
-    if found.last() == lead.id { continue }
-    assets.read(lead.id, edit wanted)
-    _ = listed.read(prefixes[lead.line].line)
-    if frames.is_covered(wanted.location, listed.key()) { found.push(lead.id) }
+    if confirmed.last() == lead.id { continue }
+    assets.read(lead.id, edit asset)
+    _ = listed.read(prefixes[lead.prefix].line)
+    if frames.is_covered(asset.location, listed.key()) { confirmed.push(lead.id) }
   }
 
-  Found.add(found)
-  searched
+  confirmed
 }
 
 spec fn is_named(path: [u8], missing: [[u8]]) -> Bool {
