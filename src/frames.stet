@@ -67,62 +67,7 @@ pub fn first_placeholder(location: Location) -> Size? {
   next_placeholder(location.normal(), 0)?.start
 }
 
-// Two paths are one asset just when these are equal. A key won't do, since on a drive or a share
-// `$F4` and the plain text `$f4` have the same one.
-pub type Identity { key: List<u8>, pattern_starts: List<Size> }
-
-pub fn Identity.of(location: Location) -> Identity {
-  claim result.is_of(template_of(location))
-
-  path = location.normal()
-  var pattern_starts = List<Size>()
-  for at, byte in path {
-    invariant pattern_starts == cased_starts(template_of(location), at)
-
-    // A run of hashes has no case, so the key tells it from plain text.
-    if byte is '%' | '$' | '<' and read_placeholder(path[at..]) is not none {
-      pattern_starts.push(at)
-    }
-  }
-
-  Identity { key: location.key(), pattern_starts }
-}
-
-const variable_starts = ascii_set("$<")
-const brace_ends = ascii_set(`}/`)
-const angle_ends = ascii_set(">/")
-const word_bytes = ascii_set_where(byte => byte is 'a'..='z' | 'A'..='Z' | '0'..='9' | '_')
-
-// Puts ASCII letters in lower case, except in variables, since no renderer expands `$os`. That
-// keeps frame patterns too, as those with capitals are variables.
-pub fn lower_outside_variables(edit names: [u8]) {
-  claim names == sequences.lowered(old names)
-
-  var from: Size = 0
-  loop {
-    invariant from <= names.size and names[from..] == (old names)[from..]
-    invariant names[..from] == sequences.lowered(old names)[..from]
-    invariant cuts_no_variable(old names, from)  // So the search can start again from there.
-
-    start = find_from(names, from, variable_starts)
-    end = match names[start..] {
-      [] => start
-      ['$', '{', ..] => find_from(names, start + 1, brace_ends)
-      ['<', ..] => find_from(names, start + 1, angle_ends)
-      else => names.skip(start + 1, word_bytes)
-    }
-
-    proof lowering_takes_a_step(old names, from, start, end)
-    for edit byte in names[from..start] { byte = byte.lower_ascii() }
-    if end == names.size { return }
-    from = end
-  }
-}
-
-// Returns the size if there's no such byte.
-inline fn find_from(bytes: [u8], from: Size, set: AsciiSet) -> Size {
-  from + (bytes[from..].find_in(set) else bytes.size - from)
-}
+pub fn starts_with_pattern(bytes: [u8]) -> Bool { read_placeholder(bytes) is not none }
 
 // Whether a frame number or a placeholder can start with the byte.
 pub inline fn may_start_frame(byte: u8) -> Bool {

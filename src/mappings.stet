@@ -1,5 +1,5 @@
 // The studio's folder mappings, and where they move a path.
-import ./frames
+import ./lowering
 import ./model/places { forward, root_size }
 import ./model/sequences
 import ./paths { Location }
@@ -220,7 +220,7 @@ pub inline fn Mappings.move(
   out.extend(target.folder)
   out.extend(names)
   if @name_case is :lower {
-    frames.lower_outside_variables(edit out.last_items(names.size))
+    lowering.lower_outside_variables(edit out.last_items(names.size))
   }
 
   if target.slash != '/' {

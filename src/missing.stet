@@ -4,8 +4,9 @@ import io
 import cpu/simd512
 import ./anchors { Anchors }
 import ./assets { Asset, AssetId, AssetList, number_of }
-import ./frames { Identity }
+import ./frames
 import ./hashing { Hasher }
+import ./identity { Identity, identity_is_the_assets }
 import ./lines
 import ./model/places { key_of }
 import ./model/sequences { template_of }
@@ -229,7 +230,7 @@ pub fn report(assets: AssetList, found: FoundSet) -> List<List<u8>> {
     prove every i, path in missing {
       (reported.key_at(i) == identity) == template_of(path).is_same_asset(template_of(asset.path))
     } by {
-      frames.identity_is_the_assets(reported.key_at(i), path, identity, asset.path)
+      identity_is_the_assets(reported.key_at(i), path, identity, asset.path)
     }
 
     if reported.add(identity) { missing.push(asset.path) }

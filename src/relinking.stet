@@ -2,9 +2,9 @@
 import io
 import ./assets { Asset, AssetId, AssetList }
 import ./candidates { Candidate, Folders, Wanted }
-import ./frames { Identity }
 import ./gathering { Findings }
 import ./hashing { Hasher }
+import ./identity { Identity }
 import ./missing { FoundSet, Tuning }
 import ./ranking { Ranking }
 import ./relinks { Relinks }

@@ -142,63 +142,3 @@ proof fn ends_are_added(
     start,
   )
 }
-
-spec fn cuts_no_variable(names: [u8], at: Int) -> Bool {
-  if sequences.variable_at(names, at - 1) is some(open) and names.get(at) is some(byte) {
-    not open.goes_on_with(byte)
-  }
-}
-
-proof fn lowering_takes_a_step(names: [u8], from: Int, start: Int, end: Int) {
-  require 0 <= from <= start <= end <= names.size, cuts_no_variable(names, from)
-  require every at in from..start { names[at] != '$' and names[at] != '<' }
-  require if sequences.variable_of(names[start..]) is some(variable) {
-    start < end
-      and (every at in start + 1..end { variable.goes_on_with(names[at]) })
-      and (end == names.size or not variable.goes_on_with(names[end]))
-  } else {
-    start == names.size
-  }
-
-  claim every at in from..end { (sequences.variable_at(names, at) is none) == (at < start) }
-  claim cuts_no_variable(names, end)
-
-  if sequences.variable_of(names[start..]) is some(variable) {
-    sequences.variable_goes_on(names, start, end, variable)
-  }
-}
-
-// Where the patterns that have letters start, among a template's first `count` bytes.
-spec fn cased_starts(template: Template, count: Int) -> [Int] {
-  range_list(0, count)
-    .filter(at => template.pattern_at(at) is not none and template.normal.get(at) != '#')
-}
-
-pub spec fn Identity.is_of(self, template: Template) -> Bool {
-  @key == template.key and @pattern_starts == cased_starts(template, template.normal.size)
-}
-
-proof fn one_asset_has_one_set_of_starts(a: Template, b: Template, count: Int) {
-  require a.is_same_asset(b), 0 <= count <= a.key.size
-  require every at in 0..count { (a.normal.get(at) == '#') == (b.normal.get(at) == '#') }
-  decreases count
-  claim cased_starts(a, count) == cased_starts(b, count)
-
-  if count > 0 { one_asset_has_one_set_of_starts(a, b, count - 1) }
-}
-
-pub proof fn identity_is_the_assets(ours: Identity, path: [u8], theirs: Identity, other: [u8]) {
-  spec (a, b) = (sequences.template_of(path), sequences.template_of(other))
-
-  require ours.is_of(a), theirs.is_of(b)
-
-  claim (ours == theirs) == a.is_same_asset(b)
-
-  if a.is_same_asset(b) { one_asset_has_one_set_of_starts(a, b, a.key.size) }
-
-  if ours == theirs {
-    prove every at in 0..a.key.size { a.pattern_at(at) == b.pattern_at(at) } by {
-      sequences.case_changes_no_width(a.normal[at..], b.normal[at..])
-    }
-  }
-}
