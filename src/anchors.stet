@@ -76,7 +76,7 @@ fn next_batch(assets: AssetList, edit cursor: Size) -> List<AssetId>? {
 
 fn anchor_of(id: AssetId, location: Location, hasher: Hasher) -> Anchor {
   key = location.key()
-  size = frames.first_placeholder(location) else key.size
+  size = frames.first_pattern_start(location) else key.size
   ending: Ending = if size == key.size {
     :after_name
   } else if frames.may_start_frame(key[size - 1]) {

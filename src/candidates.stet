@@ -56,7 +56,7 @@ fn name_to_try(asset: Asset) -> [u8]? {
   name = try location.last_name()
   ends_in_slash =
     asset.path.ends_with("/") or (location.root is not :posix and asset.path.ends_with(`\`))
-  has_pattern_in_folder = frames.first_placeholder(location) is some(at)
+  has_pattern_in_folder = frames.first_pattern_start(location) is some(at)
     and at < location.root.size + location.folder_names().size
   if not name.has('.') or ends_in_slash or has_pattern_in_folder { none } else { name }
 }

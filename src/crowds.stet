@@ -1,18 +1,18 @@
 // Assets that start alike, in a tree that leads a listed file to just those that it stands for.
 //
-// A path is plain bytes and blanks in turn, so the tree branches on each in turn.
+// A path is plain bytes and patterns in turn, so the tree branches on each in turn.
 import ./assets { AssetId }
-import ./frames { Blank, Part, Sequence }
+import ./frames { Pattern, Part, Sequence }
 import ./paths { Location }
 
 // Each asset may have a width of its own, as with `$F4` and then an id, which is too many forks to
-// try in turn. So a blank that's wider than this is under a node that's found by its spelling.
+// try in turn. So a pattern that's wider than this is under a node that's found by its spelling.
 const max_usual_width = 64
 
 pub type Crowd {
   prefixes: Branches = Branches {},
   nodes: List<Node> = [],
-  wide_blanks: Map<Size, Branches> = Map(),  // By the node that they follow.
+  wide_patterns: Map<Size, Branches> = Map(),  // By the node that they follow.
 }
 
 // Runs of plain bytes, and the node that each leads to.
@@ -20,7 +20,7 @@ data Branches { nodes: Map<List<u8>, Size> = Map(), sizes: List<Size> = [] }
 
 // The assets that end here, and the ways in which others go on.
 data Node { ids: List<AssetId> = [], forks: List<Fork> = [] }
-data Fork { blank: Blank, suffixes: Branches = Branches {} }
+data Fork { pattern: Pattern, suffixes: Branches = Branches {} }
 
 // A node, and how much of a listed key it took to get there.
 data Reached { node: Size, at: Size }
@@ -29,12 +29,15 @@ pub fn Crowd.new() -> Crowd { Crowd {} }
 
 pub fn Crowd.add(edit self, id: AssetId, location: Location) {
   key = location.key()
-  prefix = key[..frames.first_placeholder(location) else key.size]
+  prefix = key[..frames.first_pattern_start(location) else key.size]
   var node = @prefixes.find_or_add(prefix, new_node: @nodes.size)
   @nodes.grow_to(node + 1, Node {})
   if Sequence.of(location) is some(sequence) {
     for part in sequence.parts {
-      if part.blank.is_wider_than(max_usual_width) { node = @add_wide_blank(node, part.blank) }
+      if part.pattern.is_wider_than(max_usual_width) {
+        node = @add_wide_pattern(node, part.pattern)
+      }
+
       node = @add_part(node, part)
     }
   }
@@ -42,10 +45,10 @@ pub fn Crowd.add(edit self, id: AssetId, location: Location) {
   @nodes[node].ids.push(id)
 }
 
-// Returns the node for the blank's fork.
-fn Crowd.add_wide_blank(edit self, parent: Size, blank: Blank) -> Size {
-  edit spellings = @wide_blanks.get_or_insert(parent, Branches {})
-  node = spellings.find_or_add(blank.spelling, new_node: @nodes.size)
+// Returns the node for the pattern's fork.
+fn Crowd.add_wide_pattern(edit self, parent: Size, pattern: Pattern) -> Size {
+  edit spellings = @wide_patterns.get_or_insert(parent, Branches {})
+  node = spellings.find_or_add(pattern.spelling, new_node: @nodes.size)
   @nodes.grow_to(node + 1, Node {})
   node
 }
@@ -54,8 +57,8 @@ fn Crowd.add_wide_blank(edit self, parent: Size, blank: Blank) -> Size {
 fn Crowd.add_part(edit self, parent: Size, part: Part) -> Size {
   new_node = @nodes.size
   edit forks = @nodes[parent].forks
-  number = forks.find_where(fork => fork.blank == part.blank) else forks.size
-  if number == forks.size { forks.push(Fork { blank: part.blank }) }
+  number = forks.find_where(fork => fork.pattern == part.pattern) else forks.size
+  if number == forks.size { forks.push(Fork { pattern: part.pattern }) }
   node = forks[number].suffixes.find_or_add(part.suffix, new_node)
   @nodes.grow_to(node + 1, Node {})
   node
@@ -75,10 +78,10 @@ pub fn Crowd.each_match(self, key: [u8], visit: fn([AssetId])) {
     Reached { node, at } = reached.key_at(done)
     done += 1
     if not @nodes[node].ids.is_empty() { visit(@nodes[node].ids) }
-    if @wide_blanks.get(node) is some(spellings) { spellings.offer_wide(key, at, edit reached) }
+    if @wide_patterns.get(node) is some(spellings) { spellings.offer_wide(key, at, edit reached) }
     for fork in @nodes[node].forks {
-      for end in at + 1..=fork.blank.last_end(key, at) {
-        if fork.blank.fits(key[at..end]) { fork.suffixes.follow(key, end, edit reached) }
+      for end in at + 1..=fork.pattern.last_end(key, at) {
+        if fork.pattern.fits(key[at..end]) { fork.suffixes.follow(key, end, edit reached) }
       }
     }
   }
@@ -91,13 +94,13 @@ fn Branches.follow(self, key: [u8], at: Size, edit reached: Set<Reached>) {
   }
 }
 
-// Reaches the nodes of the wide blanks that may fit here, without using up any of the key.
+// Reaches the nodes of the wide patterns that may fit here, without using up any of the key.
 fn Branches.offer_wide(self, key: [u8], at: Size, edit reached: Set<Reached>) {
   if key.slice(at + 1, at + 1 + max_usual_width)?.all(byte => byte.is_digit()) == true {
     for _, node in @nodes { reached.add(Reached { node, at }) }
   }
 
-  // With no number that long, a blank can only stand for itself.
+  // With no number that long, a pattern can only stand for itself.
   for size in @sizes {
     bytes = key.slice(at, at + size) else continue
     if @nodes.get(bytes) is some(node) { reached.add(Reached { node, at }) }

@@ -56,7 +56,7 @@ test "a sequence is found in any one frame's folder, among many other files" {
 
 test "an empty listing has nothing" { expect not listing_of([]).has_path("/a") }
 
-test "many blanks in a row don't take forever" {
+test "many patterns in a row don't take forever" {
   expect not listing_of(["/{"1".repeat(60)}y"]).has_path("/{"%d".repeat(30)}x")
 }
 

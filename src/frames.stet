@@ -1,20 +1,23 @@
-// Frame patterns, by which one path stands for a whole sequence of files.
+// Frame patterns, by which one path stands for a whole sequence of files. This reads them, and
+// decides whether a listed file is one that an asset's path stands for.
 part proofs/frames
 
 import ./model/places
-import ./model/sequences { Pattern, Template }
+import ./model/sequences { Template }
 import ./paths { Location }
 
-type Placeholder =
+// What a pattern stands for.
+type PatternKind =
   | frame(width: Size)  // ####, %04d or $F4
   | tile                // <UDIM>
 
-// A placeholder, and the bytes that a key has for it.
-pub type Blank { placeholder: Placeholder, pub readonly spelling: List<u8> }
+// `spelling` has the bytes that a key has for the pattern.
+pub type Pattern { kind: PatternKind, pub readonly spelling: List<u8> }
 
-// A blank, and the plain bytes between it and the next.
-pub data Part { blank: Blank, suffix: List<u8> }
+// A pattern, and the plain bytes between it and the next.
+pub data Part { pattern: Pattern, suffix: List<u8> }
 
+// A key that's cut at its patterns: the plain bytes before the first, and then a part for each.
 pub type Sequence {
   pub readonly prefix: List<u8>,
   pub readonly parts: List<Part>,
@@ -27,7 +30,7 @@ pub spec fn template_of(location: Location) -> Template {
   Template { normal: location.normal(), key: location.key() }
 }
 
-const placeholder_starts = ascii_set("#%$<")
+const pattern_openers = ascii_set("#%$<")
 const hashes = ascii_set("#")
 const digits = ascii_set("0123456789")
 
@@ -40,9 +43,9 @@ pub fn Sequence.of(location: Location) -> Sequence? {
     is_plain(template, 0, template.key.size)
   }
 
-  // Placeholders are read in their own case, and the bytes between them come from the key.
+  // Patterns are read in their own case, and the bytes between them come from the key.
   (path, key) = (location.normal(), location.key())
-  var next = next_placeholder(path, 0), parts = List<Part>()
+  var next = next_pattern(path, 0), parts = List<Part>()
   prefix = key[..(try next).start]
   spec var offsets: [Size] = [prefix.size]
   while next is some(current) {
@@ -52,10 +55,10 @@ pub fn Sequence.of(location: Location) -> Sequence? {
     invariant if next is some(located) { located.is_in(path) }
     invariant every i, part in parts { part.is_at(template, offsets[i], offsets[i + 1]) }
 
-    next = next_placeholder(path, current.end)
+    next = next_pattern(path, current.end)
     suffix = key[current.end..next?.start else key.size]
-    blank = Blank { placeholder: current.placeholder, spelling: key[current.start..current.end] }
-    parts.push(Part { blank, suffix })
+    pattern = Pattern { kind: current.kind, spelling: key[current.start..current.end] }
+    parts.push(Part { pattern, suffix })
     spec offsets = offsets + [next?.start else key.size]
   }
 
@@ -63,13 +66,13 @@ pub fn Sequence.of(location: Location) -> Sequence? {
 }
 
 // Where the location's first frame pattern starts.
-pub fn first_placeholder(location: Location) -> Size? {
-  next_placeholder(location.normal(), 0)?.start
+pub fn first_pattern_start(location: Location) -> Size? {
+  next_pattern(location.normal(), 0)?.start
 }
 
-pub fn starts_with_pattern(bytes: [u8]) -> Bool { read_placeholder(bytes) is not none }
+pub fn starts_with_pattern(bytes: [u8]) -> Bool { read_pattern(bytes) is not none }
 
-// Whether a frame number or a placeholder can start with the byte.
+// Whether a frame number or a pattern can start with the byte.
 pub inline fn may_start_frame(byte: u8) -> Bool {
   (byte -% '0' < 10) | (byte == '-') | (byte == '#') | (byte == '$') | (byte == '%') | (byte == '<')
 }
@@ -86,7 +89,7 @@ pub fn is_covered(location: Location, listed: [u8]) -> Bool {
   if listed.starts_with(key) { return true }
 
   var from: Size = 0, at: Size = 0
-  while next_placeholder(path, from) is some(next) {
+  while next_pattern(path, from) is some(next) {
     invariant template.matches(from, listed, at) == template.matches(0, listed, 0)
 
     if may_start_frame(key[next.end]) {
@@ -100,7 +103,7 @@ pub fn is_covered(location: Location, listed: [u8]) -> Bool {
     proof number_takes_every_digit(
       template,
       next.start,
-      next.placeholder.pattern(next.end - next.start),
+      next.kind.in_model(next.end - next.start),
       listed,
       start,
     )
@@ -111,7 +114,7 @@ pub fn is_covered(location: Location, listed: [u8]) -> Bool {
 
     first_digit = start + Int(listed.get(start) == '-')
     end = listed.skip(first_digit, digits)
-    if end == first_digit or not next.placeholder.accepts(listed[start..end]) { return false }
+    if end == first_digit or not next.kind.accepts(listed[start..end]) { return false }
     (from, at) = (next.end, end)
   }
 
@@ -119,14 +122,13 @@ pub fn is_covered(location: Location, listed: [u8]) -> Bool {
   listed[at..].starts_with(key[from..])
 }
 
-data Located { placeholder: Placeholder, start: Size, end: Size }
+data Located { kind: PatternKind, start: Size, end: Size }
 
 spec fn Located.is_in(self, path: [u8]) -> Bool {
-  @start <= path.size
-    and sequences.pattern_of(path[@start..]) == @placeholder.pattern(@end - @start)
+  @start <= path.size and sequences.pattern_of(path[@start..]) == @kind.in_model(@end - @start)
 }
 
-fn next_placeholder(path: [u8], from: Size) -> Located? {
+fn next_pattern(path: [u8], from: Size) -> Located? {
   claim if result is some(located) { from <= located.start and located.is_in(path) }
   claim every i in from..(result?.start else path.size) { sequences.pattern_of(path[i..]) is none }
 
@@ -135,19 +137,19 @@ fn next_placeholder(path: [u8], from: Size) -> Located? {
     invariant from <= at
       and every i in from..min(at, path.size) { sequences.pattern_of(path[i..]) is none }
 
-    at += try path[at..].find_in(placeholder_starts)
-    if read_placeholder(path[at..]) is some((placeholder, size)) {
-      return Located { placeholder, start: at, end: at + size }
+    at += try path[at..].find_in(pattern_openers)
+    if read_pattern(path[at..]) is some((kind, size)) {
+      return Located { kind, start: at, end: at + size }
     }
 
     at += 1
   }
 }
 
-// Returns the placeholder that `rest` starts with, and its size.
-fn read_placeholder(rest: [u8]) -> (Placeholder, Size)? {
+// Returns the kind and the size of the pattern that `rest` starts with.
+fn read_pattern(rest: [u8]) -> (PatternKind, Size)? {
   claim sequences.pattern_of(rest)
-    == if result is some((placeholder, size)) { some(placeholder.pattern(size)) } else { none }
+    == if result is some((kind, size)) { some(kind.in_model(size)) } else { none }
 
   match rest {
     ['#', digit, ..] if digit.is_digit() => none  // Part of a name, such as `take #2`.
@@ -203,46 +205,45 @@ inline fn Part.add_ends(self, key: [u8], start: Size, edit ends: List<Size>) {
     ends.has(next) == ((old ends).has(next) or @spans(key, start, next))
   }
 
-  for end in start + 1..@blank.last_end(key, start) + 1 {
+  for end in start + 1..@pattern.last_end(key, start) + 1 {
     invariant every next: Size {
       ends.has(next)
         == ((old ends).has(next) or (next - @suffix.size < end and @spans(key, start, next)))
     }
 
-    if @blank.fits(key[start..end]) and key[end..].starts_with(@suffix) {
+    if @pattern.fits(key[start..end]) and key[end..].starts_with(@suffix) {
       ends.push_unique(end + @suffix.size)
     }
   }
 }
 
-pub fn Blank.size(self) -> Size { @spelling.size }
+pub fn Pattern.size(self) -> Size { @spelling.size }
 
-pub fn Blank.is_wider_than(self, limit: Size) -> Bool {
-  @placeholder is :frame(width) and width > limit
-}
+pub fn Pattern.is_wider_than(self, limit: Size) -> Bool { @kind is :frame(width) and width > limit }
 
-// Where the blank can end at the latest, if it starts at `start`.
-pub inline fn Blank.last_end(self, key: [u8], start: Size) -> Size {
+// Where the pattern can end at the latest, if it starts at `start`.
+pub inline fn Pattern.last_end(self, key: [u8], start: Size) -> Size {
   require start <= key.size
 
   number_end = key.skip(start + Int(key.get(start) == '-'), digits)
   max(number_end, start + key[start..].common_prefix(@spelling).size)
 }
 
-// Whether the bytes are a number for the blank, or are the blank itself, as part of a real name.
-pub inline fn Blank.fits(self, bytes: [u8]) -> Bool {
-  claim result == (@placeholder.pattern(0).accepts(bytes) or bytes == @spelling)
+// Whether the bytes are a number for the pattern, or are the pattern itself, as part of a real
+// name.
+pub inline fn Pattern.fits(self, bytes: [u8]) -> Bool {
+  claim result == (@kind.in_model(0).accepts(bytes) or bytes == @spelling)
 
   first_digit = Int(bytes.get(0) == '-')
   is_number = first_digit < bytes.size and bytes.skip(first_digit, digits) == bytes.size
-  (is_number and @placeholder.accepts(bytes)) or bytes == @spelling
+  (is_number and @kind.accepts(bytes)) or bytes == @spelling
 }
 
 // `number` is one or more digits, perhaps after a minus sign.
-fn Placeholder.accepts(self, number: [u8]) -> Bool {
+fn PatternKind.accepts(self, number: [u8]) -> Bool {
   spec first = Int(number.get(0) == '-')
   proved require first < number.size and every i in first..number.size { number[i].is_digit() }
-  claim result == @pattern(0).accepts(number)
+  claim result == @in_model(0).accepts(number)
 
   match self {
     :tile => number.size == 4 and number >= "1001".bytes

@@ -51,6 +51,6 @@ test "a frame matches every spelling of its padding, and no other that pads" (
   }
 }
 
-test "many placeholders in a row don't take forever" {
+test "many patterns in a row don't take forever" {
   expect stands_for("/{"%d".repeat(30)}x", "/{"1".repeat(60)}y") == false
 }

@@ -55,14 +55,14 @@ fn Names.put_back(self, id: NameId, listed: Location, root: Root) -> List<u8>? {
   ]
   for part in shape.parts {
     for reading in readings.take() {
-      pattern = @spellings.value_at(id)[reading.spelled.size..][..part.blank.size()]
-      for blank_end in reading.end + 1..=part.blank.last_end(key, reading.end) {
-        end = blank_end + part.suffix.size
-        fits = key[blank_end..].starts_with(part.suffix)
-          and part.blank.fits(key[reading.end..blank_end])
-          and not (root is :posix and only_differ_in_case(name[reading.end..blank_end], pattern))
+      pattern = @spellings.value_at(id)[reading.spelled.size..][..part.pattern.size()]
+      for pattern_end in reading.end + 1..=part.pattern.last_end(key, reading.end) {
+        end = pattern_end + part.suffix.size
+        fits = key[pattern_end..].starts_with(part.suffix)
+          and part.pattern.fits(key[reading.end..pattern_end])
+          and not (root is :posix and only_differ_in_case(name[reading.end..pattern_end], pattern))
         if fits and not readings.any(other => other.end == end) {
-          spelled = concat([reading.spelled, pattern, name[blank_end..end]])
+          spelled = concat([reading.spelled, pattern, name[pattern_end..end]])
           readings.push(Reading { end, spelled })
         }
       }

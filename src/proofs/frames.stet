@@ -1,8 +1,9 @@
 // Lemmas that take a match a part at a time, where the model goes by bytes.
 part of frames
 
-spec fn Placeholder.pattern(self, size: Int) -> Pattern {
-  Pattern { size, width: if self is :frame(width) { Int(width) } else { none } }
+// The pattern as the model has it.
+spec fn PatternKind.in_model(self, size: Int) -> sequences.Pattern {
+  sequences.Pattern { size, width: if self is :frame(width) { Int(width) } else { none } }
 }
 
 spec fn is_plain(template: Template, from: Int, to: Int) -> Bool {
@@ -30,9 +31,9 @@ proof fn plain_bytes_match_themselves(
 // The part is the template's, from `start` to `next`.
 spec fn Part.is_at(self, template: Template, start: Int, next: Int) -> Bool {
   end = next - @suffix.size
-  template.pattern_at(start) == @blank.placeholder.pattern(end - start)
+  template.pattern_at(start) == @pattern.kind.in_model(end - start)
     and is_plain(template, end, next)
-    and @blank.spelling == template.key[start..end]
+    and @pattern.spelling == template.key[start..end]
     and @suffix == template.key[end..next]
 }
 
@@ -56,8 +57,7 @@ spec fn Part.spans(self, key: [u8], start: Int, next: Int) -> Bool {
   end = next - @suffix.size
   0 <= start < end
     and appears_at(key, @suffix, end)
-    and (@blank.placeholder.pattern(0).accepts(key[start..end])
-      or key[start..end] == @blank.spelling)
+    and (@pattern.kind.in_model(0).accepts(key[start..end]) or key[start..end] == @pattern.spelling)
 }
 
 proof fn part_takes_a_step(
@@ -74,9 +74,9 @@ proof fn part_takes_a_step(
   }
 
   suffix_at = next_at - part.suffix.size
-  pattern = part.blank.placeholder.pattern(suffix_at - at)
+  pattern = part.pattern.kind.in_model(suffix_at - at)
   prove every end in start + 1..key.size + 1 {
-    ((pattern.accepts(key[start..end]) or key[start..end] == part.blank.spelling)
+    ((pattern.accepts(key[start..end]) or key[start..end] == part.pattern.spelling)
         and template.matches(suffix_at, key, end))
       == (part.spans(key, start, end + part.suffix.size)
         and template.matches(next_at, key, end + part.suffix.size))
@@ -89,7 +89,7 @@ proof fn part_takes_a_step(
 proof fn number_takes_every_digit(
   template: Template,
   at: Int,
-  pattern: Pattern,
+  pattern: sequences.Pattern,
   listed: [u8],
   from: Int,
 ) {
