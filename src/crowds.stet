@@ -80,9 +80,7 @@ pub fn Crowd.each_match(self, key: [u8], visit: fn([AssetId])) {
     if not @nodes[node].ids.is_empty() { visit(@nodes[node].ids) }
     if @wide_patterns.get(node) is some(spellings) { spellings.offer_wide(key, at, edit reached) }
     for fork in @nodes[node].forks {
-      for end in at + 1..=fork.pattern.last_end(key, at) {
-        if fork.pattern.fits(key[at..end]) { fork.suffixes.follow(key, end, edit reached) }
-      }
+      fork.pattern.each_end(key, at, end => fork.suffixes.follow(key, end, edit reached))
     }
   }
 }

@@ -205,24 +205,32 @@ inline fn Part.add_ends(self, key: [u8], start: Size, edit ends: List<Size>) {
     ends.has(next) == ((old ends).has(next) or @spans(key, start, next))
   }
 
-  for end in start + 1..@pattern.last_end(key, start) + 1 {
+  @pattern.each_end(key, start, end => {
     invariant every next: Size {
       ends.has(next)
         == ((old ends).has(next) or (next - @suffix.size < end and @spans(key, start, next)))
     }
 
-    if @pattern.fits(key[start..end]) and key[end..].starts_with(@suffix) {
-      ends.push_unique(end + @suffix.size)
-    }
-  }
+    if key[end..].starts_with(@suffix) { ends.push_unique(end + @suffix.size) }
+  })
 }
 
 pub fn Pattern.size(self) -> Size { @spelling.size }
 
 pub fn Pattern.is_wider_than(self, limit: Size) -> Bool { @kind is :frame(width) and width > limit }
 
+// Visits each place where the pattern can end, if it starts at `start`. There may be several, since
+// a number can be followed by more digits.
+pub inline fn Pattern.each_end(self, key: [u8], start: Size, visit: fn(Int)) {
+  require start <= key.size
+
+  for end in start + 1..@last_end(key, start) + 1 {
+    if @fits(key[start..end]) { visit(end) }
+  }
+}
+
 // Where the pattern can end at the latest, if it starts at `start`.
-pub inline fn Pattern.last_end(self, key: [u8], start: Size) -> Size {
+inline fn Pattern.last_end(self, key: [u8], start: Size) -> Size {
   require start <= key.size
 
   number_end = key.skip(start + Int(key.get(start) == '-'), digits)
@@ -231,7 +239,7 @@ pub inline fn Pattern.last_end(self, key: [u8], start: Size) -> Size {
 
 // Whether the bytes are a number for the pattern, or are the pattern itself, as part of a real
 // name.
-pub inline fn Pattern.fits(self, bytes: [u8]) -> Bool {
+inline fn Pattern.fits(self, bytes: [u8]) -> Bool {
   claim result == (@kind.in_model(0).accepts(bytes) or bytes == @spelling)
 
   first_digit = Int(bytes.get(0) == '-')

@@ -55,17 +55,18 @@ fn Names.put_back(self, id: NameId, listed: Location, root: Root) -> List<u8>? {
   ]
   for part in shape.parts {
     for reading in readings.take() {
-      pattern = @spellings.value_at(id)[reading.spelled.size..][..part.pattern.size()]
-      for pattern_end in reading.end + 1..=part.pattern.last_end(key, reading.end) {
+      written = @spellings.value_at(id)[reading.spelled.size..][..part.pattern.size()]
+      part.pattern.each_end(key, reading.end, pattern_end => {
         end = pattern_end + part.suffix.size
+
+        // Under `/`, a pattern only stands for itself in its own case.
         fits = key[pattern_end..].starts_with(part.suffix)
-          and part.pattern.fits(key[reading.end..pattern_end])
-          and not (root is :posix and only_differ_in_case(name[reading.end..pattern_end], pattern))
+          and not (root is :posix and only_differ_in_case(name[reading.end..pattern_end], written))
         if fits and not readings.any(other => other.end == end) {
-          spelled = concat([reading.spelled, pattern, name[pattern_end..end]])
+          spelled = concat([reading.spelled, written, name[pattern_end..end]])
           readings.push(Reading { end, spelled })
         }
-      }
+      })
     }
   }
 
