@@ -85,22 +85,31 @@ pub fn Crowd.each_match(self, key: [u8], visit: fn([AssetId])) {
   }
 }
 
-fn Branches.follow(self, key: [u8], at: Size, edit reached: Set<Reached>) {
+// Visits the node of each run that the key has at `at`, and where that run ends.
+inline fn Branches.each_run_at(self, key: [u8], at: Size, visit: fn(Size, Size)) {
   for size in @sizes {
     bytes = key.slice(at, at + size) else continue
-    if @nodes.get(bytes) is some(node) { reached.add(Reached { node, at: at + size }) }
+    if @nodes.get(bytes) is some(node) { visit(node, at + size) }
   }
+}
+
+fn Branches.follow(self, key: [u8], at: Size, edit reached: Set<Reached>) {
+  @each_run_at(key, at, (node, end) => reached.add(Reached { node, at: end }))
 }
 
 // Reaches the nodes of the wide patterns that may fit here, without using up any of the key.
 fn Branches.offer_wide(self, key: [u8], at: Size, edit reached: Set<Reached>) {
-  if key.slice(at + 1, at + 1 + max_usual_width)?.all(byte => byte.is_digit()) == true {
+  if may_have_wide_number(key, at) {
     for _, node in @nodes { reached.add(Reached { node, at }) }
+  } else {
+    // With no number that long, a pattern can only stand for itself.
+    @each_run_at(key, at, (node, _) => reached.add(Reached { node, at }))
   }
+}
 
-  // With no number that long, a pattern can only stand for itself.
-  for size in @sizes {
-    bytes = key.slice(at, at + size) else continue
-    if @nodes.get(bytes) is some(node) { reached.add(Reached { node, at }) }
-  }
+// A wide number has more than `max_usual_width` bytes. The first may be a minus sign, so this only
+// looks for digits after that.
+fn may_have_wide_number(key: [u8], at: Size) -> Bool {
+  after_sign = at + 1
+  key.slice(after_sign, after_sign + max_usual_width)?.all(byte => byte.is_digit()) == true
 }
