@@ -6,13 +6,13 @@ import ./assets { AssetId, AssetList }
 import ./candidates { Candidate, Offer, Wanted }
 import ./hashing { Hasher }
 import ./lines
-import ./missing { Found, FoundSet, LineCounter, Searched, Tuning }
+import ./missing { Present, PresentSet, LineCounter, Searched, Tuning }
 
 // Assets that have one name, and the first candidate that was offered for each place.
 pub data Group { assets: List<AssetId>, candidates: Map<List<u8>, Candidate> = Map() }
 
 // A group may have lost some of the assets that were found.
-pub data Findings { found: FoundSet, groups: List<Group> }
+pub data Findings { present: PresentSet, groups: List<Group> }
 
 // What a core makes of one batch of lines.
 data BatchResult { searched: Searched, offers: List<Offer> }
@@ -28,7 +28,7 @@ pub fn gather(
   tuning: Tuning,
 ) -> Findings {
   anchors = Anchors.of(assets, hasher, tuning.crowd_size)
-  with Found = FoundSet.new(assets) {
+  with Present = PresentSet.new(assets) {
     all = lines.fold_batches(
       listing,
       tuning.batch_size,
@@ -46,7 +46,7 @@ pub fn gather(
       },
     )
 
-    Findings { found: Found.take_all(), groups: all.groups }
+    Findings { present: Present.take_all(), groups: all.groups }
   }
 }
 
@@ -54,6 +54,6 @@ fn Group.add(edit self, take offer: Offer) {
   if @candidates.has(offer.place) { return }
 
   // A group has no use for more candidates once all of its assets are found.
-  Found.pop_found(edit @assets)
+  Present.pop_present(edit @assets)
   if not @assets.is_empty() { @candidates.put(offer.place, offer.candidate) }
 }

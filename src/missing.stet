@@ -30,9 +30,9 @@ pub data Searched { line_count: Size = 0, ends_badly: Bool = false }
 pub data LineCounter { count: Size = 0 }
 
 // The assets that any core has found so far.
-pub locked port Found = FoundSet { add, drop_found, pop_found, take_all }
+pub locked port Present = PresentSet { add, drop_present, pop_present, take_all }
 
-pub type FoundSet { bits: List<u64> }
+pub type PresentSet { bits: List<u64> }
 
 // The paths of the moved scene that aren't in the listing, in the order of their first use. Each
 // asset is named once, as it was spelled first.
@@ -46,9 +46,9 @@ pub fn find(
 }
 
 // Returns the assets that the listing has.
-pub fn look_up(assets: AssetList, listing: io.File, hasher: Hasher, tuning: Tuning) -> FoundSet {
+pub fn look_up(assets: AssetList, listing: io.File, hasher: Hasher, tuning: Tuning) -> PresentSet {
   anchors = Anchors.of(assets, hasher, tuning.crowd_size)
-  with Found = FoundSet.new(assets) {
+  with Present = PresentSet.new(assets) {
     _ = lines.fold_batches(
       listing,
       tuning.batch_size,
@@ -57,7 +57,7 @@ pub fn look_up(assets: AssetList, listing: io.File, hasher: Hasher, tuning: Tuni
       (edit counter, take searched) => counter.add(searched),
     )
 
-    Found.take_all()
+    Present.take_all()
   }
 }
 
@@ -84,14 +84,14 @@ spec fn is_bad_line(line: [u8]) -> Bool {
   line != [] and (places.root_size(line) == 0 or line.has(0))
 }
 
-// Adds the assets that a batch of lines stands for to `Found`.
+// Adds the assets that a batch of lines stands for to `Present`.
 //
 // The anchors and the assets are too large for the processor's cache. So this takes the whole batch
 // through each of three passes, and the last two can fetch memory ahead of where they are. That
-// way, it also takes the lock on `Found` just twice.
+// way, it also takes the lock on `Present` just twice.
 pub simd fn search(batch: [u8], assets: AssetList, anchors: Anchors) -> Searched {
   // Whatever the anchors suggest, an asset is only found if a line of the listing stands for it.
-  claim before Found.add(ids) {
+  claim before Present.add(ids) {
     every id in ids { is_present(assets, id, batch) }
   }
 
@@ -104,8 +104,8 @@ pub simd fn search(batch: [u8], assets: AssetList, anchors: Anchors) -> Searched
 
   // Most assets have many files, and only one of them has to be compared.
   var leads = find_leads(prefixes, anchors)
-  Found.drop_found(edit leads)
-  Found.add(confirm_leads(leads, prefixes, assets))
+  Present.drop_present(edit leads)
+  Present.add(confirm_leads(leads, prefixes, assets))
   searched
 }
 
@@ -183,46 +183,46 @@ spec fn is_named(path: [u8], missing: [[u8]]) -> Bool {
   any named in missing { template_of(named).is_same_asset(template_of(path)) }
 }
 
-spec fn is_unfound(path: [u8], assets: AssetList, found: FoundSet) -> Bool {
-  any item in assets.items { assets.path_of(item) == path and not found.holds(item.id) }
+spec fn is_absent(path: [u8], assets: AssetList, present: PresentSet) -> Bool {
+  any item in assets.items { assets.path_of(item) == path and not present.holds(item.id) }
 }
 
-pub fn report(assets: AssetList, found: FoundSet) -> List<List<u8>> {
+pub fn report(assets: AssetList, present: PresentSet) -> List<List<u8>> {
   // No asset is left off the list, unless it was found.
   claim every item in assets.items {
-    found.holds(item.id) or is_named(assets.path_of(item), result)
+    present.holds(item.id) or is_named(assets.path_of(item), result)
   }
 
   // The list has only assets that weren't found, and none twice.
   claim every i, path in result {
-    is_unfound(path, assets, found) and not is_named(path, result[..i])
+    is_absent(path, assets, present) and not is_named(path, result[..i])
   }
 
-  var unfound = List<AssetId>(), cursor: Size = 0
+  var absent = List<AssetId>(), cursor: Size = 0
   while assets.next_id(edit cursor) is some(id) {
     invariant every item in assets.items {
-      item.id > cursor or found.holds(item.id) or unfound.has(item.id)
+      item.id > cursor or present.holds(item.id) or absent.has(item.id)
     }
 
-    if not found.has(id) { unfound.push(id) }
+    if not present.has(id) { absent.push(id) }
   }
 
-  unfound.sort_by_int(id => assets.first_use(id))
-  prove every item in assets.items { found.holds(item.id) or unfound.has(item.id) }
-  prove every other in unfound { assets.has_id(other) and not found.holds(other) }
+  absent.sort_by_int(id => assets.first_use(id))
+  prove every item in assets.items { present.holds(item.id) or absent.has(item.id) }
+  prove every other in absent { assets.has_id(other) and not present.holds(other) }
 
   var missing = List<List<u8>>(), reported = Set<Identity>(), asset = Asset {}
-  for done, id in unfound {
+  for done, id in absent {
     invariant reported.size == missing.size
 
     invariant every i, path in missing {
       reported.key_at(i).is_of(template_of(path))
-        and is_unfound(path, assets, found)
+        and is_absent(path, assets, present)
         and not is_named(path, missing[..i])
     }
 
     invariant every item in assets.items {
-      if unfound[..done].has(item.id) { is_named(assets.path_of(item), missing) }
+      if absent[..done].has(item.id) { is_named(assets.path_of(item), missing) }
     }
 
     assets.read(id, edit asset)
@@ -239,21 +239,21 @@ pub fn report(assets: AssetList, found: FoundSet) -> List<List<u8>> {
   missing
 }
 
-pub fn FoundSet.new(assets: AssetList) -> FoundSet {
-  FoundSet { bits: List.filled(assets.number_limit() / 64 + 1, 0) }
+pub fn PresentSet.new(assets: AssetList) -> PresentSet {
+  PresentSet { bits: List.filled(assets.number_limit() / 64 + 1, 0) }
 }
 
-pub spec fn FoundSet.holds(self, id: AssetId) -> Bool {
+pub spec fn PresentSet.holds(self, id: AssetId) -> Bool {
   has_bit(@bits.get(number_of(id) / 64) else 0, number_of(id) % 64)
 }
 
-pub inline fn FoundSet.has(self, id: AssetId) -> Bool {
+pub inline fn PresentSet.has(self, id: AssetId) -> Bool {
   claim result == @holds(id)
 
   (@bits[number_of(id) / 64] >> (number_of(id) % 64)) & 1 == 1
 }
 
-pub fn FoundSet.add(edit self, ids: [AssetId]) {
+pub fn PresentSet.add(edit self, ids: [AssetId]) {
   claim @bits.size == old @bits.size
   claim every id: AssetId {
     @holds(id) == ((old self).holds(id) or any added in ids { number_of(added) == number_of(id) })
@@ -262,10 +262,10 @@ pub fn FoundSet.add(edit self, ids: [AssetId]) {
   for id in ids { @bits[number_of(id) / 64] |= u64(1) << (number_of(id) % 64) }
 }
 
-fn FoundSet.drop_found(self, edit leads: List<Lead>) { leads.retain(lead => not @has(lead.id)) }
+fn PresentSet.drop_present(self, edit leads: List<Lead>) { leads.retain(lead => not @has(lead.id)) }
 
-fn FoundSet.pop_found(self, edit ids: List<AssetId>) {
+fn PresentSet.pop_present(self, edit ids: List<AssetId>) {
   while ids.last() is some(id) and @has(id) { _ = ids.pop() }
 }
 
-fn FoundSet.take_all(edit self) -> FoundSet { FoundSet { bits: @bits.take() } }
+fn PresentSet.take_all(edit self) -> PresentSet { PresentSet { bits: @bits.take() } }

@@ -5,7 +5,7 @@ import ./candidates { Candidate, Folders, Wanted }
 import ./gathering { Findings }
 import ./hashing { Hasher }
 import ./identity { Identity }
-import ./missing { FoundSet, Tuning }
+import ./missing { PresentSet, Tuning }
 import ./ranking { Ranking }
 import ./relinks { Relinks }
 
@@ -29,7 +29,7 @@ pub fn plan(
   present = if can_read_twice {
     missing.look_up(assets, listing, hasher, tuning)
   } else {
-    FoundSet.new(assets)
+    PresentSet.new(assets)
   }
 
   var wanted = Wanted(folders), asset = Asset {}
@@ -43,7 +43,7 @@ pub fn plan(
 
 // The asset wasn't found, and any winner is one of its own group's candidates.
 spec fn Verdict.is_sound(self, assets: AssetList, findings: Findings) -> Bool {
-  not findings.found.holds(@id)
+  not findings.present.holds(@id)
     and (every item in assets.items {
       if item.id == @id { assets.path_of(item) == @path }
     })
@@ -64,7 +64,7 @@ fn decide(assets: AssetList, findings: Findings) -> Plan {
     }
   }
 
-  var verdicts = judge(assets, findings), relinks = Relinks(), settled = copy findings.found
+  var verdicts = judge(assets, findings), relinks = Relinks(), settled = copy findings.present
   verdicts.sort_by_int(verdict => assets.first_use(verdict.id))
   for verdict in verdicts {
     if verdict.outcome is :relinked(winner) {
@@ -90,7 +90,7 @@ fn judge(assets: AssetList, findings: Findings) -> List<Verdict> {
   for group in findings.groups {
     ranked = Ranking.of(group.candidates.values())
     for id in group.assets {
-      if findings.found.has(id) { continue }
+      if findings.present.has(id) { continue }
       assets.read(id, edit asset)
       closest = ranked.closest(ranking.trail_of(asset.path))
       outcome: Outcome = match closest {

@@ -19,7 +19,7 @@ import ./output { Output }
 import ./paths { Location }
 import ./quoted
 import ./relinks { Relinks }
-import ./scene { Found, Gap, Piece, Splitter }
+import ./scene { ScenePath, Gap, Piece, Splitter }
 
 const chunk_length_size = 8
 
@@ -109,7 +109,7 @@ simd fn add_assets(take piece: Piece, mappings: Mappings, hasher: Hasher) {
   Spare.put(piece.into_bytes())
 }
 
-inline fn add_asset(found: Found, mappings: Mappings, edit scratch: Scratch, edit uses: Uses) {
+inline fn add_asset(found: ScenePath, mappings: Mappings, edit scratch: Scratch, edit uses: Uses) {
   proved require places.is_printable(found.path)
   claim paths_of(uses, mappings)
     == paths_of(old uses, mappings) + [mappings.destination(found.path) else found.path]
@@ -120,7 +120,7 @@ inline fn add_asset(found: Found, mappings: Mappings, edit scratch: Scratch, edi
 }
 
 // `mapped` and `path` are what `Mappings.move` made of the path that was found.
-inline fn add_use(edit uses: Uses, found: Found, mapped: Folder?, path: [u8]) {
+inline fn add_use(edit uses: Uses, found: ScenePath, mapped: Folder?, path: [u8]) {
   if mapped is some(folder) {
     uses.add(folder.number, path[folder.size..], found.start, is_moved: true)
   } else {
@@ -321,7 +321,7 @@ inline fn OpenChunk.new_length(self, end: Size) -> u64? {
   if length == @length { none } else { u64(length) }
 }
 
-inline fn Rewriter.replace(edit self, piece: Piece, found: Found, path: [u8]) {
+inline fn Rewriter.replace(edit self, piece: Piece, found: ScenePath, path: [u8]) {
   require found.start < found.end <= piece.end()
   spec is_sound = (old self).is_in(piece)
   spec from = if found.form is :quoted {

@@ -28,10 +28,10 @@ pub data Damaged { at: Size, problem: Problem }
 pub type Form = quoted | length_prefixed
 
 // A path, and the offsets of the bytes that stand for it, which leave out its quotes or its length.
-pub data Found { start: Size, end: Size, form: Form, path: [u8] }
+pub data ScenePath { start: Size, end: Size, form: Form, path: [u8] }
 
 // What a walk meets, in the file's order. Only the chunks that can hold paths are reported.
-pub type Event = chunk_start(length_at: Size, length: Size) | chunk_end(at: Size) | path(Found)
+pub type Event = chunk_start(length_at: Size, length: Size) | chunk_end(at: Size) | path(ScenePath)
 
 type Kind = group | strings | text | opaque
 data Chunk { kind: Kind, start: Size, end: Size }  // The offsets are those of its body.
@@ -313,7 +313,7 @@ inline fn Piece.walk_strings<E>(
       prove if @is_sound() { places.root_size(@scene()[start..end]) == 0 }
     } else if paths.is_path(@slice(start, end)) {
       report(
-        :path(Found { start, end, form: :length_prefixed, path: @slice(start, end) }),
+        :path(ScenePath { start, end, form: :length_prefixed, path: @slice(start, end) }),
         edit seen,
         visit,
       )
@@ -376,7 +376,7 @@ inline fn Piece.walk_text<E>(
     }
 
     if paths.is_path(path) {
-      report(:path(Found { start, end: at + span.end, form: :quoted, path }), edit seen, visit)
+      report(:path(ScenePath { start, end: at + span.end, form: :quoted, path }), edit seen, visit)
     }
   }
 
