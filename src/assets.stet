@@ -16,16 +16,18 @@ pub type Uses {
   entries: List<u8> = [],
   items: List<Use> = [],
   moved: Size = 0,
-  pub readonly names: ProofOnly<List<Name>> = proof_only([]),
+  pub readonly paths: ProofOnly<List<SplitPath>> = proof_only([]),
 }
-  claim @names.size == @items.size and every i, use in @items {
-    @names[i].is_at(@entries, use.start) and use.end == use.start + @names[i].entry().size
+  claim @paths.size == @items.size and every i, use in @items {
+    @paths[i].is_at(@entries, use.start) and use.end == use.start + @paths[i].entry().size
   }
 
 // A path, as a folder's number and what follows that folder.
-pub spec data Name { folder: Size, rest: List<u8> }
+pub spec data SplitPath { folder: Size, rest: List<u8> }
 
-pub spec fn Name.path(self, folders: [[u8]]) -> [u8] { (folders.get(@folder) else []) + @rest }
+pub spec fn SplitPath.joined(self, folders: [[u8]]) -> [u8] {
+  (folders.get(@folder) else []) + @rest
+}
 
 data Use { start: Size, end: Size, at: Size, hash: u64 = 0, likely_id: AssetId = 0 }
 
@@ -34,7 +36,7 @@ pub fn Uses.new(hasher: Hasher) -> Uses { Uses { hasher } }
 // `rest` is what follows the folder in the path, and `at` is the use's offset in the scene.
 pub inline fn Uses.add(edit self, folder: Size, rest: [u8], at: Size, is_moved: Bool) {
   proved require not rest.has('\n')
-  claim @names == old @names + [Name { folder, rest }]
+  claim @paths == old @paths + [SplitPath { folder, rest }]
 
   start = @entries.size
   leb128.put(edit @entries, u64(folder))
@@ -42,7 +44,7 @@ pub inline fn Uses.add(edit self, folder: Size, rest: [u8], at: Size, is_moved: 
   @entries.push('\n')
   @items.push(Use { start, end: @entries.size, at, hash: hash_of(folder, rest, @hasher) })
   @moved += Int(is_moved)
-  @names = proof_only(@names + [Name { folder, rest }])
+  @paths = proof_only(@paths + [SplitPath { folder, rest }])
 }
 
 pub fn Uses.count(self) -> Size { @items.size }
@@ -61,7 +63,7 @@ pub fn Assets.new(hasher: Hasher, take folders: List<List<u8>>) -> Assets {
 
 pub simd fn Assets.add(edit self, edit uses: Uses) {
   // No path is lost, taken for another or made up, whatever their hashes are.
-  claim uses.names == old uses.names and @list.has_gained(old @list, uses.names)
+  claim uses.paths == old uses.paths and @list.has_gained(old @list, uses.paths)
 
   for i in 0..uses.items.size {
     invariant every k in 0..i {
@@ -73,18 +75,18 @@ pub simd fn Assets.add(edit self, edit uses: Uses) {
   }
 
   for i, use in uses.items {
-    invariant @list.has_gained(old @list, uses.names[..i]) and @is_indexed()
+    invariant @list.has_gained(old @list, uses.paths[..i]) and @is_indexed()
 
     if uses.items.get(i + 12) is some(later) { @list.prefetch(later.likely_id) }
     entry = uses.entries[use.start..use.end]
-    prove entry == uses.names[i].entry()
+    prove entry == uses.paths[i].entry()
     id = if use.likely_id > 0 and @list.has_at(use.likely_id, entry) {
       use.likely_id
     } else {
-      @find_or_add(entry, use, proof_only(uses.names[i]))
+      @find_or_add(entry, use, proof_only(uses.paths[i]))
     }
 
-    proof entry_has_one_name(@list, id, uses.names[i])
+    proof entry_has_one_path(@list, id, uses.paths[i])
     @list.note_use(id, use.at)
   }
 
@@ -92,18 +94,18 @@ pub simd fn Assets.add(edit self, edit uses: Uses) {
   @list.moved_uses += uses.moved
 }
 
-fn Assets.find_or_add(edit self, entry: [u8], use: Use, name: ProofOnly<Name>) -> AssetId {
-  proved require entry == name.entry() and not name.rest.has('\n')
+fn Assets.find_or_add(edit self, entry: [u8], use: Use, path: ProofOnly<SplitPath>) -> AssetId {
+  proved require entry == path.entry() and not path.rest.has('\n')
   claim @list.has_id(result)
-    and name.is_at(@list.records, result)
+    and path.is_at(@list.records, result)
     and @list.folders == old @list.folders
   claim @list.items == old @list.items
-    or @list.items == old @list.items + [Item { id: result, name }]
+    or @list.items == old @list.items + [Item { id: result, path }]
 
   new_id = @list.records.size + first_use_size
   if @slots.find_or_add(use.hash, new_id, id => @list.has_at(id, entry)) is some(id) { return id }
 
-  @list.push(entry, use.at, name)
+  @list.push(entry, use.at, path)
   if @list.count == @slots.room() { @grow() }
   new_id
 }
@@ -144,25 +146,25 @@ pub type AssetList {
 }
   claim are_packed(@records, @items)
 
-pub spec data Item { id: AssetId, name: Name }
+pub spec data Item { id: AssetId, path: SplitPath }
 
 pub spec fn AssetList.has_id(self, id: Int) -> Bool {
   any item in @items { item.id == id }
 }
 
-spec fn AssetList.has(self, name: Name) -> Bool {
-  any item in @items { item.name == name }
+spec fn AssetList.has(self, path: SplitPath) -> Bool {
+  any item in @items { item.path == path }
 }
 
-// It has the earlier list's assets under the same ids, and these names, and nothing else.
-spec fn AssetList.has_gained(self, earlier: AssetList, names: [Name]) -> Bool {
+// It has the earlier list's assets under the same ids, and the added paths, and nothing else.
+spec fn AssetList.has_gained(self, earlier: AssetList, added: [SplitPath]) -> Bool {
   @folders == earlier.folders
     and earlier.items.is_prefix_of(@items)
-    and (every name in names { @has(name) })
-    and every i in earlier.items.size..@items.size { names.has(@items[i].name) }
+    and (every path in added { @has(path) })
+    and every i in earlier.items.size..@items.size { added.has(@items[i].path) }
 }
 
-pub spec fn AssetList.path_of(self, item: Item) -> [u8] { item.name.path(@folders) }
+pub spec fn AssetList.path_of(self, item: Item) -> [u8] { item.path.joined(@folders) }
 
 pub fn AssetList.new() -> AssetList { AssetList {} }
 
@@ -185,12 +187,12 @@ pub fn AssetList.first_use(self, id: AssetId) -> Size {
   Int(@records.load_le64(id - first_use_size))
 }
 
-inline fn AssetList.push(edit self, entry: [u8], used_at: Size, name: ProofOnly<Name>) {
-  proved require entry == name.entry() and not name.rest.has('\n')
-  claim @items == old @items + [Item { id: old @records.size + first_use_size, name }]
+inline fn AssetList.push(edit self, entry: [u8], used_at: Size, path: ProofOnly<SplitPath>) {
+  proved require entry == path.entry() and not path.rest.has('\n')
+  claim @items == old @items + [Item { id: old @records.size + first_use_size, path }]
     and @folders == old @folders
 
-  @items = proof_only(@items + [Item { id: @records.size + first_use_size, name }])
+  @items = proof_only(@items + [Item { id: @records.size + first_use_size, path }])
   @records.put_le64(u64(used_at))
   @records.extend(entry)
   @count += 1
@@ -210,14 +212,14 @@ inline fn AssetList.has_at(self, id: AssetId, entry: [u8]) -> Bool {
 inline fn AssetList.entry(self, id: AssetId) -> Entry {
   claim every item in @items {
     if item.id == id {
-      result.folder == item.name.folder
-        and result.rest == item.name.rest
+      result.folder == item.path.folder
+        and result.rest == item.path.rest
         and result.end == item.end()
     }
   }
 
   proof if @items.first_where(item => item.id == id) is some(first) {
-    entry_reads_back(first.name, @records, id)
+    entry_reads_back(first.path, @records, id)
   }
 
   var at: Int = id

@@ -4,16 +4,16 @@ import ./frames
 import ./lines
 import ./model/places { key_of }
 import ./model/sequences { template_of }
-import ./names { NameId, Names }
+import ./file_names { FileNameId, FileNames }
 import ./paths { Location }
 
 // The folders that `--relink` names, by their keys.
-pub type Folders { keys: List<List<u8>> = [] }
+pub type RelinkFolders { keys: List<List<u8>> = [] }
 
-pub fn Folders.new() -> Folders { Folders {} }
+pub fn RelinkFolders.new() -> RelinkFolders { RelinkFolders {} }
 
 // Returns false if the folder isn't an absolute path.
-pub fn Folders.add(edit self, folder: [u8]) -> Bool {
+pub fn RelinkFolders.add(edit self, folder: [u8]) -> Bool {
   claim result == (places.root_size(folder) > 0 and places.is_printable(folder))
   claim @keys == if result { old @keys + [key_of(folder)] } else { old @keys }
 
@@ -23,9 +23,9 @@ pub fn Folders.add(edit self, folder: [u8]) -> Bool {
   true
 }
 
-pub fn Folders.is_empty(self) -> Bool { @keys.is_empty() }
+pub fn RelinkFolders.is_empty(self) -> Bool { @keys.is_empty() }
 
-fn Folders.contain(self, key: [u8]) -> Bool {
+fn RelinkFolders.contain(self, key: [u8]) -> Bool {
   @keys.any(folder => key.size > folder.size and key.starts_with(folder))
 }
 
@@ -33,16 +33,16 @@ pub type Candidate { pub readonly path: List<u8> }
   claim places.is_path(@path)
 
 // A candidate for every asset that has this name. `place` is its key.
-pub data Offer { name: NameId, place: List<u8>, candidate: Candidate }
+pub data Offer { name: FileNameId, place: List<u8>, candidate: Candidate }
 
 // The assets to find candidates for, and where to look.
 pub type Wanted {
-  folders: Folders,
-  names: Names = Names(),
+  folders: RelinkFolders,
+  names: FileNames = FileNames(),
   pub readonly by_name: List<List<AssetId>> = [],
 }
 
-pub fn Wanted.new(take folders: Folders) -> Wanted { Wanted { folders } }
+pub fn Wanted.new(take folders: RelinkFolders) -> Wanted { Wanted { folders } }
 
 // Leaves out an asset that's never relinked.
 pub fn Wanted.add(edit self, id: AssetId, asset: Asset) {
@@ -61,7 +61,7 @@ fn name_to_try(asset: Asset) -> [u8]? {
   if not name.has('.') or ends_in_slash or has_pattern_in_folder { none } else { name }
 }
 
-spec fn is_inside(path: [u8], folders: Folders) -> Bool {
+spec fn is_inside(path: [u8], folders: RelinkFolders) -> Bool {
   any folder in folders.keys { folder.is_prefix_of(key_of(path)) and folder != key_of(path) }
 }
 
@@ -71,7 +71,7 @@ spec fn is_present(path: [u8], batch: [u8]) -> Bool {
   }
 }
 
-spec fn Offer.is_sound(self, folders: Folders, batch: [u8]) -> Bool {
+spec fn Offer.is_sound(self, folders: RelinkFolders, batch: [u8]) -> Bool {
   path = @candidate.path
   is_inside(path, folders) and is_present(path, batch) and @place == key_of(path)
 }

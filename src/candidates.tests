@@ -1,5 +1,5 @@
 fn offered(path: Str, folder: Str, line: Str) -> Text? {
-  var folders = Folders()
+  var folders = RelinkFolders()
   expect folders.add(folder)
   var wanted = Wanted(folders)
   location = Location.of(path) else panic("the test's paths have roots")
@@ -35,6 +35,6 @@ test "some paths aren't tried" {
 }
 
 test "a folder has to be an absolute path" {
-  var folders = Folders()
+  var folders = RelinkFolders()
   expect not folders.add(each("", "lib", "P:", `\lib`, "/a\tb"))
 }

@@ -3,7 +3,7 @@ import cli
 import io
 import system
 import unix { Stderr }
-import ./candidates { Folders }
+import ./candidates { RelinkFolders }
 import ./inputs { BadLine, ListingFile }
 import ./mappings { NameCase }
 import ./moving { Results, Request }
@@ -73,8 +73,8 @@ fn read_request(scene_path: Path, options: Move) -> Request {
   Request { scene_path, out_path, mappings, relink_folders }
 }
 
-fn read_relink_folders(arguments: [Text]) -> Folders {
-  var folders = Folders()
+fn read_relink_folders(arguments: [Text]) -> RelinkFolders {
+  var folders = RelinkFolders()
   for argument in arguments {
     if not folders.add(system.raw_name_bytes(argument)) { fail BadRelinkFolder {} }
   }

@@ -17,8 +17,8 @@ type Target { folder: List<u8>, root_end: Size, slash: u8, number: Size }
     and places.is_slash(@slash)
   claim places.is_printable(@folder)
 
-// The start of a path, by its place in `Mappings.folders`.
-pub data Folder { number: Size = 0, size: Size = 0 }
+// The right side that a moved path starts with, by its place in `Mappings.folders`.
+pub data TargetFolder { number: Size = 0, size: Size = 0 }
 
 // How a moved path has its own names, after the mapping's right side.
 pub type NameCase = as_written | lower
@@ -204,7 +204,7 @@ pub inline fn Mappings.move(
   path: [u8],
   edit location: Location,
   edit out: List<u8>,
-) -> Folder? {
+) -> TargetFolder? {
   claim (result is none) == (@destination(path) is none)
   claim out == old out + (@destination(path) else [])
   claim if result is some(folder) {
@@ -232,9 +232,9 @@ pub inline fn Mappings.move(
   is_root = names.is_empty() and target.folder.size == target.root_end
   if not is_root and not paths.is_slash(path[path.size - 1]) { _ = out.pop() }
   if names.is_empty() {
-    Folder {}
+    TargetFolder {}
   } else {
-    Folder { number: target.number, size: target.folder.size }
+    TargetFolder { number: target.number, size: target.folder.size }
   }
 }
 

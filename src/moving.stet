@@ -1,6 +1,6 @@
 // The stages of a move, in order: with the mappings alone, or with relinking too.
 import io
-import ./candidates { Folders }
+import ./candidates { RelinkFolders }
 import ./hashing { Hasher }
 import ./inputs { ListingFile }
 import ./mappings { Mappings }
@@ -10,7 +10,12 @@ import ./relinking { Verdict }
 import ./relinks { Relinks }
 import ./rewrite
 
-pub data Request { scene_path: Path, out_path: Path, mappings: Mappings, relink_folders: Folders }
+pub data Request {
+  scene_path: Path,
+  out_path: Path,
+  mappings: Mappings,
+  relink_folders: RelinkFolders,
+}
 
 // What the user is told about a scene that's been saved.
 pub data Results {

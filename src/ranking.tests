@@ -1,9 +1,9 @@
 import ./assets { Asset }
-import ./candidates { Folders, Wanted }
+import ./candidates { RelinkFolders, Wanted }
 
 // Each folder has a file of the asset's name.
 fn closest_folders(folder: Str, others: [Str]) -> List<Text> {
-  var folders = Folders()
+  var folders = RelinkFolders()
   for root in ["/", "//", "q:/"] { expect folders.add(root) }
   var wanted = Wanted(folders)
   path = "{folder}/a.x"

@@ -1,7 +1,7 @@
 // Decides where each missing asset is relinked to.
 import io
 import ./assets { Asset, AssetId, AssetList }
-import ./candidates { Candidate, Folders, Wanted }
+import ./candidates { Candidate, RelinkFolders, Wanted }
 import ./gathering { Findings }
 import ./hashing { Hasher }
 import ./identity { Identity }
@@ -19,7 +19,7 @@ pub data Plan { relinks: Relinks, verdicts: List<Verdict>, missing: List<List<u8
 
 pub fn plan(
   assets: AssetList,
-  folders: Folders,
+  folders: RelinkFolders,
   listing: io.File,
   hasher: Hasher,
   can_read_twice: Bool,

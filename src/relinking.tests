@@ -15,8 +15,8 @@ fn assets_of(used: [Text]) -> AssetList {
   table.take_list()
 }
 
-fn folders_of(names: [Text]) -> Folders {
-  var folders = Folders()
+fn folders_of(names: [Text]) -> RelinkFolders {
+  var folders = RelinkFolders()
   for name in names { expect folders.add(name) }
   folders
 }

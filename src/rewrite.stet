@@ -9,7 +9,7 @@ import cpu/simd512
 import ./assets { AssetList, Assets, Uses }
 import ./buffers { Buffers, Spare }
 import ./hashing { Hasher }
-import ./mappings { Folder, Mappings }
+import ./mappings { TargetFolder, Mappings }
 import ./model/draft { Draft, Move, Open }
 import ./model/marks { Mark }
 import ./model/places
@@ -120,7 +120,7 @@ inline fn add_asset(found: ScenePath, mappings: Mappings, edit scratch: Scratch,
 }
 
 // `mapped` and `path` are what `Mappings.move` made of the path that was found.
-inline fn add_use(edit uses: Uses, found: ScenePath, mapped: Folder?, path: [u8]) {
+inline fn add_use(edit uses: Uses, found: ScenePath, mapped: TargetFolder?, path: [u8]) {
   if mapped is some(folder) {
     uses.add(folder.number, path[folder.size..], found.start, is_moved: true)
   } else {

@@ -82,7 +82,7 @@ proof fn piece_is_joined(
 }
 
 spec fn paths_of(uses: Uses, mappings: Mappings) -> [[u8]] {
-  uses.names.map(name => name.path(mappings.folder_list()))
+  uses.paths.map(path => path.joined(mappings.folder_list()))
 }
 
 spec fn mapped_at(mark: Mark, mappings: Mappings) -> [[u8]] {

@@ -1,5 +1,5 @@
 fn offered(wanted: Str, listed: Str, root: Root) -> Text? {
-  var names = Names()
+  var names = FileNames()
   id = names.add(wanted)
   names.matches(listed, root).get(id)?.utf8_lossy()
 }
@@ -22,7 +22,7 @@ test offered {
 }
 
 test "names share a number just when their patterns are written alike" {
-  var names = Names()
+  var names = FileNames()
   ids = ["a.%04d.x", "A.%04d.X", "a.%04D.x", "a.####.x"].map(name => names.add(name))
   expect ids == [0, 0, 1, 2]
   expect names.matches("a.0001.x", :posix).keys() == [0, 2]

@@ -4,10 +4,10 @@ import ./frames { Part, Sequence }
 import ./paths { Location, Root }
 
 // Names that only differ in case, outside their patterns, have one number.
-pub type NameId = Size
+pub type FileNameId = Size
 
 // Each shape has the first name that was added for it.
-pub type Names { spellings: Map<Shape, List<u8>> = Map(), crowd: Crowd = Crowd() }
+pub type FileNames { spellings: Map<Shape, List<u8>> = Map(), crowd: Crowd = Crowd() }
 
 // A name in small letters, cut at its patterns. That tells `%04d` from the plain text `%04D`.
 data Shape { prefix: List<u8>, parts: List<Part> = [] }
@@ -15,9 +15,9 @@ data Shape { prefix: List<u8>, parts: List<Part> = [] }
 // A way to read a listed name as far as `end`, and that much of it with the patterns put back.
 data Reading { end: Size, spelled: List<u8> }
 
-pub fn Names.new() -> Names { Names {} }
+pub fn FileNames.new() -> FileNames { FileNames {} }
 
-pub fn Names.add(edit self, name: [u8]) -> NameId {
+pub fn FileNames.add(edit self, name: [u8]) -> FileNameId {
   location = Location.of_name(name)
   shape = if Sequence.of(location) is some(sequence) {
     Shape { prefix: sequence.prefix, parts: sequence.parts }
@@ -32,9 +32,9 @@ pub fn Names.add(edit self, name: [u8]) -> NameId {
 }
 
 // Returns each name that a listed one stands for, and the listed one with its patterns put back.
-pub fn Names.matches(self, name: [u8], root: Root) -> Map<NameId, List<u8>> {
+pub fn FileNames.matches(self, name: [u8], root: Root) -> Map<FileNameId, List<u8>> {
   listed = Location.of_name(name)
-  var found = Map<NameId, List<u8>>()
+  var found = Map<FileNameId, List<u8>>()
   @crowd.each_match(
     listed.key(),
     ids => for id in ids {
@@ -45,7 +45,7 @@ pub fn Names.matches(self, name: [u8], root: Root) -> Map<NameId, List<u8>> {
   found
 }
 
-fn Names.put_back(self, id: NameId, listed: Location, root: Root) -> List<u8>? {
+fn FileNames.put_back(self, id: FileNameId, listed: Location, root: Root) -> List<u8>? {
   shape = @spellings.key_at(id)
   (name, key) = (listed.normal(), listed.key())
 
