@@ -6,8 +6,8 @@ import ./inputs { ListingFile }
 import ./mappings { Mappings }
 import ./missing
 import ./output
-import ./relinking { Verdict }
-import ./relinks { Relinks }
+import ./relink_planner { Verdict }
+import ./relink_table { RelinkTable }
 import ./rewrite
 
 pub data Request {
@@ -43,8 +43,9 @@ pub fn Request.carry_out(self, edit listing: ListingFile) -> Results {
 fn Request.save_mapped(self, edit listing: ListingFile) -> Results {
   (scene, hasher) = (io.open(@scene_path), Hasher.random())
   output.save(@out_path, (edit out) => {
-    assets =
-      scene.fail_if_changed(() => rewrite.move_paths(scene, @mappings, Relinks(), hasher, edit out))
+    assets = scene.fail_if_changed(
+      () => rewrite.move_paths(scene, @mappings, RelinkTable(), hasher, edit out)
+    )
     absent = listing.read(file => missing.find(assets, file, hasher))
     Results { uses: assets.uses, moved_uses: assets.moved_uses, missing: absent, verdicts: none }
   })
@@ -57,7 +58,7 @@ fn Request.save_relinked(self, edit listing: ListingFile) -> Results {
     assets = rewrite.find_assets(scene, @mappings, hasher)
     plan = listing.read(file => {
       can_read_twice = file.stat().kind is :file
-      relinking.plan(assets, @relink_folders, file, hasher, can_read_twice)
+      relink_planner.plan(assets, @relink_folders, file, hasher, can_read_twice)
     })
 
     _ = rewrite.move_paths(scene, @mappings, plan.relinks, hasher, edit out)

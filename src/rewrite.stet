@@ -18,7 +18,7 @@ import ./model/text
 import ./output { Output }
 import ./paths { Location }
 import ./quoted
-import ./relinks { Relinks }
+import ./relink_table { RelinkTable }
 import ./scene { ScenePath, Gap, Piece, Splitter }
 
 const chunk_length_size = 8
@@ -42,7 +42,7 @@ locked port Used = Assets { add, take_list }
 pub fn move_paths(
   file: io.File,
   mappings: Mappings,
-  relinks: Relinks,
+  relinks: RelinkTable,
   hasher: Hasher,
   edit out: Output,
   piece_size: Size = scene.default_piece_size,
@@ -133,7 +133,7 @@ inline fn add_use(edit uses: Uses, found: ScenePath, mapped: TargetFolder?, path
 pub fn move_paths_in_turn(
   file: io.File,
   mappings: Mappings,
-  relinks: Relinks,
+  relinks: RelinkTable,
   hasher: Hasher,
   edit out: Output,
   piece_size: Size,
@@ -192,7 +192,7 @@ inline fn Job.run(
   take self,
   file: io.File,
   mappings: Mappings,
-  relinks: Relinks,
+  relinks: RelinkTable,
   hasher: Hasher,
   max_stored_size: u32,
 ) -> MovedPiece {
@@ -209,7 +209,7 @@ type Rewriter { moved: MovedPiece, copied_to: Size, max_stored_size: u32 }
 simd fn move_piece(
   take piece: Piece,
   mappings: Mappings,
-  relinks: Relinks,
+  relinks: RelinkTable,
   hasher: Hasher,
   max_stored_size: u32,
 ) -> MovedPiece {
@@ -257,7 +257,7 @@ inline fn Rewriter.add(
   event: scene.Event,
   piece: Piece,
   mappings: Mappings,
-  relinks: Relinks,
+  relinks: RelinkTable,
   edit scratch: Scratch,
   edit uses: Uses,
 ) {

@@ -12,7 +12,7 @@ fn rewritten(
   mapping_lines: Str,
   capacity: Size = 64,
   max_stored_size: u32 = u32.max_value(),
-  relinks: Relinks = Relinks(),
+  relinks: RelinkTable = RelinkTable(),
 ) -> List<u8> {
   Fs.files["in"] = bytes
   mappings = mappings_of(mapping_lines)
@@ -50,7 +50,7 @@ test "inner lengths change when the outer one doesn't" {
 }
 
 test "a path is relinked as the mappings left it, and isn't mapped again" {
-  var relinks = Relinks()
+  var relinks = RelinkTable()
   relinks.add("/mnt/a", "/show/lib/a")
   relinks.add("/old/b", `Q:\12" reel\b`)
   relinks.add("/show/a", "/unmapped/a")
@@ -87,7 +87,7 @@ test "the cores write what the proved loop does, for any scene that's whole" (
   var rng = random.new(seed)
   bytes = any_scene(edit rng)
   lines = mappings_text(any_mappings(edit rng))
-  var relinks = Relinks()
+  var relinks = RelinkTable()
   for path in plain.paths_in(bytes) {
     if rng.below(4) == 0 { relinks.add(path.string, "/lib/a") }
   }
@@ -125,7 +125,8 @@ test "the assets are the moved scene's paths, in the order of first use" (seed: 
   Fs.files["in"] = any_scene(edit rng)
   mappings = mappings_of(mappings_text(any_mappings(edit rng)))
   output.save("out", (edit out) => {
-    list = move_paths(io.open("in"), mappings, Relinks(), Hasher { seed: 1 }, edit out, capacity)
+    list =
+      move_paths(io.open("in"), mappings, RelinkTable(), Hasher { seed: 1 }, edit out, capacity)
   })
 
   expected = Set.of(plain.paths_in(io.read("out")).map(path => path.string)).keys()

@@ -3,7 +3,7 @@
 part proofs/draft
 
 import ../mappings { Mappings }
-import ../relinks { Relinks }
+import ../relink_table { RelinkTable }
 import ./marks { Mark }
 import ./text
 
@@ -55,7 +55,7 @@ pub spec fn corrected(bytes: [u8], chunk: Open, end: Int) -> [u8] {
   }
 }
 
-pub spec data Move { scene: List<u8>, mappings: Mappings, relinks: Relinks }
+pub spec data Move { scene: List<u8>, mappings: Mappings, relinks: RelinkTable }
 
 // Mappings come first, and a relinked path isn't mapped again. This is none if the path stays.
 pub spec fn Move.destination(self, path: [u8]) -> [u8]? {

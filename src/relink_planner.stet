@@ -7,7 +7,7 @@ import ./hashing { Hasher }
 import ./identity { Identity }
 import ./missing { PresentSet, Tuning }
 import ./ranking { Ranking }
-import ./relinks { Relinks }
+import ./relink_table { RelinkTable }
 
 pub type Outcome = relinked(Candidate) | tied(count: Size)
 
@@ -15,7 +15,7 @@ pub type Outcome = relinked(Candidate) | tied(count: Size)
 pub data Verdict { id: AssetId, path: List<u8>, outcome: Outcome }
 
 // Both lists name each asset once, in the order of first use.
-pub data Plan { relinks: Relinks, verdicts: List<Verdict>, missing: List<List<u8>> }
+pub data Plan { relinks: RelinkTable, verdicts: List<Verdict>, missing: List<List<u8>> }
 
 pub fn plan(
   assets: AssetList,
@@ -64,7 +64,7 @@ fn decide(assets: AssetList, findings: Findings) -> Plan {
     }
   }
 
-  var verdicts = judge(assets, findings), relinks = Relinks(), settled = copy findings.present
+  var verdicts = judge(assets, findings), relinks = RelinkTable(), settled = copy findings.present
   verdicts.sort_by_int(verdict => assets.first_use(verdict.id))
   for verdict in verdicts {
     if verdict.outcome is :relinked(winner) {

@@ -1,18 +1,18 @@
 // The paths that are relinked, each as the mappings left it, and what each becomes.
 import ./model/places
 
-pub type Relinks { pub readonly winners: Map<List<u8>, List<u8>> = Map() }
+pub type RelinkTable { pub readonly winners: Map<List<u8>, List<u8>> = Map() }
   claim every _, winner in @winners { places.is_printable(winner) }
 
-pub fn Relinks.new() -> Relinks { Relinks {} }
+pub fn RelinkTable.new() -> RelinkTable { RelinkTable {} }
 
-pub fn Relinks.add(edit self, path: [u8], winner: [u8]) {
+pub fn RelinkTable.add(edit self, path: [u8], winner: [u8]) {
   proved require places.is_printable(winner)
 
   @winners.put(path, winner)
 }
 
-pub inline fn Relinks.get(self, path: [u8]) -> [u8]? {
+pub inline fn RelinkTable.get(self, path: [u8]) -> [u8]? {
   from self
   claim result == @winners.get(path)
 
