@@ -1,10 +1,7 @@
+import ./fixtures { wanted_of }
+
 fn offered(path: Str, folder: Str, line: Str) -> Text? {
-  var folders = RelinkFolders()
-  expect folders.add(folder)
-  var wanted = Wanted(folders)
-  location = Location.of(path) else panic("the test's paths have roots")
-  wanted.add(1, Asset { path: path.bytes, location })
-  wanted.offers_in(line).first()?.candidate.path.utf8_lossy()
+  wanted_of(path, [folder]).offers_in(line).first()?.candidate.path.utf8_lossy()
 }
 
 test "only a line inside a folder counts, by whole names and as in a lookup" {

@@ -1,8 +1,8 @@
-fn location(path: Str) -> Location { Location.of(path) else panic("the test's paths have roots") }
+import ./fixtures { location_of }
 
 fn stands_for(pattern: Str, file: Str) -> Bool? {
-  answer = (try Sequence.of(location(pattern))).is_covered_by(location(file).key())
-  expect is_covered(location(pattern), location(file).key()) == answer
+  answer = (try Sequence.of(location_of(pattern))).is_covered_by(location_of(file).key())
+  expect is_covered(location_of(pattern), location_of(file).key()) == answer
   answer
 }
 

@@ -1,6 +1,7 @@
 import random
+import ./fixtures { mappings_of }
 import ./plain
-import ./samples { any_form, any_mappings, any_path, long_form, mappings_of, mappings_text }
+import ./samples { any_form, any_mappings, any_path, long_form, mappings_text }
 
 const studio = """
   # The order doesn't matter.

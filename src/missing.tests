@@ -1,7 +1,7 @@
 import random
 import system { FakeDisk }
-import ./assets { Assets, Uses }
 import ./crowds { Crowd }
+import ./fixtures { assets_of, listing_of, location_of, usual_hasher }
 import ./plain
 import ./samples { any_form, any_path, pick }
 
@@ -11,13 +11,9 @@ fn missing_from(
   used: [Text],
   listed: [Text],
   tuning: Tuning = Tuning {},
-  hasher: Hasher = Hasher { seed: 0x1234_5678_9abc },
+  hasher: Hasher = usual_hasher,
 ) -> List<Text> {
-  var uses = Uses(hasher), assets = Assets(hasher, [[]])
-  for at, path in used { uses.add(0, path, at, is_moved: false) }
-  assets.add(edit uses)
-  Fs.files["listing"] = listed.join("\n").bytes
-  find(assets.take_list(), io.open("listing"), hasher, tuning).map(path => path.utf8_lossy())
+  find(assets_of(used, hasher), listing_of(listed), hasher, tuning).map(path => path.utf8_lossy())
 }
 
 // Puts all of the assets in one crowd, and takes its word for which are found.
@@ -36,10 +32,6 @@ fn missing_from_one_crowd(used: [Text], listed: [Text]) -> List<Text> {
   }
 
   missing
-}
-
-fn location_of(path: Str) -> Location {
-  Location.of(path) else panic("the test's paths have roots")
 }
 
 test "files, folders and sequences are found, in a crowd or not" {

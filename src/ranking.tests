@@ -1,13 +1,9 @@
-import ./assets { Asset }
-import ./candidates { RelinkFolders, Wanted }
+import ./fixtures { wanted_of }
 
 // Each folder has a file of the asset's name.
 fn closest_folders(folder: Str, others: [Str]) -> List<Text> {
-  var folders = RelinkFolders()
-  for root in ["/", "//", "q:/"] { expect folders.add(root) }
-  var wanted = Wanted(folders)
   path = "{folder}/a.x"
-  wanted.add(1, Asset { path: path.bytes, location: Location.of(path) else panic("it has a root") })
+  wanted = wanted_of(path, ["/", "//", "q:/"])
   offers = wanted.offers_in(others.map(other => "{other}/a.x").join("\n"))
   ranking = Ranking.of(offers.map(offer => offer.candidate))
   ranking.closest(trail_of(path)).map(it => it.candidate.path.cut_last('/').0.utf8_lossy())

@@ -1,30 +1,10 @@
 import random
 import system { FakeDisk }
-import ./assets { Assets, Uses }
+import ./fixtures { assets_of, folders_of, listing_of, usual_hasher }
 import ./plain { Relinked }
 import ./samples { any_form, pick }
 
 with Fs, Disk, FileInfo, FileControl = FakeDisk.new()
-
-const hasher = Hasher { seed: 0x1234_5678_9abc }
-
-fn assets_of(used: [Text]) -> AssetList {
-  var uses = Uses(hasher), table = Assets(hasher, [[]])
-  for at, path in used { uses.add(0, path, at, is_moved: false) }
-  table.add(edit uses)
-  table.take_list()
-}
-
-fn folders_of(names: [Text]) -> RelinkFolders {
-  var folders = RelinkFolders()
-  for name in names { expect folders.add(name) }
-  folders
-}
-
-fn listing_of(listed: [Text]) -> io.File {
-  Fs.files["listing"] = listed.join("\n").bytes
-  io.open("listing")
-}
 
 fn relinked(
   used: [Text],
@@ -37,7 +17,7 @@ fn relinked(
     assets_of(used),
     folders_of(folders),
     listing_of(listed),
-    hasher,
+    usual_hasher,
     can_read_twice,
     Tuning { batch_size },
   )
@@ -79,7 +59,7 @@ test "no more candidates are kept for a name, once its assets are found" {
   })
 
   listing = listing_of(List.filled_by(50, i => "/{i}/a.x"))
-  findings = gathering.gather(assets, wanted, listing, hasher, Tuning {})
+  findings = gathering.gather(assets, wanted, listing, usual_hasher, Tuning {})
   expect findings.groups[0].candidates.is_empty()
 }
 

@@ -1,9 +1,8 @@
 import random
 import system { FakeDisk }
+import ./fixtures { mappings_of }
 import ./plain
-import ./samples {
-  any_mappings, any_scene, chunk, group, mappings_of, mappings_text, scene_of, strings,
-}
+import ./samples { any_mappings, any_scene, chunk, group, mappings_text, scene_of, strings }
 
 with Fs, Disk, FileInfo, FileControl = FakeDisk.new()
 

@@ -1,6 +1,5 @@
-// Builds scenes for the tests, straight from FORMAT.md.
+// Builds scenes, paths and maps for the tests, straight from FORMAT.md and README.md.
 import random
-import ./mappings { Mappings, NameCase }
 import ./plain
 
 pub fn chunk(tag: Str, body: [u8]) -> List<u8> { concat([tag, u64(body.size).le_bytes(), body]) }
@@ -113,10 +112,4 @@ pub fn any_mappings(edit rng: random.Rng) -> List<plain.Mapping> {
 
 pub fn mappings_text(mappings: [plain.Mapping]) -> Text {
   mappings.map(mapping => "{mapping.from} => {mapping.to}\n").join("")
-}
-
-pub fn mappings_of(text: Str, name_case: NameCase = :as_written) -> Mappings {
-  var mappings = Mappings(name_case)
-  for line in text.lines() { mappings.add_line(line) }
-  mappings
 }
