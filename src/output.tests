@@ -97,7 +97,7 @@ test "a file can be saved in a folder that can't be read" {
   expect io.read_text("box/out") == "one two ten"
 }
 
-// As with the library's save, a cut may even undo one that has finished (NOTES.md).
+// As with the library's save, a cut may even undo one that has finished (README.md's limits).
 test "where a folder can't be synced, a power cut leaves the old file or the whole new one" {
   io.make_folders("box")
   io.save("box/out", "old")

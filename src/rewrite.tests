@@ -9,7 +9,7 @@ with Fs, Disk, FileInfo, FileControl = FakeDisk.new()
 fn rewritten(
   bytes: [u8],
   mapping_lines: Str,
-  capacity: Size = 64,
+  piece_size: Size = 64,
   max_stored_size: u32 = u32.max_value(),
   relinks: RelinkTable = RelinkTable(),
 ) -> List<u8> {
@@ -17,7 +17,15 @@ fn rewritten(
   mappings = mappings_of(mapping_lines)
   file = io.open("in")
   output.save("out", (edit out) => {
-    _ = move_paths(file, mappings, relinks, Hasher { seed: 1 }, edit out, capacity, max_stored_size)
+    _ = move_paths(
+      file,
+      mappings,
+      relinks,
+      Hasher { seed: 1 },
+      edit out,
+      piece_size,
+      max_stored_size,
+    )
   })
 
   io.read("out")
@@ -59,29 +67,32 @@ test "a path is relinked as the mappings left it, and isn't mapped again" {
 
 test "a length is corrected long after it was written out" {
   geometry = chunk("GEOM", List.filled(300_000, u8('/')))
-  expect rewritten(scene_of([group([geometry, strings(["/a/x"])])]), "/a => /bb", capacity: 4096)
+  expect rewritten(scene_of([group([geometry, strings(["/a/x"])])]), "/a => /bb", piece_size: 4096)
     == scene_of([group([geometry, strings(["/bb/x"])])])
 }
 
 test "a moved path that's too long to store is refused, and nothing is saved" {
   // The limit isn't for a quoted path, or for one that doesn't move.
   (before, after) = (shot("/a/x", "/a/quoted"), shot("/bb/x", "/bb/quoted"))
-  capacity = each(1, 1000)
-  expect rewritten(before, "/a => /bb", capacity, max_stored_size: 5) == after
-  expect rewritten(before, "/a => /bbb", capacity, max_stored_size: 5) fails PathTooLong { at: 110 }
+  piece_size = each(1, 1000)
+  expect rewritten(before, "/a => /bb", piece_size, max_stored_size: 5) == after
+  expect rewritten(before, "/a => /bbb", piece_size, max_stored_size: 5) fails PathTooLong {
+    at: 110,
+  }
+
   expect before[110..].starts_with("/a/x") and io.read("out") == after
 }
 
-test "a scene is rewritten as a plain rebuild would" (seed: u32, capacity: u8) {
+test "a scene is rewritten as a plain rebuild would" (seed: u32, piece_size: u8) {
   var rng = random.new(seed)
   bytes = any_scene(edit rng)
   mappings = any_mappings(edit rng)
-  expect rewritten(bytes, mappings_text(mappings), capacity) == plain.moved_scene(bytes, mappings)
+  expect rewritten(bytes, mappings_text(mappings), piece_size) == plain.moved_scene(bytes, mappings)
 }
 
 test "the cores write what the proved loop does, for any scene that's whole" (
   seed: u32,
-  capacity: u8,
+  piece_size: u8,
 ) {
   var rng = random.new(seed)
   bytes = any_scene(edit rng)
@@ -91,7 +102,7 @@ test "the cores write what the proved loop does, for any scene that's whole" (
     if rng.below(4) == 0 { relinks.add(path.string, "/lib/a") }
   }
 
-  by_cores = rewritten(bytes, lines, capacity, relinks: relinks)
+  by_cores = rewritten(bytes, lines, piece_size, relinks: relinks)
   output.save("in turn", (edit out) => {
     _ = move_paths_in_turn(
       io.open("in"),
@@ -99,7 +110,7 @@ test "the cores write what the proved loop does, for any scene that's whole" (
       relinks,
       Hasher { seed: 1 },
       edit out,
-      capacity,
+      piece_size,
     )
   })
 
@@ -119,18 +130,21 @@ fn in_order_of_use(list: AssetList) -> List<List<u8>> {
   kept.keys()
 }
 
-test "the assets are the moved scene's paths, in the order of first use" (seed: u32, capacity: u8) {
+test "the assets are the moved scene's paths, in the order of first use" (
+  seed: u32,
+  piece_size: u8,
+) {
   var rng = random.new(seed), list = AssetList()
   Fs.files["in"] = any_scene(edit rng)
   mappings = mappings_of(mappings_text(any_mappings(edit rng)))
   output.save("out", (edit out) => {
     list =
-      move_paths(io.open("in"), mappings, RelinkTable(), Hasher { seed: 1 }, edit out, capacity)
+      move_paths(io.open("in"), mappings, RelinkTable(), Hasher { seed: 1 }, edit out, piece_size)
   })
 
   expected = Set.of(plain.paths_in(io.read("out")).map(path => path.string)).keys()
   expect in_order_of_use(list) == expected
-  unwritten = find_assets(io.open("in"), mappings, Hasher { seed: 1 }, capacity)
+  unwritten = find_assets(io.open("in"), mappings, Hasher { seed: 1 }, piece_size)
   expect in_order_of_use(unwritten) == expected
   expect (unwritten.uses, unwritten.moved_uses) == (list.uses, list.moved_uses)
 }
@@ -143,15 +157,15 @@ test "with no mapping that matches, not one byte changes" (seed: u32) {
 
 test "cores that work on pieces in any order write the same scene" {
   (before, after) = (shot("/show/a", "/show/b"), shot("/mnt/show/a", "/mnt/show/b"))
-  expect simulate(only: [], () => rewritten(before, "/show => /mnt/show", capacity: 40)) == after
+  expect simulate(only: [], () => rewritten(before, "/show => /mnt/show", piece_size: 40)) == after
 }
 
 test "cores that each meet damage report the first" {
   bytes = scene_of([chunk("TEXT", "\"/a"), chunk("TEXT", "\"/b"), chunk("geom", "x".repeat(30))])
-  expect simulate(only: [], () => rewritten(bytes, "/a => /b", capacity: 28)) fails scene.Damaged {
-    at: 27,
-    problem: :unclosed_quote,
-  }
+  expect simulate(
+    only: [],
+    () => rewritten(bytes, "/a => /b", piece_size: 28),
+  ) fails scene.Damaged { at: 27, problem: :unclosed_quote }
 }
 
 test "cores that only find the assets report the first damage too" {

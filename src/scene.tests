@@ -6,11 +6,11 @@ import ./samples { any_scene, chunk, group, scene_of, strings }
 
 with Fs, Disk, FileInfo, FileControl = FakeDisk.new()
 
-fn events_in(bytes: [u8], capacity: Size = 64) -> List<Text> {
+fn events_in(bytes: [u8], piece_size: Size = 64) -> List<Text> {
   Fs.files["scene"] = bytes
   file = io.open("scene")
   var events = List<Text>()
-  _ = walk(file, capacity, event => events.push(match event {
+  _ = walk(file, piece_size, event => events.push(match event {
     :chunk_start(length_at, length) => "length {length} at {length_at}"
     :chunk_end(_) => "end"
     :path(found) => "{found.path.utf8_lossy()} at {found.start}"
@@ -21,7 +21,7 @@ fn events_in(bytes: [u8], capacity: Size = 64) -> List<Text> {
 
 test "a nested scene, worked by hand" {
   bytes = scene_of([group([strings(["wood", "/a/b"]), group([])]), strings([`C:\c`])])
-  expect events_in(bytes, capacity: each(1, 13, 1000)) == [
+  expect events_in(bytes, piece_size: each(1, 13, 1000)) == [
     "length 72 at 4",
     "length 40 at 16",
     "length 16 at 28",
@@ -47,33 +47,33 @@ test "a length that looks like a root isn't one" {
   expect events_in(scene_of([strings(["", "x".repeat(47)])])).size == 4
 }
 
-fn paths_in_text(text: Str, capacity: Size) -> List<Text> {
-  events = events_in(scene_of([chunk("TEXT", text)]), capacity)
+fn paths_in_text(text: Str, piece_size: Size) -> List<Text> {
+  events = events_in(scene_of([chunk("TEXT", text)]), piece_size)
   copy events[2..events.size - 2]
 }
 
 test "quoted paths, worked by hand" {
-  capacity = each(1, 7, 1000)
-  expect paths_in_text(`a "/b" "c" "D:\\e\"f\g"`, capacity) == ["/b at 27", `D:\e"f\g at 36`]
-  expect paths_in_text(`"\\\\host\\" "/b.####.exr"`, capacity)
+  piece_size = each(1, 7, 1000)
+  expect paths_in_text(`a "/b" "c" "D:\\e\"f\g"`, piece_size) == ["/b at 27", `D:\e"f\g at 36`]
+  expect paths_in_text(`"\\\\host\\" "/b.####.exr"`, piece_size)
     == [`\\host\ at 25`, "/b.####.exr at 38"]
-  expect paths_in_text("# it's 5\" wide, in \"/a\"\n\"/b\" # \"/c\"", capacity) == ["/b at 49"]
-  expect paths_in_text(`/a "b"/c"d" "say \"/e\"" "f:g" "/"`, capacity) == []
+  expect paths_in_text("# it's 5\" wide, in \"/a\"\n\"/b\" # \"/c\"", piece_size) == ["/b at 49"]
+  expect paths_in_text(`/a "b"/c"d" "say \"/e\"" "f:g" "/"`, piece_size) == []
 }
 
 test "a path can be far longer than a piece" {
   path = "/folder".repeat(500)
-  expect paths_in_text("\"{path}\"", capacity: 16) == ["{path} at 25"]
+  expect paths_in_text("\"{path}\"", piece_size: 16) == ["{path} at 25"]
 }
 
 test "a string has to be closed on its line" {
   string = each(`"/a`, `"ab`, `"a\"`)
-  expect paths_in_text("{string}\n\"", capacity: 100) fails Damaged {
+  expect paths_in_text("{string}\n\"", piece_size: 100) fails Damaged {
     at: 24 + string.size,
     problem: :unclosed_quote,
   }
 
-  expect paths_in_text(string, capacity: 100) fails Damaged {
+  expect paths_in_text(string, piece_size: 100) fails Damaged {
     at: 24 + string.size,
     problem: :unclosed_quote,
   }
@@ -107,11 +107,11 @@ test "a scene that's cut short anywhere is refused" {
 }
 
 // Returns none if the scene is damaged.
-fn walked_paths(bytes: [u8], capacity: Size) -> List<plain.Located>? {
+fn walked_paths(bytes: [u8], piece_size: Size) -> List<plain.Located>? {
   Fs.files["scene"] = bytes
   file = io.open("scene")
   var located = List<plain.Located>()
-  _ = walk(file, capacity, event => if event is :path(found) {
+  _ = walk(file, piece_size, event => if event is :path(found) {
     located.push(plain.Located { start: found.start, end: found.end, string: found.path })
   }) catch Damaged(_) {
     return none
@@ -124,19 +124,19 @@ fn plain_paths(bytes: [u8]) -> List<plain.Located>? {
   plain.paths_in(bytes) catch _ { none }
 }
 
-test "the paths found are those of a plain walk" (seed: u32, capacity: u8) {
+test "the paths found are those of a plain walk" (seed: u32, piece_size: u8) {
   var rng = random.new(seed)
   bytes = any_scene(edit rng)
   expected = plain.paths_in(bytes)
-  expect walked_paths(bytes, capacity) == expected
+  expect walked_paths(bytes, piece_size) == expected
   expect walked_paths(bytes, default_piece_size) == expected
 }
 
-test "a scene with a wrong byte is read or refused as by a plain walk" (seed: u32, capacity: u8) {
+test "a scene with a wrong byte is read or refused as by a plain walk" (seed: u32, piece_size: u8) {
   var rng = random.new(seed)
   var bytes = any_scene(edit rng)
   bytes[rng.below(bytes.size)] = "\"\\#\n/:A\0".bytes[rng.below(8)]
-  expect walked_paths(bytes, capacity) == plain_paths(bytes)
+  expect walked_paths(bytes, piece_size) == plain_paths(bytes)
 }
 
 test "every short text is read as by a plain walk, across a block's edge and a piece's" {
@@ -181,7 +181,7 @@ test "only a path makes a piece grow" {
 
 test "a walk doesn't read through geometry" {
   bytes = scene_of([chunk("GEOM", "x".repeat(10_000)), strings(["/a"])])
-  expect events_in(bytes, capacity: 100).has("/a at 10040")
+  expect events_in(bytes, piece_size: 100).has("/a at 10040")
   expect Disk.read_at_yielding.calls.size == 3  // The header, and the first and last pieces.
 }
 
