@@ -1,36 +1,19 @@
 // These tests run the real main on a simulated machine.
 import file_details
+import io
 import random
 import sim
+import unix { Stderr }
 import server/scenarios {
   CommandResult, check_all_or_nothing, check_concurrent, read_file_bytes, run_command, write_file,
 }
 import ./plain
 import ./samples {
-  any_form, any_mappings, any_path, any_scene, mappings_text, chunk, group, scene_of, strings,
+  any_form, any_mappings, any_path, any_scene, chunk, mappings_text, scene_of, strings,
 }
-
-fn shot(texture: Str = `P:\show\tex\wood.exr`) -> List<u8> {
-  scene_of([group([strings(["wood", texture])]), chunk("GEOM", strings([`P:\show\tex\wood.exr`]))])
-}
-
-const map = "P:\\show => /mnt/show\r\n"
-const files = "/mnt/show/tex/wood.exr\n/mnt/show/other.exr\n"
-const move_shot = "move shot.scene --map map --listing files --out moved.scene"
-const relink_shot = "{move_shot} --relink /lib"
-const lower_shot = "{move_shot} --lower-case"
-
-fn with_tool(steps: fn()) {
-  scenarios.run(
-    main,
-    autostart: false,
-    files: [("shot.scene", shot()), ("map", map), ("files", files)],
-    steps,
-  )
-}
-
-fn failure(message: Str) -> CommandResult {
-  CommandResult { exit_code: 2, stderr: "scenemove: {message}\n" }
+import ./command/setup {
+  failure, lower_shot, move_shot, relink_shot, shot, shot_listing, shot_map, with_tool,
+  write_inputs,
 }
 
 test "list prints each path after its offset" with scenarios {
@@ -55,206 +38,6 @@ test "move writes the moved scene, and leaves the original" with scenarios {
       == CommandResult { stderr: "moved 1 of 1 path; 0 assets are missing\n" }
     expect read_file_bytes("moved.scene") == shot("/mnt/show/tex/wood.exr")
     expect read_file_bytes("shot.scene") == shot()
-  })
-}
-
-test "move prints each missing asset once, and still writes the scene" with scenarios {
-  with_tool(() => {
-    write_file("shot.scene", scene_of([
-      strings([`P:\show\tex\wood.exr`, `P:\show\fire.####.vdb`, `D:\mine.exr`, "d:/MINE.exr"]),
-      chunk("TEXT", `"P:/show/fire.####.vdb" "/mnt/show/other.exr"`),
-    ]))
-
-    expect run_command(move_shot) == CommandResult {
-      exit_code: 1,
-      stdout: "/mnt/show/fire.####.vdb\nD:\\mine.exr\n",
-      stderr: "moved 3 of 6 paths; 2 assets are missing\n",
-    }
-
-    expect run_command("list moved.scene").stdout.lines().size == 6
-  })
-}
-
-test "a sequence is found in a folder whose real name looks like a pattern" with scenarios {
-  with_tool(() => {
-    folder = each("take #2", "take # 2")
-    write_file("shot.scene", shot("P:\\show\\{folder}\\fire.####.vdb"))
-    write_file("files", "/mnt/show/{folder}/fire.0001.vdb\n")
-    expect run_command(move_shot)
-      == CommandResult { stderr: "moved 1 of 1 path; 0 assets are missing\n" }
-  })
-}
-
-fn write_inputs(scene_chunks: [List<u8>], map_lines: [Str], listed: [Str]) {
-  write_file("shot.scene", scene_of(scene_chunks))
-  write_file("map", map_lines.join("\n"))
-  write_file("files", listed.join("\n"))
-}
-
-test "a numbered take isn't found by another take" with scenarios {
-  with_tool(() => {
-    write_inputs(
-      [
-        strings(["/s/take #2.mov", "/s/take #3.mov", "/s/a.#.exr", "/s/b.##5.exr"]),
-        chunk("TEXT", `file "/s/v#1/fire.####.vdb" "/s/v#2/fire.####.vdb"`),
-      ],
-      map_lines: [],
-      listed: [
-        "/s/take 12.mov", "/s/take #3.mov", "/s/a.7.exr", "/s/b.075.exr", "/s/v11/fire.0001.vdb",
-        "/s/v#2/fire.0001.vdb",
-      ],
-    )
-
-    expect run_command(move_shot) == CommandResult {
-      exit_code: 1,
-      stdout: "/s/take #2.mov\n/s/v#1/fire.####.vdb\n",
-      stderr: "moved 0 of 6 paths; 2 assets are missing\n",
-    }
-  })
-}
-
-test "all the digits after $F are its width" with scenarios {
-  with_tool(() => {
-    write_inputs(
-      [
-        strings([
-          "/s/a.$F04.bgeo", "/s/b.$F04.bgeo", "/s/c.$F10.bgeo", "/s/d.$F10.bgeo", "/s/e.$F00.bgeo",
-        ]),
-      ],
-      map_lines: [],
-      listed: [
-        "/s/a.0001.bgeo", "/s/b.14.bgeo", "/s/c.0000000012.bgeo", "/s/d.10.bgeo", "/s/e.7.bgeo",
-      ],
-    )
-
-    expect run_command(move_shot) == CommandResult {
-      exit_code: 1,
-      stdout: "/s/b.$F04.bgeo\n/s/d.$F10.bgeo\n",
-      stderr: "moved 0 of 5 paths; 2 assets are missing\n",
-    }
-  })
-}
-
-test "on a drive or a share, a pattern and text that looks like it are two assets" with scenarios {
-  with_tool(() => {
-    write_inputs(
-      [
-        strings([`P:\s.<UDIM>.tx`, `P:\s.<udim>.tx`, "p:/S.<UDIM>.TX", `P:\s.<Udim>.tx`]),
-        chunk("TEXT", `file "\\\\nas\\l\\f.%04D.exr" "\\\\nas\\l\\f.%04d.exr"`),
-      ],
-      map_lines: [],
-      listed: [],
-    )
-
-    outcome = run_command(move_shot)
-    expect outcome.exit_code == 1
-    expect outcome.stdout.lines()
-      == [`P:\s.<UDIM>.tx`, `P:\s.<udim>.tx`, `\\nas\l\f.%04D.exr`, `\\nas\l\f.%04d.exr`]
-    expect outcome.stderr == "moved 0 of 6 paths; 4 assets are missing\n"
-  })
-}
-
-test "a backslash under / is part of a name, in the scene and in the listing" with scenarios {
-  with_tool(() => {
-    write_inputs(
-      [
-        strings([
-          `/mnt/show\a.exr`,
-          "/mnt/show/a.exr",
-          `/mnt/show/b\c.exr`,
-          "/mnt/show/b/c.exr",
-          "/mnt/show/b",
-          "/mnt/show/d.exr",
-        ]),
-        chunk("TEXT", `file "/mnt/show\\d.exr" "P:/lib\\e.exr"`),
-      ],
-      map_lines: [],
-      listed: ["/mnt/show/a.exr", `/mnt/show/b\c.exr`, `P:\lib/e.exr`],
-    )
-
-    outcome = run_command(move_shot)
-    expect outcome.exit_code == 1
-    expect outcome.stdout.lines() == [
-      `/mnt/show\a.exr`,
-      "/mnt/show/b/c.exr",
-      "/mnt/show/b",
-      "/mnt/show/d.exr",
-      `/mnt/show\d.exr`,
-    ]
-  })
-}
-
-test "mapping a folder to itself repairs its backslashes" with scenarios {
-  with_tool(() => {
-    write_inputs(
-      [strings([`/mnt/show\a.exr`]), chunk("TEXT", `file "/mnt\\show\\tex\\b.####.exr"`)],
-      map_lines: ["/mnt/show => /mnt/show"],
-      listed: ["/mnt/show/a.exr", "/mnt/show/tex/b.1001.exr"],
-    )
-
-    expect run_command(move_shot)
-      == CommandResult { stderr: "moved 2 of 2 paths; 0 assets are missing\n" }
-    expect read_file_bytes("moved.scene")
-      == scene_of([strings(["/mnt/show/a.exr"]), chunk("TEXT", `file "/mnt/show/tex/b.####.exr"`)])
-  })
-}
-
-test "a long path moves as its short form does, and stays as written if that does" with scenarios {
-  with_tool(() => {
-    write_inputs(
-      [
-        strings([
-          `\\?\P:\show\a.exr`,
-          "//?/p:/show/tex/b.####.exr",
-          `\\?\unc\nas\lib\..\c.exr`,
-          `\\?\P:\shows\d.exr`,
-          `P:\shows\d.exr`,
-        ]),
-        chunk("TEXT", `file "Q:\\e.exr" "\\\\?\\Volume{1}\\show\\a.exr"`),
-      ],
-      map_lines: [
-        `P:\show => /mnt/show`,
-        `\\?\P:\show\tex => /fast/tex`,
-        `\\nas\lib => /mnt/lib`,
-        `Q:\ => \\?\R:\deep`,
-      ],
-      listed: ["/mnt/show/a.exr", "/fast/tex/b.1001.exr", "/mnt/lib/c.exr", `R:\deep\e.exr`],
-    )
-
-    outcome = run_command(move_shot)
-    expect outcome.exit_code == 1
-    expect outcome.stdout.lines() == [`\\?\P:\shows\d.exr`, `\\?\Volume{1}\show\a.exr`]
-    expect read_file_bytes("moved.scene") == scene_of([
-      strings([
-        "/mnt/show/a.exr",
-        "/fast/tex/b.####.exr",
-        "/mnt/lib/c.exr",
-        `\\?\P:\shows\d.exr`,
-        `P:\shows\d.exr`,
-      ]),
-      chunk("TEXT", `file "\\\\?\\R:\\deep\\e.exr" "\\\\?\\Volume{1}\\show\\a.exr"`),
-    ])
-  })
-}
-
-test "a long path and its short form find each other in the listing" with scenarios {
-  with_tool(() => {
-    write_inputs(
-      [strings([`P:\show\a.exr`, `\\nas\lib\b.<UDIM>.tx`, `\\?\Q:\c.exr`])],
-      map_lines: [],
-      listed: [`\\?\P:\show\a.exr`, `\\?\UNC\nas\lib\b.1001.tx`, `q:\C.exr`],
-    )
-
-    expect run_command(move_shot)
-      == CommandResult { stderr: "moved 0 of 3 paths; 0 assets are missing\n" }
-  })
-}
-
-test "a long path and its short form can't be mapped to different places" with scenarios {
-  with_tool(() => {
-    write_file("map", [`P:\show => /mnt/show`, `\\?\P:\show => /mnt/other`].join("\n"))
-    expect run_command(move_shot)
-      == failure("map: line 2: this folder is already mapped to somewhere else")
   })
 }
 
@@ -293,7 +76,7 @@ test "missing assets are relinked, in every use and with their patterns" with sc
         chunk("TEXT", `file "P:\\show\\cache\\smoke.%04d.vdb" "c:/users/ana/LOGO.png"`),
         geometry,
       ],
-      map_lines: [map],
+      map_lines: [shot_map],
       listed: [
         "/mnt/show/hero/skin.1001.tx",
         "/mnt/show/hero/skin.1002.tx",
@@ -332,7 +115,7 @@ test "a tied asset stays as the mappings left it" with scenarios {
   with_tool(() => {
     write_inputs(
       [strings([`P:\show\oak\tex\wood.exr`, `P:\show\oak\tex\bark.exr`])],
-      map_lines: [map],
+      map_lines: [shot_map],
       listed: [
         "/lib/oak/old/wood.exr", "/lib/ash/tex/wood.exr", "/lib/elm/TEX/wood.exr",
         "/lib/ash/tex/bark.exr", "/lib/Oak/Tex/bark.exr",
@@ -356,7 +139,7 @@ test "--relink may be repeated, and only looks in its folders" with scenarios {
   with_tool(() => {
     write_inputs(
       [strings(["/old/a.exr", "/old/b.exr", "/old/c.exr", "/old/d.exr"])],
-      map_lines: [map],
+      map_lines: [shot_map],
       listed: [
         "/lib/tex/a.exr", "/lib/textures/b.exr", "/Lib/tex/c.exr", "/in/x/d.exr",
         "/trash/old/d.exr",
@@ -377,7 +160,7 @@ test "the summary says so when nothing can be relinked" with scenarios {
   with_tool(() => {
     write_inputs(
       [strings(["/world/hero/body", "/old/maps.fbm/", "/old/####/part.vdb", "/old/e.exr"])],
-      map_lines: [map],
+      map_lines: [shot_map],
       listed: ["/lib/hero/body", "/lib/maps.fbm", "/lib/0001/part.vdb", "/lib/a\tb/e.exr"],
     )
 
@@ -509,7 +292,7 @@ test "paths that come out the same are one asset, whatever the listing has" with
         strings([`P:\Show\Hero\Skin.TX`, `P:\Show\HERO\skin.tx`]),
         chunk("TEXT", `file "C:\\Users\\Ana\\Logo.png"`),
       ],
-      map_lines: [map],
+      map_lines: [shot_map],
       listed: ["/mnt/show/Hero/Skin.TX"],
     )
 
@@ -544,7 +327,7 @@ test "--lower-case leaves frame patterns, and letters that aren't ASCII" with sc
         strings([`P:\Show\ÉTÉ_V2\[A-Z] Sky.HDR`, `P:\Show\Skin.<UDIM>.TX`]),
         chunk("TEXT", `file "P:\\Show\\Fx\\Dust.$F4.VDB" "P:\\Show\\100%Done.MOV"`),
       ],
-      map_lines: [map],
+      map_lines: [shot_map],
       listed: [
         "/mnt/show/ÉtÉ_v2/[a-z] sky.hdr",
         "/mnt/show/skin.1001.tx",
@@ -570,7 +353,7 @@ test "--lower-case leaves variables, which a lookup takes for plain text" with s
         chunk("TEXT", `file "P:\\Show\\$SHOT_A\\Fx.${F4}.VDB"`),
         chunk("TEXT", `file "P:\\Show\\Skin.<UVTILE>.TX" "P:\\Show\\A<B\\C$-D.TX"`),
       ],
-      map_lines: [map],
+      map_lines: [shot_map],
       listed: ["/mnt/show/$HIPNAME.$OS.0001.exr", "/mnt/show/skin.u1_v1.tx"],
     )
 
@@ -593,7 +376,7 @@ test "lower case comes before relinking, and a winner keeps its capitals" with s
         strings([`P:\Show\Hero\Skin.TX`, `P:\Show\Set\OAK.exr`]),
         chunk("TEXT", `file "P:\\Show\\Fx\\Dust.VDB"`),
       ],
-      map_lines: [map],
+      map_lines: [shot_map],
       listed: [
         "/mnt/show/hero/skin.tx", "/Lib/Hero/Skin.TX", "/Lib/Wood/Oak.EXR", "/Lib/a/dust.vdb",
         "/Lib/b/Dust.vdb",
@@ -660,31 +443,6 @@ test "whatever fails, a relinked output is whole or absent" with scenarios {
   })
 }
 
-test "a listing of relative paths is refused, and not taken for an empty one" with scenarios {
-  with_tool(() => {
-    write_file("files", "\n./tex/wood.exr\n")
-    expect run_command(each(move_shot, relink_shot))
-      == failure("files: line 2: expected an absolute path")
-    expect read_file_bytes("moved.scene") is none
-  })
-}
-
-test "a listing from find -print0 is refused, and not taken for one long path" with scenarios {
-  with_tool(() => {
-    write_file("files", files.replace("\n", "\0"))
-    expect run_command(move_shot) == failure("files: line 1: expected an absolute path")
-  })
-}
-
-test "a mistake in the listing is reported before one in the scene" with scenarios {
-  with_tool(() => {
-    write_file("files", "wood.exr\n")
-    write_file("cut.scene", shot()[..50])
-    expect run_command(each(move_shot, relink_shot).replace("shot.", each("cut.", "absent.")))
-      == failure("files: line 1: expected an absolute path")
-  })
-}
-
 test "move won't write over an input" with scenarios {
   with_tool(() => {
     expect run_command("move shot.scene -m map -l files -o {each("./shot.scene", "map", "files")}")
@@ -713,15 +471,6 @@ test "--lower-case may be repeated" with scenarios {
     write_file("shot.scene", shot(`P:\show\Tex\Wood.EXR`))
     expect run_command("{lower_shot} --lower-case").exit_code == 0
     expect read_file_bytes("moved.scene") == shot("/mnt/show/tex/wood.exr")
-  })
-}
-
-test "a bad mapping is reported with its line" with scenarios {
-  with_tool(() => {
-    write_file("map", "# Textures\ntex => /mnt/tex\n")
-    expect run_command(move_shot)
-      == failure("map: line 2: each side of a mapping has to be an absolute path")
-    expect read_file_bytes("moved.scene") is none
   })
 }
 
@@ -807,7 +556,7 @@ test "a listing or a map that's rewritten while it's read is refused" with scena
   set_time_limit(120s)
 
   // The line that matters moves from the end to the start, so a mixture of the two lacks it.
-  (name, line, start) = each(("files", files, "/"), ("map", map, "#"))
+  (name, line, start) = each(("files", shot_listing, "/"), ("map", shot_map, "#"))
   (command, middle) = each((move_shot, ""), (relink_shot, "relinked 0 assets; "))
   filler = "{start}{"x".repeat(150_000)}\n"
   with_tool(() => {
