@@ -1,9 +1,6 @@
-// These tests run the real main on a simulated machine.
-import random
+// The two commands and their command line. command/ has the other tests of the whole program.
 import server/scenarios { CommandResult, read_file_bytes, run_command, write_file }
-import ./plain
-import ./samples { any_form, any_mappings, any_path, any_scene, mappings_text }
-import ./command/setup { failure, lower_shot, move_shot, shot, with_tool }
+import ./command/setup { failure, move_shot, shot, with_tool }
 
 test "list prints each path after its offset" with scenarios {
   with_tool(() => {
@@ -27,56 +24,6 @@ test "move writes the moved scene, and leaves the original" with scenarios {
       == CommandResult { stderr: "moved 1 of 1 path; 0 assets are missing\n" }
     expect read_file_bytes("moved.scene") == shot("/mnt/show/tex/wood.exr")
     expect read_file_bytes("shot.scene") == shot()
-  })
-}
-
-test "the whole command does what the plain versions do" (seed: u32) with scenarios {
-  (command, lower_case) = each((move_shot, false), (lower_shot, true))
-  var rng = random.new(seed)
-  bytes = any_scene(edit rng)
-  folders = any_mappings(edit rng).map(it => {
-    plain.Mapping { from: any_form(edit rng, it.from), to: any_form(edit rng, it.to) }
-  })
-
-  found = plain.paths_in(bytes).map(path => path.string.utf8_lossy())
-  used = found.map(path => plain.moved(path, folders, lower_case) else copy path)
-  listed = used.filter(_ => rng.below(2) == 0).map(path => path.replace("####", "0012"))
-  absent = plain.missing(used, listed)
-  moved_count = found.count(path => plain.moved(path, folders) is not none)
-  with_tool(() => {
-    write_file("shot.scene", bytes)
-    write_file("map", mappings_text(folders))
-    write_file("files", listed.join("\n"))
-    outcome = run_command(command)
-    expect outcome.stdout == absent.map(path => "{path}\n").join("")
-    expect outcome.exit_code == min(absent.size, 1)
-    expect outcome.stderr.starts_with("moved {moved_count} of {found.size} path")
-    expect read_file_bytes("moved.scene")
-      == plain.moved_scene(bytes, folders, lower_case: lower_case)
-  })
-}
-
-test "the whole command relinks as the plain versions do" (seed: u32) with scenarios {
-  (command, lower_case) = each((move_shot, false), (lower_shot, true))
-  var rng = random.new(seed)
-  bytes = any_scene(edit rng)
-  folders = any_mappings(edit rng)
-  found = plain.paths_in(bytes).map(path => path.string.utf8_lossy())
-  used = found.map(path => plain.moved(path, folders, lower_case) else copy path)
-  listed = List.filled_by(rng.below(6), _ => "{any_path(edit rng, max_names: 3)}/F.0012.exr")
-  expected = plain.relinked(used, listed, ["/", "p:/"])
-  moved_count = found.count(path => plain.moved(path, folders) is not none)
-  with_tool(() => {
-    write_file("shot.scene", bytes)
-    write_file("map", mappings_text(folders))
-    write_file("files", listed.join("\n"))
-    outcome = run_command("{command} --relink / --relink p:/")
-    expect outcome.stdout == expected.missing.map(path => "{path}\n").join("")
-    expect outcome.exit_code == min(expected.missing.size, 1)
-    report = expected.report.join("")
-    expect outcome.stderr.starts_with("{report}moved {moved_count} of {found.size} path")
-    expect read_file_bytes("moved.scene")
-      == plain.moved_scene(bytes, folders, expected.winners, lower_case)
   })
 }
 
