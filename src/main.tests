@@ -1,11 +1,25 @@
 // The two commands and their command line. command/ has the other tests of the whole program.
 import server/scenarios { CommandResult, read_file_bytes, run_command, write_file }
+import ./samples { chunk, group, scene_of, strings }
 import ./command/setup { failure, move_shot, shot, with_tool }
 
 test "list prints each path after its offset" with scenarios {
   with_tool(() => {
     expect run_command("list shot.scene")
       == CommandResult { stdout: "48\tP:\\show\\tex\\wood.exr\n" }
+  })
+}
+
+test "list passes over a string with a closing NUL, and a share that isn't escaped" with scenarios {
+  with_tool(() => {
+    write_file("shot.scene", scene_of([
+      group([strings(["/s/a.exr", "/s/b.exr\0"])]),
+      chunk("GEOM", `"/s/c.exr"`),
+      chunk("TEXT", `f "\\\\n\\d" "\\n\e" # "/f"` + "\n"),
+    ]))
+
+    expect run_command("list shot.scene")
+      == CommandResult { stdout: "40\t/s/a.exr\n98\t\\\\n\\d\n" }
   })
 }
 

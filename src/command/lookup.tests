@@ -52,6 +52,25 @@ test "a numbered take isn't found by another take" with scenarios {
   })
 }
 
+test "each kind of pattern is only found by a number that it could stand for" with scenarios {
+  with_tool(() => {
+    write_inputs(
+      [
+        strings([
+          "/s/a.####.exr", "/s/b.####.exr", "/s/c.<UDIM>.tx", "/s/d.%04d.vdb", "/s/$F_DIR/e.abc",
+        ]),
+      ],
+      map_lines: [],
+      listed: [
+        "/s/a.-012.exr", "/s/b.-000.exr", "/s/c.1000.tx", "/s/d.12345.vdb", "/s/1_DIR/e.abc",
+      ],
+    )
+
+    outcome = run_command(move_shot)
+    expect outcome.exit_code == 1 and outcome.stdout == "/s/b.####.exr\n/s/c.<UDIM>.tx\n"
+  })
+}
+
 test "all the digits after $F are its width" with scenarios {
   with_tool(() => {
     write_inputs(
@@ -158,5 +177,17 @@ test "a mistake in the listing is reported before one in the scene" with scenari
     write_file("cut.scene", shot()[..50])
     expect run_command(each(move_shot, relink_shot).replace("shot.", each("cut.", "absent.")))
       == failure("files: line 1: expected an absolute path")
+  })
+}
+
+test "damage inside a scene is reported once the listing has no mistake" with scenarios {
+  with_tool(() => {
+    write_file("shot.scene", scene_of([chunk("TEXT", "file \"/s/a.exr\n")]))
+    write_file("files", "/s/a.exr\ntex/b.exr\n")
+    expect run_command(move_shot) == failure("files: line 2: expected an absolute path")
+
+    write_file("files", "/s/a.exr\n")
+    expect run_command(move_shot)
+      == failure("shot.scene: byte 38: a quoted string isn't closed by the end of its line")
   })
 }

@@ -1,7 +1,7 @@
 // How the command moves paths by a map.
 import server/scenarios { CommandResult, read_file_bytes, run_command, write_file }
 import ../samples { chunk, scene_of, strings }
-import ./setup { failure, move_shot, with_tool, write_inputs }
+import ./setup { failure, move_shot, shot_map, with_tool, write_inputs }
 
 test "mapping a folder to itself repairs its backslashes" with scenarios {
   with_tool(() => {
@@ -70,5 +70,33 @@ test "a bad mapping is reported with its line" with scenarios {
     expect run_command(move_shot)
       == failure("map: line 2: each side of a mapping has to be an absolute path")
     expect read_file_bytes("moved.scene") is none
+  })
+}
+
+test "a path is mapped once, by the longest mapping of whole names" with scenarios {
+  with_tool(() => {
+    write_inputs(
+      [
+        strings([`P:\show\tex\a.tx`, `P:\show\textures\b.tx`]),
+        strings([`P:\show\tex\..\geo\c.abc`, `P:\showreel\d.mov`]),
+      ],
+      map_lines: [`P:\show\tex => /fast`, `P:\show => /mnt/show`, "/fast => /again"],
+      listed: [],
+    )
+
+    outcome = run_command(move_shot)
+    expect outcome.exit_code == 1
+    expect outcome.stdout.lines()
+      == ["/fast/a.tx", "/mnt/show/textures/b.tx", "/mnt/show/geo/c.abc", `P:\showreel\d.mov`]
+  })
+}
+
+test "CR alone doesn't end a line of a map, so a comment goes on past it" with scenarios {
+  with_tool(() => {
+    write_inputs([strings([`P:\show\a.exr`])], map_lines: ["# Studio\r{shot_map}"], listed: [
+      "/mnt/show/a.exr",
+    ])
+    outcome = run_command(move_shot)
+    expect outcome.exit_code == 1 and outcome.stdout.lines() == [`P:\show\a.exr`]
   })
 }

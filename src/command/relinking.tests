@@ -146,6 +146,17 @@ test "relinking reads all of a width, and puts it back as written" with scenario
   })
 }
 
+test "relinking replaces a whole path, so it keeps a pattern but can drop a variable"
+    with scenarios {
+  with_tool(() => {
+    write_inputs([strings(["/old/$SHOT/a.$F4.exr"])], map_lines: [], listed: ["/lib/a.0001.exr"])
+    outcome = run_command(relink_shot)
+    expect outcome.exit_code == 0 and outcome.stdout == ""
+    expect outcome.stderr.starts_with("relinked /old/$SHOT/a.$F4.exr => /lib/a.$F4.exr\n")
+    expect run_command("list moved.scene") == CommandResult { stdout: "28\t/lib/a.$F4.exr\n" }
+  })
+}
+
 test "a pattern and text that looks like it each have a line in the report" with scenarios {
   with_tool(() => {
     write_inputs([strings([`P:\old\f.$f4.exr`, `P:\old\f.$F4.exr`])], map_lines: [], listed: [
