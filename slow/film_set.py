@@ -6,35 +6,21 @@ folder. The scene is generated twice, for Windows and for Linux, so the expected
 to a parser. A second set then needs every asset relinked, and a quarter of those have one name.
 Both are also tried with their Windows names in capitals, and moved with --lower-case.
 """
-import contextlib
 import filecmp
 import os
 import random
-import struct
 import subprocess
 import sys
 import time
+
+sys.path.insert(0, os.path.join(os.path.dirname(__file__), "..", "test"))
+from scenes import chunk, open_chunk, quoted, strings
 
 WORDS = b"barrel cart door fence lamp market pier roof stall tower wagon well".split()
 CHANNELS = b"albedo bump coat density height mask metal normal rough sheen".split()
 TILES = [b"%d" % tile for tile in range(1001, 1100)]
 FRAMES = [b"%04d" % frame for frame in range(991, 1100)]
 PATTERNS = [(b"<UDIM>", TILES), (b"####", FRAMES), (b"%04d", FRAMES), (b"$F4", FRAMES)]
-
-
-def chunk(tag, body):
-    return tag + struct.pack("<Q", len(body)) + body
-
-
-@contextlib.contextmanager
-def open_chunk(out, tag):
-    out.write(tag + bytes(8))
-    start = out.tell()
-    yield
-    end = out.tell()
-    out.seek(start - 8)
-    out.write(struct.pack("<Q", end - start))
-    out.seek(end)
 
 
 def make_mappings():
@@ -71,8 +57,8 @@ def make_assets(rng, mappings, count, shares_names):
     return assets
 
 
-def node(number, stored, quoted, geometry):
-    strings = (b"prop%07d" % number, b"standard_surface", stored, b"ACEScg")
+def node(number, stored_path, quoted_path, geometry):
+    stored = strings(b"prop%07d" % number, b"standard_surface", stored_path, b"ACEScg")
     text = (
         b'node "prop%07d" "mesh"\n'
         b'  set "translate" %d.25 0.5 -3.75\n'
@@ -80,13 +66,12 @@ def node(number, stored, quoted, geometry):
         b'  set "scale" 1 1 1\n'
         b'  set "visible" 1  # hidden in "wide" shots\n'
         b'  set "material" "surface%d"\n'
-        b'  set "file" "%s"\n'
+        b'  set "file" %s\n'
         b'  set "note" "a 12\\" reel"\n'
         b'  set "subdivisions" 2\n'
         b'  connect "out" "prop%07d.in"\n'
-    ) % (number, number % 977, number % 360, number % 5000, quoted.replace(b"\\", b"\\\\"), number // 2)
-    body = chunk(b"STRS", b"".join(struct.pack("<I", len(it)) + it for it in strings))
-    return chunk(b"GRUP", body + chunk(b"TEXT", text) + chunk(b"GEOM", geometry))
+    ) % (number, number % 977, number % 360, number % 5000, quoted(quoted_path), number // 2)
+    return chunk(b"GRUP", stored + chunk(b"TEXT", text) + chunk(b"GEOM", geometry))
 
 
 def write_scene(name, paths, uses):
@@ -105,8 +90,8 @@ def write_scene(name, paths, uses):
                 for _ in range(rng.randint(20, 200)):
                     parts = []
                     for number in range(number, min(count, number + rng.randint(1, 400))):
-                        stored, quoted = paths[uses[2 * number]], paths[uses[2 * number + 1]]
-                        parts.append(node(number, stored, quoted, geometry(48, 192)))
+                        first, second = paths[uses[2 * number]], paths[uses[2 * number + 1]]
+                        parts.append(node(number, first, second, geometry(48, 192)))
                         if rng.randrange(1150) == 0:
                             parts.append(chunk(b"GEOM", geometry(1000, 2 << 20)))
                     number += bool(parts)

@@ -6,23 +6,19 @@ number of frames takes a minute.
 """
 import itertools
 import os
-import struct
 import subprocess
+
+from scenes import chunk, strings
 
 AGENTS, FRAMES = range(40_000), range(1001, 5001)
 LISTED = AGENTS[::800]
 MAX_SECONDS = 15
 
 
-def chunk(tag, body):
-    return tag + struct.pack("<Q", len(body)) + body
-
-
 def check(assets, files, missing, options=()):
     print(assets[0], flush=True)
-    strings = b"".join(struct.pack("<I", len(path)) + path.encode() for path in assets)
     with open("crowd.scene", "wb") as out:
-        out.write(chunk(b"SCN1", chunk(b"STRS", strings)))
+        out.write(chunk(b"SCN1", strings(*(path.encode() for path in assets))))
     with open("crowd.listing", "w") as out:
         out.write("\n".join(files))
 

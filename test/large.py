@@ -4,44 +4,21 @@
 Each scene is generated twice, with the old folder and with the new one, so the expected output owes
 nothing to a parser. `large.py MEGABYTES` sets the size, and leaves its files in this folder.
 """
-import contextlib
 import filecmp
 import os
 import random
-import struct
 import subprocess
 import sys
 import time
+
+from scenes import chunk, header, open_chunk, quoted, strings
 
 OLD, NEW = b"P:\\show\\", b"/mnt/projects/show/"
 ASSET_COUNT = 50_000
 
 
-@contextlib.contextmanager
-def open_chunk(out, tag):
-    out.write(tag + bytes(8))
-    start = out.tell()
-    yield
-    end = out.tell()
-    out.seek(start - 8)
-    out.write(struct.pack("<Q", end - start))
-    out.seek(end)
-
-
-def chunk(tag, body):
-    return tag + struct.pack("<Q", len(body)) + body
-
-
-def strings(*items):
-    return chunk(b"STRS", b"".join(struct.pack("<I", len(item)) + item for item in items))
-
-
 def asset(folder, number):
     return folder + b"assets/prop%05d/tex/color.####.exr".replace(b"/", folder[-1:]) % number
-
-
-def quoted(path):
-    return b'"' + path.replace(b"\\", b"\\\\") + b'"'
 
 
 def node_text(folder, number):
@@ -82,7 +59,7 @@ def small_chunks(out, folder, size):
 def deep_nesting(out, folder, size):
     depth, innermost = size // 1000, strings(asset(folder, 0))
     for level in reversed(range(depth)):
-        out.write(b"GRUP" + struct.pack("<Q", 12 * level + len(innermost)))
+        out.write(header(b"GRUP", 12 * level + len(innermost)))
     out.write(innermost)
 
 
