@@ -12,6 +12,7 @@ import random
 import subprocess
 import sys
 import time
+from typing import NamedTuple
 
 sys.path.insert(0, os.path.join(os.path.dirname(__file__), "..", "test"))
 from scenes import chunk, open_chunk, quoted, strings
@@ -21,6 +22,13 @@ CHANNELS = b"albedo bump coat density height mask metal normal rough sheen".spli
 TILES = [b"%d" % tile for tile in range(1001, 1100)]
 FRAMES = [b"%04d" % frame for frame in range(991, 1100)]
 PATTERNS = [(b"<UDIM>", TILES), (b"####", FRAMES), (b"%04d", FRAMES), (b"$F4", FRAMES)]
+LIBRARY = b"/library"  # Where the files are, in a set that needs relinking.
+
+
+class Asset(NamedTuple):
+    windows_path: bytes
+    linux_path: bytes
+    files: list  # Those that the Linux path stands for.
 
 
 def make_mappings():
@@ -35,7 +43,7 @@ def make_mappings():
 
 
 def make_assets(rng, mappings, count, shares_names):
-    """Returns each asset's Windows path, its Linux path, and the files that it stands for."""
+    """With `shares_names`, a quarter of the assets have one name, and the rest each their own."""
     assets = []
     for number in range(count):
         old, new = rng.choice(mappings)
@@ -53,7 +61,7 @@ def make_assets(rng, mappings, count, shares_names):
         else:
             name += b".abc"
             files = [new + name]
-        assets.append((old + name.replace(b"/", b"\\"), new + name, files))
+        assets.append(Asset(old + name.replace(b"/", b"\\"), new + name, files))
     return assets
 
 
@@ -108,35 +116,37 @@ def in_capitals(path):
     return path.upper().replace(b"%04D", b"%04d")
 
 
-def write_files(nodes, library, lower_case):
-    """The files are in the library's folder if there is one, and otherwise a few are missing."""
+def write_files(nodes, relink, lower_case):
+    """For relinking, every file is in the library. Otherwise they're in place, but for a few."""
     rng = random.Random(1)
     mappings = make_mappings()
-    assets = make_assets(rng, mappings, nodes // 10, shares_names=bool(library))
+    assets = make_assets(rng, mappings, nodes // 10, shares_names=relink)
     uses = list(range(len(assets))) * 20
     rng.shuffle(uses)
-    lost = range(0 if library else len(assets))[::50]
-    files = [file for number, asset in enumerate(assets) if number not in lost for file in asset[2]]
+    lost = () if relink else range(0, len(assets), 50)
+    files = [file for it, asset in enumerate(assets) if it not in lost for file in asset.files]
     rng.shuffle(files)
 
-    moved = {it: assets[it][1] for it in uses}
+    prefix = LIBRARY if relink else b""
+    moved = {it: assets[it].linux_path for it in uses}
     write_lines("map", (b"%s => %s" % mapping for mapping in mappings))
-    write_lines("listing", (library + file for file in files))
+    write_lines("listing", (prefix + file for file in files))
     write_lines("expected.missing", (path for it, path in moved.items() if it in lost))
-    relinked = moved.values() if library else []
-    write_lines("expected.report", (b"relinked %s => %s" % (it, library + it) for it in relinked))
-    write_scene("set.scene", [in_capitals(it[0]) if lower_case else it[0] for it in assets], uses)
-    write_scene("expected.scene", [library + asset[1] for asset in assets], uses)
+    relinked = moved.values() if relink else []
+    write_lines("expected.report", (b"relinked %s => %s" % (it, LIBRARY + it) for it in relinked))
+    originals = [asset.windows_path for asset in assets]
+    write_scene("set.scene", [in_capitals(it) if lower_case else it for it in originals], uses)
+    write_scene("expected.scene", [prefix + asset.linux_path for asset in assets], uses)
 
 
-def check(nodes, library=b"", lower_case=False):
-    write_files(nodes, library, lower_case)
+def check(nodes, relink, lower_case):
+    write_files(nodes, relink, lower_case)
     for name in ("set.scene", "expected.scene"):  # Or the disk would still be busy with them.
         with open(name, "rb") as scene:
             os.fsync(scene.fileno())
     arguments = "move set.scene --map map --listing listing --out moved.scene".split()
-    if library:
-        arguments += ["--relink", library]
+    if relink:
+        arguments += ["--relink", LIBRARY]
     if lower_case:
         arguments += ["--lower-case"]
     start = time.monotonic()
@@ -144,7 +154,7 @@ def check(nodes, library=b"", lower_case=False):
     seconds = time.monotonic() - start
     *report, summary = run.stderr.splitlines(keepends=True)
     print(f"{os.path.getsize('set.scene') >> 20} MB in {seconds:.2f} s: {summary.decode().strip()}")
-    assert run.returncode == (0 if library else 1)
+    assert run.returncode == (0 if relink else 1)
     with open("expected.missing", "rb") as expected:
         assert run.stdout == expected.read()
     with open("expected.report", "rb") as expected:
@@ -155,8 +165,8 @@ def check(nodes, library=b"", lower_case=False):
 def main():
     nodes = int(sys.argv[1]) if len(sys.argv) > 1 else 2_000_000
     for lower_case in (False, True):
-        check(nodes, lower_case=lower_case)
-        check(nodes, library=b"/library", lower_case=lower_case)
+        check(nodes, relink=False, lower_case=lower_case)
+        check(nodes, relink=True, lower_case=lower_case)
 
 
 main()
