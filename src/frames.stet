@@ -30,6 +30,7 @@ pub spec fn template_of(location: Location) -> Template {
   Template { normal: location.normal(), key: location.key() }
 }
 
+const tile_size = 4
 const pattern_openers = ascii_set("#%$<")
 const hashes = ascii_set("#")
 const digits = ascii_set("0123456789")
@@ -224,9 +225,15 @@ pub fn Pattern.is_wider_than(self, limit: Size) -> Bool { @kind is :frame(width)
 pub inline fn Pattern.each_end(self, key: [u8], start: Size, visit: fn(Int)) {
   require start <= key.size
 
-  for end in start + 1..@last_end(key, start) + 1 {
+  for end in start + @min_size()..@last_end(key, start) + 1 {
     if @fits(key[start..end]) { visit(end) }
   }
+}
+
+// Nothing shorter than this can fit the pattern.
+inline fn Pattern.min_size(self) -> Size {
+  number_size = if @kind is :frame(width) { width } else { tile_size }
+  max(min(number_size, @spelling.size), 1)
 }
 
 // Where the pattern can end at the latest, if it starts at `start`.
@@ -254,7 +261,7 @@ fn PatternKind.accepts(self, number: [u8]) -> Bool {
   claim result == @in_model(0).accepts(number)
 
   match self {
-    :tile => number.size == 4 and number >= "1001".bytes
+    :tile => number.size == tile_size and number >= "1001".bytes
     :frame(width) => {
       magnitude = number.strip_prefix("-") else number
       if number[0] == '-' and magnitude.all(digit => digit == '0') { return false }
