@@ -244,8 +244,7 @@ inline fn Pattern.last_end(self, key: [u8], start: Size) -> Size {
   max(number_end, start + key[start..].common_prefix(@spelling).size)
 }
 
-// Whether the bytes are a number for the pattern, or are the pattern itself, as part of a real
-// name.
+// Whether the bytes are a number for the pattern, or the pattern itself, as part of a real name.
 inline fn Pattern.fits(self, bytes: [u8]) -> Bool {
   claim result == (@kind.in_model(0).accepts(bytes) or bytes == @spelling)
 

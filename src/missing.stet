@@ -29,6 +29,11 @@ pub data Searched { line_count: Size = 0, ends_badly: Bool = false }
 // A core doesn't know where its batch starts, so this adds them up in order to number a bad line.
 pub data LineCounter { count: Size = 0 }
 
+pub fn LineCounter.add(edit self, searched: Searched) {
+  @count += searched.line_count
+  if searched.ends_badly { fail BadListing { line_number: @count } }
+}
+
 // The assets that any core has found so far.
 pub locked port Present = PresentSet { add, drop_present, pop_present, take_all }
 
@@ -59,11 +64,6 @@ pub fn look_up(assets: AssetList, listing: io.File, hasher: Hasher, tuning: Tuni
 
     Present.take_all()
   }
-}
-
-pub fn LineCounter.add(edit self, searched: Searched) {
-  @count += searched.line_count
-  if searched.ends_badly { fail BadListing { line_number: @count } }
 }
 
 // The key is that of a path on one of the batch's lines.
