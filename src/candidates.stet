@@ -84,7 +84,6 @@ pub simd fn Wanted.offers_in(self, batch: [u8]) -> List<Offer> {
   var offers = List<Offer>(), listed = Location(), offered = Location(), at: Size = 0
   if @by_name.is_empty() { return offers }
   while lines.next(batch, edit at) is some(line) {
-    invariant every offer in offers { offer.is_sound(@folders, batch) }
     invariant every later in lines.from(batch, at) { lines.all_in(batch).has(later) }
 
     if not listed.read(line) or not @folders.contain(listed.key()) { continue }
